@@ -1,0 +1,3 @@
+# Stack Sample Squeezer
+
+A compressor for profiler recordings. SPEC.md describes it.
