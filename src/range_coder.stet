@@ -5,7 +5,7 @@
 // returns what it reads. So a model that learns only from results learns the same on both sides.
 
 // The bytes aren't ones that an Encoder could have written.
-pub type Corrupt {}
+pub data Corrupt {}
 
 pub trait Coder {
   type Failure

@@ -18,15 +18,18 @@ pub type StackModel {
   return_odds: List<Odds>,
   deep_returns: NumberModel,
   repeats: NumberModel,
+  calls_left: Size,
 }
 
-pub fn StackModel.new(functions: u32) -> StackModel {
+// `calls` is how many frames may be entered in all.
+pub fn StackModel.new(functions: u32, calls: Size) -> StackModel {
   StackModel {
     end_symbol: functions,
     callees: Predictor.new(functions + 1 + max_cycle, callee_ceiling),
     return_odds: List.filled(1 << return_odds_bits, likely_odds),
     deep_returns: NumberModel.new(),
     repeats: NumberModel.new(),
+    calls_left: calls,
   }
 }
 
@@ -49,6 +52,8 @@ pub fn StackModel.code<C: Coder, E>(
   var ruled_out: Function? = stack.get(kept), done = 0
   stack.truncate(kept)
   while @code_move(edit coder, stack, ruled_out, moves.get(done)) is some(move) {
+    coder.ensure(move.depth() <= @calls_left)
+    @calls_left -= move.depth()
     on_move(move)
     enter(edit stack, move)
     ruled_out = none

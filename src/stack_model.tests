@@ -3,7 +3,7 @@ import ./stack { fold }
 
 // Checks that one thread's stacks come back, and returns the size of their encoding.
 fn round_trip(stacks: [List<Function>]) -> Size {
-  var encoder = Encoder.new(), packer = StackModel.new(256), previous = List<Function>()
+  var encoder = Encoder.new(), packer = StackModel.new(256, 1 << 30), previous = List<Function>()
   for next in stacks {
     kept = previous.common_prefix(next).size
     returns = previous.size - kept
@@ -13,7 +13,9 @@ fn round_trip(stacks: [List<Function>]) -> Size {
   }
 
   bytes = encoder.finish()
-  var decoder = Decoder.new(bytes), unpacker = StackModel.new(256), current = List<Function>()
+  var decoder = Decoder.new(bytes)
+  var unpacker = StackModel.new(256, 1 << 30)
+  var current = List<Function>()
   for next in stacks {
     _ = unpacker.code(edit decoder, edit current, 0, [], _ => {})
     expect current == next
