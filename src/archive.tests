@@ -1,0 +1,42 @@
+import ./batches { batches_of, printed }
+
+const text = "30\tb\tmain;read\n10\ta\tmain\n"
+
+fn example() -> List<u8> { pack_block(7, batches_of([text])[0]) }
+
+fn unpacked(bytes: [u8]) -> Text {
+  printed([unpack_block(read_header(bytes), bytes[header_size..])])
+}
+
+test "a header describes its block" {
+  header = read_header(example())
+  expect header.number == 7 and header.payload_size == example().size - header_size
+  expect header.summary
+    is Summary { earliest: 10, latest: 30, samples: 2, calls: 3, name_bytes: 14, .. }
+  expect unpacked(example()) == text
+  expect read_header(end_block(8)).is_end() and not header.is_end()
+}
+
+test "every byte is covered by a check" {
+  whole = example()
+  for at in 0..whole.size {
+    var bytes = copy whole
+    bytes[at] ^= u8(1) << (at % 8)
+    expected: Fault = if at < 4 {
+      :not_an_archive
+    } else if at < 76 {
+      :bad_header
+    } else {
+      :bad_payload
+    }
+
+    expect (unpacked(bytes) catch fault { "{fault}" }) == "{expected}"
+  }
+}
+
+test "an impossible header is refused, even with the right checksum" {
+  var bytes = example()
+  bytes[each(11, 13, 19, 27, 35, 43, 51, 67)] = 255
+  bytes.store_le32(72, crc32c(0, bytes[..72]))
+  expect read_header(bytes) fails :bad_header
+}
