@@ -15,8 +15,9 @@ fn TimeRange.ends_after(self, time: Time) -> Bool {
 }
 
 pub proof fn skipping_loses_no_sample(range: TimeRange, batch: Batch) {
-  claim range.overlaps(batch.summary())
-    or every sample in batch.samples { not range.has(sample.time) }
+  claim if batch.summary() returns summary {
+    range.overlaps(summary) or every sample in batch.samples { not range.has(sample.time) }
+  }
 }
 
 // Someone who unpacks a recording in two parts gets each sample exactly once.
