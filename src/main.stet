@@ -5,6 +5,9 @@ import io
 import ./batching { SampleLimit }
 import ./pack { Sizes }
 import ./parsing { BadLine }
+import ./scanning { Damage }
+import ./time_range { Bound, TimeRange }
+import ./unpack
 
 // Each core holds a block in memory, and more would only wait for the input or the output.
 const max_cores = 8
@@ -12,7 +15,8 @@ const max_cores = 8
 // Compresses profiler recordings. Each line of a recording is a sample: a time, a thread and the
 // frames, with tabs between them. Frames are outermost first, as in main;serve;read.
 type Command =
-  | pack(PackOptions)  // compress a recording
+  | pack(PackOptions)      // compress a recording
+  | unpack(UnpackOptions)  // print an archive's samples
 
 data PackOptions {
   recording: cli.FileOrDash?,
@@ -20,14 +24,30 @@ data PackOptions {
   block_samples: SampleLimit = 262_144,  // more packs smaller, and fewer unpacks a range sooner
 }
 
+data UnpackOptions {
+  archive: cli.FileOrDash?,
+  from: Bound?,          // leave out the samples before this time
+  to: Bound?,            // leave out the samples at or after this time
+  out: cli.FileOrDash?,  // write the samples here
+} where are_in_order(from, to), "--from is later than --to"
+
+fn are_in_order(from: Bound?, to: Bound?) -> Bool {
+  if from is some(start) and to is some(end) { start.time <= end.time } else { true }
+}
+
 Command is cli.Cli
 PackOptions is cli.Cli { recording as "RECORDING", out as "-o --out" }
+
+UnpackOptions is cli.Cli {
+  archive as "ARCHIVE", from as "--from TIME", to as "--to TIME", out as "-o --out"
+}
 
 type OutputIsInput {}
 
 fn run(command: Command) {
   match command {
     :pack(options) => run_pack(options)
+    :unpack(options) => run_unpack(options)
   }
 }
 
@@ -37,6 +57,14 @@ fn run_pack(options: PackOptions) {
   refuse_same_file(input, output)
   sizes = Sizes { block_samples: options.block_samples }
   io.save_or_print(output, add => pack.pack(io.reader_or_stdin(input), sizes, add))
+}
+
+fn run_unpack(options: UnpackOptions) {
+  input = options.archive?.path()
+  output = options.out?.path()
+  refuse_same_file(input, output)
+  range = TimeRange { from: options.from?.time else 0, to: options.to?.time }
+  io.save_or_print(output, add => unpack.unpack(io.reader_or_stdin(input), range, add))
 }
 
 fn refuse_same_file(input: Path?, output: Path?) {
@@ -51,6 +79,7 @@ fn main() -> u8 {
   run(command) catch failure {
     return match failure {
       BadLine(bad) => io.report(1, "squeeze: {bad}")
+      Damage(damage) => io.report(1, "squeeze: {damage}")
       OutputIsInput(_) => io.report(2, "squeeze: the output would replace the input")
       io.Error(e) => io.report(2, "squeeze: {e}")
     }

@@ -2,6 +2,8 @@
 import server/scenarios {
   CommandResult, check_all_or_nothing, read_file, read_file_bytes, run_command, write_file,
 }
+import ./archive { header_size, read_header }
+import ./plain { AnyTime, Drawn, samples_of, server_samples, text_of }
 
 const recording = "10\ta\tmain;read\n20\tb\tidle\n30\ta\tmain;write\n25\tb\n50\ta\tmain\n"
 
@@ -40,10 +42,120 @@ test "mistakes on the command line" with scenarios {
     expect run_command("pack in -o ./in") == refusal(2, "the output would replace the input")
     expect run_command("pack in").exit_code == 2
     expect run_command("pack in -o a --block-samples 0").exit_code == 2
+    expect run_command("unpack in --from 2 --to 1").exit_code == 2
+    expect run_command("unpack in --from noon").exit_code == 2
+    expect run_command("unpack in -o in") == refusal(2, "the output would replace the input")
     expect read_file("in") == recording
   })
 }
 
 test "whatever fails, pack leaves the old file or the whole archive" with scenarios {
   with_tool(() => check_all_or_nothing("pack in -o old"))
+}
+
+test "unpack gives the recording back, or just a range of it" (
+  drawn: List<Drawn>,
+  block_samples: u8,
+  ends: (AnyTime, AnyTime),
+) with scenarios {
+  samples = samples_of(drawn)
+  (from, to) = (min(ends.0, ends.1), max(ends.0, ends.1))
+  with_tool(() => {
+    bytes = packed(text_of(samples), block_samples % 20 + 2)
+    expect run_command("unpack", input: bytes) == CommandResult { stdout: text_of(samples) }
+    expect run_command("unpack a --from {from} --to {to}")
+      == CommandResult { stdout: text_of(samples.filter(sample => from <= sample.time < to)) }
+  })
+}
+
+test "a range of timestamps, from a file or a pipe" with scenarios {
+  samples = server_samples(100)
+  range = "--from 2027-01-15T08:00:00.1Z --to 2027-01-15T08:00:00.2Z"
+  with_tool(() => {
+    bytes = packed(text_of(samples), 30)
+    expect run_command("unpack - {range}", input: bytes).stdout == text_of(samples[40..80])
+    expect run_command("unpack a {range} -o part") == CommandResult {}
+    expect read_file("part") == text_of(samples[40..80])
+  })
+}
+
+test "an empty recording, a missing last newline, and bytes that aren't UTF-8" with scenarios {
+  with_tool(() => {
+    expect run_command("unpack", input: packed("")) == CommandResult {}
+    expect run_command("unpack", input: packed("1\ta\tf")).stdout == "1\ta\tf\n"
+    odd: List<u8> = ['1', '\t', 255, '\t', 0, '\t', 200, '\r', '\n']
+    expect run_command("pack -o a", input: odd) == CommandResult {}
+    expect run_command("unpack a -o back") == CommandResult {}
+    expect read_file_bytes("back") == odd
+  })
+}
+
+test "archives that are joined read as one" with scenarios {
+  with_tool(() => {
+    joined = packed(recording) + packed("") + packed("5\tc\tmain\n")
+    expect run_command("unpack", input: joined)
+      == CommandResult { stdout: "{recording}5\tc\tmain\n" }
+  })
+}
+
+// Where each block starts.
+fn offsets(bytes: [u8]) -> List<Int> {
+  var starts = List<Int>(), at = 0
+  while at < bytes.size {
+    starts.push(at)
+    at += header_size + read_header(bytes[at..]).payload_size
+  }
+
+  starts
+}
+
+fn first_lines(count: Int) -> Text {
+  recording.lines().first_items(count).map(line => "{line}\n").join("")
+}
+
+test "an archive that's cut short gives its whole blocks, and then fails" with scenarios {
+  with_tool(() => {
+    bytes = packed(recording)
+    for blocks, start in offsets(bytes) {
+      for size in [start, start + 1, start + 75, start + 76, start + 80] {
+        if size >= bytes.size { continue }
+        message = "at byte {size}: the archive is cut short"
+        write_file("cut", bytes[..size])
+        expect run_command("unpack cut") == refusal(1, message, first_lines(2 * blocks))
+        expect run_command("unpack cut --from 99") == refusal(1, message)
+        expect run_command("unpack --from 99", input: bytes[..size]) == refusal(1, message)
+      }
+    }
+  })
+}
+
+test "damaged samples are never printed, and don't stop a range that's elsewhere" with scenarios {
+  with_tool(() => {
+    var bytes = packed(recording)
+    second = offsets(bytes)[1]
+    bytes[second + header_size + 3] ^= 1
+    write_file("a", bytes)
+    message = "at byte {second}: a block's samples are damaged"
+    expect run_command("unpack a") == refusal(1, message, first_lines(2))
+    expect run_command("unpack a --from 40") == CommandResult { stdout: "50\ta\tmain\n" }
+    expect run_command("unpack a -o old") == refusal(1, message)
+    expect read_file("old") == "keep me"
+  })
+}
+
+test "a missing block, a repeated block and other bytes are reported" with scenarios {
+  with_tool(() => {
+    bytes = packed(recording)
+    starts = offsets(bytes)
+    out_of_order =
+      refusal(1, "at byte {starts[1]}: a block is missing or out of order", first_lines(2))
+    for resume in [0, starts[2], starts[3]] {
+      expect run_command("unpack", input: bytes[..starts[1]] + bytes[resume..]) == out_of_order
+    }
+
+    unknown = "this isn't an archive that this version can read"
+    expect run_command("unpack in") == refusal(1, "at byte 0: {unknown}")
+    expect run_command("unpack", input: bytes + [0])
+      == refusal(1, "at byte {bytes.size}: {unknown}", recording)
+  })
 }

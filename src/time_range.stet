@@ -1,4 +1,5 @@
 // Chooses the samples to unpack, and the blocks that can be skipped.
+import time as times
 import ./batch { Batch, Summary, Time }
 
 // It includes `from` but not `to`, so that ranges which meet have no sample in common.
@@ -23,6 +24,29 @@ pub proof fn skipping_loses_no_sample(range: TimeRange, batch: Batch) {
 // Someone who unpacks a recording in two parts gets each sample exactly once.
 pub proof fn parts_share_no_sample(split: Time, time: Time) {
   claim TimeRange { to: split }.has(time) != TimeRange { from: split }.has(time)
+}
+
+// An end of a range, as someone types it: a number, or a timestamp that stands for its nanoseconds
+// since 1970.
+pub data Bound { time: Time }
+
+pub Bound is Shown, FromText {
+  misfit = "must be a whole number, or a time from 1970 to 2262 such as 2027-01-08T05:00:00Z"
+
+  fn text(self) -> Text { "{@time}" }
+
+  fn read(text: Str) -> Bound? {
+    if text.parse_digits(10) is some(number) { return Bound { time: number } }
+    timestamp = times.Timestamp.parse(text) catch _ { return none }
+    (seconds, nanos) = timestamp.to_parts()
+    Bound { time: try Time.of(i128(seconds) * 1_000_000_000 + nanos) }
+  }
+}
+
+test "a bound is a number or a timestamp" {
+  expect Bound.read("1500")?.time == 1500
+  expect Bound.read("1970-01-01T01:00:02.000000003+01:00")?.time == 2_000_000_003
+  expect Bound.read(each("", "-1", "noon", "1969-12-31T23:59:59Z", "2263-01-01T00:00:00Z")) is none
 }
 
 test "a range has its start and not its end" {
