@@ -21,7 +21,7 @@ type Command =
 data PackOptions {
   recording: cli.FileOrDash?,
   out: cli.FileOrDash,                   // write the archive here, or to standard output for -
-  block_samples: SampleLimit = 262_144,  // more packs smaller, and fewer unpacks a range sooner
+  block_samples: SampleLimit = 131_072,  // more packs smaller, and fewer unpacks a range sooner
 }
 
 data UnpackOptions {

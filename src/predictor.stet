@@ -113,7 +113,13 @@ inline fn Predictor.code_in_table<C: Coder>(
     return none
   }
 
-  at = coder.pick(weights[..callees.size], total, found else 0)
+  // Most functions have just one callee, which takes no bits, and so needs no division.
+  at = if weights[0] == total {
+    0
+  } else {
+    coder.pick(weights[..callees.size], total, found else 0)
+  }
+
   coded = callees.symbols[at]
   callees.count(at, @ceiling)
   coded
