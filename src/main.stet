@@ -3,6 +3,7 @@ import cli
 import cores
 import io
 import ./batching { SampleLimit }
+import ./info
 import ./pack { Sizes }
 import ./parsing { BadLine }
 import ./scanning { Damage }
@@ -17,10 +18,11 @@ const max_cores = 8
 type Command =
   | pack(PackOptions)      // compress a recording
   | unpack(UnpackOptions)  // print an archive's samples
+  | info(InfoOptions)      // print an archive's size and the times that it covers
 
 data PackOptions {
   recording: cli.FileOrDash?,
-  out: cli.FileOrDash,                   // write the archive here, or to standard output for -
+  out: cli.FileOrDash,                   // write the archive here
   block_samples: SampleLimit = 131_072,  // more packs smaller, and fewer unpacks a range sooner
 }
 
@@ -35,7 +37,10 @@ fn are_in_order(from: Bound?, to: Bound?) -> Bool {
   if from is some(start) and to is some(end) { start.time <= end.time } else { true }
 }
 
+data InfoOptions { archive: cli.FileOrDash? }
+
 Command is cli.Cli
+InfoOptions is cli.Cli { archive as "ARCHIVE" }
 PackOptions is cli.Cli { recording as "RECORDING", out as "-o --out" }
 
 UnpackOptions is cli.Cli {
@@ -48,6 +53,7 @@ fn run(command: Command) {
   match command {
     :pack(options) => run_pack(options)
     :unpack(options) => run_unpack(options)
+    :info(options) => Console.print(info.describe(io.reader_or_stdin(options.archive?.path())))
   }
 }
 
