@@ -1,4 +1,5 @@
 import ./batches { batches_of, printed }
+import ./plain { PlainSample, text_of }
 
 const text = "30\tb\tmain;read\n10\ta\tmain\n"
 
@@ -39,4 +40,21 @@ test "an impossible header is refused, even with the right checksum" {
   bytes[each(11, 13, 19, 27, 35, 43, 51, 67)] = 255
   bytes.store_le32(72, crc32c(0, bytes[..72]))
   expect read_header(bytes) fails :bad_header
+}
+
+const version1: [u8] = embed "../test/golden/version1.sqz"
+
+// Every constant in the models is part of the format, and a round trip can't see one change. If
+// this fails, archives that people have kept no longer unpack, so don't just replace the file.
+test "an archive from version 1 still unpacks" {
+  samples = List.filled_by(3000, i => {
+    var frames: List<Text> = ["main", "route", "page{i * i % 97}"]
+    if i % 10 == 0 {
+      for _ in 0..i % 7 * 9 { frames.append(["eval", "apply"]) }
+    }
+
+    PlainSample { time: i * 1000 + i * i % 7 * 10, thread: "t{i % 3}", frames }
+  })
+
+  expect unpacked(version1[..version1.size - header_size]) == text_of(samples)
 }
