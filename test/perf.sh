@@ -1,0 +1,16 @@
+#!/bin/sh
+# Takes some of perf's output through the converter and the built program, $PROGRAM.
+set -e
+converter="$(dirname "$0")/../scripts/from-perf.awk"
+
+printf '   71     0.000000500: \n\t  1a34f read\n\t   32f7 run(int, char)\n\n' > perf.txt
+printf '   72  1800000000.123456789: \n\n' >> perf.txt
+printf '500\t71\trun(int, char);read\n1800000000123456789\t72\n' > expected
+awk -f "$converter" perf.txt | "$PROGRAM" pack -o perf.sqz
+"$PROGRAM" unpack perf.sqz -o actual
+diff expected actual
+
+if echo '71 0.5: 1a34f read' | awk -f "$converter" 2> /dev/null; then
+  echo "a recording with no call stacks should be refused"
+  exit 1
+fi
