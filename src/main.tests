@@ -53,6 +53,13 @@ test "whatever fails, pack leaves the old file or the whole archive" with scenar
   with_tool(() => check_all_or_nothing("pack in -o old"))
 }
 
+test "whatever fails, unpack leaves the old file or the whole recording" with scenarios {
+  with_tool(() => {
+    _ = packed(recording)
+    check_all_or_nothing("unpack a -o old")
+  })
+}
+
 test "unpack gives the recording back, or just a range of it" (
   drawn: List<Drawn>,
   block_samples: u8,

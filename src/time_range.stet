@@ -5,7 +5,11 @@ import ./batch { Batch, Summary, Time }
 // It includes `from` but not `to`, so that ranges which meet have no sample in common.
 pub data TimeRange { from: Time = 0, to: Time? = none }
 
-pub fn TimeRange.has(self, time: Time) -> Bool { @from <= time and @ends_after(time) }
+pub fn TimeRange.has(self, time: Time) -> Bool {
+  claim result == (time >= @from and not (@to is some(to) and time >= to))
+
+  @from <= time and @ends_after(time)
+}
 
 pub fn TimeRange.overlaps(self, summary: Summary) -> Bool {
   @from <= summary.latest and @ends_after(summary.earliest)
