@@ -10,3 +10,12 @@
 4. Asking for a time range gives every sample in it, and no other.
 5. A damaged or incomplete archive is reported, and never unpacked as wrong samples.
 6. A run that fails leaves the file that it was to replace as it was.
+
+## Other rules
+- A last line with no newline is accepted, and comes back with one. A blank line is refused.
+- Names are any bytes, of any length, and may be empty. A carriage return or a third tab is part of a name.
+- The same recording and `--block-samples` give the same archive, on any number of cores. At most eight are used.
+- `unpack` prints the samples that come before any damage, and then fails. Damaged samples outside the range aren't noticed, but a damaged header hides every block after it.
+- An archive that's cut short fails whatever the range. Joined archives that are cut just at a join look complete.
+- `info` reads only the headers, so it doesn't vouch for the samples. It shows dates as if times were nanoseconds since 1970.
+- There's no limit on a stack's depth, so a small archive that was made to do harm can use up the memory.
