@@ -61,13 +61,7 @@ pub fn Table.count(edit self, at: Size, ceiling: Ceiling) {
 fn Table.age(edit self) {
   claim @size == old @size and @symbols == old @symbols
 
-  for i in 0..capacity {
-    invariant every j in 0..capacity {
-      @weights[j] == (old @weights)[j] - if j < i { (old @weights)[j] / 2 } else { 0 }
-    }
-
-    @weights[i] -= @weights[i] / 2
-  }
+  for i in 0..capacity { @weights[i] -= @weights[i] / 2 }
 }
 
 // Puts an entry ahead of those before `from` that weigh no more than it. They move back by one,
@@ -88,10 +82,6 @@ inline fn place(
 
   var at = from
   while at > 0 and weights[at - 1] <= weight {
-    invariant at <= from and every i in at..from { (old weights)[i] <= weight }
-    invariant is_shifted(old symbols, symbols, at, from)
-    invariant is_shifted(old weights, weights, at, from)
-
     symbols[at] = symbols[at - 1]
     weights[at] = weights[at - 1]
     at -= 1

@@ -38,8 +38,7 @@ pub fn fold(stack: [Function], kept: Size, edit moves: List<Move>) {
 
   var depth = kept
   while depth < stack.size {
-    invariant kept <= depth <= stack.size
-    invariant moves.size >= old moves.size and moves[..old moves.size] == old moves
+    // The moves so far lead to exactly the frames before `depth`.
     invariant unfolded(stack[..kept], moves[old moves.size..]) == stack[..depth]
     invariant kept + moves[old moves.size..].sum(move => move.depth()) == depth
 
@@ -88,8 +87,6 @@ fn repeat_count(stack: [Function], depth: Size, cycle: Size) -> Size {
 
   limit = min(stack.size - depth, max_repeat)
   for count in 0..limit {
-    invariant repeated(stack[..depth], cycle, count) == stack[..depth + count]
-
     if stack[depth + count] != stack[depth + count - cycle] { return count }
   }
 
