@@ -58,3 +58,9 @@ test "an archive from version 1 still unpacks" {
 
   expect unpacked(version1[..version1.size - header_size]) == text_of(samples)
 }
+
+test "a payload that no encoder wrote is refused, even with the right checksum" {
+  payload = List.filled(40, each(u8(0), u8(255)))
+  header = Header { ..read_header(example()), payload_crc: crc32c(0, payload) }
+  expect unpack_block(header, payload) fails :bad_payload
+}

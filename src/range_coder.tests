@@ -70,3 +70,8 @@ test "input that's too short or too long is corrupt" {
   for size in 0..input.size { expect decoded(input[..size], steps) fails Corrupt {} }
   expect decoded(input + [0], steps) fails Corrupt {}
 }
+
+test "a number in the sliver that rounding leaves unused is corrupt" {
+  input = (u64.max_value() - 1).be_bytes()
+  expect decoded(input, [each(Step.pick(0), Step.raw(8, 0))]) fails Corrupt {}
+}
