@@ -22,12 +22,22 @@ pub trait Coder {
   // Codes an index whose weight isn't 0. `total` is the sum of the weights.
   pick(edit self, weights: [u16], total: Total, index: Size) -> Size fails Self.Failure
 
+  // Returns which of the range's `points` equal parts the coded number is in. An Encoder can't
+  // know yet, and returns 0.
+  point(self) -> u16 fails Self.Failure
+
+  // Codes the value that those parts from `start` up to `end` stand for.
+  choose(edit self, start: u16, end: u16) fails Self.Failure
+
   // States something that's true of whatever is encoded, and that only corrupt input can break.
   ensure(self, holds: Bool) fails Self.Failure
 }
 
 pub type RawWidth = Int where 0 <= it <= 32
 pub type Total = u32 where it > 0
+
+const point_bits = 15
+pub const points = 1 << point_bits
 
 const min_range: u64 = 1 << 32
 const chance_bits = 16
@@ -84,7 +94,7 @@ pub Encoder is Coder {
     bit
   }
 
-  fn raw(edit self, width: RawWidth, value: u32) -> u32 {
+  inline fn raw(edit self, width: RawWidth, value: u32) -> u32 {
     @ensure(u64(value) >> width == 0)
     step = @range >> width
     @narrow(step * value, step)
@@ -96,6 +106,13 @@ pub Encoder is Coder {
     step = @range / total
     @narrow(step * weights[..index].sum(weight => u64(weight)), step * weights[index])
     index
+  }
+
+  inline fn point(self) -> u16 { 0 }
+
+  inline fn choose(edit self, start: u16, end: u16) {
+    step = @range >> point_bits
+    @narrow(step * start, step * (end - start))
   }
 
   inline fn ensure(self, holds: Bool) {
@@ -149,7 +166,7 @@ pub Decoder is Coder {
     bit
   }
 
-  fn raw(edit self, width: RawWidth, _value: u32) -> u32 fails Corrupt {
+  inline fn raw(edit self, width: RawWidth, _value: u32) -> u32 fails Corrupt {
     step = @range >> width
     value = @offset / step
     @ensure(value >> width == 0)
@@ -171,6 +188,17 @@ pub Decoder is Coder {
     }
 
     fail Corrupt {}
+  }
+
+  inline fn point(self) -> u16 fails Corrupt {
+    point = @offset / (@range >> point_bits)
+    @ensure(point < points)
+    u16(point)
+  }
+
+  inline fn choose(edit self, start: u16, end: u16) fails Corrupt {
+    step = @range >> point_bits
+    @narrow(step * start, step * (end - start))
   }
 
   inline fn ensure(self, holds: Bool) fails Corrupt {
