@@ -2,10 +2,10 @@
 import cli
 import cores
 import io
-import ./batching { SampleLimit }
+import ./version1/batching { SampleLimit }
 import ./info
 import ./pack { Sizes }
-import ./parsing { BadLine }
+import ./version1/parsing { BadLine }
 import ./scanning { Damage }
 import ./time_range { Bound, TimeRange }
 import ./unpack

@@ -3,8 +3,8 @@ import cores
 import io
 import parallel
 import ./archive
-import ./batching { Batcher, SampleLimit }
-import ./parsing { BadLine, Piece }
+import ./version1/batching { Batcher, SampleLimit }
+import ./version1/parsing { BadLine, Piece }
 
 // A round parses this many pieces, and then the batches that it finished are compressed.
 const pieces_per_round = 64

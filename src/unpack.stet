@@ -3,8 +3,8 @@ import cores
 import io
 import parallel
 import ./archive { unpack_block }
-import ./batch { Batch }
-import ./printing { print }
+import ./version1/batch { Batch }
+import ./version1/printing { print }
 import ./scanning { Block, Damage, Scanner }
 import ./time_range { TimeRange }
 

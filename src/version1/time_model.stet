@@ -3,9 +3,10 @@
 // A profiler that has a timer for each thread samples it about a period after its previous sample.
 // One that sweeps over all threads samples each just after the one before. So there are two
 // predictions, and each sample says which one it's nearer to.
-import ./batch { Batch, Summary, Thread, Time }
-import ./numbers { NumberModel }
-import ./range_coder { Coder, Odds, even_odds }
+import ./batch { Batch }
+import ../numbers { NumberModel }
+import ../range_coder { Coder, Odds, even_odds }
+import ../summary
 
 // A batch's times are all a whole number of ticks after the earliest, so a coarse clock's trailing
 // zeros cost nothing. `period` is the usual number of ticks between one thread's samples.
@@ -15,7 +16,9 @@ pub data Cadence { tick: Int = 1, period: Int = 0 } where tick >= 1 and period >
 const measured_gaps = 4096
 
 pub fn Cadence.of(batch: Batch) -> Cadence {
-  var tick = 0, gaps = List<Int>(), last_times = List<Time?>.filled(batch.threads.size, none)
+  var tick = 0
+  var gaps = List<Int>()
+  var last_times = List<summary.Time?>.filled(batch.threads.size, none)
   stride = batch.samples.size / measured_gaps + 1
   for at, sample in batch.samples {
     offset = sample.time - batch.samples[0].time
@@ -43,7 +46,7 @@ pub fn Cadence.code<C: Coder>(self, edit coder: C) -> Cadence {
 // Apart from `earliest`, its times are in ticks, from 0 to `span`.
 pub type TimeModel {
   cadence: Cadence,
-  earliest: Time,
+  earliest: summary.Time,
   span: Int,
   previous: Int,
   due_by_thread: List<Int>,
@@ -51,7 +54,7 @@ pub type TimeModel {
   errors: [ErrorModel; 2],
 }
 
-pub fn TimeModel.new(cadence: Cadence, summary: Summary, threads: Size) -> TimeModel {
+pub fn TimeModel.new(cadence: Cadence, summary: summary.Summary, threads: Size) -> TimeModel {
   TimeModel {
     cadence,
     earliest: summary.earliest,
@@ -63,7 +66,12 @@ pub fn TimeModel.new(cadence: Cadence, summary: Summary, threads: Size) -> TimeM
   }
 }
 
-pub fn TimeModel.code<C: Coder>(edit self, edit coder: C, thread: Thread, time: Time) -> Time {
+pub fn TimeModel.code<C: Coder>(
+  edit self,
+  edit coder: C,
+  thread: summary.Thread,
+  time: summary.Time,
+) -> summary.Time {
   ticks = if C.is_encoder { (time - @earliest) / @cadence.tick } else { 0 }
   due = @due_by_thread[thread]
 

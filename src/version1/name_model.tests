@@ -1,4 +1,4 @@
-import ./range_coder { Corrupt, Decoder, Encoder }
+import ../range_coder { Corrupt, Decoder, Encoder }
 
 fn encoded(names: [Name]) -> List<u8> {
   var encoder = Encoder.new(), model = NameModel.new(1 << 30)

@@ -1,7 +1,7 @@
 // Writes a batch's samples as the lines that they were parsed from.
 import ./batch { Batch, Name }
-import ./stack { Function, enter }
-import ./time_range { TimeRange }
+import ../stack { Function, enter }
+import ../time_range { TimeRange }
 
 const chunk_bytes = 1 << 16
 

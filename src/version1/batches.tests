@@ -3,7 +3,7 @@ import ./batch { Batch }
 import ./batching { Batcher }
 import ./parsing { parse }
 import ./printing { print }
-import ./time_range { TimeRange }
+import ../time_range { TimeRange }
 
 pub fn batches_of(pieces: [Text], max_samples: Int = 1_000_000) -> List<Batch> {
   var batcher = Batcher.new(max_samples)

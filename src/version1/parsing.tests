@@ -1,4 +1,4 @@
-import ./plain { Drawn, PlainSample, samples_of, text_of }
+import ../plain { Drawn, PlainSample, samples_of, text_of }
 
 fn parsed(text: Str) -> List<PlainSample> {
   piece = parse(text)

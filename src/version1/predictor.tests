@@ -1,5 +1,5 @@
 import random
-import ./range_coder { Decoder, Encoder }
+import ../range_coder { Decoder, Encoder }
 
 // Codes each symbol after its caller, in both directions, and checks that the two sides have the
 // same tables after every one. Returns the tables' history, and the size of the encoding.

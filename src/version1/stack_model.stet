@@ -1,9 +1,9 @@
 // Codes a stack as returns and moves from the same thread's previous stack.
 import ./callee_table { Symbol }
-import ./numbers { NumberModel }
+import ../numbers { NumberModel }
 import ./predictor { Context, Predictor, no_symbol }
-import ./range_coder { Coder, Odds, likely_odds }
-import ./stack { Function, Move, enter, max_cycle, max_repeat, min_repeat }
+import ../range_coder { Coder, Odds, likely_odds }
+import ../stack { Function, Move, enter, max_cycle, max_repeat, min_repeat }
 
 // Returns are coded one at a time up to here, and the rest as a count.
 const max_single_returns = 48

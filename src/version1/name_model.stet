@@ -1,8 +1,8 @@
 // Codes a list of names, each as a prefix of the one before it and then its own bytes.
 import ./batch { Name }
-import ./numbers { NumberModel }
+import ../numbers { NumberModel }
 import ./predictor { Context, Predictor }
-import ./range_coder { Coder }
+import ../range_coder { Coder }
 
 // The symbols are the bytes, and then this.
 const end_of_name = 256

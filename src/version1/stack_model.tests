@@ -1,5 +1,5 @@
-import ./range_coder { Decoder, Encoder }
-import ./stack { fold }
+import ../range_coder { Decoder, Encoder }
+import ../stack { fold }
 
 // Checks that one thread's stacks come back, and returns the size of their encoding.
 fn round_trip(stacks: [List<Function>]) -> Size {

@@ -1,16 +1,13 @@
 // A batch is a run of samples that needs nothing from outside itself. It's what one block holds.
 import xxh
-import ./stack { Move }
+import ../stack { Move }
+import ../summary
 
-pub type Time = Int where it >= 0
 pub type Name = List<u8>
-
-// A thread's position in a list of names.
-pub type Thread = u32
 
 // A sample leaves `returns` frames of its thread's previous stack, which is empty at first, and
 // then makes the batch's next `move_count` moves.
-pub data Sample { time: Time, thread: Thread, returns: Size, move_count: Size }
+pub data Sample { time: summary.Time, thread: summary.Thread, returns: Size, move_count: Size }
 
 pub data Batch {
   functions: List<Name> = [],
@@ -19,22 +16,12 @@ pub data Batch {
   moves: List<Move> = [],
 }
 
-// What a block's header says of its batch. The counts limit the work of decoding it.
-pub data Summary {
-  earliest: Time,
-  latest: Time,
-  samples: Size,
-  calls: Size,       // The frames entered, with recursion unfolded.
-  name_bytes: Size,  // This includes a byte for the end of each name.
-  digest: u64,       // A hash of everything in the batch.
-} where earliest <= latest
-
-pub fn Batch.summary(self) -> Summary {
+pub fn Batch.summary(self) -> summary.Summary {
   claim every sample in @samples { result.earliest <= sample.time <= result.latest }
   claim result.samples == @samples.size
 
   (earliest, latest) = time_span(@samples)
-  Summary {
+  summary.Summary {
     earliest,
     latest,
     samples: @samples.size,
@@ -44,7 +31,7 @@ pub fn Batch.summary(self) -> Summary {
   }
 }
 
-fn time_span(samples: [Sample]) -> (Time, Time) {
+fn time_span(samples: [Sample]) -> (summary.Time, summary.Time) {
   claim every sample in samples { result.0 <= sample.time <= result.1 }
 
   first = samples.first() else return (0, 0)
@@ -63,12 +50,12 @@ fn Batch.digest(self) -> u64 {
   for name in @threads { digest = xxh.xxh64(name, digest) }
   for sample in @samples {
     for part in [Int(sample.time), Int(sample.thread), sample.returns, sample.move_count] {
-      digest = mix(digest, u64(part))
+      digest = summary.mix(digest, u64(part))
     }
   }
 
   for move in @moves {
-    digest = mix(digest, match move {
+    digest = summary.mix(digest, match move {
       :call(function) => u64(function)
       :repeat(cycle, count) => (u64(cycle) << 32) | u64(count)
     })
@@ -76,8 +63,6 @@ fn Batch.digest(self) -> u64 {
 
   digest
 }
-
-fn mix(digest: u64, value: u64) -> u64 { (digest.rotate_left(29) ^ value) *% 0x9E37_79B9_7F4A_7C15 }
 
 // Renumbers the functions and the threads in order of name, so that neighbors share prefixes.
 pub fn Batch.sort_names(edit self) {

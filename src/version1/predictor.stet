@@ -4,8 +4,8 @@
 // symbols. The tables change only in `code`, by the symbol that was coded, and that one function is
 // both the encoder and the decoder. So the two always hold, and discard, the same entries.
 import ./callee_table { Ceiling, Symbol, Table, capacity }
-import ./numbers { IndexModel }
-import ./range_coder { Coder, Odds, even_odds }
+import ../numbers { IndexModel }
+import ../range_coder { Coder, Odds, even_odds }
 
 // Stands in for a symbol where there's none. It's never below a predictor's count of symbols.
 pub const no_symbol: Symbol = u32.max_value()

@@ -1,10 +1,11 @@
 // Reads a recording. Each line is a sample: a time, a tab and a thread, and then, unless the stack
 // is empty, a tab and the frames with semicolons between them.
-import ./batch { Name, Thread, Time }
-import ./stack { Function }
+import ./batch { Name }
+import ../stack { Function }
+import ../summary
 
 // A sample whose stack is the piece's next `depth` frames.
-pub data Line { time: Time, thread: Thread, depth: Size }
+pub data Line { time: summary.Time, thread: summary.Thread, depth: Size }
 
 // Some whole lines of a recording. Pieces number their own names, so any core can parse one.
 pub data Piece {
@@ -51,9 +52,9 @@ pub fn parse(text: [u8]) -> Piece fails BadLine {
 }
 
 // Each time has one spelling, so that a recording comes back byte for byte.
-fn parse_time(digits: [u8]) -> Time? {
+fn parse_time(digits: [u8]) -> summary.Time? {
   if digits.size > 1 and digits[0] == '0' { return none }
-  Time.of(try digits.parse_digits(10))
+  summary.Time.of(try digits.parse_digits(10))
 }
 
 // Frames that are spelled as in the previous stack are copied, which saves looking up their names.

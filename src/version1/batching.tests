@@ -1,5 +1,5 @@
 import ./batches { batches_of, printed }
-import ./plain { Drawn, samples_of, text_of }
+import ../plain { Drawn, samples_of, text_of }
 
 test "a stack is compared with its own thread's previous one" {
   [batch] = batches_of(["1\ta\tmain;f;g\n2\tb\tidle\n3\ta\tmain;h\n"]) else panic("one batch")

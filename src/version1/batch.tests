@@ -1,3 +1,5 @@
+import ../summary
+
 fn example() -> Batch {
   Batch {
     functions: [copy "main".bytes, copy "walk".bytes, copy "idle".bytes],
@@ -13,7 +15,7 @@ fn example() -> Batch {
 
 test "a summary covers samples that are out of order" {
   expect example().summary()
-    is Summary { earliest: 20, latest: 90, samples: 3, calls: 13, name_bytes: 19, .. }
+    is summary.Summary { earliest: 20, latest: 90, samples: 3, calls: 13, name_bytes: 19, .. }
 }
 
 test "the digest depends on every part" {

@@ -1,0 +1,18 @@
+pub type Time = Int where it >= 0
+
+// A thread's position in a list of names.
+pub type Thread = u32
+
+// What a block's header says of its batch. The counts limit the work of decoding it.
+pub data Summary {
+  earliest: Time,
+  latest: Time,
+  samples: Size,
+  calls: Size,       // The frames entered, with recursion unfolded.
+  name_bytes: Size,  // This includes a byte for the end of each name.
+  digest: u64,       // A hash of everything in the batch.
+} where earliest <= latest
+
+pub fn mix(digest: u64, value: u64) -> u64 {
+  (digest.rotate_left(29) ^ value) *% 0x9E37_79B9_7F4A_7C15
+}
