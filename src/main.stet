@@ -5,7 +5,7 @@ import io
 import ./version1/batching { SampleLimit }
 import ./info
 import ./pack { Sizes }
-import ./version1/parsing { BadLine }
+import ./parsing { BadLine }
 import ./scanning { Damage }
 import ./time_range { Bound, TimeRange }
 import ./unpack

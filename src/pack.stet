@@ -4,7 +4,8 @@ import io
 import parallel
 import ./archive
 import ./version1/batching { Batcher, SampleLimit }
-import ./version1/parsing { BadLine, Piece }
+import ./parsing as lines { BadLine }
+import ./version1/parsing { Piece }
 
 // A round parses this many pieces, and then the batches that it finished are compressed.
 const pieces_per_round = 64

@@ -48,6 +48,24 @@ pub fn fold(stack: [Function], kept: Size, edit moves: List<Move>) {
   }
 }
 
+// A quick test. If it's false, `fold` would make only calls. A repeat is too long to fit between
+// the frames that this looks at.
+pub inline fn may_repeat(stack: [Function], kept: Size) -> Bool {
+  var depth = kept + min_repeat - 1, found = false
+  while depth < stack.size {
+    if depth < max_cycle {
+      found = found | stack[..depth].has(stack[depth])
+    } else {
+      callers = stack[depth - max_cycle..depth]
+      for k in 0..max_cycle { found = found | (callers[k] == stack[depth]) }
+    }
+
+    depth += min_repeat
+  }
+
+  found
+}
+
 // Enters the frames that a move stands for.
 pub fn enter(edit stack: List<Function>, move: Move) {
   require if move is :repeat(cycle, _) { cycle <= stack.size }

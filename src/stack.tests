@@ -36,3 +36,14 @@ test "entering the moves gives the stack back" (runs: List<(u8, u8)>) {
   for move in folded(stack) { enter(edit entered, move) }
   expect entered == stack
 }
+
+test "the quick test sees the shortest recursion, wherever it is" {
+  for cycle in 1..=max_cycle {
+    for outer in 0..20 {
+      stack = List.filled_by(outer, i => u32(100 + i)) + cycling(cycle, cycle + min_repeat)
+      for kept in 0..=outer + cycle { expect may_repeat(stack, kept) }
+    }
+  }
+
+  expect not may_repeat(cycling(max_cycle + 1, 90), 0)
+}

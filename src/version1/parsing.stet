@@ -1,11 +1,12 @@
 // Reads a recording. Each line is a sample: a time, a tab and a thread, and then, unless the stack
 // is empty, a tab and the frames with semicolons between them.
 import ./batch { Name }
+import ../parsing { BadLine }
 import ../stack { Function }
-import ../summary
+import ../summary { Thread, Time }
 
 // A sample whose stack is the piece's next `depth` frames.
-pub data Line { time: summary.Time, thread: summary.Thread, depth: Size }
+pub data Line { time: Time, thread: Thread, depth: Size }
 
 // Some whole lines of a recording. Pieces number their own names, so any core can parse one.
 pub data Piece {
@@ -13,17 +14,6 @@ pub data Piece {
   threads: List<Name>,
   lines: List<Line>,
   frames: List<Function>,
-}
-
-pub table Mistake | message: LogLine {
-  no_thread       | "expected a time, a tab and a thread"
-  bad_time        | "the time must be a whole number below 2^63, with no sign or leading zero"
-}
-
-pub data BadLine { number: Size, mistake: Mistake }
-
-BadLine is Shown {
-  fn text(self) -> LogLine { "line {@number}: {@mistake.message}" }
 }
 
 // A thread's previous stack, as text and as a span of the piece's frames.
@@ -52,9 +42,9 @@ pub fn parse(text: [u8]) -> Piece fails BadLine {
 }
 
 // Each time has one spelling, so that a recording comes back byte for byte.
-fn parse_time(digits: [u8]) -> summary.Time? {
+fn parse_time(digits: [u8]) -> Time? {
   if digits.size > 1 and digits[0] == '0' { return none }
-  summary.Time.of(try digits.parse_digits(10))
+  Time.of(try digits.parse_digits(10))
 }
 
 // Frames that are spelled as in the previous stack are copied, which saves looking up their names.

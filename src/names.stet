@@ -1,0 +1,119 @@
+// Lists of names, and the table that numbers them as a recording is parsed.
+import masks
+
+// Text is read and copied this many bytes at a time, so each buffer has that many to spare.
+pub const padding = 64
+
+// In `bytes`, each name is followed by a semicolon. `starts` has one more item than there are
+// names.
+pub type Names { pub readonly bytes: List<u8>, pub readonly starts: List<Size> }
+
+pub fn Names.new() -> Names { Names { bytes: List.filled(padding, 0), starts: [0] } }
+
+pub fn Names.count(self) -> Size { @starts.size - 1 }
+
+// This includes a byte for the end of each name.
+pub fn Names.total_bytes(self) -> Size { @bytes.size - padding }
+
+pub fn Names.name(self, number: Size) -> [u8] { @bytes[@starts[number]..@starts[number + 1] - 1] }
+
+pub fn Names.push(edit self, name: [u8]) {
+  @bytes.truncate(@total_bytes())
+  @bytes.extend(name)
+  @bytes.push(';')
+  @starts.push(@bytes.size)
+  @bytes.extend([u8(0); padding])
+}
+
+// The table is kept this sparse, so that a lookup seldom meets another name.
+const slots_per_name = 4
+
+// Numbers names in order of first use. A slot holds a name's number plus 1, or else 0.
+pub type Numbering { pub readonly names: Names, slots: List<u32>, keys: [u64; 8] }
+
+// The numbers don't depend on the seed, which only keeps a recording from choosing its collisions.
+pub fn Numbering.new(seed: u64) -> Numbering {
+  var keys = [u64(0); 8]
+  for k in 0..8 {
+    key = (seed +% u64(k + 1)) *% 0x9E37_79B9_7F4A_7C15
+    keys[k] = folded_product(key, key ^ 0xE703_7ED1_A0B4_28DB)
+  }
+
+  Numbering { names: Names.new(), slots: List.filled(1024, 0), keys }
+}
+
+// Returns the number of the name `text[..size]`.
+pub inline fn Numbering.number(edit self, text: [u8], size: Size) -> u32 {
+  require size + padding <= text.size
+
+  var slot = @first_slot(text, size)
+  loop {
+    entry = @slots[slot]
+    if entry == 0 { return @add(text[..size], slot) }
+    start = @names.starts[entry - 1]
+    if @names.starts[entry] - start == size + 1
+        and first_difference(@names.bytes[start..], text, size) >= size {
+      return entry - 1
+    }
+
+    slot = (slot + 1) & (@slots.size - 1)
+  }
+}
+
+// Returns where two padded texts first differ, or at least `limit` if that isn't before it.
+pub inline fn first_difference(a: [u8], b: [u8], limit: Size) -> Size {
+  var at: Size = 0
+  loop {
+    (left, right) = (a[at..at + padding], b[at..at + padding])
+    differences = masks.bitmask_x64(k => left[k] != right[k])
+    if differences != 0 { return at + differences.trailing_zeros() }
+    at += padding
+    if at >= limit { return at }
+  }
+}
+
+fn Numbering.add(edit self, name: [u8], slot: Size) -> u32 {
+  @names.push(name)
+  @slots[slot] = u32(@names.count())
+  if @names.count() * slots_per_name > @slots.size { @grow() }
+  u32(@names.count() - 1)
+}
+
+fn Numbering.grow(edit self) {
+  @slots = List.filled(2 * @slots.size, 0)
+  for number in 0..@names.count() {
+    var slot = @first_slot(@names.bytes[@names.starts[number]..], @names.name(number).size)
+    while @slots[slot] != 0 { slot = (slot + 1) & (@slots.size - 1) }
+    @slots[slot] = u32(number + 1)
+  }
+}
+
+inline fn Numbering.first_slot(self, text: [u8], size: Size) -> Size {
+  var hash = u64(size), at: Size = 0
+  while size - at > padding {
+    hash = @mix(hash, text[at..at + padding], padding)
+    at += padding
+  }
+
+  Size(@mix(hash, text[at..at + padding], size - at) & u64(@slots.size - 1))
+}
+
+const ones_then_zeros: List<u8> = List.filled(padding, u8(255)) + List.filled(padding, u8(0))
+
+// Hashes the first `size` bytes. Masking off the rest is quicker than branching on the size.
+inline fn Numbering.mix(self, before: u64, bytes: [u8], size: Size) -> u64 {
+  require bytes.size == padding, size <= padding
+
+  mask = ones_then_zeros[padding - size..2 * padding - size]
+  var hash = before *% 0x9E37_79B9_7F4A_7C15
+  for k in 0..4 {
+    hash ^= folded_product(
+      (bytes.load_le64(16 * k) & mask.load_le64(16 * k)) ^ @keys[2 * k],
+      (bytes.load_le64(16 * k + 8) & mask.load_le64(16 * k + 8)) ^ @keys[2 * k + 1],
+    )
+  }
+
+  hash
+}
+
+inline fn folded_product(a: u64, b: u64) -> u64 { (a *% b) ^ a.mul_high(b) }
