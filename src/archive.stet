@@ -16,12 +16,12 @@
 import crc { crc32c }
 import ./version1/batch { Batch }
 import ./version1/block
-import ./summary
+import ./summary { Summary, Time }
 
 pub const header_size = 76
 const magic = "SQZ1"
 
-pub data Header { number: Size, summary: summary.Summary, payload_size: Size, payload_crc: u32 }
+pub data Header { number: Size, summary: Summary, payload_size: Size, payload_crc: u32 }
 
 pub table Fault  | message: LogLine {
   not_an_archive | "this isn't an archive that this version can read"
@@ -54,7 +54,7 @@ pub fn unpack_block(header: Header, payload: [u8]) -> Batch fails Fault {
 
 pub fn Header.is_end(self) -> Bool { @summary.samples == 0 }
 
-fn with_header(number: Size, summary: summary.Summary, payload: [u8]) -> List<u8> {
+fn with_header(number: Size, summary: Summary, payload: [u8]) -> List<u8> {
   var bytes = copy magic.bytes
   bytes.put_le64(u64(number))
   bytes.put_le64(u64(summary.earliest))
@@ -82,13 +82,13 @@ pub fn read_header(bytes: [u8]) -> Header fails Fault {
 fn read_fields(bytes: [u8]) -> Header? {
   require bytes.size >= header_size
 
-  earliest = try summary.Time.of(bytes.load_le64(12))
-  latest = try summary.Time.of(bytes.load_le64(20))
+  earliest = try Time.of(bytes.load_le64(12))
+  latest = try Time.of(bytes.load_le64(20))
   if earliest > latest { return none }
 
   Header {
     number: try Size.of(bytes.load_le64(4)),
-    summary: summary.Summary {
+    summary: Summary {
       earliest,
       latest,
       samples: try Size.of(bytes.load_le64(28)),

@@ -1,6 +1,6 @@
 import ./version1/batches { batches_of, printed }
 import ./plain { PlainSample, text_of }
-import ./summary
+import ./summary { Summary }
 
 const text = "30\tb\tmain;read\n10\ta\tmain\n"
 
@@ -14,7 +14,7 @@ test "a header describes its block" {
   header = read_header(example())
   expect header.number == 7 and header.payload_size == example().size - header_size
   expect header.summary
-    is summary.Summary { earliest: 10, latest: 30, samples: 2, calls: 3, name_bytes: 14, .. }
+    is Summary { earliest: 10, latest: 30, samples: 2, calls: 3, name_bytes: 14, .. }
   expect unpacked(example()) == text
   expect read_header(end_block(8)).is_end() and not header.is_end()
 }

@@ -2,11 +2,11 @@
 import io
 import time { Timestamp }
 import ./scanning { Scanner }
-import ./summary
+import ./summary { Time }
 
 pub fn describe(take input: io.Reader) -> Text {
   var scanner = Scanner.new(input), blocks = 0, samples = i128(0)
-  var earliest: summary.Time = Int.max_value(), latest: summary.Time = 0
+  var earliest: Time = Int.max_value(), latest: Time = 0
   while scanner.next_block() is some(block) {
     summary = block.header.summary
     blocks += 1
@@ -25,6 +25,4 @@ pub fn describe(take input: io.Reader) -> Text {
   text
 }
 
-fn both_ways(nanos: summary.Time) -> Text {
-  "{nanos} ({Timestamp.from_nanos(nanos).format_fixed(9)})"
-}
+fn both_ways(nanos: Time) -> Text { "{nanos} ({Timestamp.from_nanos(nanos).format_fixed(9)})" }

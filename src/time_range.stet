@@ -1,22 +1,22 @@
 // Chooses the samples to unpack, and the blocks that can be skipped.
 import time as times
 import ./version1/batch { Batch }
-import ./summary
+import ./summary { Summary, Time }
 
 // It includes `from` but not `to`, so that ranges which meet have no sample in common.
-pub data TimeRange { from: summary.Time = 0, to: summary.Time? = none }
+pub data TimeRange { from: Time = 0, to: Time? = none }
 
-pub fn TimeRange.has(self, time: summary.Time) -> Bool {
+pub fn TimeRange.has(self, time: Time) -> Bool {
   claim result == (time >= @from and not (@to is some(to) and time >= to))
 
   @from <= time and @ends_after(time)
 }
 
-pub fn TimeRange.overlaps(self, summary: summary.Summary) -> Bool {
+pub fn TimeRange.overlaps(self, summary: Summary) -> Bool {
   @from <= summary.latest and @ends_after(summary.earliest)
 }
 
-fn TimeRange.ends_after(self, time: summary.Time) -> Bool {
+fn TimeRange.ends_after(self, time: Time) -> Bool {
   if @to is some(to) { time < to } else { true }
 }
 
@@ -27,13 +27,13 @@ pub proof fn skipping_loses_no_sample(range: TimeRange, batch: Batch) {
 }
 
 // Someone who unpacks a recording in two parts gets each sample exactly once.
-pub proof fn parts_share_no_sample(split: summary.Time, time: summary.Time) {
+pub proof fn parts_share_no_sample(split: Time, time: Time) {
   claim TimeRange { to: split }.has(time) != TimeRange { from: split }.has(time)
 }
 
 // An end of a range, as someone types it: a number, or a timestamp that stands for its nanoseconds
 // since 1970.
-pub data Bound { time: summary.Time }
+pub data Bound { time: Time }
 
 pub Bound is Shown, FromText {
   misfit = "must be a whole number, or a time from 1970 to 2262 such as 2027-01-08T05:00:00Z"
@@ -44,7 +44,7 @@ pub Bound is Shown, FromText {
     if text.parse_digits(10) is some(number) { return Bound { time: number } }
     timestamp = times.Timestamp.parse(text) catch _ { return none }
     (seconds, nanos) = timestamp.to_parts()
-    Bound { time: try summary.Time.of(i128(seconds) * 1_000_000_000 + nanos) }
+    Bound { time: try Time.of(i128(seconds) * 1_000_000_000 + nanos) }
   }
 }
 
@@ -61,7 +61,7 @@ test "a range has its start and not its end" {
 }
 
 test "a block just outside the range is skipped" {
-  summary = summary.Summary { ..Batch {}.summary(), earliest: 10, latest: 20 }
+  summary = Summary { ..Batch {}.summary(), earliest: 10, latest: 20 }
   expect TimeRange { from: 20 }.overlaps(summary) and not TimeRange { from: 21 }.overlaps(summary)
   expect TimeRange { to: 11 }.overlaps(summary) and not TimeRange { to: 10 }.overlaps(summary)
 }

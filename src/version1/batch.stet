@@ -1,13 +1,13 @@
 // A batch is a run of samples that needs nothing from outside itself. It's what one block holds.
 import xxh
 import ../stack { Move }
-import ../summary
+import ../summary { Summary, Thread, Time, mix }
 
 pub type Name = List<u8>
 
 // A sample leaves `returns` frames of its thread's previous stack, which is empty at first, and
 // then makes the batch's next `move_count` moves.
-pub data Sample { time: summary.Time, thread: summary.Thread, returns: Size, move_count: Size }
+pub data Sample { time: Time, thread: Thread, returns: Size, move_count: Size }
 
 pub data Batch {
   functions: List<Name> = [],
@@ -16,12 +16,12 @@ pub data Batch {
   moves: List<Move> = [],
 }
 
-pub fn Batch.summary(self) -> summary.Summary {
+pub fn Batch.summary(self) -> Summary {
   claim every sample in @samples { result.earliest <= sample.time <= result.latest }
   claim result.samples == @samples.size
 
   (earliest, latest) = time_span(@samples)
-  summary.Summary {
+  Summary {
     earliest,
     latest,
     samples: @samples.size,
@@ -31,7 +31,7 @@ pub fn Batch.summary(self) -> summary.Summary {
   }
 }
 
-fn time_span(samples: [Sample]) -> (summary.Time, summary.Time) {
+fn time_span(samples: [Sample]) -> (Time, Time) {
   claim every sample in samples { result.0 <= sample.time <= result.1 }
 
   first = samples.first() else return (0, 0)
@@ -50,12 +50,12 @@ fn Batch.digest(self) -> u64 {
   for name in @threads { digest = xxh.xxh64(name, digest) }
   for sample in @samples {
     for part in [Int(sample.time), Int(sample.thread), sample.returns, sample.move_count] {
-      digest = summary.mix(digest, u64(part))
+      digest = mix(digest, u64(part))
     }
   }
 
   for move in @moves {
-    digest = summary.mix(digest, match move {
+    digest = mix(digest, match move {
       :call(function) => u64(function)
       :repeat(cycle, count) => (u64(cycle) << 32) | u64(count)
     })

@@ -1,4 +1,4 @@
-import ../summary
+import ../summary { Summary }
 
 fn example() -> Batch {
   Batch {
@@ -15,7 +15,7 @@ fn example() -> Batch {
 
 test "a summary covers samples that are out of order" {
   expect example().summary()
-    is summary.Summary { earliest: 20, latest: 90, samples: 3, calls: 13, name_bytes: 19, .. }
+    is Summary { earliest: 20, latest: 90, samples: 3, calls: 13, name_bytes: 19, .. }
 }
 
 test "the digest depends on every part" {

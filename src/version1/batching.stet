@@ -2,7 +2,7 @@
 import ./batch { Batch, Name, Sample }
 import ./parsing { Piece }
 import ../stack { Function, Move, fold }
-import ../summary
+import ../summary { Thread, Time }
 
 pub type SampleLimit = Int where it >= 1
 
@@ -67,12 +67,7 @@ fn OpenBatch.start_piece(edit self, piece: Piece) {
 }
 
 // Keeps `stack`, and leaves the thread's previous one in its place for the caller to reuse.
-fn OpenBatch.add(
-  edit self,
-  time: summary.Time,
-  thread: summary.Thread,
-  edit stack: List<Function>,
-) {
+fn OpenBatch.add(edit self, time: Time, thread: Thread, edit stack: List<Function>) {
   if thread == @stacks.size { @stacks.push([]) }
   edit previous = @stacks[thread]
   kept = stack.common_prefix(previous).size

@@ -9,18 +9,18 @@ import ../range_coder { Coder, Corrupt, Decoder, Encoder }
 import ../stack { Function }
 import ./stack_model { StackModel }
 import ./time_model { Cadence, TimeModel }
-import ../summary
+import ../summary { Summary }
 
 // Which threads are running changes often, so their tables forget quickly.
 const thread_ceiling = 16
 
-pub fn encode(batch: Batch, summary: summary.Summary) -> List<u8> {
+pub fn encode(batch: Batch, summary: Summary) -> List<u8> {
   var encoder = Encoder.new()
   _ = code(edit encoder, batch, summary)
   encoder.finish()
 }
 
-pub fn decode(payload: [u8], summary: summary.Summary) -> Batch fails Corrupt {
+pub fn decode(payload: [u8], summary: Summary) -> Batch fails Corrupt {
   claim if succeeds { result.summary() == summary }
 
   var decoder = Decoder.new(payload)
@@ -35,7 +35,7 @@ pub fn decode(payload: [u8], summary: summary.Summary) -> Batch fails Corrupt {
 const unknown_sample = Sample { time: 0, thread: 0, returns: 0, move_count: 0 }
 
 // Encodes `batch`, or else ignores it and returns the one that it decodes.
-fn code<C: Coder>(edit coder: C, batch: Batch, summary: summary.Summary) -> Batch {
+fn code<C: Coder>(edit coder: C, batch: Batch, summary: Summary) -> Batch {
   var names = NameModel.new(summary.name_bytes), coded = Batch {}
   coded.functions = names.code(edit coder, batch.functions)
   coded.threads = names.code(edit coder, batch.threads)

@@ -1,6 +1,6 @@
 import ./batches { batches_of, printed }
 import ../plain { Drawn, PlainSample, samples_of, server_samples, text_of }
-import ../summary
+import ../summary { Summary }
 
 // Checks that the samples come back, and returns the size of their block.
 fn round_trip(samples: [PlainSample]) -> Size {
@@ -54,10 +54,10 @@ test "a block that differs from its summary is corrupt" {
   batch = example()
   right = batch.summary()
   wrong = each(
-    summary.Summary { ..right, digest: right.digest ^ 1 },
-    summary.Summary { ..right, calls: right.calls - 1 },
-    summary.Summary { ..right, samples: right.samples + 1 },
-    summary.Summary { ..right, latest: right.latest + 1 },
+    Summary { ..right, digest: right.digest ^ 1 },
+    Summary { ..right, calls: right.calls - 1 },
+    Summary { ..right, samples: right.samples + 1 },
+    Summary { ..right, latest: right.latest + 1 },
   )
 
   expect decode(encode(batch, right), wrong) fails Corrupt {}

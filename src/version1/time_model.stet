@@ -6,7 +6,7 @@
 import ./batch { Batch }
 import ../numbers { NumberModel }
 import ../range_coder { Coder, Odds, even_odds }
-import ../summary
+import ../summary { Summary, Thread, Time }
 
 // A batch's times are all a whole number of ticks after the earliest, so a coarse clock's trailing
 // zeros cost nothing. `period` is the usual number of ticks between one thread's samples.
@@ -18,7 +18,7 @@ const measured_gaps = 4096
 pub fn Cadence.of(batch: Batch) -> Cadence {
   var tick = 0
   var gaps = List<Int>()
-  var last_times = List<summary.Time?>.filled(batch.threads.size, none)
+  var last_times = List<Time?>.filled(batch.threads.size, none)
   stride = batch.samples.size / measured_gaps + 1
   for at, sample in batch.samples {
     offset = sample.time - batch.samples[0].time
@@ -46,7 +46,7 @@ pub fn Cadence.code<C: Coder>(self, edit coder: C) -> Cadence {
 // Apart from `earliest`, its times are in ticks, from 0 to `span`.
 pub type TimeModel {
   cadence: Cadence,
-  earliest: summary.Time,
+  earliest: Time,
   span: Int,
   previous: Int,
   due_by_thread: List<Int>,
@@ -54,7 +54,7 @@ pub type TimeModel {
   errors: [ErrorModel; 2],
 }
 
-pub fn TimeModel.new(cadence: Cadence, summary: summary.Summary, threads: Size) -> TimeModel {
+pub fn TimeModel.new(cadence: Cadence, summary: Summary, threads: Size) -> TimeModel {
   TimeModel {
     cadence,
     earliest: summary.earliest,
@@ -66,12 +66,7 @@ pub fn TimeModel.new(cadence: Cadence, summary: summary.Summary, threads: Size) 
   }
 }
 
-pub fn TimeModel.code<C: Coder>(
-  edit self,
-  edit coder: C,
-  thread: summary.Thread,
-  time: summary.Time,
-) -> summary.Time {
+pub fn TimeModel.code<C: Coder>(edit self, edit coder: C, thread: Thread, time: Time) -> Time {
   ticks = if C.is_encoder { (time - @earliest) / @cadence.tick } else { 0 }
   due = @due_by_thread[thread]
 

@@ -1,9 +1,9 @@
 import ./batch { Sample }
 import ../range_coder { Decoder, Encoder }
-import ../summary
+import ../summary { Time }
 
 // Three threads take turns.
-fn batch_at(times: [summary.Time]) -> Batch {
+fn batch_at(times: [Time]) -> Batch {
   samples = List.filled_by(times.size, i => Sample {
     time: times[i],
     thread: u32(i % 3),
@@ -15,7 +15,7 @@ fn batch_at(times: [summary.Time]) -> Batch {
 }
 
 // Checks that the times come back, and returns the size of their encoding.
-fn round_trip(times: [summary.Time]) -> Size {
+fn round_trip(times: [Time]) -> Size {
   batch = batch_at(times)
   var encoder = Encoder.new()
   var packer = TimeModel.new(Cadence.of(batch).code(edit encoder), batch.summary(), 3)
@@ -32,10 +32,10 @@ fn round_trip(times: [summary.Time]) -> Size {
   bytes.size
 }
 
-test "any times come back, in any order" (times: List<summary.Time>) { _ = round_trip(times) }
+test "any times come back, in any order" (times: List<Time>) { _ = round_trip(times) }
 
 test "a coarse clock's times come back" (start: u32, tick: u16, ticks: List<u8>) {
-  _ = round_trip(ticks.map(n => summary.Time(start + Int(tick) * n)))
+  _ = round_trip(ticks.map(n => Time(start + Int(tick) * n)))
 }
 
 test "ties and the most distant times come back" {
@@ -45,7 +45,7 @@ test "ties and the most distant times come back" {
 }
 
 test "a steady timer costs almost nothing" {
-  times = List.filled_by(3000, i => summary.Time(7 + i / 3 * 10_000_000 + i % 3 * 41_000))
+  times = List.filled_by(3000, i => Time(7 + i / 3 * 10_000_000 + i % 3 * 41_000))
   expect Cadence.of(batch_at(times)) == Cadence { tick: 1000, period: 10_000 }
   expect round_trip(times) < 60
 }
