@@ -29,6 +29,13 @@ pub trait Coder {
   // Codes the value that those parts from `start` up to `end` stand for.
   choose(edit self, start: u16, end: u16) fails Self.Failure
 
+  // Starts a choice among weights that add up to `total`, and returns the unit for `offer`.
+  unit(self, total: Total) -> u64
+
+  // Offers each of those weights in turn, where `start` is the sum of the ones before it, until
+  // this returns true.
+  offer(edit self, unit: u64, start: u32, weight: u16, is_chosen: Bool) -> Bool fails Self.Failure
+
   // States something that's true of whatever is encoded, and that only corrupt input can break.
   ensure(self, holds: Bool) fails Self.Failure
 }
@@ -41,7 +48,7 @@ pub const points = 1 << point_bits
 
 const min_range: u64 = 1 << 32
 const chance_bits = 16
-const certain = 1 << chance_bits
+pub const certain = 1 << chance_bits
 
 // Neither value of a bit is ever ruled out.
 type Chance = u16 where it > 0
@@ -52,10 +59,13 @@ const memory = 127
 const learning_rates: List<u16> = List.filled_by(memory + 1, seen => u16(certain / (seen + 2)))
 
 // How likely a bit is to be true.
-pub type Odds { chance: Chance, seen: u8 } where seen <= memory
+pub type Odds { pub readonly chance: Chance, seen: u8 } where seen <= memory
 
 pub const even_odds = Odds { chance: certain / 2, seen: 0 }
-pub const likely_odds = Odds { chance: certain * 9 / 10, seen: 2 }
+pub const likely_odds = guessed_odds(90)
+
+// Odds that start from a guess, which counts for as much as three bits that were seen.
+pub fn guessed_odds(percent: Int) -> Odds { Odds { chance: u16(certain * percent / 100), seen: 2 } }
 
 inline fn Odds.learn(edit self, bit: Bool) {
   claim never panics
@@ -113,6 +123,14 @@ pub Encoder is Coder {
   inline fn choose(edit self, start: u16, end: u16) {
     step = @range >> point_bits
     @narrow(step * start, step * (end - start))
+  }
+
+  inline fn unit(self, total: Total) -> u64 { @range / total }
+
+  inline fn offer(edit self, unit: u64, start: u32, weight: u16, is_chosen: Bool) -> Bool {
+    if not is_chosen or weight == 0 { return false }
+    @narrow(unit * start, unit * weight)
+    true
   }
 
   inline fn ensure(self, holds: Bool) {
@@ -199,6 +217,15 @@ pub Decoder is Coder {
   inline fn choose(edit self, start: u16, end: u16) fails Corrupt {
     step = @range >> point_bits
     @narrow(step * start, step * (end - start))
+  }
+
+  inline fn unit(self, total: Total) -> u64 { @range / total }
+
+  inline fn offer(edit self, unit: u64, start: u32, weight: u16, _is_chosen: Bool) -> Bool
+      fails Corrupt {
+    if @offset >= unit * (start + weight) { return false }
+    @narrow(unit * start, unit * weight)
+    true
   }
 
   inline fn ensure(self, holds: Bool) fails Corrupt {
