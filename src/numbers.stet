@@ -27,7 +27,7 @@ pub fn NumberModel.new() -> NumberModel {
   NumberModel { widths: [even_odds; widths], high_bits: [[even_odds; 1 << learned_bits]; widths] }
 }
 
-pub fn NumberModel.code<C: Coder>(edit self, edit coder: C, number: Int) -> Int {
+pub inline fn NumberModel.code<C: Coder>(edit self, edit coder: C, number: Int) -> Int {
   require number >= 0
 
   width = code_tree(edit coder, edit @widths, width_bits, u64(number).bit_width())

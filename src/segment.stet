@@ -1,0 +1,165 @@
+// A block's samples are coded a segment at a time. The models carry on from one segment to the
+// next, but each has its own digest, so it can be checked and printed before the next is decoded.
+import xxh { Xxh64 }
+import ./page { Page }
+import ./range_coder { Corrupt, Decoder, Encoder }
+import ./run { Run }
+import ./sample_model { Cadence, Coders, SampleModel }
+import ./stack_model { StackModel }
+import ./summary { Summary, Time, mix }
+
+pub const segment_samples = 4096
+
+// `text_bytes` is the size of its lines, which is only used to choose how many go on a page.
+pub data Segment {
+  summary: Summary,
+  text_bytes: Size,
+  cadence: Cadence,
+  samples: Coders<List<u8>>,
+  stacks: List<u8>,
+}
+
+pub type Models { pub readonly samples: SampleModel, pub readonly stacks: StackModel }
+
+// `origin` is the earliest time in the block's first segment.
+pub fn Models.new(origin: Time) -> Models {
+  Models { samples: SampleModel.new(origin), stacks: StackModel.new() }
+}
+
+// `calls` is how many frames the run enters.
+pub fn summarize(run: Run, calls: Size) -> Summary {
+  require not run.times.is_empty()
+
+  var tally = Tally {}
+  tally.add(run, run.moves, calls)
+  tally.summary()
+}
+
+pub fn Models.encode(
+  edit self,
+  run: Run,
+  summary: Summary,
+  cadence: Cadence,
+  text_bytes: Size,
+) -> Segment {
+  samples = encode_samples(edit @samples, cadence, run)
+  @stacks.set_thread_count(@samples.thread_count())
+  Segment {
+    summary,
+    text_bytes,
+    cadence,
+    samples,
+    stacks: encode_stacks(edit @stacks, run, summary.calls),
+  }
+}
+
+simd fn encode_samples(edit model: SampleModel, cadence: Cadence, run: Run) -> Coders<List<u8>> {
+  var coders = Coders { threads: Encoder.new(), shapes: Encoder.new(), digits: Encoder.new() }
+  var unused = Run {}
+  model.code(edit coders, cadence, run.times.size, run, edit unused)
+  Coders { threads, shapes, digits } = take coders
+  Coders { threads: threads.finish(), shapes: shapes.finish(), digits: digits.finish() }
+}
+
+simd fn encode_stacks(edit model: StackModel, run: Run, calls: Size) -> List<u8> {
+  var coder = Encoder.new(), unused = List<u8>()
+  _ = model.code(edit coder, run, calls, edit unused)
+  coder.finish()
+}
+
+// Returns the segment as pages that print about `page_bytes` each, or no pages if that's none.
+pub fn Models.decode(edit self, segment: Segment, page_bytes: Size?) -> List<Page> fails Corrupt {
+  expected = segment.summary
+  page_count = if page_bytes is some(size) { segment.text_bytes / size + 1 } else { 1 }
+  page_samples = expected.samples.ceil_div(page_count)
+  var sample_coders = Coders {
+    threads: Decoder.new(segment.samples.threads),
+    shapes: Decoder.new(segment.samples.shapes),
+    digits: Decoder.new(segment.samples.digits),
+  }
+
+  var stack_coder = Decoder.new(segment.stacks), tally = Tally {}
+  var pages = List<Page>(), run = Run {}, moves = List<u8>()
+  while tally.samples < expected.samples {
+    run.clear()
+    moves.clear()
+    count = min(page_samples, expected.samples - tally.samples)
+    decode_samples(edit @samples, edit sample_coders, segment.cadence, count, edit run)
+    @stacks.set_thread_count(@samples.thread_count())
+    page = if page_bytes is none { none } else { @stacks.open_page(run) }
+    calls =
+      decode_stacks(edit @stacks, edit stack_coder, run, expected.calls - tally.calls, edit moves)
+    tally.add(run, moves, calls)
+    if take page is some(opened) { pages.push(Page { ..opened, moves }) }
+  }
+
+  for coder in [sample_coders.threads, sample_coders.shapes, sample_coders.digits, stack_coder] {
+    coder.finish()
+  }
+
+  // The summary has a digest, so this also catches models that have drifted from the packer's.
+  if tally.summary() != expected { fail Corrupt {} }
+  pages
+}
+
+// These two work on copies of the decoders, which can stay in registers.
+simd fn decode_samples(
+  edit model: SampleModel,
+  edit coders: Coders<Decoder>,
+  cadence: Cadence,
+  count: Size,
+  edit run: Run,
+) {
+  var local = coders
+  model.code(edit local, cadence, count, Run {}, edit run)
+  coders = local
+}
+
+simd fn decode_stacks(
+  edit model: StackModel,
+  edit coder: Decoder,
+  run: Run,
+  max_calls: Size,
+  edit moves: List<u8>,
+) -> Size {
+  var local = coder
+  calls = model.code(edit local, run, max_calls, edit moves)
+  coder = local
+  calls
+}
+
+// Adds up runs into a summary, which doesn't depend on where they were cut.
+type Tally {
+  earliest: Time = Int.max_value(),
+  latest: Time = 0,
+  samples: Size = 0,
+  calls: Size = 0,
+  times_digest: u64 = 0,
+  threads_digest: u64 = 0,
+  moves_digest: Xxh64 = Xxh64.new(),
+}
+
+fn Tally.add(edit self, run: Run, moves: [u8], calls: Size) {
+  for sample, time in run.times {
+    @earliest = min(@earliest, time)
+    @latest = max(@latest, time)
+    @times_digest = mix(@times_digest, u64(time))
+    @threads_digest =
+      mix(@threads_digest, (u64(run.threads[sample]) << 8) | u64(run.returns[sample]))
+  }
+
+  @samples += run.times.size
+  @calls += calls
+  @moves_digest.add(moves)
+}
+
+fn Tally.summary(self) -> Summary {
+  Summary {
+    earliest: @earliest,
+    latest: @latest,
+    samples: @samples,
+    calls: @calls,
+    name_bytes: 0,
+    digest: mix(mix(@times_digest, @threads_digest), @moves_digest.digest()),
+  }
+}

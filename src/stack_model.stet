@@ -1,0 +1,83 @@
+// Codes each stack as moves from what it keeps of the same thread's previous stack.
+import ./call_graph { CallGraph, EdgeId, root }
+import ./numbers { NumberModel }
+import ./page { Opening, Page }
+import ./range_coder { Coder, Corrupt }
+import ./run { Run, many_returns, put_kept, put_move, read_kept, read_move }
+
+// `position` is where the thread's opening was, in the last page that had one.
+data ThreadStack { edges: List<EdgeId> = [], position: u16 = 0 }
+
+pub type StackModel {
+  pub readonly graph: CallGraph = CallGraph.new(),
+  threads: List<ThreadStack> = [],
+  kept_frames: NumberModel = NumberModel.new(),
+}
+
+pub fn StackModel.new() -> StackModel { StackModel {} }
+
+pub fn StackModel.set_thread_count(edit self, count: Size) {
+  @threads.grow_to(count, ThreadStack {})
+}
+
+// Codes the moves of a run whose threads and returns both sides know. A decoder adds them to
+// `decoded`. Returns how many frames they enter, which can't be more than `max_calls`.
+pub inline fn StackModel.code<C: Coder>(
+  edit self,
+  edit coder: C,
+  run: Run,
+  max_calls: Size,
+  edit decoded: List<u8>,
+) -> Size {
+  var at: Size = 0, calls_left = Int(max_calls)
+  for sample, thread in run.threads {
+    edit stack = @threads[thread].edges
+    returns = run.returns[sample]
+    coder.ensure(returns <= stack.size)
+    var kept = stack.size - returns
+    if returns == many_returns {
+      // What's kept varies less than what's left, when a thread comes out of a deep recursion.
+      given = if C.is_encoder { read_kept(run.moves, edit at, stack.size, returns) } else { 0 }
+      kept = @kept_frames.code(edit coder, given)
+      coder.ensure(kept <= stack.size - returns)
+      if not C.is_encoder { _ = put_kept(edit decoded, stack.size, kept) }
+    }
+
+    left = stack.get(kept) else root
+    stack.truncate(kept)
+    @graph.code(
+      edit coder,
+      edit stack,
+      left,
+      () => read_move(run.moves, edit at),
+      move => {
+        if not C.is_encoder { put_move(edit decoded, move) }
+        calls_left -= move.depth()
+        calls_left >= 0
+      },
+    )
+
+    if not C.is_encoder { put_move(edit decoded, none) }
+  }
+
+  max_calls - calls_left
+}
+
+// Returns the page for a run whose moves are about to be decoded, without those moves.
+pub fn StackModel.open_page(edit self, run: Run) -> Page fails Corrupt {
+  var page = Page { times: run.times, returns: run.returns }
+  page.positions.reserve_exact(run.threads.size)
+  for sample, thread in run.threads {
+    edit stack = @threads[thread]
+    if page.openings.get(stack.position)?.thread != thread {
+      depth = Size.of(stack.edges.size - run.returns[sample]) else fail Corrupt {}
+      stack.position = u16(page.openings.size)
+      page.openings.push(Opening { thread, depth })
+      for edge in stack.edges[..depth] { page.frames.push(@graph.function(edge)) }
+    }
+
+    page.positions.push(stack.position)
+  }
+
+  page
+}
