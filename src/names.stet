@@ -17,6 +17,12 @@ pub fn Names.total_bytes(self) -> Size { @bytes.size - padding }
 
 pub fn Names.name(self, number: Size) -> [u8] { @bytes[@starts[number]..@starts[number + 1] - 1] }
 
+// Makes room for this many more names, whose sizes add up to `bytes`.
+pub fn Names.reserve(edit self, count: Size, bytes: Size) {
+  @starts.reserve_exact(count)
+  @bytes.reserve_exact(count + bytes)
+}
+
 pub fn Names.push(edit self, name: [u8]) {
   @bytes.truncate(@total_bytes())
   @bytes.extend(name)

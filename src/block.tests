@@ -1,0 +1,69 @@
+import ./names { padding }
+import ./packer { PackedBlock, Packer }
+import ./plain { server_samples, text_of }
+
+fn packed(text: Text) -> PackedBlock {
+  var packer = Packer.new(1_000_000, 0)
+  packer.add(text + " ".repeat(padding), text.size)
+  packer.end_block()
+  [block] = packer.take_blocks() else panic("one block")
+  block
+}
+
+// Checks all that unpack would, and returns the times on the pages.
+fn decoded_times(bytes: [u8], summary: Summary, range: TimeRange = TimeRange {}) -> List<Time> {
+  payload = Payload.read(bytes, summary)
+  _ = payload.functions.unpack()
+  _ = payload.threads.unpack()
+  var source = PageSource.new(payload, range), times = List<Time>()
+  while not source.has_ended() {
+    for page in source.next_pages(2000) { times.extend(page.times) }
+  }
+
+  times
+}
+
+test "a server's samples take under three bytes each" {
+  expect packed(text_of(server_samples(3000))).payload.size < 3 * 3000
+}
+
+test "only the segments in a range are put on pages, though the clock gets finer in each" {
+  times =
+    List.filled_by(2 * segment_samples + 9, i => Time(100 * i + [0, 10, 1][i / segment_samples]))
+  block = packed(times.map(time => "{time}\t{time % 7}\n").join(""))
+  expect decoded_times(block.payload, block.summary) == times
+  range = TimeRange { from: 500_000, to: 500_001 }
+  expect decoded_times(block.payload, block.summary, range) == times.chunk(1, segment_samples)
+}
+
+fn example() -> PackedBlock {
+  deep = "1800000000000000000\tworker 1\tmain{";eval;apply".repeat(40)}\n"
+  packed(deep + text_of(server_samples(20)))
+}
+
+// An archive's checksums would stop these first, unless someone forged them.
+test "a changed byte is found without a checksum" (position: u16, flip: u8) {
+  var block = example()
+  block.payload[position % block.payload.size] ^= flip % 255 + 1
+  expect decoded_times(block.payload, block.summary) fails Corrupt {}
+}
+
+test "a stream that turns to noise at any point is corrupt" {
+  block = example()
+  which = each(0..6)
+  for size in 0..60 {
+    var payload = Payload.read(block.payload, block.summary)
+    edit stream = match which {
+      0 => payload.functions.stream
+      1 => payload.threads.stream
+      2 => payload.segments[0].samples.threads
+      3 => payload.segments[0].samples.shapes
+      4 => payload.segments[0].samples.digits
+      else => payload.segments[0].stacks
+    }
+
+    stream.truncate(size)
+    stream.extend(List.filled_by(300, i => u8.wrap((i + size) * (i + 77))))
+    expect decoded_times(payload.bytes(), block.summary) fails Corrupt {}
+  }
+}
