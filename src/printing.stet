@@ -1,0 +1,157 @@
+// Writes a page's samples as the lines that they were parsed from. Each line starts as a copy of
+// its thread's previous one, so only the frames that differ are spelled out.
+import ./names { Names, padding }
+import ./page { Page }
+import ./run { read_kept, read_move }
+import ./summary { Time }
+import ./time_range { TimeRange }
+
+pub data BlockNames { functions: Names, threads: Names }
+
+// A buffer for one page's text, which is `bytes[..size]`. `lines` has an item for each opening.
+pub type Sheet { bytes: List<u8> = [], size: Size = 0, lines: List<Line> = [] }
+
+// A thread's latest line, whose name is at `start`. With k frames, it takes `sizes[k]` bytes from
+// there, including a separator at the end.
+data Line { start: Size = 0, sizes: List<Size> = [] }
+
+pub fn Sheet.new() -> Sheet { Sheet {} }
+
+pub fn Sheet.text(self) -> [u8] { @bytes[..@size] }
+
+// Replaces the text with the page's lines that are in the range.
+pub fn Sheet.print(edit self, page: Page, names: BlockNames, range: TimeRange) {
+  @lines.grow_to(page.openings.size, Line {})
+  @size = print_all(edit @bytes, edit @lines, page, names)
+  if not page.times.all(time => range.has(time)) { @keep_range(page.times, range) }
+}
+
+fn Sheet.keep_range(edit self, times: [Time], range: TimeRange) {
+  var from: Size = 0, to: Size = 0
+  for time in times {
+    size = @bytes[from..].find_or_end('\n') + 1
+    if range.has(time) {
+      @bytes.copy_items(from, to, size)
+      to += size
+    }
+
+    from += size
+  }
+
+  @size = to
+}
+
+simd fn print_all(edit out: List<u8>, edit lines: [Line], page: Page, names: BlockNames) -> Size {
+  var at: Size = 0, move_at: Size = 0, frame_at: Size = 0, opened: Size = 0, clock = Clockface {}
+  for sample, position in page.positions {
+    edit line = lines[position]
+    returns = page.returns[sample]
+    start = clock.put(edit out, at, page.times[sample])
+    if position == opened {
+      opening = page.openings[opened]
+      line.sizes.clear()
+      at = put_name(edit out, start, names.threads, opening.thread)
+      line.sizes.push(at - start)
+      kept = read_kept(page.moves, edit move_at, opening.depth + returns, returns)
+      for function in page.frames[frame_at..frame_at + kept] {
+        at = put_name(edit out, at, names.functions, function)
+        line.sizes.push(at - start)
+      }
+
+      frame_at += opening.depth
+      opened += 1
+    } else {
+      kept = read_kept(page.moves, edit move_at, line.sizes.size - 1, returns)
+      at = put_copy(edit out, start, line.start, line.sizes[kept])
+      line.sizes.truncate(kept + 1)
+      out[at - 1] = ';'
+    }
+
+    while read_move(page.moves, edit move_at) is some(move) {
+      match move {
+        :call(function) => {
+          at = put_name(edit out, at, names.functions, function)
+          line.sizes.push(at - start)
+        }
+        :repeat(cycle, count) => for _ in 0..Int(count) {
+          frame = line.sizes.size - cycle
+          from = line.sizes[frame - 1]
+          at = put_copy(edit out, at, start + from, line.sizes[frame] - from)
+          line.sizes.push(at - start)
+        }
+      }
+    }
+
+    out[start + line.sizes[0] - 1] = '\t'
+    out[at - 1] = '\n'
+    line.start = start
+  }
+
+  at
+}
+
+// Each of the functions below writes at `at`, and returns where it ended. It may spoil the padding
+// after that.
+inline fn put_name(edit out: List<u8>, at: Size, names: Names, number: u32) -> Size {
+  from = names.starts[number]
+  size = names.starts[Int(number) + 1] - from
+  make_room(edit out, at + size)
+  out[at..at + padding].copy_from(names.bytes[from..from + padding])
+  if size > padding { out[at..at + size].copy_from(names.bytes[from..from + size]) }
+  at + size
+}
+
+inline fn put_copy(edit out: List<u8>, at: Size, from: Size, size: Size) -> Size {
+  make_room(edit out, at + size)
+  out.copy_items(from, at, size)
+  at + size
+}
+
+inline fn make_room(edit out: List<u8>, size: Size) {
+  if size + padding > out.size { out.grow_to(size + size / 16 + 4096, 0) }
+}
+
+// Remembers how to spell all but the last eight digits of a time, since those seldom change.
+type Clockface { high: u64 = 0, digits: [u8; 16] = [0; 16], size: Size = 0 }
+
+const hundred_million: u64 = 100_000_000
+
+// Writes a time and a tab.
+inline fn Clockface.put(edit self, edit out: List<u8>, at: Size, time: Time) -> Size {
+  high = u64(time) / hundred_million
+  if high != @high { @set(high) }
+  make_room(edit out, at)
+  edit text = out[at..at + 32]
+  text[..16].copy_from(@digits)
+  size = put_digits(edit text, @size, u64(time) % hundred_million)
+  text[size] = '\t'
+  at + size + 1
+}
+
+inline fn Clockface.set(edit self, high: u64) {
+  @high = high
+  @size = if high < hundred_million {
+    0
+  } else {
+    put_digits(edit @digits, 0, high / hundred_million)
+  }
+
+  if high > 0 {
+    @size = put_digits(edit @digits, @size, high % hundred_million)
+  }
+}
+
+// Writes eight digits, but no leading zeros at the start of the text. It splits the number in two,
+// and then each part in two, twice, with the parts side by side in one word.
+inline fn put_digits(edit text: [u8], at: Size, number: u64) -> Size {
+  require number < hundred_million
+
+  fours = (number / 10_000) | ((number % 10_000) << 32)
+  hundreds = ((fours * 10_486) >> 20) & 0x7F_0000_007F
+  twos = hundreds | ((fours - 100 * hundreds) << 16)
+  tens = ((twos * 103) >> 10) & 0x000F_000F_000F_000F
+  digits = tens | ((twos - 10 * tens) << 8)
+  skipped = if at == 0 { min(digits.trailing_zeros() / 8, 7) } else { 0 }
+  text.store_le64(at, (digits | 0x3030_3030_3030_3030) >> (8 * skipped))
+  at + 8 - skipped
+}

@@ -1,0 +1,62 @@
+import ./block { PageSource, Payload }
+import ./packer { Packer }
+import ./plain { AnyTime, Drawn, PlainSample, samples_of, server_samples, text_of }
+
+// Packs the text, and prints all of its pages on one sheet in turn.
+fn printed(text: Text, page_bytes: Size, range: TimeRange = TimeRange {}) -> Text {
+  var packer = Packer.new(1000, 0), sheet = Sheet {}, all = List<u8>()
+  packer.add(text + " ".repeat(padding), text.size)
+  packer.end_block()
+  for block in packer.take_blocks() {
+    payload = Payload.read(block.payload, block.summary)
+    names = BlockNames { functions: payload.functions.unpack(), threads: payload.threads.unpack() }
+    var source = PageSource.new(payload, range)
+    while not source.has_ended() {
+      for page in source.next_pages(page_bytes) {
+        sheet.print(page, names, range)
+        all.extend(sheet.text())
+      }
+    }
+  }
+
+  all.into_text_lossy()
+}
+
+test "any samples come back, on pages of any size" (drawn: List<Drawn>, size: u8) {
+  text = text_of(samples_of(drawn))
+  expect printed(text, 1 + Int(size) * 10) == text
+}
+
+test "only the range is printed" (drawn: List<Drawn>, from: AnyTime, to: AnyTime) {
+  samples = samples_of(drawn)
+  expect printed(text_of(samples), 1000, TimeRange { from, to })
+    == text_of(samples.filter(sample => from <= sample.time < to))
+}
+
+test "a server's samples come back, over several blocks and pages" {
+  text = text_of(server_samples(1500))
+  expect printed(text, 20_000) == text
+}
+
+test "times and names of every length come back" {
+  text = text_of(List.filled_by(140, i => PlainSample {
+    time: 10.pow(i / 2 % 19) - i % 2,
+    thread: ";".repeat(i % 70),
+    frames: List.filled(i % 12, "f".repeat(i)),
+  }))
+
+  expect printed(text, each(1, 1 << 20)) == text
+}
+
+test "a function with far more callees than a table holds" {
+  text = List.filled_by(1500, i => "{i}\tt{i * i % 101}\troute;page{i * i % 499};render\n").join("")
+  expect printed(text, 5000) == text
+}
+
+test "every group of four digits is spelled right" {
+  var text = [u8(0); 9]
+  for n in 0..10_000 {
+    number = u64(n * 10_000 + 9999 - n)
+    expect put_digits(edit text, 1, number) == 9 and text[1..] == number.zero_pad(8).bytes
+  }
+}
