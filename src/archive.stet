@@ -2,26 +2,38 @@
 // to end read as one. Each block is a header and then its payload. Numbers are little-endian.
 //
 //   offset  bytes
-//   0       4      "SQZ1", which has to change whenever the models do
+//   0       4      "SQZ2", which has to change whenever the models do
 //   4       8      the block's number within its archive, from 0
 //   12      8      the earliest time
 //   20      8      the latest time
 //   28      8      how many samples
 //   36      8      how many frames they enter
 //   44      8      the bytes in its names
-//   52      8      the digest of its batch
+//   52      8      the digest of its samples
 //   60      8      the payload's size
 //   68      4      the payload's CRC-32C
 //   72      4      the CRC-32C of the header up to here
 import crc { crc32c }
 import ./version1/batch { Batch }
-import ./version1/block
+import ./block { Payload }
+import ./version1/block as version1
 import ./summary { Summary, Time }
 
 pub const header_size = 76
-const magic = "SQZ1"
 
-pub data Header { number: Size, summary: Summary, payload_size: Size, payload_crc: u32 }
+// The first is still read, but only tests write it.
+pub table Version | magic: Str {
+  first           | "SQZ1"
+  second          | "SQZ2"
+}
+
+pub data Header {
+  version: Version,
+  number: Size,
+  summary: Summary,
+  payload_size: Size,
+  payload_crc: u32,
+}
 
 pub table Fault  | message: LogLine {
   not_an_archive | "this isn't an archive that this version can read"
@@ -31,31 +43,35 @@ pub table Fault  | message: LogLine {
   out_of_order   | "a block is missing or out of order"
 }
 
-// Returns a whole block.
-pub fn pack_block(number: Size, take batch: Batch) -> List<u8> {
-  require not batch.samples.is_empty()
-
-  batch.sort_names()
-  summary = batch.summary()
-  with_header(number, summary, block.encode(batch, summary))
+// Returns the empty block that shows that an archive is complete.
+pub fn end_block(number: Size) -> List<u8> {
+  nothing = Summary { earliest: 0, latest: 0, samples: 0, calls: 0, name_bytes: 0, digest: 0 }
+  with_header(:second, number, nothing, [])
 }
 
-// Returns the empty block that shows that an archive is complete.
-pub fn end_block(number: Size) -> List<u8> { with_header(number, Batch {}.summary(), []) }
+pub fn open_payload(header: Header, payload: [u8]) -> Payload fails Fault {
+  tested claim if succeeds {
+    crc32c(0, payload) == header.payload_crc and result.summary() == header.summary
+  }
 
-pub fn unpack_block(header: Header, payload: [u8]) -> Batch fails Fault {
+  if crc32c(0, payload) != header.payload_crc { fail :bad_payload }
+  Payload.read(payload, header.summary) catch _ { fail :bad_payload }
+}
+
+pub fn unpack_version1(header: Header, payload: [u8]) -> Batch fails Fault {
   claim if succeeds {
     crc32c(0, payload) == header.payload_crc and result.summary() == header.summary
   }
 
   if crc32c(0, payload) != header.payload_crc { fail :bad_payload }
-  block.decode(payload, header.summary) catch _ { fail :bad_payload }
+  version1.decode(payload, header.summary) catch _ { fail :bad_payload }
 }
 
 pub fn Header.is_end(self) -> Bool { @summary.samples == 0 }
 
-fn with_header(number: Size, summary: Summary, payload: [u8]) -> List<u8> {
-  var bytes = copy magic.bytes
+// Returns a whole block.
+pub fn with_header(version: Version, number: Size, summary: Summary, payload: [u8]) -> List<u8> {
+  var bytes = copy version.magic.bytes
   bytes.put_le64(u64(number))
   bytes.put_le64(u64(summary.earliest))
   bytes.put_le64(u64(summary.latest))
@@ -73,13 +89,14 @@ fn with_header(number: Size, summary: Summary, payload: [u8]) -> List<u8> {
 pub fn read_header(bytes: [u8]) -> Header fails Fault {
   claim never panics
 
-  if not magic.bytes.starts_with(bytes.first_items(magic.size)) { fail :not_an_archive }
+  version = Version.all.first_where(known => known.magic.bytes.starts_with(bytes.first_items(4)))
+    else fail :not_an_archive
   if bytes.size < header_size { fail :cut_short }
   if crc32c(0, bytes[..72]) != bytes.load_le32(72) { fail :bad_header }
-  read_fields(bytes) else fail :bad_header
+  read_fields(version, bytes) else fail :bad_header
 }
 
-fn read_fields(bytes: [u8]) -> Header? {
+fn read_fields(version: Version, bytes: [u8]) -> Header? {
   require bytes.size >= header_size
 
   earliest = try Time.of(bytes.load_le64(12))
@@ -87,6 +104,7 @@ fn read_fields(bytes: [u8]) -> Header? {
   if earliest > latest { return none }
 
   Header {
+    version,
     number: try Size.of(bytes.load_le64(4)),
     summary: Summary {
       earliest,

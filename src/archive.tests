@@ -1,26 +1,43 @@
+import ./payloads { blocks_of, text_in }
 import ./version1/batches { batches_of, printed }
 import ./plain { PlainSample, text_of }
 import ./summary { Summary }
 
 const text = "30\tb\tmain;read\n10\ta\tmain\n"
 
-fn example() -> List<u8> { pack_block(7, batches_of([text])[0]) }
+fn example(version: Version) -> List<u8> {
+  if version is :first {
+    batch = batches_of([text])[0]
+    return with_header(version, 7, batch.summary(), version1.encode(batch, batch.summary()))
+  }
+
+  packed = blocks_of([text])[0]
+  with_header(version, 7, packed.summary, packed.payload)
+}
 
 fn unpacked(bytes: [u8]) -> Text {
-  printed([unpack_block(read_header(bytes), bytes[header_size..])])
+  header = read_header(bytes)
+  match header.version {
+    :first => printed([unpack_version1(header, bytes[header_size..])])
+    :second => {
+      payload = open_payload(header, bytes[header_size..])
+      text_in(payload) catch _ { fail Fault.bad_payload }
+    }
+  }
 }
 
 test "a header describes its block" {
-  header = read_header(example())
-  expect header.number == 7 and header.payload_size == example().size - header_size
+  bytes = example(each(Version.all))
+  header = read_header(bytes)
+  expect header.number == 7 and header.payload_size == bytes.size - header_size
   expect header.summary
     is Summary { earliest: 10, latest: 30, samples: 2, calls: 3, name_bytes: 14, .. }
-  expect unpacked(example()) == text
+  expect unpacked(bytes) == text
   expect read_header(end_block(8)).is_end() and not header.is_end()
 }
 
 test "every byte is covered by a check" {
-  whole = example()
+  whole = example(each(Version.all))
   for at in 0..whole.size {
     var bytes = copy whole
     bytes[at] ^= u8(1) << (at % 8)
@@ -37,13 +54,13 @@ test "every byte is covered by a check" {
 }
 
 test "an impossible header is refused, even with the right checksum" {
-  var bytes = example()
+  var bytes = example(each(Version.all))
   bytes[each(11, 13, 19, 27, 35, 43, 51, 67)] = 255
   bytes.store_le32(72, crc32c(0, bytes[..72]))
   expect read_header(bytes) fails :bad_header
 }
 
-const version1: [u8] = embed "../test/golden/version1.sqz"
+const golden1: [u8] = embed "../test/golden/version1.sqz"
 
 // Every constant in the models is part of the format, and a round trip can't see one change. If
 // this fails, archives that people have kept no longer unpack, so don't just replace the file.
@@ -57,11 +74,12 @@ test "an archive from version 1 still unpacks" {
     PlainSample { time: i * 1000 + i * i % 7 * 10, thread: "t{i % 3}", frames }
   })
 
-  expect unpacked(version1[..version1.size - header_size]) == text_of(samples)
+  expect unpacked(golden1[..golden1.size - header_size]) == text_of(samples)
 }
 
 test "a payload that no encoder wrote is refused, even with the right checksum" {
   payload = List.filled(40, each(u8(0), u8(255)))
-  header = Header { ..read_header(example()), payload_crc: crc32c(0, payload) }
-  expect unpack_block(header, payload) fails :bad_payload
+  header = Header { ..read_header(example(:first)), payload_crc: crc32c(0, payload) }
+  expect unpack_version1(header, payload) fails :bad_payload
+  expect open_payload(header, payload) fails :bad_payload
 }

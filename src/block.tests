@@ -1,14 +1,8 @@
-import ./names { padding }
+import ./payloads { blocks_of }
 import ./packer { PackedBlock, Packer }
 import ./plain { server_samples, text_of }
 
-fn packed(text: Text) -> PackedBlock {
-  var packer = Packer.new(1_000_000, 0)
-  packer.add(text + " ".repeat(padding), text.size)
-  packer.end_block()
-  [block] = packer.take_blocks() else panic("one block")
-  block
-}
+fn packed(text: Text) -> PackedBlock { blocks_of([text])[0] }
 
 // Checks all that unpack would, and returns the times on the pages.
 fn decoded_times(bytes: [u8], summary: Summary, range: TimeRange = TimeRange {}) -> List<Time> {

@@ -70,7 +70,7 @@ fn run_unpack(options: UnpackOptions) {
   output = options.out?.path()
   refuse_same_file(input, output)
   range = TimeRange { from: options.from?.time else 0, to: options.to?.time }
-  io.save_or_print(output, add => unpack.unpack(io.reader_or_stdin(input), range, add))
+  unpack.unpack(input, range, output)
 }
 
 fn refuse_same_file(input: Path?, output: Path?) {

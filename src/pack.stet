@@ -3,6 +3,8 @@ import cores
 import io
 import parallel
 import ./archive
+import ./version1/batch { Batch }
+import ./version1/block
 import ./version1/batching { Batcher, SampleLimit }
 import ./parsing as lines { BadLine }
 import ./version1/parsing { Piece }
@@ -24,10 +26,7 @@ pub fn pack(take input: io.Reader, sizes: Sizes, add: fn([u8]) fails io.Error) {
     if source.has_ended { progress.batcher.end_batch() }
     if source.has_ended or progress.batcher.finished_count() >= cores.count() {
       batches = progress.batcher.take_finished()
-      for bytes in parallel.filled_by(
-        batches.size,
-        i => archive.pack_block(blocks + i, batches[i]),
-      ) {
+      for bytes in parallel.filled_by(batches.size, i => pack_block(blocks + i, batches[i])) {
         add(bytes)
       }
 
@@ -79,4 +78,10 @@ fn Progress.add(edit self, take parsed: Parsed) {
       @lines += piece.lines.size
     }
   }
+}
+
+fn pack_block(number: Size, take batch: Batch) -> List<u8> {
+  batch.sort_names()
+  summary = batch.summary()
+  archive.with_header(:first, number, summary, block.encode(batch, summary))
 }

@@ -1,12 +1,5 @@
-import ./names { padding }
+import ./payloads { blocks_of }
 import ./plain { Drawn, samples_of, text_of }
-
-fn blocks_of(pieces: [Text], max_samples: SampleLimit, seed: u64 = 0) -> List<PackedBlock> {
-  var packer = Packer.new(max_samples, seed)
-  for piece in pieces { packer.add(piece + " ".repeat(padding), piece.size) }
-  packer.end_block()
-  packer.take_blocks()
-}
 
 test "blocks don't depend on the seed, or on where the pieces were cut" (
   drawn: List<Drawn>,

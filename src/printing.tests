@@ -1,25 +1,11 @@
 import ./block { PageSource, Payload }
-import ./packer { Packer }
+import ./payloads { blocks_of, text_in }
 import ./plain { AnyTime, Drawn, PlainSample, samples_of, server_samples, text_of }
 
-// Packs the text, and prints all of its pages on one sheet in turn.
 fn printed(text: Text, page_bytes: Size, range: TimeRange = TimeRange {}) -> Text {
-  var packer = Packer.new(1000, 0), sheet = Sheet {}, all = List<u8>()
-  packer.add(text + " ".repeat(padding), text.size)
-  packer.end_block()
-  for block in packer.take_blocks() {
-    payload = Payload.read(block.payload, block.summary)
-    names = BlockNames { functions: payload.functions.unpack(), threads: payload.threads.unpack() }
-    var source = PageSource.new(payload, range)
-    while not source.has_ended() {
-      for page in source.next_pages(page_bytes) {
-        sheet.print(page, names, range)
-        all.extend(sheet.text())
-      }
-    }
-  }
-
-  all.into_text_lossy()
+  blocks_of([text], 1000)
+    .map(block => text_in(Payload.read(block.payload, block.summary), page_bytes, range))
+    .join("")
 }
 
 test "any samples come back, on pages of any size" (drawn: List<Drawn>, size: u8) {

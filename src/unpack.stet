@@ -1,49 +1,121 @@
-// Unpacks the samples in a time range, with a block on each core.
+// Unpacks the samples in a time range, on all cores.
 import cores
 import io
-import parallel
-import ./archive { unpack_block }
-import ./version1/batch { Batch }
-import ./version1/printing { print }
+import ./archive { open_payload, unpack_version1 }
+import ./block { PageSource }
+import ./printing { BlockNames }
 import ./scanning { Block, Damage, Scanner }
+import ./schedule { Job, Jobs, Output, Part, Schedule, changed, lead }
 import ./time_range { TimeRange }
+import ./version1/printing as version1
 
-// Passes the text to `add`. If it meets damage, it first passes on all that came before that.
-pub fn unpack(take input: io.Reader, range: TimeRange, add: fn([u8]) fails io.Error) {
-  var scanner = Scanner.new(input)
-  loop {
-    var blocks = List<LoadedBlock>(), damage: Damage? = none
-    load_blocks(edit scanner, range, edit blocks) catch Damage(found) { damage = found }
-    for decoded in parallel.map(blocks, decode) {
-      match decoded {
-        :batch(batch) => print(batch, range, add)
-        :damaged(found) => fail found
+// A page's text should fit in a core's cache, and still have several lines from each thread.
+const page_bytes = 1 << 19
+
+// Saves or prints the text. If it meets damage, it first prints all that came before that.
+pub fn unpack(input: Path?, range: TimeRange, output: Path?) {
+  count = cores.count()
+  with Jobs = Schedule.new(count) {
+    cores.each(count, core => {
+      if core == lead {
+        io.save_or_print(output, add => run_lead(io.reader_or_stdin(input), range, add))
+      } else {
+        run_helper(core, range)
       }
-    }
-
-    if damage is some(found) { fail found }
-    if blocks.is_empty() { return }
+    })
   }
 }
 
-data LoadedBlock { block: Block, payload: List<u8> }
+fn run_lead(take input: io.Reader, range: TimeRange, add: fn([u8]) fails io.Error) {
+  var scanner = Scanner.new(input), damage: Damage? = none
+  loop {
+    :ok(step) = changed.wait_for_item(() => Jobs.next_step()) else panic("nothing cancels the lead")
+    match take step {
+      :add_block => add_block(edit scanner, range) catch Damage(found) {
+        damage = found
+        Jobs.end_blocks()
+      }
+      :write(output) => write(output, range, add)
+      :work(job) => work(lead, job, range)
+      :stop => break
+    }
+  }
 
-// Loads the next blocks that overlap the range, up to one for each core.
-fn load_blocks(edit scanner: Scanner, range: TimeRange, edit blocks: List<LoadedBlock>) {
-  wanted = cores.count()
-  while blocks.size < wanted and scanner.next_block() is some(block) {
+  if damage is some(found) { fail found }
+}
+
+type HelperStep = work(Job) | stop
+
+// A helper is canceled if the lead fails.
+fn run_helper(core: Size, range: TimeRange) {
+  while changed.wait_for_item(() => next_step(core)) is :ok(:work(job)) { work(core, job, range) }
+}
+
+fn next_step(core: Size) -> HelperStep? {
+  if Jobs.next_job(core) is some(job) { return :work(job) }
+  if Jobs.is_finished() { :stop } else { none }
+}
+
+// Loads the next block that overlaps the range.
+fn add_block(edit scanner: Scanner, range: TimeRange) {
+  while scanner.next_block() is some(block) {
     if range.overlaps(block.header.summary) {
-      blocks.push(LoadedBlock { block, payload: scanner.read_payload(block) })
+      Jobs.add_block(block.offset, parts_of(block, scanner.read_payload(block), range))
+      return
+    }
+  }
+
+  Jobs.end_blocks()
+}
+
+fn parts_of(block: Block, take bytes: List<u8>, range: TimeRange) -> List<Part> {
+  if block.header.version is :first { return [:version1(block.header, bytes)] }
+  payload = open_payload(block.header, bytes) catch fault {
+    fail Damage { offset: block.offset, fault }
+  }
+
+  names = Part.names(payload.functions, payload.threads)
+  [names, :samples(Box.of(PageSource.new(payload, range)))]
+}
+
+fn write(take output: Output, range: TimeRange, add: fn([u8]) fails io.Error) {
+  match take output {
+    :sheet(core, sheet) => {
+      add(sheet.text())
+      Jobs.return_sheet(core, sheet)
+    }
+    :batch(batch) => version1.print(batch, range, add)
+    :damage(found) => fail found
+  }
+}
+
+fn work(core: Size, take job: Job, range: TimeRange) {
+  match take job {
+    :decode(block, part) => decode(core, block, part) catch _ { Jobs.report_damage(block) }
+    :print(turn, page, names, blank) => {
+      var sheet = blank
+      sheet.print(page, names.value, range)
+      Jobs.set_output(turn, :sheet(core, sheet))
     }
   }
 }
 
-type Decoded = batch(Batch) | damaged(Damage)
-
-fn decode(loaded: LoadedBlock) -> Decoded {
-  batch = unpack_block(loaded.block.header, loaded.payload) catch fault {
-    return :damaged(Damage { offset: loaded.block.offset, fault })
+fn decode(core: Size, block: Size, take part: Part) {
+  match take part {
+    :names(functions, threads) => {
+      names = BlockNames { functions: functions.unpack(), threads: threads.unpack() }
+      Jobs.set_names(block, Frozen.of(names))
+    }
+    :samples(source) => decode_samples(core, block, source)
+    :version1(header, payload) => Jobs.finish(block, :batch(unpack_version1(header, payload)))
   }
+}
 
-  :batch(batch)
+// The lead stops after one segment, since there may be something to write.
+fn decode_samples(core: Size, block: Size, take source: Box<PageSource>) {
+  loop {
+    Jobs.add_pages(block, source.next_pages(page_bytes))
+    if source.has_ended() { return Jobs.finish(block, none) }
+    if core == lead { return Jobs.put_back(block, :samples(source)) }
+  }
 }

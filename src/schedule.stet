@@ -1,0 +1,174 @@
+// Shares out the work of unpacking, and puts its results back in order.
+//
+// A block's names and its samples are decoded by separate jobs, and each page is printed by
+// another. Core 0, the lead, also does all of the reading and writing.
+import tasks
+import ./archive { Header }
+import ./block { PackedNames, PageSource }
+import ./page { Page }
+import ./printing { BlockNames, Sheet }
+import ./scanning { Damage }
+import ./version1/batch { Batch }
+
+// Cores that have nothing to do wait for this.
+pub const changed = tasks.Notify.new()
+
+pub const lead = 0
+
+// Each core prints on its own sheets, which stay in its cache.
+const sheets_per_core = 2
+
+// What there is to decode in a block.
+pub type Part =
+  | names(functions: PackedNames, threads: PackedNames)
+  | samples(Box<PageSource>)
+  | version1(Header, payload: List<u8>)
+
+// Blocks are numbered as they're added, and sheets by their turn to be written.
+pub type Job = decode(block: Size, Part) | print(turn: Size, Page, Frozen<BlockNames>, Sheet)
+
+pub type Output = sheet(core: Size, Sheet) | batch(Batch) | damage(Damage)
+
+pub type LeadStep = write(Output) | add_block | work(Job) | stop
+
+// `parts` haven't been started, and `unfinished` counts those that have too. `ending` comes after
+// the pages.
+data OpenBlock {
+  offset: Int,
+  parts: List<Part>,
+  unfinished: Size,
+  names: Frozen<BlockNames>? = none,
+  pages: Deque<Page> = Deque(),
+  ending: Output? = none,
+}
+
+pub locked type Schedule {
+  blocks: Deque<OpenBlock> = Deque(),
+  first_block: Size = 0,
+  outputs: Deque<Output?> = Deque(),
+  first_turn: Size = 0,
+  spare_sheets: List<List<Sheet>>,
+  has_all_blocks: Bool = false,
+}
+
+pub locked port Jobs = Schedule {
+  add_block,
+  end_blocks,
+  next_step,
+  next_job,
+  is_finished,
+  set_names,
+  add_pages,
+  put_back,
+  finish,
+  report_damage,
+  set_output,
+  return_sheet,
+}
+
+pub fn Schedule.new(cores: Size) -> Schedule {
+  Schedule { spare_sheets: List.filled(cores, List.filled(sheets_per_core, Sheet.new())) }
+}
+
+// The last part is started first.
+pub fn Schedule.add_block(edit self, offset: Int, take parts: List<Part>) {
+  @blocks.push_back(OpenBlock { offset, unfinished: parts.size, parts })
+  changed.wake_all()
+}
+
+pub fn Schedule.end_blocks(edit self) { @has_all_blocks = true }
+
+pub fn Schedule.is_finished(self) -> Bool {
+  @has_all_blocks and @blocks.is_empty() and @outputs.is_empty()
+}
+
+// The lead prints rather than decodes, so that it's soon free to write.
+pub fn Schedule.next_step(edit self) -> LeadStep? {
+  @close_blocks()
+  if not @has_all_blocks and @blocks.size < @spare_sheets.size { return :add_block }
+  if edit @outputs.first() is some(first) and first.take() is some(output) {
+    @outputs.pop_front()
+    @first_turn += 1
+    return :write(output)
+  }
+
+  if @is_finished() {
+    changed.wake_all()
+    return :stop
+  }
+
+  :work(try (@printing_job(lead) else @decoding_job()))
+}
+
+pub fn Schedule.next_job(edit self, core: Size) -> Job? { @decoding_job() else @printing_job(core) }
+
+fn Schedule.decoding_job(edit self) -> Job? {
+  for at in 0..@blocks.size {
+    if @blocks[at].parts.pop() is some(part) { return :decode(@first_block + at, part) }
+  }
+
+  none
+}
+
+fn Schedule.printing_job(edit self, core: Size) -> Job? {
+  edit block = @blocks.first() else return none
+  if @spare_sheets[core].is_empty() { return none }
+  names = try block.names
+  page = try block.pages.pop_front()
+  @outputs.push_back(none)
+  :print(@first_turn + @outputs.size - 1, page, names, try @spare_sheets[core].pop())
+}
+
+// Drops the first blocks once they have nothing more to print. If a block's names are damaged,
+// that's as soon as its jobs end.
+fn Schedule.close_blocks(edit self) {
+  while edit @blocks.first() is some(block)
+      and block.unfinished == 0
+      and (block.pages.is_empty() or block.names is none) {
+    if block.ending is not none { @outputs.push_back(block.ending.take()) }
+    @blocks.pop_front()
+    @first_block += 1
+    changed.wake_all()
+  }
+}
+
+pub fn Schedule.set_names(edit self, block: Size, take names: Frozen<BlockNames>) {
+  @blocks[block - @first_block].names = names
+  @finish(block, none)
+}
+
+pub fn Schedule.add_pages(edit self, block: Size, take pages: List<Page>) {
+  if pages.is_empty() { return }
+  for page in take pages { @blocks[block - @first_block].pages.push_back(page) }
+  if block == @first_block { changed.wake_all() }
+}
+
+// Leaves the rest of a part for any core.
+pub fn Schedule.put_back(edit self, block: Size, take part: Part) {
+  @blocks[block - @first_block].parts.insert(0, part)
+  changed.wake_all()
+}
+
+pub fn Schedule.finish(edit self, block: Size, take ending: Output?) {
+  edit open = @blocks[block - @first_block]
+  open.unfinished -= 1
+  if ending is not none { open.ending = ending }
+  changed.wake_all()
+}
+
+pub fn Schedule.report_damage(edit self, block: Size) {
+  @finish(block, :damage(Damage {
+    offset: @blocks[block - @first_block].offset,
+    fault: :bad_payload,
+  }))
+}
+
+pub fn Schedule.set_output(edit self, turn: Size, take output: Output) {
+  @outputs[turn - @first_turn] = output
+  if turn == @first_turn { changed.wake_all() }
+}
+
+pub fn Schedule.return_sheet(edit self, core: Size, take sheet: Sheet) {
+  @spare_sheets[core].push(sheet)
+  if core != lead and @spare_sheets[core].size == 1 { changed.wake_all() }
+}
