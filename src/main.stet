@@ -2,7 +2,7 @@
 import cli
 import cores
 import io
-import ./version1/batching { SampleLimit }
+import ./packer { SampleLimit }
 import ./info
 import ./pack { Sizes }
 import ./parsing { BadLine }
@@ -62,7 +62,7 @@ fn run_pack(options: PackOptions) {
   output = options.out.path()
   refuse_same_file(input, output)
   sizes = Sizes { block_samples: options.block_samples }
-  io.save_or_print(output, add => pack.pack(io.reader_or_stdin(input), sizes, add))
+  pack.pack(input, sizes, output)
 }
 
 fn run_unpack(options: UnpackOptions) {

@@ -1,45 +1,229 @@
 // Packs a recording of any length in bounded memory, on several cores.
+//
+// The recording is cut into spans of equal size, and each line belongs to the one that it starts
+// in. No block crosses a span's end, so in a file, each core can read and pack a span by itself.
+// A pipe is cut at the same places, so that it gives the same archive.
 import cores
 import io
-import parallel
+import tasks
 import ./archive
-import ./version1/batch { Batch }
-import ./version1/block
-import ./version1/batching { Batcher, SampleLimit }
-import ./parsing as lines { BadLine }
-import ./version1/parsing { Piece }
+import ./names { padding }
+import ./packer { PackedBlock, Packer, SampleLimit }
+import ./parsing { BadLine }
 
-// A round parses this many pieces, and then the batches that it finished are compressed.
-const pieces_per_round = 64
+pub const usual_block_samples = 131_072
 
-pub data Sizes { block_samples: SampleLimit, piece_bytes: Size = 1 << 20 }
+// A piece is what's read at a time, and should fit in a core's cache.
+pub data Sizes { block_samples: SampleLimit, piece_bytes: Size = 1 << 17, span_bytes: Size? = none }
 
-// Passes the archive to `add`. It's the same on any number of cores.
-pub fn pack(take input: io.Reader, sizes: Sizes, add: fn([u8]) fails io.Error) {
-  var source = Source { input, piece_bytes: sizes.piece_bytes }, blocks: Size = 0
-  var progress = Progress { batcher: Batcher.new(sizes.block_samples), lines: 0 }
-  while not source.has_ended {
-    source.pieces_left = pieces_per_round
-    (progress, source) =
-      cores.fold_stream(source, Source.next, :in_order, progress, text => parse(text), Progress.add)
+// This much of the recording is used to estimate the length of a line.
+const preview_bytes = 1 << 18
 
-    if source.has_ended { progress.batcher.end_batch() }
-    if source.has_ended or progress.batcher.finished_count() >= cores.count() {
-      batches = progress.batcher.take_finished()
-      for bytes in parallel.filled_by(batches.size, i => pack_block(blocks + i, batches[i])) {
-        add(bytes)
+// A span is meant to hold a little less than a full block, since any samples that are left over
+// need a block and names of their own. The estimate has bounds, as a preview may be misleading.
+fn Sizes.span_for(self, preview: [u8]) -> Size {
+  line_bytes = preview.size / (preview.count(byte => byte == '\n') + 1)
+  samples = @block_samples.clamp(usual_block_samples, 1 << 40)
+  @span_bytes else (samples * (line_bytes * 7 / 8).clamp(768, 8192))
+}
+
+// Saves or prints the archive. It's the same on any number of cores.
+pub fn pack(input: Path?, sizes: Sizes, output: Path?) {
+  file = if input is some(path) { io.open(path) } else { io.open_stdin() }
+  var reader = if file is some(opened) { opened.reader() } else { io.stdin() }
+  _ = reader.fill(preview_bytes)
+  plan = Plan {
+    block_samples: sizes.block_samples,
+    piece_bytes: sizes.piece_bytes,
+    span_bytes: sizes.span_for(reader.buffered().first_items(preview_bytes)),
+    seed: u64(Random.below(Int.max_value())),
+  }
+
+  if file is some(opened) and reader.size() is some(size) and size > plan.span_bytes {
+    pack_file(opened, size, plan, output)
+  } else {
+    var unread: io.Reader? = reader
+    io.save_or_print(
+      output,
+      add => pack_stream(unread.take() else panic("it runs once"), plan, add),
+    )
+  }
+}
+
+data Plan { block_samples: SampleLimit, piece_bytes: Size, span_bytes: Size, seed: u64 }
+
+// How much of the archive has been written.
+type Progress { blocks: Size = 0, lines: Size = 0 }
+
+fn Progress.write(edit self, blocks: [PackedBlock], add: fn([u8]) fails io.Error) {
+  for block in blocks {
+    add(archive.with_header(:second, @blocks, block.summary, block.payload))
+    @blocks += 1
+    @lines += block.summary.samples
+  }
+}
+
+// Renumbers a line that was counted from the end of what's written.
+fn Progress.locate(self, bad: BadLine) -> BadLine { BadLine { ..bad, number: @lines + bad.number } }
+
+// Core 0 writes whatever is ready before each of its spans.
+fn pack_file(file: io.File, size: Size, plan: Plan, output: Path?) {
+  spans = size.ceil_div(plan.span_bytes)
+  count = min(cores.count(), spans)
+  with Spans = SpanQueue { count: spans, max_ahead: 3 * count } {
+    cores.each(count, core => {
+      if core == 0 {
+        io.save_or_print(output, add => {
+          var progress = Progress {}
+          take_steps(core, file, size, plan, outcome => match outcome {
+            :packed(blocks) => progress.write(blocks, add)
+            :bad(bad) => fail progress.locate(bad)
+          })
+
+          add(archive.end_block(progress.blocks))
+        })
+      } else {
+        take_steps(core, file, size, plan, _ => {})
       }
+    })
+  }
+}
 
-      blocks += batches.size
+fn take_steps<E>(core: Size, file: io.File, size: Size, plan: Plan, write: fn(Outcome) fails E) {
+  loop {
+    // The wait only ends without a step if another core has failed.
+    :ok(step) = changed.wait_for_item(() => Spans.next_step(core)) else fail file.error(:canceled)
+    match step {
+      :pack(span) => Spans.finish(span, outcome_of(file, size, plan, span))
+      :write(outcome) => write(outcome)
+      :stop => return
+    }
+  }
+}
+
+// A bad line is passed on as a value, since only the writer knows how many lines came before it.
+type Outcome = packed(List<PackedBlock>) | bad(BadLine)
+type Step = pack(span: Size) | write(Outcome) | stop
+
+const changed = tasks.Notify.new()
+
+// `outcomes` has an item for each span that has been started, and isn't yet written.
+locked type SpanQueue {
+  count: Size,
+  max_ahead: Size,
+  written: Size = 0,
+  outcomes: Deque<Outcome?> = Deque(),
+}
+
+locked port Spans = SpanQueue { next_step, finish }
+
+fn SpanQueue.next_step(edit self, core: Size) -> Step? {
+  if core == 0 and edit @outcomes.first() is some(first) and first.take() is some(outcome) {
+    @outcomes.pop_front()
+    @written += 1
+    changed.wake_all()
+    return :write(outcome)
+  }
+
+  span = @written + @outcomes.size
+  if span == @count {
+    return if core == 0 and @written < @count { none } else { :stop }
+  }
+
+  if @outcomes.size == @max_ahead { return none }
+  @outcomes.push_back(none)
+  :pack(span)
+}
+
+fn SpanQueue.finish(edit self, span: Size, take outcome: Outcome) {
+  @outcomes[span - @written] = outcome
+  changed.wake_all()
+}
+
+fn outcome_of(file: io.File, size: Size, plan: Plan, span: Size) -> Outcome {
+  :packed(pack_span(file, size, plan, span) catch BadLine(bad) { return :bad(bad) })
+}
+
+fn pack_span(file: io.File, size: Size, plan: Plan, span: Size) -> List<PackedBlock> {
+  end = min((span + 1) * plan.span_bytes, size)
+  var buffer = List.filled(plan.piece_bytes + 1 + padding, u8(0)), piece_bytes = plan.piece_bytes
+  var at = first_line(file, span * plan.span_bytes, end, edit buffer)
+  var packer = Packer.new(plan.block_samples, plan.seed)
+  while at < end {
+    var filled = min(piece_bytes, size - at)
+    read_exactly(file, at, edit buffer[..filled])
+    if at + filled == size {
+      buffer[filled] = '\n'
+      filled += 1
+    }
+
+    // A line that's cut off is read again with the next piece.
+    if buffer[..filled].find_last('\n') is some(last) {
+      at += packer.add(buffer, min(last + 1, end - at))
+    } else {
+      piece_bytes *= 2
+      buffer.grow_to(piece_bytes + 1 + padding, 0)
     }
   }
 
-  add(archive.end_block(blocks))
+  packer.end_block()
+  packer.take_blocks()
+}
+
+// Returns the offset of the first line from `start` on, or `end` if none starts before that.
+fn first_line(file: io.File, start: Size, end: Size, edit buffer: [u8]) -> Size {
+  if start == 0 { return 0 }
+  var at = start - 1
+  while at < end {
+    edit piece = buffer.first_items(end - at)
+    read_exactly(file, at, edit piece)
+    if piece.find('\n') is some(newline) { return at + newline + 1 }
+    at += piece.size
+  }
+
+  end
+}
+
+// Like a Reader, this fails if the file has become shorter.
+fn read_exactly(file: io.File, at: Size, edit bytes: [u8]) {
+  if file.read_at(at, edit bytes) < bytes.size { fail file.error(:busy) }
+}
+
+// The blocks that are finished are written after each round.
+const pieces_per_round = 512
+
+// One core reads while another packs.
+fn pack_stream(take input: io.Reader, plan: Plan, add: fn([u8]) fails io.Error) {
+  var source = Source { input, piece_bytes: plan.piece_bytes }, progress = Progress {}
+  var cutter = Cutter {
+    packer: Packer.new(plan.block_samples, plan.seed),
+    span_bytes: plan.span_bytes,
+  }
+
+  while not source.has_ended {
+    source.pieces_left = pieces_per_round
+    (cutter, source) = cores.fold_stream(
+      source,
+      Source.next,
+      :in_order,
+      cutter,
+      (take piece) => piece,
+      Cutter.add,
+    ) catch BadLine(bad) {
+      fail progress.locate(bad)
+    }
+
+    if source.has_ended { cutter.packer.end_block() }
+    progress.write(cutter.packer.take_blocks(), add)
+  }
+
+  add(archive.end_block(progress.blocks))
 }
 
 type Source { input: io.Reader, piece_bytes: Size, pieces_left: Size = 0, has_ended: Bool = false }
 
-// Returns some whole lines, or none at the end of the round or of the input.
+// Returns some whole lines and then 1 + `padding` newlines, or none at the end of the round or of
+// the input.
 fn Source.next(edit self) -> List<u8>? {
   if @pieces_left == 0 { return none }
   @pieces_left -= 1
@@ -56,32 +240,22 @@ fn Source.next(edit self) -> List<u8>? {
 }
 
 fn Source.take_bytes(edit self, size: Size) -> List<u8> {
-  bytes = copy @input.buffered()[..size]
+  bytes = concat([@input.buffered()[..size], [u8('\n'); 1 + padding]])
   @input.skip(size)
   bytes
 }
 
-// A bad line is passed on as a value, since only the fold knows how many lines came before it.
-type Parsed = piece(Piece) | bad(BadLine)
+// Ends a block wherever a stream's lines pass into another span. `at` is the next one's offset.
+type Cutter { packer: Packer, span_bytes: Size, at: Size = 0 }
 
-fn parse(text: [u8]) -> Parsed {
-  :piece(parsing.parse(text) catch bad { return :bad(bad) })
-}
-
-type Progress { batcher: Batcher, lines: Size }
-
-fn Progress.add(edit self, take parsed: Parsed) {
-  match parsed {
-    :bad(bad) => fail BadLine { ..bad, number: @lines + bad.number }
-    :piece(piece) => {
-      @batcher.add(piece)
-      @lines += piece.lines.size
-    }
+fn Cutter.add(edit self, take piece: List<u8>) {
+  size = piece.size - 1 - padding
+  var done = 0
+  while done < size {
+    span_left = @span_bytes - @at % @span_bytes
+    added = @packer.add(piece[done..], min(size - done, span_left))
+    if added >= span_left { @packer.end_block() }
+    done += added
+    @at += added
   }
-}
-
-fn pack_block(number: Size, take batch: Batch) -> List<u8> {
-  batch.sort_names()
-  summary = batch.summary()
-  archive.with_header(:first, number, summary, block.encode(batch, summary))
 }

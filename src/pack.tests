@@ -1,21 +1,44 @@
 import system { FakeDisk }
 import ./plain { server_samples, text_of }
+import ./time_range { TimeRange }
+import ./unpack { unpack }
 
 with Fs, Disk, FileInfo, FileControl = FakeDisk.new()
 
-fn packed(text: Str, piece_bytes: Size) -> List<u8> {
+fn by_spans(text: Str, piece_bytes: Size, span_bytes: Size) -> List<u8> {
+  io.save("in", text)
+  pack("in", Sizes { block_samples: 20, piece_bytes, span_bytes }, "out")
+  io.read("out")
+}
+
+fn as_stream(text: Str, piece_bytes: Size, span_bytes: Size) -> List<u8> {
   io.save("in", text)
   var bytes = List<u8>()
-  pack(io.reader("in"), Sizes { block_samples: 20, piece_bytes }, chunk => bytes.extend(chunk))
+  plan = Plan { block_samples: 20, piece_bytes, span_bytes, seed: 0 }
+  pack_stream(io.reader("in"), plan, chunk => bytes.extend(chunk))
   bytes
 }
 
 test "the archive is the same over many rounds, and when a line is longer than a piece" {
   text = text_of(server_samples(3 * pieces_per_round))
-  expect packed(text, each(1, 300)) == packed(text, 1 << 20)
+  piece_bytes = each(1, 300)
+  expected = as_stream(text, 1 << 20, 10_000)
+  expect as_stream(text, piece_bytes, 10_000) == expected
+  expect by_spans(text, piece_bytes, 10_000) == expected
+}
+
+test "each line is packed once, wherever the spans end" {
+  text = "1\ta\tf;g\n2\t\n30\tb\tmain;serve;read\n4\ta"
+  ending = each("", "\n")
+  for span_bytes in 1..text.size + 2 {
+    expect by_spans(text + ending, 5, span_bytes) == as_stream(text + ending, 7, span_bytes)
+    unpack("out", TimeRange {}, "back")
+    expect io.read_text("back") == "{text}\n"
+  }
 }
 
 test "the first bad line is numbered from the start of the input" {
-  text = text_of(server_samples(150)) + "x\nx\n"
-  expect packed(text, 100) fails BadLine { number: 151, .. }
+  text = text_of(server_samples(1200)) + "x\n".repeat(5000)
+  expect as_stream(text, 100, 4000) fails BadLine { number: 1201, .. }
+  expect by_spans(text, 100, 4000) fails BadLine { number: 1201, .. }
 }
