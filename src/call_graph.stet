@@ -64,8 +64,8 @@ pub fn CallGraph.function_count(self) -> Size { @tables.size - 1 }
 pub inline fn CallGraph.function(self, edge: EdgeId) -> Function { @edges[edge].function }
 
 // Codes the moves that follow `stack` and enters them. Both sides know that the first isn't a call
-// by the edge `left`. An encoder gets each move from `next`, and both pass it to `on_move`, which
-// returns false if there can't be so many.
+// by the edge `left`, and that no repeat goes past `max_depth`. An encoder gets each move from
+// `next`, and both pass it to `on_move`.
 //
 // Functions have to be numbered in order of first use.
 pub inline fn CallGraph.code<C: Coder>(
@@ -73,43 +73,55 @@ pub inline fn CallGraph.code<C: Coder>(
   edit coder: C,
   edit stack: List<EdgeId>,
   left: EdgeId,
+  max_depth: Int,
   next: fn() -> Move?,
-  on_move: fn(Move) -> Bool,
+  on_move: fn(Move),
 ) {
   var top = stack.last() else root, ruled_out = left
   loop {
     move = if C.is_encoder { next() } else { none }
     callee = if move is some(:call(function)) { function } else { u32.max_value() }
     usual = @edges[top].usual
-    is_usual = C.is_encoder and @edges[usual].function == callee
-    if ((usual != root) & (usual != ruled_out))
-        and coder.bit(edit @edges[top].usual_odds, is_usual) {
-      top = usual
-    } else if coder.bit(edit @edges[top].end_odds, move is none) {
-      return
-    } else if @code_is_recursion(edit coder, top, move is some(:repeat(_, _))) {
-      repeat = @code_repeat(edit coder, edit stack, move)
-      coder.ensure(on_move(repeat))
-      (top, ruled_out) = (stack[stack.size - 1], root)
-      continue
-    } else {
-      top = @code_unusual(edit coder, top, ruled_out, callee)
+    if usual != root and usual != ruled_out {
+      expected = @edges[usual].function
+      if coder.fork(edit @edges[top].usual_odds, callee == expected) {
+        stack.push(usual)
+        on_move(:call(expected))
+        (top, ruled_out) = (usual, root)
+        continue
+      }
     }
 
-    stack.push(top)
-    coder.ensure(on_move(:call(@edges[top].function)))
-    ruled_out = root
+    if coder.fork(edit @edges[top].end_odds, move is none) { return }
+
+    caller = @edges[top].function
+    var edge = @code_listed(edit coder, caller, usual, ruled_out, callee)
+    if edge == root {
+      if @code_is_recursion(edit coder, caller, move is some(:repeat(_, _))) {
+        on_move(@code_repeat(edit coder, edit stack, move))
+        coder.ensure(stack.size <= max_depth)
+        (top, ruled_out) = (stack[stack.size - 1], root)
+        continue
+      }
+
+      edge = @add_edge(caller, @code_function(edit coder, callee))
+    }
+
+    @learn_unusual(top, ruled_out, edge)
+    stack.push(edge)
+    on_move(:call(@edges[edge].function))
+    (top, ruled_out) = (edge, root)
   }
 }
 
 inline fn CallGraph.code_is_recursion<C: Coder>(
   edit self,
   edit coder: C,
-  top: EdgeId,
+  caller: Function,
   is_recursion: Bool,
 ) -> Bool {
-  edit callees = @tables[@edges[top].function]
-  if not coder.bit(edit @recursion_odds[Int(callees.has_recursed)], is_recursion) { return false }
+  edit callees = @tables[caller]
+  if not coder.fork(edit @recursion_odds[Int(callees.has_recursed)], is_recursion) { return false }
   callees.has_recursed = true
   true
 }
@@ -138,19 +150,10 @@ inline fn CallGraph.code_repeat<C: Coder>(
   :repeat(cycle, u16(min_repeat + extra))
 }
 
-// Codes a call that isn't the usual one, and returns its edge.
-inline fn CallGraph.code_unusual<C: Coder>(
-  edit self,
-  edit coder: C,
-  top: EdgeId,
-  ruled_out: EdgeId,
-  callee: Function,
-) -> EdgeId {
+// Counts a call that wasn't the usual one after `top`, and links its edge in at the table's front.
+inline fn CallGraph.learn_unusual(edit self, top: EdgeId, ruled_out: EdgeId, edge: EdgeId) {
   caller = @edges[top].function
   usual = @edges[top].usual
-  var edge = @code_listed(edit coder, caller, usual, ruled_out, callee)
-  if edge == root { edge = @add_edge(caller, @code_function(edit coder, callee)) }
-
   edit callees = @tables[caller]
   @edges[edge].next = callees.first
   @edges[edge].weight += 1
@@ -164,7 +167,6 @@ inline fn CallGraph.code_unusual<C: Coder>(
   @edges[top].usual = if is_poor { edge } else { usual }
   callees.usual = if is_poor { edge } else { usual }
   if callees.total >= max_total { @age(caller) }
-  edge
 }
 
 // Codes which of a table's entries is the callee, and unlinks it. Returns `root` if none is.
@@ -188,7 +190,7 @@ inline fn CallGraph.code_listed<C: Coder>(
   }
 
   edit odds = @listed_odds[callees.size.bit_width()][total.bit_width()]
-  if not coder.bit(edit odds, wanted != root) { return root }
+  if not coder.fork(edit odds, wanted != root) { return root }
 
   unit = coder.unit(total)
   var previous = root, at = callees.first, start: u32 = 0
@@ -216,7 +218,7 @@ inline fn CallGraph.code_function<C: Coder>(
   callee: Function,
 ) -> Function {
   known = u32(@function_count())
-  if coder.bit(edit @new_odds, callee == known) {
+  if coder.fork(edit @new_odds, callee == known) {
     @tables.push(Table {})
     return known
   }

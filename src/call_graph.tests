@@ -21,7 +21,7 @@ fn CallGraph.step<C: Coder>(edit self, edit coder: C, edit stack: List<EdgeId>, 
   moves.reverse()
   left = stack.get(kept) else root
   stack.truncate(kept)
-  @code(edit coder, edit stack, left, () => moves.pop(), _ => true)
+  @code(edit coder, edit stack, left, next.size, () => moves.pop(), _ => {})
   expect stack.map(edge => @function(edge)) == next
 }
 

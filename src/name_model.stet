@@ -97,7 +97,7 @@ inline fn NameModel.code_byte<C: Coder>(
 ) -> u8 {
   edit guess = @guesses[(context *% 0x9E37_79B1) >> (32 - guess_bits)]
   var coded = guess.byte
-  if not coder.bit(edit guess.odds, byte == coded) {
+  if not coder.fork(edit guess.odds, byte == coded) {
     high = @high_halves[context & 0xFF].code(edit coder, byte / 16)
     coded = high * 16 + @low_halves[high].code(edit coder, byte % 16)
     guess.byte = if guess.odds.chance < even_odds.chance { coded } else { guess.byte }

@@ -111,15 +111,13 @@ inline fn Numbering.mix(self, before: u64, bytes: [u8], size: Size) -> u64 {
   require bytes.size == padding, size <= padding
 
   mask = ones_then_zeros[padding - size..2 * padding - size]
-  var hash = before *% 0x9E37_79B9_7F4A_7C15
-  for k in 0..4 {
-    hash ^= folded_product(
-      (bytes.load_le64(16 * k) & mask.load_le64(16 * k)) ^ @keys[2 * k],
-      (bytes.load_le64(16 * k + 8) & mask.load_le64(16 * k + 8)) ^ @keys[2 * k + 1],
-    )
+  var words = [u64(0); 8], sum = before
+  for k in 0..8 {
+    words[k] = (bytes.load_le64(8 * k) & mask.load_le64(8 * k)) ^ @keys[k]
   }
 
-  hash
+  for k in 0..8 { sum = sum +% (words[k] & 0xFFFF_FFFF) * (words[k] >> 32) }
+  folded_product(sum, 0x9E37_79B9_7F4A_7C15)
 }
 
 inline fn folded_product(a: u64, b: u64) -> u64 { (a *% b) ^ a.mul_high(b) }

@@ -16,6 +16,9 @@ pub trait Coder {
   // Codes a bit, and adapts the odds to it.
   bit(edit self, edit odds: Odds, bit: Bool) -> Bool fails Self.Failure
 
+  // The same as `bit`, but quicker if the caller is going to branch on the result.
+  fork(edit self, edit odds: Odds, bit: Bool) -> Bool fails Self.Failure
+
   // Codes a number of `width` bits, all of whose values are equally likely.
   raw(edit self, width: RawWidth, value: u32) -> u32 fails Self.Failure
 
@@ -85,11 +88,13 @@ inline fn Odds.share_of(self, range: u64) -> u64 {
   (range >> chance_bits) * u64(@chance)
 }
 
-pub type Encoder { output: List<u8>, low: u64, range: u64 }
+// `has_carry` is whether `low` has overflowed since the last bytes were written.
+pub type Encoder { output: List<u8>, low: u64, range: u64, has_carry: Bool = false }
 
 pub fn Encoder.new() -> Encoder { Encoder { output: [], low: 0, range: u64.max_value() } }
 
 pub fn Encoder.finish(take self) -> List<u8> {
+  add_carry(edit @output, @has_carry)
   @output.put_be64(@low)
   @output
 }
@@ -102,6 +107,19 @@ pub Encoder is Coder {
     @narrow(if bit { 0 } else { share }, if bit { share } else { @range - share })
     odds.learn(bit)
     bit
+  }
+
+  inline fn fork(edit self, edit odds: Odds, bit: Bool) -> Bool {
+    share = odds.share_of(@range)
+    if bit {
+      @narrow(0, share)
+      odds.learn(true)
+      return true
+    }
+
+    @narrow(share, @range - share)
+    odds.learn(false)
+    false
   }
 
   inline fn raw(edit self, width: RawWidth, value: u32) -> u32 {
@@ -142,9 +160,11 @@ pub Encoder is Coder {
 
 inline fn Encoder.narrow(edit self, start: u64, size: u64) {
   @low = @low +% start
-  if @low < start { @carry() }
+  @has_carry = @has_carry | (@low < start)
   @range = size
   if size < min_range {
+    add_carry(edit @output, @has_carry)
+    @has_carry = false
     @output.put_be32(u32(@low >> 32))
     @low = @low <<% 32
     @range = size << 32
@@ -152,10 +172,13 @@ inline fn Encoder.narrow(edit self, start: u64, size: u64) {
 }
 
 // Adds the bit that overflowed `low` to the bytes that are already written.
-fn Encoder.carry(edit self) {
-  for at in reverse 0..@output.size {
-    @output[at] = @output[at] +% 1
-    if @output[at] != 0 { return }
+inline fn add_carry(edit output: [u8], has_carry: Bool) {
+  var at = output.size - 4
+  while at >= 0 {
+    word = output.load_be32(at) +% u32(has_carry)
+    output.store_be32(at, word)
+    if word >= u32(has_carry) { return }
+    at -= 4
   }
 }
 
@@ -182,6 +205,19 @@ pub Decoder is Coder {
     @narrow(if bit { 0 } else { share }, if bit { share } else { @range - share })
     odds.learn(bit)
     bit
+  }
+
+  inline fn fork(edit self, edit odds: Odds, _bit: Bool) -> Bool fails Corrupt {
+    share = odds.share_of(@range)
+    if @offset < share {
+      @narrow(0, share)
+      odds.learn(true)
+      return true
+    }
+
+    @narrow(share, @range - share)
+    odds.learn(false)
+    false
   }
 
   inline fn raw(edit self, width: RawWidth, _value: u32) -> u32 fails Corrupt {

@@ -52,9 +52,14 @@ test "a long run, with many carries, decodes" (seed: u32) {
 }
 
 test "a carry runs back through bytes that are all ones" {
-  var encoder = Encoder { output: [7, 255, 255], low: u64.max_value(), range: 1 << 40 }
+  var encoder = Encoder {
+    output: [0, 7, 255, 255, 255, 255, 255, 255],
+    low: u64.max_value(),
+    range: 1 << 40,
+  }
+
   encoder.narrow(1, 1 << 39)
-  expect encoder.output == [8, 0, 0] and encoder.low == 0
+  expect encoder.finish() == [u8(0), 8] + List.filled(14, u8(0))
 }
 
 test "a predictable bit costs almost nothing, and a surprise still decodes" {

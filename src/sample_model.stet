@@ -88,12 +88,12 @@ pub inline fn SampleModel.code<C: Coder>(
 inline fn SampleModel.code_thread<C: Coder>(edit self, edit coder: C, thread: Thread) -> Thread {
   known = u32(@thread_count())
   var coded = @threads[@last_thread].follower
-  if not coder.bit(edit @follower_odds, thread == coded) {
+  if not coder.fork(edit @follower_odds, thread == coded) {
     group = @groups.code(edit coder, u8(thread % thread_groups))
     edit latest = @latest_in_group[group]
     if known < thread_groups {
       latest = group
-    } else if not coder.bit(edit @latest_odds, thread == latest) {
+    } else if not coder.fork(edit @latest_odds, thread == latest) {
       high = coder.raw((known / thread_groups).bit_width(), thread / thread_groups)
       latest = high * thread_groups + group
     }

@@ -49,14 +49,13 @@ pub inline fn StackModel.code<C: Coder>(
       edit coder,
       edit stack,
       left,
+      kept + calls_left,
       () => read_move(run.moves, edit at),
-      move => {
-        if not C.is_encoder { put_move(edit decoded, move) }
-        calls_left -= move.depth()
-        calls_left >= 0
-      },
+      move => if not C.is_encoder { put_move(edit decoded, move) },
     )
 
+    calls_left -= stack.size - kept
+    coder.ensure(calls_left >= 0)
     if not C.is_encoder { put_move(edit decoded, none) }
   }
 
