@@ -63,6 +63,13 @@ pub fn CallGraph.function_count(self) -> Size { @tables.size - 1 }
 
 pub inline fn CallGraph.function(self, edge: EdgeId) -> Function { @edges[edge].function }
 
+// Parsing a run's text pushes the graph out of the cache. Reading it all back in order is far
+// quicker than missing on one edge at a time.
+pub fn CallGraph.prefetch(self) {
+  for at in 0..@edges.size by 3 { @edges.prefetch(at) }
+  for at in 0..@tables.size by 5 { @tables.prefetch(at) }
+}
+
 // Codes the moves that follow `stack` and enters them. Both sides know that the first isn't a call
 // by the edge `left`, and that no repeat goes past `max_depth`. An encoder gets each move from
 // `next`, and both pass it to `on_move`.

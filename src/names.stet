@@ -17,6 +17,11 @@ pub fn Names.total_bytes(self) -> Size { @bytes.size - padding }
 
 pub fn Names.name(self, number: Size) -> [u8] { @bytes[@starts[number]..@starts[number + 1] - 1] }
 
+pub inline fn Names.prefetch(self, number: u32) {
+  @bytes.prefetch(@starts[number])
+  @bytes.prefetch(@starts[number] + padding - 1)
+}
+
 // Makes room for this many more names, whose sizes add up to `bytes`.
 pub fn Names.reserve(edit self, count: Size, bytes: Size) {
   @starts.reserve_exact(count)
@@ -56,14 +61,46 @@ pub inline fn Numbering.number(edit self, text: [u8], size: Size) -> u32 {
   loop {
     entry = @slots[slot]
     if entry == 0 { return @add(text[..size], slot) }
-    start = @names.starts[entry - 1]
-    if @names.starts[entry] - start == size + 1
-        and first_difference(@names.bytes[start..], text, size) >= size {
-      return entry - 1
-    }
-
+    if @names.is_at(entry - 1, text, size) { return entry - 1 }
     slot = (slot + 1) & (@slots.size - 1)
   }
+}
+
+// Replaces `numbers` with those of the names at these places in a padded text. Taking them all
+// through one step at a time lets the processor wait for many cache misses at once.
+pub simd fn Numbering.number_all(
+  edit self,
+  text: [u8],
+  starts: [Size],
+  ends: [Size],
+  edit numbers: List<u32>,
+) {
+  require starts.size == ends.size
+
+  numbers.clear()
+  numbers.grow_to(starts.size, 0)
+  for at, start in starts {
+    numbers[at] = u32(@first_slot(text[start..], ends[at] - start))
+    @slots.prefetch(numbers[at])
+  }
+
+  for edit number in numbers {
+    number = @slots[number]
+    @names.prefetch(max(number, 1) - 1)
+  }
+
+  for at, start in starts {
+    (entry, size) = (numbers[at], ends[at] - start)
+    is_known = entry != 0 and @names.is_at(entry - 1, text[start..], size)
+    numbers[at] = if is_known { entry - 1 } else { @number(text[start..], size) }
+  }
+}
+
+// Whether the name with this number is `text[..size]`.
+inline fn Names.is_at(self, number: u32, text: [u8], size: Size) -> Bool {
+  start = @starts[number]
+  @starts[Int(number) + 1] - start == size + 1
+    and first_difference(@bytes[start..], text, size) >= size
 }
 
 // Returns where two padded texts first differ, or at least `limit` if that isn't before it.

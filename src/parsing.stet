@@ -2,9 +2,9 @@
 // is empty, a tab and the frames with semicolons between them.
 import masks
 import ./names { Numbering, first_difference, padding }
-import ./run { Run, put_kept, put_move }
+import ./run { Run, put_calls, put_kept, put_move, row }
 import ./stack { Function, Move, fold, may_repeat }
-import ./summary { Time }
+import ./summary { Thread, Time }
 
 pub table Mistake | message: LogLine {
   no_thread       | "expected a time, a tab and a thread"
@@ -24,16 +24,34 @@ pub type Parser {
   pub readonly run: Run = Run {},
   pub readonly calls: Size = 0,
   stacks: List<Stack> = [],
+  pending: Pending = Pending {},
   folded: List<Move> = [],
 }
 
+// The lines that have been split, but whose moves aren't yet in the run. The last three lists have
+// an item for each frame that they enter.
+type Pending {
+  changes: List<Change> = [],
+  starts: List<Size> = [],
+  ends: List<Size> = [],
+  functions: List<Function> = [],
+}
+
+data Change { thread: Thread, kept: Size, entered: Size }
+
+// Names are looked up about this many at a time.
+const max_pending = 512
+
 // A thread's previous stack. `text` is the padded line from the end of the thread's name on, and
-// `ends` has the offset in it at which each frame's name ends.
+// its first k frames end at `ends[k]`, which has items to spare after `depth`.
 type Stack {
   text: List<u8> = List.filled(1 + padding, '\n'),
   functions: List<Function> = [],
-  ends: List<Size> = [],
+  ends: List<Size> = List.filled(1 + spare_ends, 0),
+  depth: Size = 0,
 }
+
+const spare_ends = 32
 
 pub fn Parser.new(seed: u64) -> Parser {
   Parser { functions: Numbering.new(seed), threads: Numbering.new(seed) }
@@ -46,10 +64,25 @@ pub fn Parser.start_run(edit self) {
 
 // Adds the lines that start before `end`, until the run has `max_samples`, and returns how many
 // bytes they took. Each has to end with a newline, and the last has to be followed by padding.
-pub simd fn Parser.add_lines(edit self, text: [u8], end: Size, max_samples: Size) -> Size
-    fails Mistake {
+pub fn Parser.add_lines(edit self, text: [u8], end: Size, max_samples: Size) -> Size fails Mistake {
   var at: Size = 0
   while at < end and @run.times.size < max_samples {
+    before = at
+    at += @split_lines(text[at..], end - at, max_samples)
+    @functions.number_all(text[before..], @pending.starts, @pending.ends, edit @pending.functions)
+    @put_moves()
+  }
+
+  at
+}
+
+simd fn Parser.split_lines(edit self, text: [u8], end: Size, max_samples: Size) -> Size
+    fails Mistake {
+  @pending.changes.clear()
+  @pending.starts.clear()
+  @pending.ends.clear()
+  var at: Size = 0
+  while at < end and @run.times.size < max_samples and @pending.starts.size < max_pending {
     time_size = field_size(text[at..], '\t')
     if text[at + time_size] == '\n' { fail :no_thread }
     @run.times.push(parse_time(text[at..at + time_size]) else fail :bad_time)
@@ -60,7 +93,7 @@ pub simd fn Parser.add_lines(edit self, text: [u8], end: Size, max_samples: Size
     if thread == @stacks.size { @stacks.push(Stack {}) }
     @run.threads.push(thread)
     at += thread_size
-    at += @add_stack(thread, text[at..])
+    at += @split_stack(thread, text[at..], at)
   }
 
   at
@@ -82,48 +115,99 @@ inline fn field_size(text: [u8], separator: u8) -> Size {
   }
 }
 
-// Reads the rest of a line, and returns its size. Only the frames that are spelled differently
-// from the thread's previous ones are looked up.
-inline fn Parser.add_stack(edit self, thread: u32, text: [u8]) -> Size {
+// Reads the rest of a line, which is at `offset`, and returns its size. Only the frames that are
+// spelled differently from the thread's previous ones need looking up.
+inline fn Parser.split_stack(edit self, thread: Thread, text: [u8], offset: Size) -> Size {
   edit stack = @stacks[thread]
   kept = stack.frames_shared_with(text)
-  @run.returns.push(put_kept(edit @run.moves, stack.ends.size, kept))
-  stack.functions.truncate(kept)
-  stack.ends.truncate(kept)
-
-  kept_size = stack.ends.last() else 0
-  moves_before = @run.moves.size
-  var at = kept_size
-  while text[at] != '\n' {
-    rest = text[at + 1..]
-    size = field_size(rest, ';')
-    function = @functions.number(rest, size)
-    at += 1 + size
-    stack.functions.push(function)
-    stack.ends.push(at)
-    put_move(edit @run.moves, :call(function))
-  }
-
+  depth = find_ends(text, kept, edit stack.ends)
+  (kept_size, size) = (stack.ends[kept], stack.ends[depth] + 1)
   stack.text.truncate(kept_size)
-  stack.text.extend(text[kept_size..at + 1 + padding])
-  if may_repeat(stack.functions, kept) {
-    @folded.clear()
-    fold(stack.functions, kept, edit @folded)
-    @run.moves.truncate(moves_before)
-    for move in @folded { put_move(edit @run.moves, move) }
+  stack.text.extend(text[kept_size..size + padding])
+
+  count = @pending.starts.size + depth - kept
+  for first in kept..=depth by row {
+    bounds = stack.ends[first..first + row + 1]
+    var starts = [Size(0); row], ends = [Size(0); row]
+    for k in 0..row { starts[k] = offset + bounds[k] + 1 }
+    for k in 0..row { ends[k] = offset + bounds[k + 1] }
+    @pending.starts.extend(starts)
+    @pending.ends.extend(ends)
   }
 
-  put_move(edit @run.moves, none)
-  @calls += stack.ends.size - kept
-  at + 1
+  @pending.starts.truncate(count)
+  @pending.ends.truncate(count)
+  @pending.changes.push(Change { thread, kept, entered: depth - kept })
+  stack.depth = depth
+  size
 }
 
 inline fn Stack.frames_shared_with(self, text: [u8]) -> Size {
   size = @text.size - padding
-  same = first_difference(@text, text, size)
-  if same >= size { return @ends.size }
+  same = min(first_difference(@text, text, size), size - 1)
 
   // A frame that ends just where the texts part is still the same, if it ends there in both.
   limit = same + Int((text[same] == ';') | (text[same] == '\n'))
-  @ends.count(end => end < limit)
+  var shared: Size = 0
+  loop {
+    ends = @ends[shared + 1..shared + 1 + spare_ends]
+    later = masks.bitmask_x32(k => ends[k] >= limit)
+    shared += later.trailing_zeros()
+    if later != 0 or shared >= @depth { return min(shared, @depth) }
+  }
+}
+
+// Finds where each frame ends, after those that are kept, and returns the stack's depth.
+inline fn find_ends(text: [u8], kept: Size, edit ends: List<Size>) -> Size {
+  var depth = kept, at = ends[kept], wanted = ~u64(1)
+  loop {
+    bytes = text[at..at + padding]
+    newlines = masks.bitmask_x64(k => bytes[k] == '\n')
+    var found =
+      (masks.bitmask_x64(k => bytes[k] == ';') | newlines) & (newlines ^ (newlines -% 1)) & wanted
+    count = found.count_ones()
+    if ends.size <= depth + count + spare_ends { ends.grow_to(depth + count + spare_ends + 1, 0) }
+
+    // The first few are stored even if they aren't there, to save a branch.
+    edit next = ends[depth + 1..]
+    for k in 0..3 {
+      next[k] = at + found.trailing_zeros()
+      found &= found -% 1
+    }
+
+    for k in 3..count {
+      next[k] = at + found.trailing_zeros()
+      found &= found -% 1
+    }
+
+    depth += count
+    if newlines != 0 { return depth }
+    at += padding
+    wanted = u64.max_value()
+  }
+}
+
+simd fn Parser.put_moves(edit self) {
+  @calls += @pending.functions.size
+  @pending.functions.grow_by(row, 0)
+  var first: Size = 0
+  for change in @pending.changes {
+    edit stack = @stacks[change.thread].functions
+    entered = @pending.functions[first..]
+    first += change.entered
+    @run.returns.push(put_kept(edit @run.moves, stack.size, change.kept))
+    stack.truncate(change.kept)
+    for at in 0..=change.entered by row { stack.extend(entered[at..at + row]) }
+    stack.truncate(change.kept + change.entered)
+
+    if may_repeat(stack, change.kept) {
+      @folded.clear()
+      fold(stack, change.kept, edit @folded)
+      for move in @folded { put_move(edit @run.moves, move) }
+    } else {
+      put_calls(edit @run.moves, entered, change.entered, @functions.names.count())
+    }
+
+    put_move(edit @run.moves, none)
+  }
 }

@@ -1,6 +1,6 @@
 // A run is some consecutive samples of one block, in the compact form that's passed from the parser
 // to the models, and from the models to the printer.
-import ./stack { Move, max_cycle }
+import ./stack { Function, Move, max_cycle }
 import ./summary { Thread, Time }
 
 // This many returns stands for that many or more.
@@ -43,6 +43,29 @@ pub inline fn put_move(edit moves: List<u8>, move: Move?) {
     }
     none => moves.put_le16(end)
   }
+}
+
+// Lists of frames are copied in rows of this many, and then cut to size. That's quicker than a loop
+// whose end the processor can't foresee.
+pub const row = 16
+
+// Puts calls of the first `count` functions, which have a row to spare after them. All of them are
+// below `limit`.
+pub inline fn put_calls(edit moves: List<u8>, functions: [Function], count: Size, limit: Size) {
+  if limit > far_call {
+    for function in functions[..count] { put_move(edit moves, :call(function)) }
+    return
+  }
+
+  size = moves.size + 2 * count
+  for first in 0..=count by row {
+    numbers = functions[first..first + row]
+    var words = [u8(0); 2 * row]
+    for k in 0..row { words.store_le16(2 * k, u16(numbers[k])) }
+    moves.extend(words)
+  }
+
+  moves.truncate(size)
 }
 
 pub inline fn read_move(moves: [u8], edit at: Size) -> Move? {

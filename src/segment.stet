@@ -63,6 +63,7 @@ simd fn encode_samples(edit model: SampleModel, cadence: Cadence, run: Run) -> C
 
 simd fn encode_stacks(edit model: StackModel, run: Run, calls: Size) -> List<u8> {
   var coder = Encoder.new(), unused = List<u8>()
+  model.graph.prefetch()
   _ = model.code(edit coder, run, calls, edit unused)
   coder.finish()
 }
