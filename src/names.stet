@@ -97,7 +97,7 @@ pub simd fn Numbering.number_all(
 }
 
 // Whether the name with this number is `text[..size]`.
-inline fn Names.is_at(self, number: u32, text: [u8], size: Size) -> Bool {
+pub inline fn Names.is_at(self, number: u32, text: [u8], size: Size) -> Bool {
   start = @starts[number]
   @starts[Int(number) + 1] - start == size + 1
     and first_difference(@bytes[start..], text, size) >= size

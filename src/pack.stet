@@ -16,13 +16,15 @@ pub const usual_block_samples = 131_072
 // A piece is what's read at a time, and should fit in a core's cache.
 pub data Sizes { block_samples: SampleLimit, piece_bytes: Size = 1 << 17, span_bytes: Size? = none }
 
-// This much of the recording is used to estimate the length of a line.
+// The length of a line is estimated from the second half of this much, by when threads have
+// started.
 const preview_bytes = 1 << 18
 
 // A span is meant to hold a little less than a full block, since any samples that are left over
 // need a block and names of their own. The estimate has bounds, as a preview may be misleading.
 fn Sizes.span_for(self, preview: [u8]) -> Size {
-  line_bytes = preview.size / (preview.count(byte => byte == '\n') + 1)
+  later = preview[preview.size / 2..]
+  line_bytes = later.size / (later.count(byte => byte == '\n') + 1)
   samples = @block_samples.clamp(usual_block_samples, 1 << 40)
   @span_bytes else (samples * (line_bytes * 7 / 8).clamp(768, 8192))
 }

@@ -24,6 +24,7 @@ pub type Parser {
   pub readonly run: Run = Run {},
   pub readonly calls: Size = 0,
   stacks: List<Stack> = [],
+  last_thread: Thread = 0,
   pending: Pending = Pending {},
   folded: List<Move> = [],
 }
@@ -49,6 +50,7 @@ type Stack {
   functions: List<Function> = [],
   ends: List<Size> = List.filled(1 + spare_ends, 0),
   depth: Size = 0,
+  follower: Thread = 0,  // The thread that was sampled next.
 }
 
 const spare_ends = 32
@@ -89,14 +91,27 @@ simd fn Parser.split_lines(edit self, text: [u8], end: Size, max_samples: Size) 
     at += time_size + 1
 
     thread_size = field_size(text[at..], '\t')
-    thread = @threads.number(text[at..], thread_size)
-    if thread == @stacks.size { @stacks.push(Stack {}) }
+    thread = @thread_named(text[at..], thread_size)
     @run.threads.push(thread)
     at += thread_size
     at += @split_stack(thread, text[at..], at)
   }
 
   at
+}
+
+// Threads are often sampled in turn, and checking a guess is quicker than a lookup.
+inline fn Parser.thread_named(edit self, text: [u8], size: Size) -> Thread {
+  if @stacks.get(@last_thread) is some(last) and @threads.names.is_at(last.follower, text, size) {
+    @last_thread = last.follower
+  } else {
+    thread = @threads.number(text, size)
+    if thread == @stacks.size { @stacks.push(Stack {}) }
+    @stacks[@last_thread].follower = thread
+    @last_thread = thread
+  }
+
+  @last_thread
 }
 
 // Each time has one spelling, so that a recording comes back byte for byte.

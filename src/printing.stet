@@ -8,7 +8,7 @@ import ./time_range { TimeRange }
 
 pub data BlockNames { functions: Names, threads: Names }
 
-// A buffer for one page's text, which is `bytes[..size]`. `lines` has an item for each opening.
+// A buffer for one page's text, which is `bytes[..size]`. `lines` has an item for each thread.
 pub type Sheet { bytes: List<u8> = [], size: Size = 0, lines: List<Line> = [] }
 
 // A thread's latest line, whose name is at `start`. With k frames, it takes `sizes[k]` bytes from
@@ -21,7 +21,7 @@ pub fn Sheet.text(self) -> [u8] { @bytes[..@size] }
 
 // Replaces the text with the page's lines that are in the range.
 pub fn Sheet.print(edit self, page: Page, names: BlockNames, range: TimeRange) {
-  @lines.grow_to(page.openings.size, Line {})
+  @lines.grow_to(page.threads.size, Line {})
   @size = print_all(edit @bytes, edit @lines, page, names)
   if not page.times.all(time => range.has(time)) { @keep_range(page.times, range) }
 }
@@ -48,17 +48,17 @@ simd fn print_all(edit out: List<u8>, edit lines: [Line], page: Page, names: Blo
     returns = page.returns[sample]
     start = clock.put(edit out, at, page.times[sample])
     if position == opened {
-      opening = page.openings[opened]
       line.sizes.clear()
-      at = put_name(edit out, start, names.threads, opening.thread)
+      at = put_name(edit out, start, names.threads, page.threads[opened])
       line.sizes.push(at - start)
-      kept = read_kept(page.moves, edit move_at, opening.depth + returns, returns)
-      for function in page.frames[frame_at..frame_at + kept] {
+      while read_move(page.frames, edit frame_at) is some(:call(function)) {
         at = put_name(edit out, at, names.functions, function)
         line.sizes.push(at - start)
       }
 
-      frame_at += opening.depth
+      kept = read_kept(page.moves, edit move_at, line.sizes.size - 1 + returns, returns)
+      at = start + line.sizes[kept]
+      line.sizes.truncate(kept + 1)
       opened += 1
     } else {
       kept = read_kept(page.moves, edit move_at, line.sizes.size - 1, returns)

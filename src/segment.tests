@@ -21,7 +21,7 @@ fn check_round_trip(text: Text, page_bytes: Size) {
   pages = decoded(segment, page_bytes)
   expect run == Run {
     times: pages.flat_map(page => page.times),
-    threads: pages.flat_map(page => page.positions.map(at => page.openings[at].thread)),
+    threads: pages.flat_map(page => page.positions.map(at => page.threads[at])),
     returns: pages.flat_map(page => page.returns),
     moves: pages.flat_map(page => page.moves),
   }

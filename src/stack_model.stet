@@ -1,17 +1,19 @@
 // Codes each stack as moves from what it keeps of the same thread's previous stack.
 import ./call_graph { CallGraph, EdgeId, root }
 import ./numbers { NumberModel }
-import ./page { Opening, Page }
+import ./page { Page }
 import ./range_coder { Coder, Corrupt }
 import ./run { Run, many_returns, put_kept, put_move, read_kept, read_move }
 
-// `position` is where the thread's opening was, in the last page that had one.
+// `position` is the thread's in the last page that had it.
 data ThreadStack { edges: List<EdgeId> = [], position: u16 = 0 }
 
+// `frames` is scratch space, so that each page's list can be made at its final size.
 pub type StackModel {
   pub readonly graph: CallGraph = CallGraph.new(),
   threads: List<ThreadStack> = [],
   kept_frames: NumberModel = NumberModel.new(),
+  frames: List<u8> = [],
 }
 
 pub fn StackModel.new() -> StackModel { StackModel {} }
@@ -68,15 +70,18 @@ pub fn StackModel.open_page(edit self, run: Run) -> Page fails Corrupt {
   page.positions.reserve_exact(run.threads.size)
   for sample, thread in run.threads {
     edit stack = @threads[thread]
-    if page.openings.get(stack.position)?.thread != thread {
+    if page.threads.get(stack.position) != thread {
       depth = Size.of(stack.edges.size - run.returns[sample]) else fail Corrupt {}
-      stack.position = u16(page.openings.size)
-      page.openings.push(Opening { thread, depth })
-      for edge in stack.edges[..depth] { page.frames.push(@graph.function(edge)) }
+      stack.position = u16(page.threads.size)
+      page.threads.push(thread)
+      for edge in stack.edges[..depth] { put_move(edit @frames, :call(@graph.function(edge))) }
+      put_move(edit @frames, none)
     }
 
     page.positions.push(stack.position)
   }
 
+  page.frames = copy @frames[..]
+  @frames.clear()
   page
 }
