@@ -1,10 +1,10 @@
 // Describes an archive from its headers, without unpacking it.
-import io
 import time { Timestamp }
+import ./input { Input }
 import ./scanning { Scanner }
 import ./summary { Time }
 
-pub fn describe(take input: io.Reader) -> Text {
+pub fn describe(take input: Input) -> Text {
   var scanner = Scanner.new(input), blocks = 0, samples = i128(0)
   var earliest: Time = Int.max_value(), latest: Time = 0
   while scanner.next_block() is some(block) {

@@ -4,6 +4,7 @@ import cores
 import io
 import ./packer { SampleLimit }
 import ./info
+import ./input { Input }
 import ./pack { Sizes }
 import ./parsing { BadLine }
 import ./scanning { Damage }
@@ -53,7 +54,7 @@ fn run(command: Command) {
   match command {
     :pack(options) => run_pack(options)
     :unpack(options) => run_unpack(options)
-    :info(options) => Console.print(info.describe(io.reader_or_stdin(options.archive?.path())))
+    :info(options) => Console.print(info.describe(Input.open(options.archive?.path())))
   }
 }
 

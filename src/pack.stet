@@ -7,6 +7,7 @@ import cores
 import io
 import tasks
 import ./archive
+import ./input { Input }
 import ./names { padding }
 import ./packer { PackedBlock, Packer, SampleLimit }
 import ./parsing { BadLine }
@@ -30,26 +31,30 @@ fn Sizes.span_for(self, preview: [u8]) -> Size {
 }
 
 // Saves or prints the archive. It's the same on any number of cores.
-pub fn pack(input: Path?, sizes: Sizes, output: Path?) {
-  file = if input is some(path) { io.open(path) } else { io.open_stdin() }
-  var reader = if file is some(opened) { opened.reader() } else { io.stdin() }
-  _ = reader.fill(preview_bytes)
+pub fn pack(path: Path?, sizes: Sizes, output: Path?) {
+  var input = Input.open(path)
   plan = Plan {
     block_samples: sizes.block_samples,
     piece_bytes: sizes.piece_bytes,
-    span_bytes: sizes.span_for(reader.buffered().first_items(preview_bytes)),
+    span_bytes: sizes.span_for(preview_of(edit input)),
     seed: u64(Random.below(Int.max_value())),
   }
 
+  Input { file, reader } = take input
   if file is some(opened) and reader.size() is some(size) and size > plan.span_bytes {
-    pack_file(opened, size, plan, output)
-  } else {
-    var unread: io.Reader? = reader
-    io.save_or_print(
-      output,
-      add => pack_stream(unread.take() else panic("it runs once"), plan, add),
-    )
+    return pack_file(opened, size, plan, output)
   }
+
+  var unread: io.Reader? = reader
+  io.save_or_print(output, add => {
+    pack_stream(unread.take() else panic("the output is only filled once"), plan, add)
+  })
+}
+
+fn preview_of(edit input: Input) -> List<u8> {
+  if input.read_exact(0, preview_bytes) is some(preview) { return preview }
+  _ = input.reader.fill(preview_bytes)
+  copy input.reader.buffered().first_items(preview_bytes)
 }
 
 data Plan { block_samples: SampleLimit, piece_bytes: Size, span_bytes: Size, seed: u64 }

@@ -1,6 +1,6 @@
 // Steps through an archive's blocks. A payload that isn't asked for is passed over, which in a file
 // means that it's never read.
-import io
+import ./input { Input }
 import ./archive { Fault, Header, header_size, read_header }
 
 // `offset` is where the block at fault starts, or where an archive that's cut short ends.
@@ -13,9 +13,16 @@ Damage is Shown {
 pub data Block { offset: Int, header: Header }
 
 // `next_number` is 0 at the start of each archive.
-pub type Scanner { input: io.Reader, pub readonly next_offset: Size, next_number: Size }
+pub type Scanner {
+  input: Input,
+  pub readonly next_offset: Size,
+  next_number: Size,
+  last_offset: Size = 0,
+}
 
-pub fn Scanner.new(take input: io.Reader) -> Scanner {
+const near_bytes = 4096
+
+pub fn Scanner.new(take input: Input) -> Scanner {
   Scanner { input, next_offset: 0, next_number: 0 }
 }
 
@@ -23,9 +30,9 @@ pub fn Scanner.new(take input: io.Reader) -> Scanner {
 pub fn Scanner.next_block(edit self) -> Block? {
   loop {
     offset = @next_offset
-    if not @input.seek(offset) { fail @cut_short() }
-    if @input.fill(header_size) == 0 and offset > 0 and @next_number == 0 { return none }
-    header = read_header(@input.buffered()) catch fault {
+    bytes = @header_bytes(offset)
+    if bytes.is_empty() and offset > 0 and @next_number == 0 { return none }
+    header = read_header(bytes) catch fault {
       fail if fault is :cut_short { @cut_short() } else { Damage { offset, fault } }
     }
 
@@ -37,21 +44,39 @@ pub fn Scanner.next_block(edit self) -> Block? {
   }
 }
 
+// Headers that are close together are quicker to read through the buffer.
+fn Scanner.header_bytes(edit self, offset: Size) -> List<u8> {
+  is_far = offset - replace(edit @last_offset, offset) > near_bytes
+  if (is_far or @next_number == 0) and @input.read_exact(offset, header_size) is some(bytes) {
+    return bytes
+  }
+
+  if not @input.reader.seek(offset) { fail @cut_short() }
+  _ = @input.reader.fill(header_size)
+  copy @input.reader.buffered().first_items(header_size)
+}
+
 // Reads the payload of the block that `next_block` has just returned. It grows as the bytes arrive,
 // so a false size allocates nothing.
 pub fn Scanner.read_payload(edit self, block: Block) -> List<u8> {
-  @input.skip(header_size)
+  start = block.offset + header_size
+  if block.header.payload_size > near_bytes
+      and @input.read_exact(start, block.header.payload_size) is some(whole) {
+    return whole
+  }
+
+  if not @input.reader.seek(start) { fail @cut_short() }
   var payload = List<u8>()
   while payload.size < block.header.payload_size {
-    size = min(@input.fill(1), block.header.payload_size - payload.size)
+    size = min(@input.reader.fill(1), block.header.payload_size - payload.size)
     if size == 0 { fail @cut_short() }
-    payload.extend(@input.buffered()[..size])
-    @input.skip(size)
+    payload.extend(@input.reader.buffered()[..size])
+    @input.reader.skip(size)
   }
 
   payload
 }
 
 fn Scanner.cut_short(self) -> Damage {
-  Damage { offset: @input.position() + @input.buffered().size, fault: :cut_short }
+  Damage { offset: @input.reader.position() + @input.reader.buffered().size, fault: :cut_short }
 }

@@ -111,6 +111,7 @@ fn Schedule.decoding_job(edit self) -> Job? {
 }
 
 fn Schedule.printing_job(edit self, core: Size) -> Job? {
+  @close_blocks()
   edit block = @blocks.first() else return none
   if @spare_sheets[core].is_empty() { return none }
   names = try block.names

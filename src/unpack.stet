@@ -3,6 +3,7 @@ import cores
 import io
 import ./archive { open_payload, unpack_version1 }
 import ./block { PageSource }
+import ./input { Input }
 import ./printing { BlockNames }
 import ./scanning { Block, Damage, Scanner }
 import ./schedule { Job, Jobs, Output, Part, Schedule, changed, lead }
@@ -18,7 +19,7 @@ pub fn unpack(input: Path?, range: TimeRange, output: Path?) {
   with Jobs = Schedule.new(count) {
     cores.each(count, core => {
       if core == lead {
-        io.save_or_print(output, add => run_lead(io.reader_or_stdin(input), range, add))
+        io.save_or_print(output, add => run_lead(Input.open(input), range, add))
       } else {
         run_helper(core, range)
       }
@@ -26,7 +27,7 @@ pub fn unpack(input: Path?, range: TimeRange, output: Path?) {
   }
 }
 
-fn run_lead(take input: io.Reader, range: TimeRange, add: fn([u8]) fails io.Error) {
+fn run_lead(take input: Input, range: TimeRange, add: fn([u8]) fails io.Error) {
   var scanner = Scanner.new(input), damage: Damage? = none
   loop {
     :ok(step) = changed.wait_for_item(() => Jobs.next_step()) else panic("nothing cancels the lead")
