@@ -2,7 +2,7 @@
 // its thread's previous one, so only the frames that differ are spelled out.
 import ./names { Names, padding }
 import ./page { Page }
-import ./run { read_kept, read_move }
+import ./run { far_call, read_kept, read_move }
 import ./summary { Time }
 import ./time_range { TimeRange }
 
@@ -51,11 +51,15 @@ simd fn print_all(edit out: List<u8>, edit lines: [Line], page: Page, names: Blo
       line.sizes.clear()
       at = put_name(edit out, start, names.threads, page.threads[opened])
       line.sizes.push(at - start)
-      while read_move(page.frames, edit frame_at) is some(:call(function)) {
-        at = put_name(edit out, at, names.functions, function)
-        line.sizes.push(at - start)
-      }
-
+      at = put_moves(
+        edit out,
+        at,
+        start,
+        edit line.sizes,
+        page.frames,
+        edit frame_at,
+        names.functions,
+      )
       kept = read_kept(page.moves, edit move_at, line.sizes.size - 1 + returns, returns)
       at = start + line.sizes[kept]
       line.sizes.truncate(kept + 1)
@@ -67,21 +71,7 @@ simd fn print_all(edit out: List<u8>, edit lines: [Line], page: Page, names: Blo
       out[at - 1] = ';'
     }
 
-    while read_move(page.moves, edit move_at) is some(move) {
-      match move {
-        :call(function) => {
-          at = put_name(edit out, at, names.functions, function)
-          line.sizes.push(at - start)
-        }
-        :repeat(cycle, count) => for _ in 0..Int(count) {
-          frame = line.sizes.size - cycle
-          from = line.sizes[frame - 1]
-          at = put_copy(edit out, at, start + from, line.sizes[frame] - from)
-          line.sizes.push(at - start)
-        }
-      }
-    }
-
+    at = put_moves(edit out, at, start, edit line.sizes, page.moves, edit move_at, names.functions)
     out[start + line.sizes[0] - 1] = '\t'
     out[at - 1] = '\n'
     line.start = start
@@ -92,6 +82,66 @@ simd fn print_all(edit out: List<u8>, edit lines: [Line], page: Page, names: Blo
 
 // Each of the functions below writes at `at`, and returns where it ended. It may spoil the padding
 // after that.
+inline fn put_moves(
+  edit out: List<u8>,
+  from: Size,
+  start: Size,
+  edit sizes: List<Size>,
+  moves: [u8],
+  edit move_at: Size,
+  names: Names,
+) -> Size {
+  var at = from
+  loop {
+    (at, move_at) = put_short_calls(
+      edit out[start..],
+      at - start,
+      edit sizes,
+      moves,
+      move_at,
+      names.starts,
+      names.bytes,
+    )
+    at += start
+    match read_move(moves, edit move_at) {
+      none => return at
+      some(:call(function)) => {
+        at = put_name(edit out, at, names, function)
+        sizes.push(at - start)
+      }
+      some(:repeat(cycle, count)) => for _ in 0..Int(count) {
+        frame = sizes.size - cycle
+        at = put_copy(edit out, at, start + sizes[frame - 1], sizes[frame] - sizes[frame - 1])
+        sizes.push(at - start)
+      }
+    }
+  }
+}
+
+// The usual case of `put_moves`, in a loop that's small enough to stay in registers. It stops at
+// anything else, and returns how far it got in `out` and in `moves`.
+inline fn put_short_calls(
+  edit out: [u8],
+  from: Size,
+  edit sizes: List<Size>,
+  moves: [u8],
+  first: Size,
+  starts: [Size],
+  bytes: [u8],
+) -> (Size, Size) {
+  var at = from, next = first
+  while moves.le16(next) is some(word) and word < far_call and at + padding <= out.size {
+    size = starts[Int(word) + 1] - starts[word]
+    if not (0 <= size <= padding) { break }
+    out[at..at + padding].copy_from(bytes[starts[word]..starts[word] + padding])
+    at += size
+    sizes.push(at)
+    next += 2
+  }
+
+  (at, next)
+}
+
 inline fn put_name(edit out: List<u8>, at: Size, names: Names, number: u32) -> Size {
   from = names.starts[number]
   size = names.starts[Int(number) + 1] - from

@@ -26,7 +26,7 @@ pub fn Run.clear(edit self) {
 }
 
 // A move starts with a 16-bit word. Any word below these is a call of that function.
-const far_call = 0xFFF0               // The next 32 bits are the function.
+pub const far_call = 0xFFF0           // The next 32 bits are the function.
 const end = far_call + max_cycle + 1  // Those in between are a cycle, and a count follows.
 
 // None stands for the end of a stack.

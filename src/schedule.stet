@@ -48,6 +48,7 @@ pub locked type Schedule {
   outputs: Deque<Output?> = Deque(),
   first_turn: Size = 0,
   spare_sheets: List<List<Sheet>>,
+  max_blocks: Size,
   has_all_blocks: Bool = false,
 }
 
@@ -66,8 +67,12 @@ pub locked port Jobs = Schedule {
   return_sheet,
 }
 
+// Printing keeps about one core busy, and decoding further ahead would only take memory.
 pub fn Schedule.new(cores: Size) -> Schedule {
-  Schedule { spare_sheets: List.filled(cores, List.filled(sheets_per_core, Sheet.new())) }
+  Schedule {
+    max_blocks: max(cores - 1, min(cores, 2)),
+    spare_sheets: List.filled(cores, List.filled(sheets_per_core, Sheet.new())),
+  }
 }
 
 // The last part is started first.
@@ -85,7 +90,7 @@ pub fn Schedule.is_finished(self) -> Bool {
 // The lead prints rather than decodes, so that it's soon free to write.
 pub fn Schedule.next_step(edit self) -> LeadStep? {
   @close_blocks()
-  if not @has_all_blocks and @blocks.size < @spare_sheets.size { return :add_block }
+  if not @has_all_blocks and @blocks.size < @max_blocks { return :add_block }
   if edit @outputs.first() is some(first) and first.take() is some(output) {
     @outputs.pop_front()
     @first_turn += 1
