@@ -46,7 +46,7 @@ pub table Fault  | message: LogLine {
 // Returns the empty block that shows that an archive is complete.
 pub fn end_block(number: Size) -> List<u8> {
   nothing = Summary { earliest: 0, latest: 0, samples: 0, calls: 0, name_bytes: 0, digest: 0 }
-  with_header(:second, number, nothing, [])
+  header_for(:second, number, nothing, [])
 }
 
 pub fn open_payload(header: Header, payload: [u8]) -> Payload fails Fault {
@@ -69,8 +69,8 @@ pub fn unpack_version1(header: Header, payload: [u8]) -> Batch fails Fault {
 
 pub fn Header.is_end(self) -> Bool { @summary.samples == 0 }
 
-// Returns a whole block.
-pub fn with_header(version: Version, number: Size, summary: Summary, payload: [u8]) -> List<u8> {
+// Returns the header that goes before a payload.
+pub fn header_for(version: Version, number: Size, summary: Summary, payload: [u8]) -> List<u8> {
   var bytes = copy version.magic.bytes
   bytes.put_le64(u64(number))
   bytes.put_le64(u64(summary.earliest))
@@ -82,7 +82,7 @@ pub fn with_header(version: Version, number: Size, summary: Summary, payload: [u
   bytes.put_le64(u64(payload.size))
   bytes.put_le32(crc32c(0, payload))
   bytes.put_le32(crc32c(0, bytes))
-  bytes + payload
+  bytes
 }
 
 // Reads the header that the bytes start with.

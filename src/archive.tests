@@ -8,11 +8,12 @@ const text = "30\tb\tmain;read\n10\ta\tmain\n"
 fn example(version: Version) -> List<u8> {
   if version is :first {
     batch = batches_of([text])[0]
-    return with_header(version, 7, batch.summary(), version1.encode(batch, batch.summary()))
+    payload = version1.encode(batch, batch.summary())
+    return header_for(version, 7, batch.summary(), payload) + payload
   }
 
   packed = blocks_of([text])[0]
-  with_header(version, 7, packed.summary, packed.payload)
+  header_for(version, 7, packed.summary, packed.payload) + packed.payload
 }
 
 fn unpacked(bytes: [u8]) -> Text {

@@ -81,6 +81,7 @@ fn numbers_of(segment: Segment) -> [u64; 8] {
 
 pub fn Payload.bytes(self) -> List<u8> {
   var bytes = List<u8>()
+  bytes.reserve_exact(@size_estimate())
   put_names(edit bytes, @functions)
   put_names(edit bytes, @threads)
   for segment in @segments {
@@ -92,6 +93,14 @@ pub fn Payload.bytes(self) -> List<u8> {
   }
 
   bytes
+}
+
+// A number takes at most ten bytes, and there are twelve for each segment.
+fn Payload.size_estimate(self) -> Size {
+  @functions.stream.size + @threads.stream.size + @segments.sum(segment => {
+    Coders { threads, shapes, digits } = segment.samples
+    120 + threads.size + shapes.size + digits.size + segment.stacks.size
+  })
 }
 
 fn put_names(edit bytes: List<u8>, names: PackedNames) {

@@ -85,15 +85,39 @@ pub simd fn Numbering.number_all(
   }
 
   for edit number in numbers {
-    number = @slots[number]
-    @names.prefetch(max(number, 1) - 1)
+    number = max(@slots[number], 1) - 1
+    @names.prefetch(number)
   }
 
-  for at, start in starts {
-    (entry, size) = (numbers[at], ends[at] - start)
-    is_known = entry != 0 and @names.is_at(entry - 1, text[start..], size)
-    numbers[at] = if is_known { entry - 1 } else { @number(text[start..], size) }
+  var at = @names.first_doubt(text, starts, ends, numbers, 0)
+  while at < starts.size {
+    numbers[at] = @number(text[starts[at]..], ends[at] - starts[at])
+    at = @names.first_doubt(text, starts, ends, numbers, at + 1)
   }
+}
+
+// Passes over the names from `first` on whose numbers were guessed right.
+inline fn Names.first_doubt(
+  self,
+  text: [u8],
+  starts: [Size],
+  ends: [Size],
+  guesses: [u32],
+  first: Size,
+) -> Size {
+  require starts.size == guesses.size, ends.size == guesses.size
+
+  (known_starts, known_bytes) = (@starts[..], @bytes[..])
+  for at in first..guesses.size {
+    next_start = known_starts.get(Int(guesses[at]) + 1) else return at
+    (start, size) = (known_starts[guesses[at]], ends[at] - starts[at])
+    (known, name) = (known_bytes[start..start + padding], text[starts[at]..starts[at] + padding])
+    same = masks.bitmask_x64(k => known[k] != name[k]).trailing_zeros()
+    if next_start - start != size + 1 { return at }
+    if same < size and not @is_at(guesses[at], text[starts[at]..], size) { return at }
+  }
+
+  guesses.size
 }
 
 // Whether the name with this number is `text[..size]`.

@@ -64,7 +64,8 @@ type Progress { blocks: Size = 0, lines: Size = 0 }
 
 fn Progress.write(edit self, blocks: [PackedBlock], add: fn([u8]) fails io.Error) {
   for block in blocks {
-    add(archive.with_header(:second, @blocks, block.summary, block.payload))
+    add(archive.header_for(:second, @blocks, block.summary, block.payload))
+    add(block.payload)
     @blocks += 1
     @lines += block.summary.samples
   }
@@ -77,7 +78,7 @@ fn Progress.locate(self, bad: BadLine) -> BadLine { BadLine { ..bad, number: @li
 fn pack_file(file: io.File, size: Size, plan: Plan, output: Path?) {
   spans = size.ceil_div(plan.span_bytes)
   count = min(cores.count(), spans)
-  with Spans = SpanQueue { count: spans, max_ahead: 3 * count } {
+  with Spans = SpanQueue { count: spans, max_ahead: 2 * count } {
     cores.each(count, core => {
       if core == 0 {
         io.save_or_print(output, add => {

@@ -96,6 +96,7 @@ pub fn Encoder.new() -> Encoder { Encoder { output: [], low: 0, range: u64.max_v
 pub fn Encoder.finish(take self) -> List<u8> {
   add_carry(edit @output, @has_carry)
   @output.put_be64(@low)
+  @output.shrink_to_fit()
   @output
 }
 
