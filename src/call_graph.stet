@@ -14,31 +14,35 @@ pub type EdgeId = u32
 // The edge that's outside every stack. It's in no table, so it also stands for no edge.
 pub const root: EdgeId = 0
 
-// A call of `function` by one caller. It's an entry in that caller's table, where `next` follows
-// it. A stack may still hold it after it's discarded, so it then stays, with no weight.
+// A call of `function` by one caller. `place` is its entry's in that caller's table, from 1. A
+// stack may still hold an edge after its entry is discarded, so the edge then stays, with place 0.
 type Edge {
   function: Function,
   usual: EdgeId = root,
   usual_odds: Odds = first_usual_odds,
   end_odds: Odds = first_end_odds,
-  next: EdgeId = root,
-  weight: u16 = 0,
+  place: u8 = 0,
 }
 
 const first_usual_odds = guessed_odds(65)
 const first_end_odds = guessed_odds(35)
 
-// A function's callees, from the one that was last looked up. `total` is the sum of their weights,
-// and `usual` is the guess that a new edge to this function starts with.
+// `tag` is the callee's low bits, which saves looking at most edges in a search.
+type Entry { edge: EdgeId = root, weight: u16 = 0, tag: u16 = 0 }
+
+// A function's callees, whose entries come after the one at `base`. `total` is the sum of their
+// weights, and `usual` is the guess that a new edge to this function starts with.
 type Table {
-  first: EdgeId = root,
+  base: u32 = 0,
   usual: EdgeId = root,
   total: u16 = 0,
   size: u8 = 0,
   has_recursed: Bool = false,
 }
 
-const capacity = 31
+// A table has room for this many at first, and moves to twice the room whenever it runs out.
+const first_room = 4
+const capacity = 32
 
 // A table's weights are halved when they add up to this.
 const max_total = 4095
@@ -47,6 +51,7 @@ const max_total = 4095
 // Whether a table has the callee is predicted by the bit widths of its size and its total.
 pub type CallGraph {
   edges: List<Edge> = [Edge { function: 0 }],
+  entries: List<Entry> = [Entry {}],
   tables: List<Table> = [Table {}],
   listed_odds: [[Odds; 16]; 8] = [[even_odds; 16]; 8],
   new_odds: Odds = even_odds,
@@ -66,7 +71,8 @@ pub inline fn CallGraph.function(self, edge: EdgeId) -> Function { @edges[edge].
 // Parsing a run's text pushes the graph out of the cache. Reading it all back in order is far
 // quicker than missing on one edge at a time.
 pub fn CallGraph.prefetch(self) {
-  for at in 0..@edges.size by 3 { @edges.prefetch(at) }
+  for at in 0..@edges.size by 4 { @edges.prefetch(at) }
+  for at in 0..@entries.size by 8 { @entries.prefetch(at) }
   for at in 0..@tables.size by 5 { @tables.prefetch(at) }
 }
 
@@ -102,8 +108,8 @@ pub inline fn CallGraph.code<C: Coder>(
     if coder.fork(edit @edges[top].end_odds, move is none) { return }
 
     caller = @edges[top].function
-    var edge = @code_listed(edit coder, caller, usual, ruled_out, callee)
-    if edge == root {
+    var place = @code_listed(edit coder, caller, usual, ruled_out, callee)
+    if place == 0 {
       if @code_is_recursion(edit coder, caller, move is some(:repeat(_, _))) {
         on_move(@code_repeat(edit coder, edit stack, move))
         coder.ensure(stack.size <= max_depth)
@@ -111,10 +117,10 @@ pub inline fn CallGraph.code<C: Coder>(
         continue
       }
 
-      edge = @add_edge(caller, @code_function(edit coder, callee))
+      place = @add_edge(caller, @code_function(edit coder, callee))
     }
 
-    @learn_unusual(top, ruled_out, edge)
+    edge = @learn_unusual(top, ruled_out, place)
     stack.push(edge)
     on_move(:call(@edges[edge].function))
     (top, ruled_out) = (edge, root)
@@ -151,20 +157,25 @@ inline fn CallGraph.code_repeat<C: Coder>(
 
   // The first frame may have a different caller from the one that it repeats, so it can't share
   // that one's entry in a table.
-  @edges.push(Edge { ..@edges[stack[stack.size - cycle]], weight: 0 })
+  @edges.push(Edge { ..@edges[stack[stack.size - cycle]], place: 0 })
   stack.push(u32(@edges.size - 1))
   for _ in 1..min_repeat + extra { stack.push(stack[stack.size - cycle]) }
   :repeat(cycle, u16(min_repeat + extra))
 }
 
-// Counts a call that wasn't the usual one after `top`, and links its edge in at the table's front.
-inline fn CallGraph.learn_unusual(edit self, top: EdgeId, ruled_out: EdgeId, edge: EdgeId) {
+// Counts a call that wasn't the usual one after `top`, and returns its edge.
+inline fn CallGraph.learn_unusual(
+  edit self,
+  top: EdgeId,
+  ruled_out: EdgeId,
+  place: Size,
+) -> EdgeId {
   caller = @edges[top].function
   usual = @edges[top].usual
   edit callees = @tables[caller]
-  @edges[edge].next = callees.first
-  @edges[edge].weight += 1
-  callees.first = edge
+  edit entry = @entries[callees.base + place]
+  edge = entry.edge
+  entry.weight += 1
   callees.total += 1
 
   // The guess is dropped once other callees are likelier than it is.
@@ -174,9 +185,10 @@ inline fn CallGraph.learn_unusual(edit self, top: EdgeId, ruled_out: EdgeId, edg
   @edges[top].usual = if is_poor { edge } else { usual }
   callees.usual = if is_poor { edge } else { usual }
   if callees.total >= max_total { @age(caller) }
+  edge
 }
 
-// Codes which of a table's entries is the callee, and unlinks it. Returns `root` if none is.
+// Codes the callee's place in its caller's table, which is 0 if it has none.
 inline fn CallGraph.code_listed<C: Coder>(
   edit self,
   edit coder: C,
@@ -184,39 +196,43 @@ inline fn CallGraph.code_listed<C: Coder>(
   usual: EdgeId,
   ruled_out: EdgeId,
   callee: Function,
-) -> EdgeId {
-  edit callees = @tables[caller]
+) -> Size {
+  callees = @tables[caller]
   other = if ruled_out == usual { root } else { ruled_out }
-  total = callees.total - @edges[usual].weight - @edges[other].weight
-  if total == 0 { return root }
+  total = callees.total - @weight_of(callees, usual) - @weight_of(callees, other)
+  if total == 0 { return 0 }
 
-  var wanted = root
-  if C.is_encoder {
-    wanted = callees.first
-    while wanted != root and @edges[wanted].function != callee { wanted = @edges[wanted].next }
+  listed = @entries[callees.start()..callees.end()]
+  wanted = if C.is_encoder {
+    listed.find_where(
+      entry => entry.tag == u16.wrap(callee) and @edges[entry.edge].function == callee
+    )
+  } else {
+    none
   }
 
   edit odds = @listed_odds[callees.size.bit_width()][total.bit_width()]
-  if not coder.fork(edit odds, wanted != root) { return root }
+  if not coder.fork(edit odds, wanted is not none) { return 0 }
 
   unit = coder.unit(total)
-  var previous = root, at = callees.first, start: u32 = 0
-  loop {
-    weight = if (at == usual) | (at == other) { 0 } else { @edges[at].weight }
-    if coder.offer(unit, start, weight, at == wanted) { break }
-    (previous, at, start) = (at, @edges[at].next, start + weight)
-    coder.ensure(at != root)
+  var start: u32 = 0
+  for at, entry in listed {
+    weight = entry.weight * u16((entry.edge != usual) & (entry.edge != other))
+    if coder.offer(unit, start, weight, at == wanted) { return at + 1 }
+    start += weight
   }
 
-  unlink(edit @edges, edit callees, previous, at)
-  at
+  coder.ensure(false)
+  0
 }
 
-// The root's `next` is never followed, so writing it saves a branch.
-inline fn unlink(edit edges: [Edge], edit callees: Table, previous: EdgeId, edge: EdgeId) {
-  next = edges[edge].next
-  edges[previous].next = next
-  callees.first = if previous == root { next } else { callees.first }
+inline fn Table.start(self) -> Size { Int(@base) + 1 }
+
+inline fn Table.end(self) -> Size { @start() + @size }
+
+inline fn CallGraph.weight_of(self, callees: Table, edge: EdgeId) -> u16 {
+  place = @edges[edge].place
+  @entries[Int(callees.base) + place].weight * u16(place != 0)
 }
 
 inline fn CallGraph.code_function<C: Coder>(
@@ -235,38 +251,48 @@ inline fn CallGraph.code_function<C: Coder>(
   coded
 }
 
-// Makes an edge, and room for it in the caller's table.
-fn CallGraph.add_edge(edit self, caller: Function, callee: Function) -> EdgeId {
-  if @tables[caller].size == capacity { @discard_rarest(caller) }
-  @tables[caller].size += 1
-  @edges.push(Edge { function: callee, usual: @tables[callee].usual })
-  u32(@edges.size - 1)
-}
-
-// Of callees that are as rare, this discards the one that was looked up longest ago.
-fn CallGraph.discard_rarest(edit self, caller: Function) {
-  edit callees = @tables[caller]
-  var rarest = root, before_rarest = root, least = u16.max_value()
-  var previous = root, at = callees.first
-  while at != root {
-    weight = @edges[at].weight
-    if weight <= least { (rarest, before_rarest, least) = (at, previous, weight) }
-    (previous, at) = (at, @edges[at].next)
+// Makes an edge, and an entry for it with no weight yet. Returns its place.
+fn CallGraph.add_edge(edit self, caller: Function, callee: Function) -> u8 {
+  place = if @tables[caller].size == capacity { @discard_rarest(caller) } else { @lengthen(caller) }
+  @entries[Int(@tables[caller].base) + place] = Entry {
+    edge: u32(@edges.size),
+    tag: u16.wrap(callee),
   }
 
-  unlink(edit @edges, edit callees, before_rarest, rarest)
-  @edges[rarest].weight = 0
-  callees.total -= least
-  callees.size -= 1
+  @edges.push(Edge { function: callee, usual: @tables[callee].usual, place })
+  place
+}
+
+// Returns the new place at the table's end.
+fn CallGraph.lengthen(edit self, caller: Function) -> u8 {
+  edit callees = @tables[caller]
+  if callees.size == 0 or (callees.size >= first_room and callees.size.is_power_of_two()) {
+    start = @entries.size
+    @entries.grow_by(max(2 * Int(callees.size), first_room), Entry {})
+    @entries.copy_items(callees.start(), start, callees.size)
+    callees.base = u32(start - 1)
+  }
+
+  callees.size += 1
+  callees.size
+}
+
+// Returns the place that it frees. Of callees that are as rare, it discards the oldest.
+fn CallGraph.discard_rarest(edit self, caller: Function) -> u8 {
+  edit callees = @tables[caller]
+  var least = u64.max_value()
+  for entry in @entries[callees.start()..callees.start() + capacity] {
+    least = min(least, (u64(entry.weight) << 32) | u64(entry.edge))
+  }
+
+  callees.total -= u16(least >> 32)
+  replace(edit @edges[u32.wrap(least)].place, 0)
 }
 
 fn CallGraph.age(edit self, caller: Function) {
   edit callees = @tables[caller]
-  var at = callees.first
-  while at != root {
-    edit edge = @edges[at]
-    callees.total -= edge.weight / 2
-    edge.weight -= edge.weight / 2
-    at = edge.next
+  for edit entry in @entries[callees.start()..callees.end()] {
+    callees.total -= entry.weight / 2
+    entry.weight -= entry.weight / 2
   }
 }

@@ -2,15 +2,11 @@ import random
 import ./range_coder { Decoder, Encoder }
 import ./stack { fold }
 
-fn CallGraph.entries(self, caller: Function) -> List<(Function, u16)> {
-  var entries = List<(Function, u16)>(), at = @tables[caller].first
-  while at != root {
-    entries.push((@edges[at].function, @edges[at].weight))
-    at = @edges[at].next
-  }
-
-  expect entries.size == @tables[caller].size and entries.sum(e => e.1) == @tables[caller].total
-  entries
+fn CallGraph.callees(self, caller: Function) -> List<(Function, u16)> {
+  listed = @entries[@tables[caller].start()..@tables[caller].end()]
+  expect listed.sum(entry => entry.weight) == @tables[caller].total
+  for at, entry in listed { expect @edges[entry.edge].place == at + 1 }
+  listed.map(entry => (@function(entry.edge), entry.weight))
 }
 
 // Takes a stack to the next one. A decoder is only told how many frames are kept.
@@ -67,8 +63,8 @@ test "both sides discard only from a full table, and only its rarest callee" (se
   (history, _) = in_lockstep(stacks)
   var discards = 0
   for at in 1..history.size {
-    before = history[at - 1].entries(1)
-    after = history[at].entries(1).map(entry => entry.0)
+    before = history[at - 1].callees(1)
+    after = history[at].callees(1).map(entry => entry.0)
     for (function, weight) in before {
       if after.has(function) { continue }
       expect before.size == capacity and before.all(entry => entry.1 >= weight)
@@ -83,7 +79,7 @@ test "aging halves the weights, and loses no callee" {
   var graph = CallGraph {}, encoder = Encoder.new(), stack = List<EdgeId>()
   graph.step(edit encoder, edit stack, [0, 1, 2])
   for i in 0..2 * max_total { graph.step(edit encoder, edit stack, [0, 1, u32(3 + i % 5)]) }
-  expect graph.entries(1).size == 6 and graph.entries(1).has((2, 1))
+  expect graph.callees(1).size == 6 and graph.callees(1).has((2, 1))
   expect graph.tables[1].total < max_total
 }
 
