@@ -95,6 +95,7 @@ pub inline fn CallGraph.code<C: Coder>(
     move = if C.is_encoder { next() } else { none }
     callee = if move is some(:call(function)) { function } else { u32.max_value() }
     usual = @edges[top].usual
+    if not C.is_encoder { @entries.prefetch(@tables[@edges[top].function].start()) }
     if usual != root and usual != ruled_out {
       expected = @edges[usual].function
       if coder.fork(edit @edges[top].usual_odds, callee == expected) {
