@@ -62,20 +62,28 @@ test "an impossible header is refused, even with the right checksum" {
 }
 
 const golden1: [u8] = embed "../test/golden/version1.sqz"
+const golden2: [u8] = embed "../test/golden/version2.sqz"
 
-// Every constant in the models is part of the format, and a round trip can't see one change. If
-// this fails, archives that people have kept no longer unpack, so don't just replace the file.
-test "an archive from version 1 still unpacks" {
-  samples = List.filled_by(3000, i => {
+fn golden_text(count: Size) -> Text {
+  text_of(List.filled_by(count, i => {
     var frames: List<Text> = ["main", "route", "page{i * i % 97}"]
     if i % 10 == 0 {
       for _ in 0..i % 7 * 9 { frames.append(["eval", "apply"]) }
     }
 
-    PlainSample { time: i * 1000 + i * i % 7 * 10, thread: "t{i % 3}", frames }
-  })
+    thread = if i < 3000 { i % 3 } else { i * i % 151 }
+    PlainSample { time: i * 1000 + i * i % 7 * 10, thread: "t{thread}", frames }
+  }))
+}
 
-  expect unpacked(golden1[..golden1.size - header_size]) == text_of(samples)
+// Every constant in the models is part of the format, and a round trip can't see one change. If
+// these fail, archives that people have kept no longer unpack, so don't just replace the files.
+test "an archive from version 1 still unpacks" {
+  expect unpacked(golden1[..golden1.size - header_size]) == golden_text(3000)
+}
+
+test "an archive from version 2 still unpacks" {
+  expect unpacked(golden2[..golden2.size - header_size]) == golden_text(9000)
 }
 
 test "a payload that no encoder wrote is refused, even with the right checksum" {

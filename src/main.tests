@@ -1,4 +1,5 @@
 // These tests run the real main on a simulated machine.
+import crc { crc32c }
 import server/scenarios {
   CommandResult, check_all_or_nothing, read_file, read_file_bytes, run_command, write_file,
 }
@@ -105,6 +106,16 @@ test "archives that are joined read as one" with scenarios {
   })
 }
 
+const version1: [u8] = embed "../test/golden/version1.sqz"
+
+test "archives of both versions can be joined" with scenarios {
+  with_tool(() => {
+    joined = concat([packed(recording), version1, packed("5\tc\n")])
+    expect run_command("unpack --to 1000", input: joined)
+      == CommandResult { stdout: "{recording}0\tt0\tmain;route;page0\n5\tc\n" }
+  })
+}
+
 // Where each block starts.
 fn offsets(bytes: [u8]) -> List<Int> {
   var starts = List<Int>(), at = 0
@@ -147,6 +158,19 @@ test "damaged samples are never printed, and don't stop a range that's elsewhere
     expect run_command("unpack a --from 40") == CommandResult { stdout: "50\ta\tmain\n" }
     expect run_command("unpack a -o old") == refusal(1, message)
     expect read_file("old") == "keep me"
+  })
+}
+
+test "forged names or samples are found after the blocks before them are printed" with scenarios {
+  with_tool(() => {
+    var bytes = packed(recording)
+    [_, second, third, _] = offsets(bytes) else panic("three blocks and an end")
+    edit block = bytes[second..third]
+    block[each(header_size + 16, block.size - 1)] ^= 1
+    block.store_le32(68, crc32c(0, block[header_size..]))
+    block.store_le32(72, crc32c(0, block[..72]))
+    expect run_command("unpack", input: bytes)
+      == refusal(1, "at byte {second}: a block's samples are damaged", first_lines(2))
   })
 }
 

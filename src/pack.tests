@@ -42,3 +42,16 @@ test "the first bad line is numbered from the start of the input" {
   expect as_stream(text, 100, 4000) fails BadLine { number: 1201, .. }
   expect by_spans(text, 100, 4000) fails BadLine { number: 1201, .. }
 }
+
+test "in whatever order the cores act, a run gives the right bytes or reports a failed disk" {
+  text = text_of(server_samples(12))
+  expected = by_spans(text, 100, 150)
+  simulate(() => {
+    pack("in", Sizes { block_samples: 20, piece_bytes: 100, span_bytes: 150 }, "again")
+    unpack("again", TimeRange {}, "back")
+  }) catch io.Error(_) {
+    return
+  }
+
+  expect io.read("again") == expected and io.read_text("back") == text
+}

@@ -1,0 +1,100 @@
+#!/usr/bin/env python3
+"""busy.py [SAMPLES]: packs a made-up busy server's recording with $PROGRAM, and times it.
+
+There are 3 million samples in an hour. The file is large enough to be packed in several spans.
+"""
+import os
+import random
+import subprocess
+import sys
+import tempfile
+import time
+import zlib
+
+PROGRAM = os.path.abspath(os.environ["PROGRAM"])
+START = 1_800_000_000 * 10**9
+GAP = 1_200_000
+MINUTE = range(100_000, 150_000)
+
+
+def make_lines(count):
+    """64 threads wander through 8,000 functions, mostly by each one's first callee."""
+    rng = random.Random(1)
+    names = [b"shop/package%d.(*Service%d).method%d" % (i // 40, i // 8, i) for i in range(8000)]
+    callees = [rng.choices(range(len(names)), k=rng.randint(1, 6)) for _ in names]
+    stacks = [[0, 1 + thread % 4] for thread in range(64)]
+    for i in range(count):
+        stack = stacks[i % 64]
+        del stack[rng.randint(2, len(stack)):]
+        depth = rng.randint(10, 40)
+        while len(stack) < depth:
+            luck = rng.random()
+            if luck < 0.005:
+                stack += (stack[-2:] * rng.randint(1, 8))[: depth - len(stack)]
+            elif luck < 0.01:
+                stack.append(rng.randrange(len(names)))
+            else:
+                options = callees[stack[-1]]
+                stack.append(options[int(luck**8 * len(options))])
+        nanos = START + i * GAP + rng.randrange(50_000)
+        yield b"%d\tworker-%d\t%s\n" % (nanos, i % 64, b";".join([names[f] for f in stack]))
+
+
+def checksum_of(script):
+    """Runs a shell line in which $0 is the program, and returns the checksum of its output."""
+    checksum = 0
+    with subprocess.Popen(["sh", "-c", script, PROGRAM], stdout=subprocess.PIPE) as child:
+        while chunk := child.stdout.read(1 << 20):
+            checksum = zlib.crc32(chunk, checksum)
+    assert child.returncode == 0, script
+    return checksum
+
+
+def print_time(arguments):
+    before = time.monotonic()
+    subprocess.run([PROGRAM, *arguments.split()], stdout=subprocess.DEVNULL, check=True)
+    print(f"{time.monotonic() - before:.3f} s for {arguments}")
+
+
+def check(count):
+    whole = minute = 0
+    with open("busy.txt", "wb") as text:
+        for i, line in enumerate(make_lines(count)):
+            text.write(line)
+            whole = zlib.crc32(line, whole)
+            if i in MINUTE:
+                minute = zlib.crc32(line, minute)
+
+    bounds = f"--from {START + MINUTE.start * GAP} --to {START + MINUTE.stop * GAP}"
+    print_time("pack busy.txt -o busy.sqz")
+    print_time("unpack busy.sqz")
+    print_time(f"unpack busy.sqz {bounds}")
+    size = os.path.getsize("busy.sqz")
+    print(f"{size / count:.2f} bytes a sample")
+    assert size < 5.5 * count
+
+    archive = checksum_of("cat busy.sqz")
+    assert checksum_of('cat busy.txt | "$0" pack -o -') == archive
+    for cores in (1, 2, 8):
+        assert checksum_of(f'STET_CORES={cores} "$0" pack -o - < busy.txt') == archive
+        assert checksum_of(f'STET_CORES={cores} "$0" unpack busy.sqz') == whole
+        assert checksum_of(f'cat busy.sqz | STET_CORES={cores} "$0" unpack {bounds}') == minute
+
+    with open("busy.txt", "ab") as text:
+        text.write(b"oops")
+    expect_refusal("pack busy.txt -o -", f"line {count + 1}: expected a time, a tab and a thread")
+    os.truncate("busy.sqz", size - 1000)
+    for arguments in ("unpack busy.sqz", "unpack busy.sqz --to 1"):
+        expect_refusal(arguments, f"at byte {size - 1000}: the archive is cut short")
+
+
+def expect_refusal(arguments, message):
+    done = subprocess.run(
+        [PROGRAM, *arguments.split()], stdout=subprocess.DEVNULL, stderr=subprocess.PIPE, text=True
+    )
+    assert (done.returncode, done.stderr) == (1, f"squeeze: {message}\n"), done
+
+
+with tempfile.TemporaryDirectory() as folder:
+    os.chdir(folder)
+    check(int(sys.argv[1]) if len(sys.argv) > 1 else 250_000)
