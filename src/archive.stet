@@ -50,7 +50,7 @@ pub fn end_block(number: Size) -> List<u8> {
 }
 
 pub fn open_payload(header: Header, payload: [u8]) -> Payload fails Fault {
-  tested claim if succeeds {
+  claim if succeeds {
     crc32c(0, payload) == header.payload_crc and result.summary() == header.summary
   }
 

@@ -42,7 +42,7 @@ fn digest_of(names: Names) -> u64 {
 
 // Returns what the header has to say, or none if the counts are too large for one.
 pub fn Payload.summary(self) -> Summary? {
-  tested claim if result is some(whole) {
+  claim if result is some(whole) {
     every segment in @segments {
       whole.earliest <= segment.summary.earliest and segment.summary.latest <= whole.latest
     }
@@ -117,7 +117,7 @@ fn put_stream(edit bytes: List<u8>, stream: [u8]) {
 }
 
 pub fn Payload.read(bytes: [u8], summary: Summary) -> Payload fails Corrupt {
-  tested claim if succeeds { result.summary() == summary }
+  claim if succeeds { result.summary() == summary }
 
   var reader = Reader { bytes }, segments = List<Segment>()
   functions = reader.names()

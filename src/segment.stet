@@ -29,6 +29,7 @@ pub fn Models.new(origin: Time) -> Models {
 // `calls` is how many frames the run enters.
 pub fn summarize(run: Run, calls: Size) -> Summary {
   require not run.times.is_empty()
+  claim every time in run.times { result.earliest <= time <= result.latest }
 
   var tally = Tally {}
   tally.add(run, run.moves, calls)
@@ -141,6 +142,8 @@ type Tally {
 }
 
 fn Tally.add(edit self, run: Run, moves: [u8], calls: Size) {
+  claim every time in run.times { @earliest <= time <= @latest }
+
   for sample, time in run.times {
     @earliest = min(@earliest, time)
     @latest = max(@latest, time)
@@ -155,6 +158,8 @@ fn Tally.add(edit self, run: Run, moves: [u8], calls: Size) {
 }
 
 fn Tally.summary(self) -> Summary {
+  claim result.earliest == @earliest and result.latest == @latest
+
   Summary {
     earliest: @earliest,
     latest: @latest,

@@ -20,6 +20,13 @@ fn TimeRange.ends_after(self, time: Time) -> Bool {
   if @to is some(to) { time < to } else { true }
 }
 
+// This holds for a block or a segment of either version.
+pub proof fn skipping_loses_no_time(range: TimeRange, summary: Summary, time: Time) {
+  claim if summary.earliest <= time <= summary.latest and range.has(time) {
+    range.overlaps(summary)
+  }
+}
+
 pub proof fn skipping_loses_no_sample(range: TimeRange, batch: Batch) {
   claim if batch.summary() returns summary {
     range.overlaps(summary) or every sample in batch.samples { not range.has(sample.time) }
