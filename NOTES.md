@@ -2,6 +2,7 @@
 ## Open questions
 - SPEC.md names no format for a recording. This reads one sample a line: a time, a thread and the frames, as README.md shows. Other formats have to be converted first.
 - SPEC.md doesn't say which recursion is folded. Here it's any cycle of one to eight functions, once it goes on for eight more frames. Shorter runs are cheaper as plain calls.
+- SPEC.md asks for "a few bytes per sample", and TICKET.md puts speed first. So `pack` writes a second format, which is several times faster and up to a fifth larger on servers' recordings. The first is still read, but the old program can't read the second.
 
 ## Rules that must always hold
 1. Every sample comes back with its thread, its time and its exact frames, in the order that it was recorded.
@@ -14,7 +15,8 @@
 ## Other rules
 - A last line with no newline is accepted, and comes back with one. A blank line is refused.
 - Names are any bytes, of any length, and may be empty. A carriage return or a third tab is part of a name.
-- The same recording and `--block-samples` give the same archive, on any number of cores. At most eight are used.
+- The same recording and `--block-samples` give the same archive, from a file or a pipe, on any number of cores. At most eight are used.
+- A block may have fewer samples than `--block-samples`. It also ends with its span of the text, or once it has a great many names or calls.
 - `unpack` prints the samples that come before any damage, and then fails. Damaged samples outside the range aren't noticed, but a damaged header hides every block after it.
 - An archive that's cut short fails whatever the range. Joined archives that are cut just at a join look complete.
 - `info` reads only the headers, so it doesn't vouch for the samples. It shows dates as if times were nanoseconds since 1970.

@@ -56,8 +56,8 @@ fn Scanner.header_bytes(edit self, offset: Size) -> List<u8> {
   copy @input.reader.buffered().first_items(header_size)
 }
 
-// Reads the payload of the block that `next_block` has just returned. It grows as the bytes arrive,
-// so a false size allocates nothing.
+// Reads the payload of the block that `next_block` has just returned. Unless the file is known to
+// have it all, it grows as the bytes arrive, so a false size allocates nothing.
 pub fn Scanner.read_payload(edit self, block: Block) -> List<u8> {
   start = block.offset + header_size
   if block.header.payload_size > near_bytes

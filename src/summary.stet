@@ -3,14 +3,14 @@ pub type Time = Int where it >= 0
 // A thread's position in a list of names.
 pub type Thread = u32
 
-// What a block's header says of its batch. The counts limit the work of decoding it.
+// What's recorded about a block or a segment. The counts limit the work of decoding it.
 pub data Summary {
   earliest: Time,
   latest: Time,
   samples: Size,
   calls: Size,       // The frames entered, with recursion unfolded.
   name_bytes: Size,  // This includes a byte for the end of each name.
-  digest: u64,       // A hash of everything in the batch.
+  digest: u64,       // A hash of everything in it.
 } where earliest <= latest
 
 pub fn mix(digest: u64, value: u64) -> u64 {
