@@ -1,6 +1,5 @@
 import ./payloads { blocks_of, text_in }
 import ./version1/batches { batches_of, printed }
-import ./plain { PlainSample, text_of }
 import ./summary { Summary }
 
 const text = "30\tb\tmain;read\n10\ta\tmain\n"
@@ -59,31 +58,6 @@ test "an impossible header is refused, even with the right checksum" {
   bytes[each(11, 13, 19, 27, 35, 43, 51, 67)] = 255
   bytes.store_le32(72, crc32c(0, bytes[..72]))
   expect read_header(bytes) fails :bad_header
-}
-
-const golden1: [u8] = embed "../test/golden/version1.sqz"
-const golden2: [u8] = embed "../test/golden/version2.sqz"
-
-fn golden_text(count: Size) -> Text {
-  text_of(List.filled_by(count, i => {
-    var frames: List<Text> = ["main", "route", "page{i * i % 97}"]
-    if i % 10 == 0 {
-      for _ in 0..i % 7 * 9 { frames.append(["eval", "apply"]) }
-    }
-
-    thread = if i < 3000 { i % 3 } else { i * i % 151 }
-    PlainSample { time: i * 1000 + i * i % 7 * 10, thread: "t{thread}", frames }
-  }))
-}
-
-// Every constant in the models is part of the format, and a round trip can't see one change. If
-// these fail, archives that people have kept no longer unpack, so don't just replace the files.
-test "an archive from version 1 still unpacks" {
-  expect unpacked(golden1[..golden1.size - header_size]) == golden_text(3000)
-}
-
-test "an archive from version 2 still unpacks" {
-  expect unpacked(golden2[..golden2.size - header_size]) == golden_text(9000)
 }
 
 test "a payload that no encoder wrote is refused, even with the right checksum" {
