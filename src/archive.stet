@@ -71,6 +71,15 @@ pub fn Header.is_end(self) -> Bool { @summary.samples == 0 }
 
 // Returns the header that goes before a payload.
 pub fn header_for(version: Version, number: Size, summary: Summary, payload: [u8]) -> List<u8> {
+  claim result.size == header_size
+  claim spells(result, Header {
+    version,
+    number,
+    summary,
+    payload_size: payload.size,
+    payload_crc: crc32c(0, payload),
+  })
+
   var bytes = copy version.magic.bytes
   bytes.put_le64(u64(number))
   bytes.put_le64(u64(summary.earliest))
@@ -88,6 +97,12 @@ pub fn header_for(version: Version, number: Size, summary: Summary, payload: [u8
 // Reads the header that the bytes start with.
 pub fn read_header(bytes: [u8]) -> Header fails Fault {
   claim never panics
+
+  // It accepts every header whose checksum is right, and no other bytes.
+  claim if succeeds { spells(bytes, result) }
+  claim every header: Header {
+    if spells(bytes, header) { succeeds and result == header }
+  }
 
   version = Version.all.first_where(known => known.magic.bytes.starts_with(bytes.first_items(4)))
     else fail :not_an_archive
@@ -116,5 +131,32 @@ fn read_fields(version: Version, bytes: [u8]) -> Header? {
     },
     payload_size: try Size.of(bytes.load_le64(60)),
     payload_crc: bytes.load_le32(68),
+  }
+}
+
+// Whether the bytes start with this header, as it's laid out at the top of this file.
+pub spec fn spells(bytes: [u8], header: Header) -> Bool {
+  bytes.size >= header_size
+    and bytes[..4] == header.version.magic.bytes
+    and bytes.load_le64(4) == header.number
+    and bytes.load_le64(12) == header.summary.earliest
+    and bytes.load_le64(20) == header.summary.latest
+    and bytes.load_le64(28) == header.summary.samples
+    and bytes.load_le64(36) == header.summary.calls
+    and bytes.load_le64(44) == header.summary.name_bytes
+    and bytes.load_le64(52) == header.summary.digest
+    and bytes.load_le64(60) == header.payload_size
+    and bytes.load_le32(68) == header.payload_crc
+    and bytes.load_le32(72) == crc32c(0, bytes[..72])
+}
+
+// A block is chosen or skipped by the very times that the packer worked out for it.
+pub proof fn header_reads_back(version: Version, number: Size, summary: Summary, payload: [u8]) {
+  claim read_header(header_for(version, number, summary, payload)) == Header {
+    version,
+    number,
+    summary,
+    payload_size: payload.size,
+    payload_crc: crc32c(0, payload),
   }
 }
