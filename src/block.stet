@@ -312,6 +312,13 @@ pub type PageSource {
 }
 
 pub fn PageSource.new(take payload: Payload, range: TimeRange) -> PageSource {
+  claim result.range == range and result.segments.reversed().is_prefix_of(payload.segments)
+
+  // It only drops segments that have no time in the range.
+  claim every at in result.segments.size..payload.segments.size {
+    range.misses(payload.segments[at].summary)
+  }
+
   Payload { functions, threads, segments } = take payload
   models = Models.new(segments[0].summary.earliest)
   var needed = segments
@@ -324,6 +331,15 @@ pub fn PageSource.has_ended(self) -> Bool { @segments.is_empty() }
 
 // Returns the next segment's pages, which are none if it's outside the range.
 pub fn PageSource.next_pages(edit self, page_bytes: Size) -> List<Page> fails Corrupt {
+  claim @range == old @range
+
+  // It takes one segment, and gives all of its samples unless the range has none of their times.
+  claim if succeeds and (old @segments).last() is some(segment) {
+    @segments + [segment] == old @segments
+      and (@range.misses(segment.summary)
+        or result.sum(page => page.times.size) == segment.summary.samples)
+  }
+
   segment = @segments.pop() else return []
   pages = @models.decode(segment, if @range.overlaps(segment.summary) { page_bytes } else { none })
   if @models.samples.thread_count() > @threads

@@ -1,4 +1,4 @@
-import ./payloads { blocks_of }
+import ./payloads { blocks_of, text_in }
 import ./packer { PackedBlock, Packer }
 import ./plain { server_samples, text_of }
 
@@ -28,6 +28,17 @@ test "only the segments in a range are put on pages, though the clock gets finer
   expect decoded_times(block.payload, block.summary) == times
   range = TimeRange { from: 500_000, to: 500_001 }
   expect decoded_times(block.payload, block.summary, range) == times.chunk(1, segment_samples)
+}
+
+test "a range may end at a segment's edge or between segments, and the clock may go back" {
+  times =
+    List.filled_by(3 * segment_samples + 9, i => [50, 10, 90, 14][i / segment_samples] + i % 5)
+  block = packed(times.map(time => "{time}\tt\n").join(""))
+  payload = Payload.read(block.payload, block.summary)
+  for (from, to) in [(0, 10), (0, 11), (14, 15), (18, 51), (19, 50), (52, 52), (54, 90), (94, 95)] {
+    expect text_in(payload, range: TimeRange { from, to })
+      == times.filter(time => from <= time < to).map(time => "{time}\tt\n").join("")
+  }
 }
 
 fn example() -> PackedBlock {

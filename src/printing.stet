@@ -27,8 +27,24 @@ pub fn Sheet.print(edit self, page: Page, names: BlockNames, range: TimeRange) {
 }
 
 fn Sheet.keep_range(edit self, times: [Time], range: TimeRange) {
+  // Given a line for each time, it keeps just those in the range, whole and in order.
+  claim every lines: List<List<u8>> {
+    if lines.size == times.size and starts_with_lines(old @bytes, lines) {
+      @size <= @bytes.size and @bytes[..@size] == lines_in_range(lines, times, range, times.size)
+    }
+  }
+
   var from: Size = 0, to: Size = 0
-  for time in times {
+  for done, time in times {
+    invariant to <= from and @bytes.size == old @bytes.size
+    invariant every lines: List<List<u8>> {
+      if lines.size == times.size and starts_with_lines(old @bytes, lines) {
+        from <= @bytes.size
+          and starts_with_lines(@bytes[from..], lines[done..])
+          and @bytes[..to] == lines_in_range(lines, times, range, done)
+      }
+    }
+
     size = @bytes[from..].find_or_end('\n') + 1
     if range.has(time) {
       @bytes.copy_items(from, to, size)
@@ -39,6 +55,23 @@ fn Sheet.keep_range(edit self, times: [Time], range: TimeRange) {
   }
 
   @size = to
+}
+
+// Whether the text starts with these lines, each followed by its only newline.
+spec fn starts_with_lines(text: [u8], lines: [List<u8>]) -> Bool {
+  line = lines.first() else return true
+  text.find('\n') == line.size
+    and text[..line.size] == line
+    and starts_with_lines(text[line.size + 1..], lines[1..])
+}
+
+// The text of those of the first `count` lines whose times are in the range.
+spec fn lines_in_range(lines: [List<u8>], times: [Time], range: TimeRange, count: Int) -> [u8] {
+  require 0 <= count <= min(lines.size, times.size)
+
+  if count == 0 { return [] }
+  earlier = lines_in_range(lines, times, range, count - 1)
+  if range.has(times[count - 1]) { earlier + lines[count - 1] + ['\n'] } else { earlier }
 }
 
 simd fn print_all(edit out: List<u8>, edit lines: [Line], page: Page, names: BlockNames) -> Size {

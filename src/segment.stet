@@ -30,6 +30,7 @@ pub fn Models.new(origin: Time) -> Models {
 pub fn summarize(run: Run, calls: Size) -> Summary {
   require not run.times.is_empty()
   claim every time in run.times { result.earliest <= time <= result.latest }
+  claim result.samples == run.times.size
 
   var tally = Tally {}
   tally.add(run, run.moves, calls)
@@ -43,6 +44,11 @@ pub fn Models.encode(
   cadence: Cadence,
   text_bytes: Size,
 ) -> Segment {
+  // No segment is made whose summary would hide one of its samples from a range.
+  proved require summary.samples == run.times.size
+  proved require every time in run.times { summary.earliest <= time <= summary.latest }
+  claim result.summary == summary
+
   samples = encode_samples(edit @samples, cadence, run)
   @stacks.set_thread_count(@samples.thread_count())
   Segment {
@@ -71,6 +77,17 @@ simd fn encode_stacks(edit model: StackModel, run: Run, calls: Size) -> List<u8>
 
 // Returns the segment as pages that print about `page_bytes` each, or no pages if that's none.
 pub fn Models.decode(edit self, segment: Segment, page_bytes: Size?) -> List<Page> fails Corrupt {
+  claim if succeeds and page_bytes is not none {
+    result.sum(page => page.times.size) == segment.summary.samples
+  }
+
+  // A segment is refused if it has a time that its summary would hide from a range.
+  claim if succeeds {
+    every page in result {
+      every time in page.times { segment.summary.earliest <= time <= segment.summary.latest }
+    }
+  }
+
   expected = segment.summary
   page_count = if page_bytes is some(size) { segment.text_bytes / size + 1 } else { 1 }
   page_samples = expected.samples.ceil_div(page_count)
@@ -83,6 +100,11 @@ pub fn Models.decode(edit self, segment: Segment, page_bytes: Size?) -> List<Pag
   var stack_coder = Decoder.new(segment.stacks), tally = Tally {}
   var pages = List<Page>(), run = Run {}, moves = List<u8>()
   while tally.samples < expected.samples {
+    invariant page_bytes is none or pages.sum(page => page.times.size) == tally.samples
+    invariant every page in pages {
+      every time in page.times { tally.earliest <= time <= tally.latest }
+    }
+
     run.clear()
     moves.clear()
     count = min(page_samples, expected.samples - tally.samples)
@@ -143,6 +165,8 @@ type Tally {
 
 fn Tally.add(edit self, run: Run, moves: [u8], calls: Size) {
   claim every time in run.times { @earliest <= time <= @latest }
+  claim @earliest <= old @earliest and @latest >= old @latest
+  claim @samples == old @samples + run.times.size
 
   for sample, time in run.times {
     @earliest = min(@earliest, time)
@@ -158,7 +182,7 @@ fn Tally.add(edit self, run: Run, moves: [u8], calls: Size) {
 }
 
 fn Tally.summary(self) -> Summary {
-  claim result.earliest == @earliest and result.latest == @latest
+  claim result.earliest == @earliest and result.latest == @latest and result.samples == @samples
 
   Summary {
     earliest: @earliest,

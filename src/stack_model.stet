@@ -66,9 +66,23 @@ pub inline fn StackModel.code<C: Coder>(
 
 // Returns the page for a run whose moves are about to be decoded, without those moves.
 pub fn StackModel.open_page(edit self, run: Run) -> Page fails Corrupt {
+  claim if succeeds { result.times == run.times and result.returns == run.returns }
+
+  // Each sample keeps its thread.
+  claim if succeeds {
+    result.positions.size == run.threads.size and every sample, thread in run.threads {
+      result.threads.get(result.positions[sample]) == thread
+    }
+  }
+
   var page = Page { times: run.times, returns: run.returns }
   page.positions.reserve_exact(run.threads.size)
   for sample, thread in run.threads {
+    invariant page.positions.size == sample
+    invariant every done in 0..sample {
+      page.threads.get(page.positions[done]) == run.threads[done]
+    }
+
     edit stack = @threads[thread]
     if page.threads.get(stack.position) != thread {
       depth = Size.of(stack.edges.size - run.returns[sample]) else fail Corrupt {}

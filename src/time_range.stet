@@ -13,7 +13,16 @@ pub fn TimeRange.has(self, time: Time) -> Bool {
 }
 
 pub fn TimeRange.overlaps(self, summary: Summary) -> Bool {
+  claim result or @misses(summary)
+
   @from <= summary.latest and @ends_after(summary.earliest)
+}
+
+// Whether the range has none of the times that a summary covers.
+pub spec fn TimeRange.misses(self, summary: Summary) -> Bool {
+  every time: Time {
+    if summary.earliest <= time <= summary.latest { not @has(time) }
+  }
 }
 
 fn TimeRange.ends_after(self, time: Time) -> Bool {

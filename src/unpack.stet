@@ -59,6 +59,17 @@ fn next_step(core: Size) -> HelperStep? {
 
 // Loads the next block that overlaps the range.
 fn add_block(edit scanner: Scanner, range: TimeRange) {
+  // It only passes over blocks that have no time in the range.
+  claim if succeeds {
+    after Scanner.next_block(_) returned found {
+      if found is some(block) {
+        range.misses(block.header.summary) or Jobs.add_block(block.offset) called
+      }
+    }
+  }
+
+  claim before Jobs.end_blocks() { last Scanner.next_block returned none }
+
   while scanner.next_block() is some(block) {
     if range.overlaps(block.header.summary) {
       Jobs.add_block(block.offset, parts_of(block, scanner.read_payload(block), range))
