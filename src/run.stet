@@ -1,6 +1,6 @@
 // A run is some consecutive samples of one block, in the compact form that's passed from the parser
 // to the models, and from the models to the printer.
-import ./stack { Function, Move, max_cycle }
+import ./stack { Function, Move, max_cycle, min_repeat }
 import ./summary { Thread, Time }
 
 // This many returns stands for that many or more.
@@ -31,6 +31,8 @@ const end = far_call + max_cycle + 1  // Those in between are a cycle, and a cou
 
 // None stands for the end of a stack.
 pub inline fn put_move(edit moves: List<u8>, move: Move?) {
+  claim moves == old moves + move_bytes(move)
+
   match move {
     some(:call(function)) if function < far_call => moves.put_le16(u16(function))
     some(:call(function)) => {
@@ -52,6 +54,10 @@ pub const row = 16
 // Puts calls of the first `count` functions, which have a row to spare after them. All of them are
 // below `limit`.
 pub inline fn put_calls(edit moves: List<u8>, functions: [Function], count: Size, limit: Size) {
+  claim if count <= functions.size and every function in functions[..count] { function < limit } {
+    moves == old moves + functions[..count].flat_map(function => move_bytes(:call(function)))
+  }
+
   if limit > far_call {
     for function in functions[..count] { put_move(edit moves, :call(function)) }
     return
@@ -59,16 +65,38 @@ pub inline fn put_calls(edit moves: List<u8>, functions: [Function], count: Size
 
   size = moves.size + 2 * count
   for first in 0..=count by row {
+    invariant moves.size == old moves.size + 2 * first
+    invariant first <= functions.size
+      and moves == old moves + functions[..first].flat_map(function => word_bytes(function))
+
     numbers = functions[first..first + row]
     var words = [u8(0); 2 * row]
-    for k in 0..row { words.store_le16(2 * k, u16(numbers[k])) }
+    for k in 0..row {
+      invariant words[..2 * k] == numbers[..k].flat_map(function => word_bytes(function))
+
+      words.store_le16(2 * k, u16(numbers[k]))
+    }
+
     moves.extend(words)
+  }
+
+  proof if every function in functions[..count] { function < far_call } {
+    near_calls_are_words(functions[..count])
   }
 
   moves.truncate(size)
 }
 
+proof fn near_calls_are_words(functions: [Function]) {
+  require every function in functions { function < far_call }
+  claim functions.flat_map(function => word_bytes(function)).size == 2 * functions.size
+  claim functions.flat_map(function => word_bytes(function))
+    == functions.flat_map(function => move_bytes(:call(function)))
+}
+
 pub inline fn read_move(moves: [u8], edit at: Size) -> Move? {
+  claim result == move_at(moves, old at) and at == move_end(moves, old at) and at <= moves.size
+
   word = moves.load_le16(at)
   at += 2
   if word < far_call { return :call(word) }
@@ -84,15 +112,89 @@ pub inline fn read_move(moves: [u8], edit at: Size) -> Move? {
 
 // Starts a sample that keeps this many frames of a stack, and returns its item for `returns`.
 pub inline fn put_kept(edit moves: List<u8>, depth: Size, kept: Size) -> u8 {
+  claim (old moves).is_prefix_of(moves) and moves.size == kept_end(old moves.size, result)
+  claim result <= many_returns
+
+  // The returns are read back, whatever is put after them.
+  claim every later: List<u8> {
+    if moves.is_prefix_of(later) { kept_at(later, old moves.size, depth, result) == kept }
+  }
+
   if depth - kept < many_returns { return u8(depth - kept) }
   moves.put_le64(u64(kept))
   many_returns
 }
 
-pub inline fn read_kept(moves: [u8], edit at: Size, depth: Size, returns: u8) -> Size {
-  if returns < many_returns { return depth - returns }
+// `left` is the sample's item in `returns`.
+pub inline fn read_kept(moves: [u8], edit at: Size, depth: Size, left: u8) -> Size {
+  claim result == kept_at(moves, old at, depth, left) and at == kept_end(old at, left)
+
+  if left < many_returns { return depth - left }
   at += 8
   Size(moves.load_le64(at - 8))
+}
+
+pub spec fn move_bytes(move: Move?) -> [u8] {
+  match move {
+    some(:call(function)) if function < far_call => word_bytes(function)
+    some(:call(function)) =>
+      word_bytes(far_call) + word_bytes(function) + word_bytes(function / 65_536)
+    some(:repeat(cycle, count)) => word_bytes(far_call + cycle) + word_bytes(count)
+    none => word_bytes(end)
+  }
+}
+
+spec fn word_bytes(word: Int) -> [u8] { [u8(word.floor_mod(256)), u8((word / 256).floor_mod(256))] }
+
+spec fn word_at(bytes: [u8], at: Int) -> Int {
+  if 0 <= at <= bytes.size - 2 { bytes[at] + 256 * Int(bytes[at + 1]) } else { end }
+}
+
+// What's read at an offset, and the offset after it. Bytes that aren't a move count as an end.
+pub spec fn move_at(bytes: [u8], at: Int) -> Move? {
+  (word, next) = (word_at(bytes, at), word_at(bytes, at + 2))
+  if word < far_call { return :call(u32(word)) }
+  if word == far_call { return :call(u32(next + 65_536 * word_at(bytes, at + 4))) }
+  if word < end and next >= min_repeat { :repeat(u8(word - far_call), u16(next)) } else { none }
+}
+
+pub spec fn move_end(bytes: [u8], at: Int) -> Int {
+  word = word_at(bytes, at)
+  at + if word == far_call { 6 } else if far_call < word < end { 4 } else { 2 }
+}
+
+// The same, for all of the moves up to the next end.
+pub spec fn moves_at(bytes: [u8], at: Int) -> [Move] {
+  decreases max(bytes.size - at, 0)
+
+  move = move_at(bytes, at) else return []
+  [move] + moves_at(bytes, move_end(bytes, at))
+}
+
+pub spec fn moves_end(bytes: [u8], at: Int) -> Int {
+  decreases max(bytes.size - at, 0)
+
+  if move_at(bytes, at) is none {
+    move_end(bytes, at)
+  } else {
+    moves_end(bytes, move_end(bytes, at))
+  }
+}
+
+// The same, for how many frames a sample keeps.
+pub spec fn kept_at(bytes: [u8], at: Int, depth: Int, left: u8) -> Int {
+  if left < many_returns { return depth - left }
+  if 0 <= at <= bytes.size - 8 { little_endian(bytes[at..at + 8]) } else { 0 }
+}
+
+pub spec fn kept_end(at: Int, left: u8) -> Int {
+  if left < many_returns { at } else { at + 8 }
+}
+
+// A move is read back as it was put, whatever is around it.
+pub proof fn move_reads_back(bytes: [u8], at: Int, move: Move?) {
+  require appears_at(bytes, move_bytes(move), at)
+  claim move_at(bytes, at) == move and move_end(bytes, at) == at + move_bytes(move).size
 }
 
 test "moves are read as they were put" (drawn: List<Move?>) {
