@@ -7,6 +7,10 @@ pub const padding = 64
 // In `bytes`, each name is followed by a semicolon. `starts` has one more item than there are
 // names.
 pub type Names { pub readonly bytes: List<u8>, pub readonly starts: List<Size> }
+  claim @starts.last() == @bytes.size - padding
+  claim every k in 1..@starts.size {
+    @starts[k - 1] < @starts[k] <= @bytes.size - padding and @bytes[@starts[k] - 1] == ';'
+  }
 
 pub fn Names.new() -> Names { Names { bytes: List.filled(padding, 0), starts: [0] } }
 
@@ -16,6 +20,13 @@ pub fn Names.count(self) -> Size { @starts.size - 1 }
 pub fn Names.total_bytes(self) -> Size { @bytes.size - padding }
 
 pub fn Names.name(self, number: Size) -> [u8] { @bytes[@starts[number]..@starts[number + 1] - 1] }
+
+// A name and its semicolon.
+pub spec fn Names.spelling(self, number: Int) -> [u8] {
+  claim result.size == 0 or result.last() == ';'
+
+  if 0 <= number < @starts.size - 1 { @bytes[@starts[number]..@starts[number + 1]] } else { [] }
+}
 
 pub inline fn Names.prefetch(self, number: u32) {
   @bytes.prefetch(@starts[number])
@@ -29,6 +40,9 @@ pub fn Names.reserve(edit self, count: Size, bytes: Size) {
 }
 
 pub fn Names.push(edit self, name: [u8]) {
+  claim @starts.size == old @starts.size + 1 and @spelling(old @starts.size - 1) == name + [';']
+  claim every number in 0..old @starts.size - 1 { @spelling(number) == (old self).spelling(number) }
+
   @bytes.truncate(@total_bytes())
   @bytes.extend(name)
   @bytes.push(';')

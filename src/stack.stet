@@ -130,3 +130,7 @@ pub spec fn repeated(stack: [Function], cycle: Int, count: Int) -> [Function] {
   before = repeated(stack, cycle, count - 1)
   before + [before[before.size - cycle]]
 }
+
+pub proof fn unfolds_in_turn(stack: [Function], first: [Move], second: [Move]) {
+  claim unfolded(unfolded(stack, first), second) == unfolded(stack, first + second)
+}
