@@ -1,5 +1,6 @@
 // Writes a page's samples as the lines that they were parsed from. Each line starts as a copy of
 // its thread's previous one, so only the frames that differ are spelled out.
+import ./clockface { Clockface }
 import ./names { Names, padding }
 import ./page { Page }
 import ./run { far_call, move_at, moves_at, moves_end, read_kept, read_move }
@@ -81,11 +82,12 @@ simd fn print_all(edit out: List<u8>, edit lines: [Line], page: Page, names: Blo
   var next_move: Size = 0
   var next_frame: Size = 0
   var opened: Size = 0
-  var clock = Clockface {}
+  var clock = Clockface.new()
   for sample, position in page.positions {
     edit line = lines[position]
     returns = page.returns[sample]
-    start = clock.put(edit out, at, page.times[sample])
+    make_room(edit out, at)
+    start = at + clock.put(edit out[at..at + 32], page.times[sample])
     if position == opened {
       line.sizes.clear()
       at = put_name(edit out, start, names.threads, page.threads[opened])
@@ -348,49 +350,4 @@ inline fn put_copy(edit out: List<u8>, at: Size, from: Size, size: Size) -> Size
 
 inline fn make_room(edit out: List<u8>, size: Size) {
   if size + padding > out.size { out.grow_to(size + size / 16 + 4096, 0) }
-}
-
-// Remembers how to spell all but the last eight digits of a time, since those seldom change.
-type Clockface { high: u64 = 0, digits: [u8; 16] = [0; 16], size: Size = 0 }
-
-const hundred_million: u64 = 100_000_000
-
-// Writes a time and a tab.
-inline fn Clockface.put(edit self, edit out: List<u8>, at: Size, time: Time) -> Size {
-  high = u64(time) / hundred_million
-  if high != @high { @set(high) }
-  make_room(edit out, at)
-  edit text = out[at..at + 32]
-  text[..16].copy_from(@digits)
-  size = put_digits(edit text, @size, u64(time) % hundred_million)
-  text[size] = '\t'
-  at + size + 1
-}
-
-inline fn Clockface.set(edit self, high: u64) {
-  @high = high
-  @size = if high < hundred_million {
-    0
-  } else {
-    put_digits(edit @digits, 0, high / hundred_million)
-  }
-
-  if high > 0 {
-    @size = put_digits(edit @digits, @size, high % hundred_million)
-  }
-}
-
-// Writes eight digits, but no leading zeros at the start of the text. It splits the number in two,
-// and then each part in two, twice, with the parts side by side in one word.
-inline fn put_digits(edit text: [u8], at: Size, number: u64) -> Size {
-  require number < hundred_million
-
-  fours = (number / 10_000) | ((number % 10_000) << 32)
-  hundreds = ((fours * 10_486) >> 20) & 0x7F_0000_007F
-  twos = hundreds | ((fours - 100 * hundreds) << 16)
-  tens = ((twos * 103) >> 10) & 0x000F_000F_000F_000F
-  digits = tens | ((twos - 10 * tens) << 8)
-  skipped = if at == 0 { min(digits.trailing_zeros() / 8, 7) } else { 0 }
-  text.store_le64(at, (digits | 0x3030_3030_3030_3030) >> (8 * skipped))
-  at + 8 - skipped
 }

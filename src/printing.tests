@@ -38,11 +38,3 @@ test "a function with far more callees than a table holds" {
   text = List.filled_by(1500, i => "{i}\tt{i * i % 101}\troute;page{i * i % 499};render\n").join("")
   expect printed(text, 5000) == text
 }
-
-test "every group of four digits is spelled right" {
-  var text = [u8(0); 9]
-  for n in 0..10_000 {
-    number = u64(n * 10_000 + 9999 - n)
-    expect put_digits(edit text, 1, number) == 9 and text[1..] == number.zero_pad(8).bytes
-  }
-}
