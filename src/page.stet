@@ -12,3 +12,22 @@ pub data Page {
   threads: List<Thread> = [],
   frames: List<u8> = [],
 }
+
+pub spec fn Page.is_valid(self) -> Bool {
+  @times.size == @positions.size
+    and @returns.size == @positions.size
+    and every sample, position in @positions {
+      position < @threads.size and position <= threads_before(@positions, sample)
+    }
+}
+
+// How many threads the samples before this one have.
+pub spec fn threads_before(positions: [u16], sample: Int) -> Int {
+  require 0 <= sample <= positions.size
+
+  if sample == 0 {
+    0
+  } else {
+    max(threads_before(positions, sample - 1), positions[sample - 1] + 1)
+  }
+}

@@ -2,9 +2,12 @@
 // its thread's previous one, so only the frames that differ are spelled out.
 import ./clockface { Clockface }
 import ./names { Names, padding }
-import ./page { Page }
-import ./run { far_call, move_at, moves_at, moves_end, read_kept, read_move }
-import ./spelling { shows, shows_call, shows_frame, shows_outer_frames }
+import ./page { Page, threads_before }
+import ./run { far_call, kept_at, kept_end, move_at, moves_at, moves_end, read_kept, read_move }
+import ./spelling {
+  after_time, but_last, joined, kept_frames, lines_in_range, measures, outer,
+  outer_frames_come_first, read_page, spelled, shows, shows_call, shows_frame, shows_outer_frames,
+}
 import ./stack { Cycle, Function, Move, RepeatCount, repeated, unfolded, unfolds_in_turn }
 import ./summary { Time }
 import ./time_range { TimeRange }
@@ -60,59 +63,71 @@ fn Sheet.keep_range(edit self, times: [Time], range: TimeRange) {
   @size = to
 }
 
-// Whether the text starts with these lines, each followed by its only newline.
-spec fn starts_with_lines(text: [u8], lines: [List<u8>]) -> Bool {
-  line = lines.first() else return true
-  text.find('\n') == line.size
-    and text[..line.size] == line
-    and starts_with_lines(text[line.size + 1..], lines[1..])
-}
-
-// The text of those of the first `count` lines whose times are in the range.
-spec fn lines_in_range(lines: [List<u8>], times: [Time], range: TimeRange, count: Int) -> [u8] {
-  require 0 <= count <= min(lines.size, times.size)
-
-  if count == 0 { return [] }
-  earlier = lines_in_range(lines, times, range, count - 1)
-  if range.has(times[count - 1]) { earlier + lines[count - 1] + ['\n'] } else { earlier }
-}
-
 simd fn print_all(edit out: List<u8>, edit lines: [Line], page: Page, names: BlockNames) -> Size {
-  var at: Size = 0
-  var next_move: Size = 0
-  var next_frame: Size = 0
-  var opened: Size = 0
+  claim if page.is_valid() {
+    result <= out.size
+      and out[..result]
+        == joined(read_page(page, names.threads, names.functions, page.times.size).lines)
+  }
+
+  var at: Size = 0, next_move: Size = 0, next_frame: Size = 0, opened: Size = 0
   var clock = Clockface.new()
   for sample, position in page.positions {
+    spec done = read_page(page, names.threads, names.functions, sample)
+
+    invariant at <= out.size
+    invariant if page.is_valid() {
+      out[..at] == joined(done.lines)
+        and next_move == done.next_move
+        and next_frame == done.next_frame
+        and opened == done.stacks.size
+        and opened == threads_before(page.positions, sample)
+        and opened <= min(lines.size, page.threads.size)
+        and every k in 0..opened {
+          lines[k].is_in(
+            out[..at],
+            names.threads.spelling(page.threads[k]),
+            done.stacks[k],
+            names.functions,
+          )
+        }
+    }
+
+    spec (text, earlier) = (out[..at], lines)
+    spec thread = names.threads.spelling(page.threads.get(position) else 0)
     edit line = lines[position]
-    returns = page.returns[sample]
+    left = page.returns[sample]
     make_room(edit out, at)
     start = at + clock.put(edit out[at..at + 32], page.times[sample])
+    spec head = text + signed_decimal(page.times[sample]) + ['\t']
+    prove out[..start] == head
     if position == opened {
-      line.sizes.clear()
       at = put_name(edit out, start, names.threads, page.threads[opened])
-      line.sizes.push(at - start)
-      prove shows(out[start..at], line.sizes, [], names.functions)
-      spec stack = unfolded([], moves_at(page.frames, next_frame))
-      at = put_moves(
+      at = line.open(
         edit out,
-        at,
         start,
-        edit line.sizes,
-        page.frames,
+        at,
+        page,
+        left,
         edit next_frame,
+        edit next_move,
         names.functions,
       )
-      kept = read_kept(page.moves, edit next_move, line.sizes.size - 1 + returns, returns)
-      proof shows_outer_frames(out[start..at], line.sizes, stack, kept, names.functions)
-      at = start + line.sizes[kept]
-      line.sizes.truncate(kept + 1)
       opened += 1
     } else {
-      kept = read_kept(page.moves, edit next_move, line.sizes.size - 1, returns)
-      at = put_copy(edit out, start, line.start, line.sizes[kept])
-      line.sizes.truncate(kept + 1)
-      out[at - 1] = ';'
+      kept = read_kept(page.moves, edit next_move, line.sizes.size - 1, left)
+      at = line.reopen(edit out, start, kept, proof_only(thread), proof_only(names.functions))
+      proof if page.is_valid() {
+        stays_in(earlier[position], text, head, thread, done.stacks[position], names.functions)
+      }
+    }
+
+    spec outer_frames = kept_frames(page, done, position, left)
+    spec stack = unfolded(outer_frames, moves_at(page.moves, next_move))
+    prove if page.is_valid() { out[..start] == head }
+    prove if page.is_valid() {
+      shows(out[start..at], line.sizes, outer_frames, names.functions)
+        and is_named(out[start..at], line.sizes, thread)
     }
 
     at = put_moves(
@@ -124,12 +139,163 @@ simd fn print_all(edit out: List<u8>, edit lines: [Line], page: Page, names: Blo
       edit next_move,
       names.functions,
     )
-    out[start + line.sizes[0] - 1] = '\t'
-    out[at - 1] = '\n'
-    line.start = start
+    prove if page.is_valid() {
+      shows(out[start..at], line.sizes, stack, names.functions)
+        and is_named(out[start..at], line.sizes, thread)
+    }
+
+    line.close(edit out, start, at, proof_only(thread), proof_only(names.functions))
+    prove if page.is_valid() {
+      out[..at] == head + after_time(thread, stack, names.functions) + ['\n']
+        and line.is_in(out[..at], thread, stack, names.functions)
+    }
+
+    prove every k in 0..done.stacks.size {
+      if page.is_valid() {
+        earlier[k].is_in(
+          out[..at],
+          names.threads.spelling(page.threads[k]),
+          done.stacks[k],
+          names.functions,
+        )
+      }
+    } by {
+      stays_in(
+        earlier[k],
+        text,
+        out[..at],
+        names.threads.spelling(page.threads[k]),
+        done.stacks[k],
+        names.functions,
+      )
+    }
+
+    proof unfold read_page(page, names.threads, names.functions, sample + 1) 1
   }
 
   at
+}
+
+// Whether the text has this line, with this thread and stack.
+spec fn Line.is_in(self, text: [u8], thread: [u8], stack: [Function], names: Names) -> Bool {
+  opaque
+
+  measures(@sizes, stack, names)
+    and @sizes[0] == thread.size > 0
+    and @start + @sizes[stack.size] <= text.size
+    and text[@start..@start + @sizes[stack.size] - 1] == after_time(thread, stack, names)
+}
+
+proof fn stays_in(
+  line: Line,
+  text: [u8],
+  longer: [u8],
+  thread: [u8],
+  stack: [Function],
+  names: Names,
+) {
+  claim if line.is_in(text, thread, stack, names) and text.is_prefix_of(longer) {
+    line.is_in(longer, thread, stack, names)
+  }
+}
+
+// Whether a line that's being written starts with this thread, and then any one byte.
+spec fn is_named(line: [u8], sizes: [Size], thread: [u8]) -> Bool {
+  sizes.first() == thread.size
+    and 0 < thread.size <= line.size
+    and line[..thread.size - 1] == but_last(thread)
+}
+
+// Starts a thread's first line on a page, whose name ends at `at`, with the frames that it keeps.
+inline fn Line.open(
+  edit self,
+  edit out: List<u8>,
+  start: Size,
+  at: Size,
+  page: Page,
+  left: u8,
+  edit next_frame: Size,
+  edit next_move: Size,
+  names: Names,
+) -> Size {
+  spec given = unfolded([], moves_at(page.frames, old next_frame))
+  proved require start <= at <= out.size
+  claim at <= result <= out.size and out[..at] == (old out)[..at] and @sizes.first() == at - start
+  claim next_frame == moves_end(page.frames, old next_frame)
+    and next_move == kept_end(old next_move, left)
+  claim shows(
+    out[start..result],
+    @sizes,
+    outer(given, kept_at(page.moves, old next_move, given.size + left, left)),
+    names,
+  )
+
+  @sizes.clear()
+  @sizes.push(at - start)
+  prove shows(out[start..at], @sizes, [], names)
+  _end = put_moves(edit out, at, start, edit @sizes, page.frames, edit next_frame, names)
+  kept = read_kept(page.moves, edit next_move, @sizes.size - 1 + left, left)
+  proof shows_outer_frames(out[start.._end], @sizes, given, kept, names)
+  @sizes.truncate(kept + 1)
+  start + @sizes[kept]
+}
+
+// Starts a thread's next line with a copy of its name and the frames that it keeps.
+inline fn Line.reopen(
+  edit self,
+  edit out: List<u8>,
+  start: Size,
+  kept: Size,
+  thread: ProofOnly<List<u8>>,
+  names: ProofOnly<Names>,
+) -> Size {
+  proved require start <= out.size
+  claim start <= result <= out.size
+  claim every stack: List<Function> {
+    if (old self).is_in((old out)[..start], thread, stack, names) {
+      out[..start] == (old out)[..start]
+        and is_named(out[start..result], @sizes, thread)
+        and shows(out[start..result], @sizes, outer(stack, kept), names)
+    }
+  } by {
+    outer_frames_come_first(stack, kept, names)
+  }
+
+  at = put_copy(edit out, start, @start, @sizes[kept])
+  @sizes.truncate(kept + 1)
+  out[at - 1] = ';'
+  at
+}
+
+// Turns the semicolons after the thread and at the end into a tab and a newline.
+inline fn Line.close(
+  edit self,
+  edit out: [u8],
+  start: Size,
+  end: Size,
+  thread: ProofOnly<List<u8>>,
+  names: ProofOnly<Names>,
+) {
+  proved require start <= end <= out.size
+  claim every stack: List<Function> {
+    if is_named((old out)[start..end], @sizes, thread)
+        and shows((old out)[start..end], @sizes, stack, names) {
+      out[..end] == (old out)[..start] + after_time(thread, stack, names) + ['\n']
+        and @is_in(out[..end], thread, stack, names)
+    }
+  }
+
+  out[start + @sizes[0] - 1] = '\t'
+  out[end - 1] = '\n'
+  @start = start
+}
+
+// Whether the text starts with these lines, each followed by its only newline.
+spec fn starts_with_lines(text: [u8], lines: [List<u8>]) -> Bool {
+  line = lines.first() else return true
+  text.find('\n') == line.size
+    and text[..line.size] == line
+    and starts_with_lines(text[line.size + 1..], lines[1..])
 }
 
 // Each of the functions below writes at `at`, and returns where it ended. It may spoil the padding

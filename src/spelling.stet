@@ -1,9 +1,82 @@
 // What the printer's text should be, for its claims.
 import ./names { Names }
-import ./stack { Function, repeated }
+import ./page { Page }
+import ./run { kept_at, kept_end, moves_at, moves_end }
+import ./stack { Function, unfolded }
+import ./summary { Time }
+import ./time_range { TimeRange }
+
+// A plain reading of a page's first samples. `stacks` has each thread's latest stack.
+pub spec data Reading {
+  lines: List<List<u8>> = [],
+  stacks: List<List<Function>> = [],
+  next_move: Int = 0,
+  next_frame: Int = 0,
+}
+
+pub spec fn read_page(page: Page, threads: Names, functions: Names, count: Int) -> Reading {
+  opaque
+
+  claim if 0 <= count <= page.positions.size and page.is_valid() { result.lines.size == count }
+
+  if count <= 0 or count > page.positions.size or not page.is_valid() { return Reading {} }
+  before = read_page(page, threads, functions, count - 1)
+  position = page.positions[count - 1]
+  left = page.returns[count - 1]
+  first_move = kept_end(before.next_move, left)
+  stack = unfolded(kept_frames(page, before, position, left), moves_at(page.moves, first_move))
+  line = signed_decimal(page.times[count - 1])
+    + ['\t']
+    + after_time(threads.spelling(page.threads[position]), stack, functions)
+  is_new = position >= before.stacks.size
+  Reading {
+    lines: before.lines + [line],
+    stacks: if is_new {
+      before.stacks + [stack]
+    } else {
+      before.stacks.with_item_at(position, stack)
+    },
+    next_move: moves_end(page.moves, first_move),
+    next_frame: if is_new { moves_end(page.frames, before.next_frame) } else { before.next_frame },
+  }
+}
+
+// What a sample keeps of its thread's previous stack.
+pub spec fn kept_frames(page: Page, before: Reading, position: u16, left: u8) -> [Function] {
+  if before.stacks.get(position) is some(stack) {
+    return outer(stack, kept_at(page.moves, before.next_move, stack.size, left))
+  }
+
+  given = unfolded([], moves_at(page.frames, before.next_frame))
+  outer(given, kept_at(page.moves, before.next_move, given.size + left, left))
+}
+
+pub spec fn outer(stack: [Function], count: Int) -> [Function] {
+  stack[..min(max(count, 0), stack.size)]
+}
+
+// A line from its thread on, without the newline. `thread` has a semicolon, which becomes a tab.
+pub spec fn after_time(thread: [u8], stack: [Function], names: Names) -> [u8] {
+  but_last(but_last(thread) + ['\t'] + spelled(stack, names))
+}
+
+pub spec fn but_last(bytes: [u8]) -> [u8] { bytes[..max(bytes.size - 1, 0)] }
+
+pub spec fn joined(lines: [List<u8>]) -> [u8] { lines.flat_map(line => line + ['\n']) }
+
+// The text of those of the first `count` lines whose times are in the range.
+pub spec fn lines_in_range(lines: [List<u8>], times: [Time], range: TimeRange, count: Int) -> [u8] {
+  require 0 <= count <= min(lines.size, times.size)
+
+  if count == 0 { return [] }
+  earlier = lines_in_range(lines, times, range, count - 1)
+  if range.has(times[count - 1]) { earlier + lines[count - 1] + ['\n'] } else { earlier }
+}
 
 // A stack's names, each with a semicolon after it.
 pub spec fn spelled(stack: [Function], names: Names) -> [u8] {
+  claim result.size == 0 or result.last() == ';'
+
   last = stack.last() else return []
   spelled(stack[..stack.size - 1], names) + names.spelling(last)
 }
@@ -17,6 +90,8 @@ pub spec fn measures(sizes: [Int], stack: [Function], names: Names) -> Bool {
 // Whether a line that's being written has just this stack's frames after its thread.
 pub spec fn shows(line: [u8], sizes: [Int], stack: [Function], names: Names) -> Bool {
   opaque
+
+  claim if result { sizes.size == stack.size + 1 }
 
   measures(sizes, stack, names)
     and 0 <= sizes[0] <= line.size
