@@ -28,6 +28,9 @@ pub fn PackedNames.of(names: Names) -> PackedNames {
 }
 
 pub fn PackedNames.unpack(self) -> Names fails Corrupt {
+  // Names are refused unless they have the digest of those that were packed.
+  claim if succeeds { digest_of(result) == @digest and result.has_no_newline() }
+
   names = decode_names(@stream, @count, @total_bytes)
   if names.total_bytes() != @total_bytes or digest_of(names) != @digest { fail Corrupt {} }
   names

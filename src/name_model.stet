@@ -25,9 +25,13 @@ pub simd fn encode_names(names: Names) -> List<u8> {
 
 // `max_bytes` counts a byte for the end of each name.
 pub simd fn decode_names(input: [u8], count: u32, max_bytes: Size) -> Names fails Corrupt {
+  claim if succeeds { result.has_no_newline() and result.count() == count }
+
   var coder = Decoder.new(input), model = NameModel {}
   var text = List<u8>(), spans = List<Span>(), previous = Span { number: 0, start: 0, end: 0 }
-  for _ in 0..count {
+  for done in 0..count {
+    invariant spans.size == done and not text.has('\n')
+
     number = coder.raw(count.bit_width(), 0)
     prefix = model.code_prefix(edit coder, 0)
     coder.ensure(prefix <= previous.end - previous.start)
@@ -36,6 +40,8 @@ pub simd fn decode_names(input: [u8], count: u32, max_bytes: Size) -> Names fail
     text.copy_items(previous.start, start, prefix)
     var context = context_after(text[start..])
     loop {
+      invariant not text.has('\n')
+
       coder.ensure(text.size + spans.size < max_bytes)
       byte = model.code_byte(edit coder, edit context, 0)
       if byte == '\n' { break }
@@ -51,6 +57,8 @@ pub simd fn decode_names(input: [u8], count: u32, max_bytes: Size) -> Names fail
   var names = Names.new()
   names.reserve(spans.size, text.size)
   for number, span in spans {
+    invariant names.has_no_newline() and names.starts.size == number + 1
+
     if span.number != number { fail Corrupt {} }
     names.push(text[span.start..span.end])
   }

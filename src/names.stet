@@ -28,6 +28,9 @@ pub spec fn Names.spelling(self, number: Int) -> [u8] {
   if 0 <= number < @starts.size - 1 { @bytes[@starts[number]..@starts[number + 1]] } else { [] }
 }
 
+// This holds of any names that were parts of lines.
+pub spec fn Names.has_no_newline(self) -> Bool { not @bytes.has('\n') }
+
 pub inline fn Names.prefetch(self, number: u32) {
   @bytes.prefetch(@starts[number])
   @bytes.prefetch(@starts[number] + padding - 1)
@@ -42,6 +45,7 @@ pub fn Names.reserve(edit self, count: Size, bytes: Size) {
 pub fn Names.push(edit self, name: [u8]) {
   claim @starts.size == old @starts.size + 1 and @spelling(old @starts.size - 1) == name + [';']
   claim every number in 0..old @starts.size - 1 { @spelling(number) == (old self).spelling(number) }
+  claim if (old self).has_no_newline() and not name.has('\n') { @has_no_newline() }
 
   @bytes.truncate(@total_bytes())
   @bytes.extend(name)

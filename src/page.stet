@@ -17,17 +17,12 @@ pub spec fn Page.is_valid(self) -> Bool {
   @times.size == @positions.size
     and @returns.size == @positions.size
     and every sample, position in @positions {
-      position < @threads.size and position <= threads_before(@positions, sample)
+      position < @threads.size and position <= threads_used(@positions[..sample])
     }
 }
 
-// How many threads the samples before this one have.
-pub spec fn threads_before(positions: [u16], sample: Int) -> Int {
-  require 0 <= sample <= positions.size
-
-  if sample == 0 {
-    0
-  } else {
-    max(threads_before(positions, sample - 1), positions[sample - 1] + 1)
-  }
+// How many threads a page has after samples with these positions.
+pub spec fn threads_used(positions: [u16]) -> Int {
+  last = positions.last() else return 0
+  max(threads_used(positions[..positions.size - 1]), last + 1)
 }

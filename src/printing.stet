@@ -2,11 +2,12 @@
 // its thread's previous one, so only the frames that differ are spelled out.
 import ./clockface { Clockface }
 import ./names { Names, padding }
-import ./page { Page, threads_before }
+import ./page { Page, threads_used }
 import ./run { far_call, kept_at, kept_end, move_at, moves_at, moves_end, read_kept, read_move }
 import ./spelling {
-  after_time, but_last, joined, kept_frames, lines_in_range, measures, outer,
-  outer_frames_come_first, read_page, spelled, shows, shows_call, shows_frame, shows_outer_frames,
+  after_time, but_last, joined, keeps_all, kept_frames, lines_have_no_newline, lines_in_range,
+  measures, outer, outer_frames_come_first, read_page, spelled, shows, shows_call, shows_frame,
+  shows_outer_frames, splits_at_newlines, starts_with_lines,
 }
 import ./stack { Cycle, Function, Move, RepeatCount, repeated, unfolded, unfolds_in_turn }
 import ./summary { Time }
@@ -27,8 +28,21 @@ pub fn Sheet.text(self) -> [u8] { @bytes[..@size] }
 
 // Replaces the text with the page's lines that are in the range.
 pub fn Sheet.print(edit self, page: Page, names: BlockNames, range: TimeRange) {
+  spec lines = read_page(page, names.threads, names.functions, page.times.size).lines
+
+  // It prints each sample in the range and no other, with its time, its thread and its frames.
+  claim if page.is_valid() and names.threads.has_no_newline() and names.functions.has_no_newline() {
+    @size <= @bytes.size and @text() == lines_in_range(lines, page.times, range, lines.size)
+  }
+
   @lines.grow_to(page.threads.size, Line {})
   @size = print_all(edit @bytes, edit @lines, page, names)
+  proof if page.is_valid() and names.threads.has_no_newline() and names.functions.has_no_newline() {
+    lines_have_no_newline(page, names.threads, names.functions, page.times.size)
+    splits_at_newlines(@bytes, lines)
+    keeps_all(lines, page.times, range, lines.size)
+  }
+
   if not page.times.all(time => range.has(time)) { @keep_range(page.times, range) }
 }
 
@@ -81,7 +95,7 @@ simd fn print_all(edit out: List<u8>, edit lines: [Line], page: Page, names: Blo
         and next_move == done.next_move
         and next_frame == done.next_frame
         and opened == done.stacks.size
-        and opened == threads_before(page.positions, sample)
+        and opened == threads_used(page.positions[..sample])
         and opened <= min(lines.size, page.threads.size)
         and every k in 0..opened {
           lines[k].is_in(
@@ -288,14 +302,6 @@ inline fn Line.close(
   out[start + @sizes[0] - 1] = '\t'
   out[end - 1] = '\n'
   @start = start
-}
-
-// Whether the text starts with these lines, each followed by its only newline.
-spec fn starts_with_lines(text: [u8], lines: [List<u8>]) -> Bool {
-  line = lines.first() else return true
-  text.find('\n') == line.size
-    and text[..line.size] == line
-    and starts_with_lines(text[line.size + 1..], lines[1..])
 }
 
 // Each of the functions below writes at `at`, and returns where it ended. It may spoil the padding

@@ -18,6 +18,10 @@ pub data Run {
   moves: List<u8> = [],
 }
 
+pub spec fn Run.is_valid(self) -> Bool {
+  @times.size == @threads.size and @times.size == @returns.size
+}
+
 pub fn Run.clear(edit self) {
   @times.clear()
   @threads.clear()

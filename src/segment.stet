@@ -77,6 +77,10 @@ simd fn encode_stacks(edit model: StackModel, run: Run, calls: Size) -> List<u8>
 
 // Returns the segment as pages that print about `page_bytes` each, or no pages if that's none.
 pub fn Models.decode(edit self, segment: Segment, page_bytes: Size?) -> List<Page> fails Corrupt {
+  claim if succeeds {
+    every page in result { page.is_valid() }
+  }
+
   claim if succeeds and page_bytes is not none {
     result.sum(page => page.times.size) == segment.summary.samples
   }
@@ -100,6 +104,7 @@ pub fn Models.decode(edit self, segment: Segment, page_bytes: Size?) -> List<Pag
   var stack_coder = Decoder.new(segment.stacks), tally = Tally {}
   var pages = List<Page>(), run = Run {}, moves = List<u8>()
   while tally.samples < expected.samples {
+    invariant every page in pages { page.is_valid() }
     invariant page_bytes is none or pages.sum(page => page.times.size) == tally.samples
     invariant every page in pages {
       every time in page.times { tally.earliest <= time <= tally.latest }
@@ -134,6 +139,8 @@ simd fn decode_samples(
   count: Size,
   edit run: Run,
 ) {
+  claim if succeeds and (old run).is_valid() { run.is_valid() }
+
   var local = coders
   model.code(edit local, cadence, count, Run {}, edit run)
   coders = local

@@ -64,6 +64,18 @@ pub spec fn but_last(bytes: [u8]) -> [u8] { bytes[..max(bytes.size - 1, 0)] }
 
 pub spec fn joined(lines: [List<u8>]) -> [u8] { lines.flat_map(line => line + ['\n']) }
 
+// Whether the text starts with these lines, each followed by its only newline.
+pub spec fn starts_with_lines(text: [u8], lines: [List<u8>]) -> Bool {
+  claim if result {
+    every line in lines { line.size < text.size }
+  }
+
+  line = lines.first() else return true
+  text.find('\n') == line.size
+    and text[..line.size] == line
+    and starts_with_lines(text[line.size + 1..], lines[1..])
+}
+
 // The text of those of the first `count` lines whose times are in the range.
 pub spec fn lines_in_range(lines: [List<u8>], times: [Time], range: TimeRange, count: Int) -> [u8] {
   require 0 <= count <= min(lines.size, times.size)
@@ -140,4 +152,46 @@ pub proof fn shows_outer_frames(
   }
 
   if 0 <= kept <= stack.size { outer_frames_come_first(stack, kept, names) }
+}
+
+pub proof fn lines_have_no_newline(page: Page, threads: Names, functions: Names, count: Int) {
+  require page.is_valid(), 0 <= count <= page.times.size
+  require threads.has_no_newline(), functions.has_no_newline()
+  claim every line in read_page(page, threads, functions, count).lines { not line.has('\n') }
+
+  unfold read_page(page, threads, functions, count) 1
+  if count > 0 {
+    lines_have_no_newline(page, threads, functions, count - 1)
+    before = read_page(page, threads, functions, count - 1)
+    left = page.returns[count - 1]
+    frames_have_no_newline(
+      unfolded(
+        kept_frames(page, before, page.positions[count - 1], left),
+        moves_at(page.moves, kept_end(before.next_move, left)),
+      ),
+      functions,
+    )
+  }
+}
+
+proof fn frames_have_no_newline(stack: [Function], names: Names) {
+  require names.has_no_newline()
+  claim not spelled(stack, names).has('\n')
+}
+
+pub proof fn splits_at_newlines(text: [u8], lines: [List<u8>]) {
+  require joined(lines).is_prefix_of(text), every line in lines { not line.has('\n') }
+  claim starts_with_lines(text, lines)
+
+  if lines.first() is some(line) {
+    prove joined(lines) == line + ['\n'] + joined(lines[1..])
+    splits_at_newlines(text[line.size + 1..], lines[1..])
+  }
+}
+
+pub proof fn keeps_all(lines: [List<u8>], times: [Time], range: TimeRange, count: Int) {
+  require 0 <= count <= min(lines.size, times.size)
+  claim if every time in times { range.has(time) } {
+    lines_in_range(lines, times, range, count) == joined(lines[..count])
+  }
 }

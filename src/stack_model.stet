@@ -1,7 +1,7 @@
 // Codes each stack as moves from what it keeps of the same thread's previous stack.
 import ./call_graph { CallGraph, EdgeId, root }
 import ./numbers { NumberModel }
-import ./page { Page }
+import ./page { Page, threads_used }
 import ./range_coder { Coder, Corrupt }
 import ./run { Run, many_returns, put_kept, put_move, read_kept, read_move }
 
@@ -67,6 +67,7 @@ pub inline fn StackModel.code<C: Coder>(
 // Returns the page for a run whose moves are about to be decoded, without those moves.
 pub fn StackModel.open_page(edit self, run: Run) -> Page fails Corrupt {
   claim if succeeds { result.times == run.times and result.returns == run.returns }
+  claim if succeeds and run.is_valid() { result.is_valid() }
 
   // Each sample keeps its thread.
   claim if succeeds {
@@ -78,7 +79,11 @@ pub fn StackModel.open_page(edit self, run: Run) -> Page fails Corrupt {
   var page = Page { times: run.times, returns: run.returns }
   page.positions.reserve_exact(run.threads.size)
   for sample, thread in run.threads {
-    invariant page.positions.size == sample
+    invariant page.positions.size == sample and page.threads.size == threads_used(page.positions)
+    invariant every done in 0..sample {
+      page.positions[done] <= threads_used(page.positions[..done])
+    }
+
     invariant every done in 0..sample {
       page.threads.get(page.positions[done]) == run.threads[done]
     }
