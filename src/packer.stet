@@ -1,7 +1,7 @@
 // Packs lines into blocks as they come, so that only one run of them is held at a time.
 import ./block { PackedNames, Payload }
 import ./parsing { BadLine, Parser }
-import ./sample_model { Cadence }
+import ./sample_model { Cadence, finer_tick_fits, is_multiple }
 import ./segment { Models, Segment, segment_samples, summarize }
 import ./summary { Summary }
 
@@ -35,6 +35,10 @@ type OpenBlock {
   samples: Size = 0,
   calls: Size = 0,
 }
+  claim is_multiple(@cadence.period, @cadence.tick)
+  claim if @segments.first() is some(first) {
+    @models.samples.is_on_tick(@cadence, first.summary.earliest)
+  }
 
 // The blocks don't depend on the seed.
 pub fn Packer.new(max_samples: SampleLimit, seed: u64) -> Packer {
@@ -90,7 +94,13 @@ fn OpenBlock.end_segment(edit self) {
   summary = summarize(@parser.run, @parser.calls)
   origin = @segments.first()?.summary.earliest else summary.earliest
   if @segments.is_empty() { @models = Models.new(origin) }
+  spec coarse = @cadence
   @cadence = @cadence.then(@parser.run, origin)
+  proof finer_tick_fits(@models.samples, coarse, @cadence, origin, origin)
+  prove every time in @parser.run.times { @models.samples.is_on_tick(@cadence, time) } by {
+    finer_tick_fits(@models.samples, coarse, @cadence, origin, time)
+  }
+
   @segments.push(@models.encode(@parser.run, summary, @cadence, @text_bytes))
   @samples += summary.samples
   @calls += summary.calls

@@ -3,8 +3,10 @@
 // A profiler that has a timer for each thread samples it about a period after its previous sample.
 // One that sweeps over all threads samples each just after the one before. So a time has two
 // predictions, and is coded by how far it is from the nearer.
+part proofs/sample_model
+
 import ./distribution { Distribution }
-import ./range_coder { Coder, Odds, even_odds }
+import ./range_coder { Coder, Cursor, Decoder, Encoder, Odds, even_odds, is_coded }
 import ./run { Run }
 import ./summary { Thread, Time }
 
@@ -17,15 +19,26 @@ const measured_gaps = 31
 
 // Returns the cadence for a run that follows this one's. `origin` is any earlier time in the block.
 pub fn Cadence.then(self, run: Run, origin: Time) -> Cadence {
+  // Counting in ticks loses nothing of these times, of the earlier ones or of the period.
+  claim every time in run.times { is_multiple(time - origin, result.tick) }
+  claim is_multiple(@tick, result.tick)
+  claim if is_multiple(@period, @tick) { is_multiple(result.period, result.tick) }
+
   var tick = Int(@tick), gaps = List<Int>()
-  for time in run.times {
+  for done, time in run.times {
+    invariant tick >= 0 and is_multiple(@tick, tick)
+    invariant every earlier in run.times[..done] { is_multiple(earlier - origin, tick) }
+
     if tick == 1 { break }
     if tick == 0 or (time - origin) % tick != 0 { tick = tick.gcd(time - origin) }
   }
 
   for probe in 1..=measured_gaps {
+    invariant every gap in gaps { is_multiple(gap, tick) }
+
     at = (run.times.size - 1) * probe / measured_gaps
     if run.threads[..at].find_last(run.threads[at]) is some(before) {
+      proof subtracts(run.times[at] - origin, run.times[before] - origin, tick)
       gaps.push((run.times[at] - run.times[before]).abs())
     }
   }
@@ -60,6 +73,23 @@ pub fn SampleModel.new(origin: Time) -> SampleModel {
 
 pub fn SampleModel.thread_count(self) -> Size { @threads.size - 1 }
 
+// Whether no remainder is lost when these times' errors are counted in ticks.
+pub spec fn SampleModel.can_encode(self, cadence: Cadence, times: [Time]) -> Bool {
+  is_multiple(cadence.period, cadence.tick) and every time in times { @is_on_tick(cadence, time) }
+}
+
+// Whether a time is a whole number of ticks from each one that it may be predicted by.
+pub spec fn SampleModel.is_on_tick(self, cadence: Cadence, time: Int) -> Bool {
+  is_multiple(time - @last_time, cadence.tick)
+    and every history in @threads { is_multiple(time - history.last_time, cadence.tick) }
+}
+
+pub spec fn is_multiple(number: Int, tick: Int) -> Bool {
+  opaque
+
+  if tick == 0 { number == 0 } else { number % tick == 0 }
+}
+
 // Each step of a decoder waits for its last one. With three, the processor overlaps them.
 pub data Coders<C> { threads: C, shapes: C, digits: C }
 
@@ -72,16 +102,49 @@ pub inline fn SampleModel.code<C: Coder>(
   given: Run,
   edit decoded: Run,
 ) {
+  proved require not C.is_encoder or @can_encode(cadence, given.times)
+  claim every time: Time {
+    if C.is_encoder and (old self).is_on_tick(cadence, time) { @is_on_tick(cadence, time) }
+  }
+
   for at in 0..count {
-    thread = @code_thread(edit coders.threads, if C.is_encoder { given.threads[at] } else { 0 })
-    time = @code_time(edit coders, cadence, thread, if C.is_encoder { given.times[at] } else { 0 })
-    returns = @returns.code(edit coders.threads, if C.is_encoder { given.returns[at] } else { 0 })
+    invariant every time: Time {
+      if C.is_encoder and (old self).is_on_tick(cadence, time) { @is_on_tick(cadence, time) }
+    }
+
+    sample = if C.is_encoder {
+      Sample { thread: given.threads[at], time: given.times[at], returns: given.returns[at] }
+    } else {
+      Sample {}
+    }
+
+    coded = @code_sample(edit coders, cadence, sample)
     if not C.is_encoder {
-      decoded.threads.push(thread)
-      decoded.times.push(time)
-      decoded.returns.push(returns)
+      decoded.threads.push(coded.thread)
+      decoded.times.push(coded.time)
+      decoded.returns.push(coded.returns)
     }
   }
+}
+
+pub data Sample { thread: Thread = 0, time: Time = 0, returns: u8 = 0 }
+
+inline fn SampleModel.code_sample<C: Coder>(
+  edit self,
+  edit coders: Coders<C>,
+  cadence: Cadence,
+  sample: Sample,
+) -> Sample {
+  proved require not C.is_encoder or @can_encode(cadence, [sample.time])
+  claim every other: Time {
+    if C.is_encoder and (old self).is_on_tick(cadence, other) { @is_on_tick(cadence, other) }
+  } by {
+    subtracts(other - old @last_time, sample.time - old @last_time, cadence.tick)
+  }
+
+  thread = @code_thread(edit coders.threads, sample.thread)
+  time = @code_time(edit coders, cadence, thread, sample.time)
+  Sample { thread, time, returns: @returns.code(edit coders.threads, sample.returns) }
 }
 
 // Threads have to be numbered in order of first use.

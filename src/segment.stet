@@ -49,6 +49,12 @@ pub fn Models.encode(
   proved require every time in run.times { summary.earliest <= time <= summary.latest }
   claim result.summary == summary
 
+  // Nor is one whose clock is too coarse for its times.
+  proved require @samples.can_encode(cadence, run.times)
+  claim every time: Time {
+    if (old @samples).is_on_tick(cadence, time) { @samples.is_on_tick(cadence, time) }
+  }
+
   samples = encode_samples(edit @samples, cadence, run)
   @stacks.set_thread_count(@samples.thread_count())
   Segment {
@@ -61,6 +67,11 @@ pub fn Models.encode(
 }
 
 simd fn encode_samples(edit model: SampleModel, cadence: Cadence, run: Run) -> Coders<List<u8>> {
+  proved require model.can_encode(cadence, run.times)
+  claim every time: Time {
+    if (old model).is_on_tick(cadence, time) { model.is_on_tick(cadence, time) }
+  }
+
   var coders = Coders { threads: Encoder.new(), shapes: Encoder.new(), digits: Encoder.new() }
   var unused = Run {}
   model.code(edit coders, cadence, run.times.size, run, edit unused)
