@@ -25,7 +25,7 @@ pub inline fn Distribution.code<n, C: Coder>(edit self, edit coder: C, number: u
   claim every stream: List<u8> {
     every value: u8 {
       next = (old self).advance((old coder).cursor(stream), value)
-      if is_coded<C>(value == number, next) {
+      if is_coded<C>(value == number, next.is_valid()) {
         succeeds and result == value and coder.cursor(stream) == next
       }
     }
@@ -53,6 +53,8 @@ pub spec fn Distribution.advance<n>(self, cursor: Cursor, number: Int) -> Cursor
 }
 
 pub fn Distribution.after<n>(self, number: u8) -> Distribution<n> {
+  claim never panics
+
   var learned = self
   learned.learn(number)
   learned

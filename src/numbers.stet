@@ -16,7 +16,7 @@ pub fn IndexModel.code<C: Coder>(edit self, edit coder: C, index: u32) -> u32 {
   claim every stream: List<u8> {
     every value: u32 {
       next = (old self).advance((old coder).cursor(stream), value)
-      if is_coded<C>(value == index and index < @limit, next) {
+      if is_coded<C>(value == index and index < @limit, next.is_valid()) {
         succeeds
           and result == value
           and coder.cursor(stream) == next
@@ -49,7 +49,7 @@ pub inline fn NumberModel.code<C: Coder>(edit self, edit coder: C, number: Int) 
   claim every stream: List<u8> {
     every value in 0..=Int.max_value() {
       next = (old self).advance((old coder).cursor(stream), value)
-      if is_coded<C>(value == number, next) {
+      if is_coded<C>(value == number, next.is_valid()) {
         succeeds
           and result == value
           and coder.cursor(stream) == next
@@ -61,7 +61,10 @@ pub inline fn NumberModel.code<C: Coder>(edit self, edit coder: C, number: Int) 
   width = code_tree(edit coder, edit @widths, width_bits, u64(number).bit_width())
   prove every stream: List<u8> {
     every value in 0..=Int.max_value() {
-      if is_coded<C>(value == number, (old self).advance((old coder).cursor(stream), value)) {
+      if is_coded<C>(
+        value == number,
+        (old self).advance((old coder).cursor(stream), value).is_valid(),
+      ) {
         width == u64(value).bit_width()
           and coder.cursor(stream)
             == after_tree((old coder).cursor(stream), old @widths, width_bits, width)
@@ -82,7 +85,7 @@ pub inline fn NumberModel.code<C: Coder>(edit self, edit coder: C, number: Int) 
   prove every stream: List<u8> {
     every value in 0..=Int.max_value() {
       next = (old self).advance((old coder).cursor(stream), value)
-      if is_coded<C>(value == number, next) {
+      if is_coded<C>(value == number, next.is_valid()) {
         coded == value >> left
           and after_noise(coder.cursor(stream), left, value) == next
           and @has_learned(old self, value)
@@ -99,7 +102,7 @@ pub inline fn NumberModel.code<C: Coder>(edit self, edit coder: C, number: Int) 
     invariant every stream: List<u8> {
       every value in 0..=Int.max_value() {
         next = (old self).advance((old coder).cursor(stream), value)
-        if is_coded<C>(value == number, next) {
+        if is_coded<C>(value == number, next.is_valid()) {
           coded == value >> left and after_noise(coder.cursor(stream), left, value) == next
         }
       }
@@ -115,7 +118,7 @@ pub inline fn NumberModel.code<C: Coder>(edit self, edit coder: C, number: Int) 
       every value in 0..=Int.max_value() {
         next = (old self).advance((old coder).cursor(stream), value)
         bits = (value >> left) % (1 << part_width)
-        if is_coded<C>(value == number, next) {
+        if is_coded<C>(value == number, next.is_valid()) {
           0 <= bits <= u32.max_value()
             and value >> left == (coded << part_width) + bits
             and after_noise(coder.cursor(stream).after_raw(part_width, bits), left, value) == next
@@ -142,7 +145,7 @@ inline fn code_tree<C: Coder>(edit coder: C, edit forks: [Odds], width: Size, va
   claim every stream: List<u8> {
     every wanted in 0..=Int.max_value() {
       next = after_tree((old coder).cursor(stream), old forks, width, wanted)
-      if is_coded<C>(wanted == value, next) {
+      if is_coded<C>(wanted == value, next.is_valid()) {
         succeeds
           and result == wanted % (1 << width)
           and coder.cursor(stream) == next
@@ -157,7 +160,7 @@ inline fn code_tree<C: Coder>(edit coder: C, edit forks: [Odds], width: Size, va
     invariant every stream: List<u8> {
       every wanted in 0..=Int.max_value() {
         start = (old coder).cursor(stream)
-        if is_coded<C>(wanted == value, after_tree(start, old forks, width, wanted)) {
+        if is_coded<C>(wanted == value, after_tree(start, old forks, width, wanted).is_valid()) {
           fork == fork_of(width - place, wanted >> place)
             and forks == tree_after(old forks, width - place, wanted >> place)
             and coder.cursor(stream) == after_tree(start, old forks, width - place, wanted >> place)

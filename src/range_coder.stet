@@ -51,8 +51,8 @@ pub trait Coder {
 
 // Whether a call codes some value. An Encoder codes the one that it's given, and a Decoder the one
 // that the stream has, which is the one that leaves its cursor valid.
-pub spec fn is_coded<C: Coder>(is_given: Bool, next: Cursor) -> Bool {
-  if C.is_encoder { is_given } else { next.is_valid() }
+pub spec fn is_coded<C: Coder>(is_given: Bool, is_next: Bool) -> Bool {
+  if C.is_encoder { is_given } else { is_next }
 }
 
 pub type RawWidth = Int where 0 <= it <= 32
@@ -357,6 +357,11 @@ pub fn Decoder.new(input: [u8]) -> Decoder {
   offset = input.be64(0) else fail Corrupt {}
   if offset == u64.max_value() { fail Corrupt {} }
   Decoder { rest: input[8..], offset, range: u64.max_value() }
+}
+
+// Whether this stands where the Encoder does, in a stream that has all that the Encoder has coded.
+pub spec fn Decoder.follows(self, encoder: Encoder, stream: [u8]) -> Bool {
+  @cursor(stream) == encoder.cursor(stream)
 }
 
 // Fails unless the input ends just where its Encoder finished.

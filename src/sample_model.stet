@@ -6,7 +6,7 @@
 part proofs/sample_model
 
 import ./distribution { Distribution }
-import ./range_coder { Coder, Cursor, Decoder, Encoder, Odds, even_odds, is_coded }
+import ./range_coder { Coder, Cursor, Odds, even_odds, is_coded, lost }
 import ./run { Run }
 import ./summary { Thread, Time }
 
@@ -107,9 +107,42 @@ pub inline fn SampleModel.code<C: Coder>(
     if C.is_encoder and (old self).is_on_tick(cadence, time) { @is_on_tick(cadence, time) }
   }
 
+  // A decoder reads the samples that the encoder wrote, and learns the same from them.
+  claim every streams: Coders<List<u8>> {
+    every run: Run {
+      next = Coding.of(old self, old coders, streams).after_run(cadence, run, count)
+      if is_coded<C>(run == given, next.is_valid()) {
+        succeeds
+          and Coding.of(self, coders, streams) == next
+          and (C.is_encoder or has_added(old decoded, run, count, decoded))
+      }
+    }
+  }
+
   for at in 0..count {
+    invariant every streams: Coders<List<u8>> {
+      every run: Run {
+        start = Coding.of(old self, old coders, streams)
+        if is_coded<C>(run == given, start.after_run(cadence, run, count).is_valid()) {
+          Coding.of(self, coders, streams) == start.after_run(cadence, run, at)
+            and (C.is_encoder or has_added(old decoded, run, at, decoded))
+        }
+      }
+    }
+
     invariant every time: Time {
       if C.is_encoder and (old self).is_on_tick(cadence, time) { @is_on_tick(cadence, time) }
+    }
+
+    prove every streams: Coders<List<u8>> {
+      every run: Run {
+        start = Coding.of(old self, old coders, streams)
+        if start.after_run(cadence, run, count).is_valid() {
+          start.after_run(cadence, run, at + 1).is_valid()
+        }
+      }
+    } by {
+      reads_earlier_samples(Coding.of(old self, old coders, streams), cadence, run, at + 1, count)
     }
 
     sample = if C.is_encoder {
@@ -127,6 +160,14 @@ pub inline fn SampleModel.code<C: Coder>(
   }
 }
 
+// Whether `after` has the samples of `before`, and then the first `count` of the run's.
+pub spec fn has_added(before: Run, run: Run, count: Int, after: Run) -> Bool {
+  0 <= count <= min(run.threads.size, min(run.times.size, run.returns.size))
+    and after.threads == before.threads + run.threads[..count]
+    and after.times == before.times + run.times[..count]
+    and after.returns == before.returns + run.returns[..count]
+}
+
 pub data Sample { thread: Thread = 0, time: Time = 0, returns: u8 = 0 }
 
 inline fn SampleModel.code_sample<C: Coder>(
@@ -142,13 +183,36 @@ inline fn SampleModel.code_sample<C: Coder>(
     subtracts(other - old @last_time, sample.time - old @last_time, cadence.tick)
   }
 
-  thread = @code_thread(edit coders.threads, sample.thread)
+  claim every streams: Coders<List<u8>> {
+    every wanted: Sample {
+      next = Coding.of(old self, old coders, streams).after_sample(cadence, wanted)
+      if is_coded<C>(wanted == sample, next.is_valid()) {
+        succeeds and result == wanted and Coding.of(self, coders, streams) == next
+      }
+    }
+  }
+
+  thread = @code_thread(edit coders, sample.thread)
   time = @code_time(edit coders, cadence, thread, sample.time)
   Sample { thread, time, returns: @returns.code(edit coders.threads, sample.returns) }
 }
 
 // Threads have to be numbered in order of first use.
-inline fn SampleModel.code_thread<C: Coder>(edit self, edit coder: C, thread: Thread) -> Thread {
+inline fn SampleModel.code_thread<C: Coder>(
+  edit self,
+  edit coders: Coders<C>,
+  thread: Thread,
+) -> Thread {
+  claim every streams: Coders<List<u8>> {
+    every wanted: Thread {
+      next = Coding.of(old self, old coders, streams).after_thread(wanted)
+      if is_coded<C>(wanted == thread, next.is_valid()) {
+        succeeds and result == wanted and Coding.of(self, coders, streams) == next
+      }
+    }
+  }
+
+  edit coder = coders.threads
   known = u32(@thread_count())
   var coded = @threads[@last_thread].follower
   if not coder.fork(edit @follower_odds, thread == coded) {
@@ -162,7 +226,7 @@ inline fn SampleModel.code_thread<C: Coder>(edit self, edit coder: C, thread: Th
     }
 
     coded = latest
-    coder.ensure(coded <= known)
+    coder.ensure(coded <= known and (not C.is_encoder or coded == thread))
     @threads[@last_thread].follower = coded
   }
 
@@ -187,6 +251,24 @@ inline fn SampleModel.code_time<C: Coder>(
   thread: Thread,
   time: Time,
 ) -> Time {
+  proved require not C.is_encoder or @can_encode(cadence, [time])
+  claim every streams: Coders<List<u8>> {
+    every wanted: Time {
+      next = Coding.of(old self, old coders, streams).after_time(cadence, thread, wanted)
+      if is_coded<C>(wanted == time, next.is_valid()) {
+        succeeds and result == wanted and Coding.of(self, coders, streams) == next
+      }
+    }
+  }
+
+  prove every wanted: Time {
+    if thread < @threads.size and @can_encode(cadence, [wanted]) {
+      is_multiple(wanted - (@threads[thread].last_time + cadence.period), cadence.tick)
+    }
+  } by {
+    subtracts(wanted - @threads[thread].last_time, cadence.period, cadence.tick)
+  }
+
   edit history = @threads[thread]
   (previous, due) = (u64(@last_time), u64(history.last_time) + u64(cadence.period))
   (shape, ticks) = if C.is_encoder {
@@ -220,6 +302,15 @@ inline fn SampleModel.code_time<C: Coder>(
 
 // Returns the shape of the smaller error, and its size in ticks.
 inline fn error_of(time: u64, previous: u64, due: u64, tick: u64) -> (u8, u64) {
+  claim never panics
+  claim result.0 < 64 and result.1 >> (4 * Int(result.0 % 16)) < 16
+  claim if is_multiple(Int(time) - Int(previous), Int(tick))
+      and is_multiple(Int(time) - Int(due), Int(tick)) {
+    from = if result.0 & from_due != 0 { Int(due) } else { Int(previous) }
+    error = Int(result.1) * Int(tick)
+    time == if result.0 & early != 0 { from - error } else { from + error }
+  }
+
   is_due = distance(time, due) < distance(time, previous)
   predicted = if is_due { due } else { previous }
   var ticks = distance(time, predicted)
@@ -231,7 +322,28 @@ inline fn error_of(time: u64, previous: u64, due: u64, tick: u64) -> (u8, u64) {
 inline fn distance(a: u64, b: u64) -> u64 { max(a, b) - min(a, b) }
 
 inline fn code_low_bits<C: Coder>(edit coder: C, width: Size, value: u64) -> u64 {
+  proved require width <= 60
+  claim every stream: List<u8> {
+    every wanted: u64 {
+      next = after_low_bits((old coder).cursor(stream), width, wanted)
+      if is_coded<C>(wanted == value, next.is_valid()) {
+        succeeds
+          and ((wanted >> width) <<% width) | result == wanted
+          and coder.cursor(stream) == next
+      }
+    }
+  }
+
   low_bits = value & ((u64(1) << width) - 1)
+  prove every wanted: u64 {
+    bits = wanted & ((u64(1) <<% width) -% 1)
+    ((wanted >> width) <<% width) | bits == wanted
+      and (width > 32 or bits >> 32 == 0)
+      and ((bits >> 32) <<% 32) | u64(u32.wrap(bits)) == bits
+  } by {
+    splits_word(wanted, width)
+  }
+
   var high: u64 = 0
   if width > 32 { high = coder.raw(width - 32, u32(low_bits >> 32)) }
   (high << 32) | u64(coder.raw(min(width, 32), u32.wrap(low_bits)))

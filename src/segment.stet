@@ -1,10 +1,12 @@
 // A block's samples are coded a segment at a time. The models carry on from one segment to the
 // next, but each has its own digest, so it can be checked and printed before the next is decoded.
+part proofs/segment
+
 import xxh { Xxh64 }
 import ./page { Page }
 import ./range_coder { Corrupt, Decoder, Encoder }
 import ./run { Run }
-import ./sample_model { Cadence, Coders, SampleModel }
+import ./sample_model { Cadence, Coders, Coding, SampleModel }
 import ./stack_model { StackModel }
 import ./summary { Summary, Time, mix }
 
