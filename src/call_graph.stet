@@ -3,10 +3,15 @@
 // It first asks whether the callee is the usual one for this function when it has this caller. If
 // not, it tries the function's table, and then all functions. One `code` is both the encoder and
 // the decoder, and learns only from what was coded, so the two hold and discard the same entries.
+part proofs/callee_tables
+
 import ./distribution { Distribution }
 import ./numbers { NumberModel }
 import ./range_coder { Coder, Odds, certain, even_odds, guessed_odds }
-import ./stack { Function, Move, max_cycle, max_repeat, min_repeat }
+import ./run { put_move, read_move }
+import ./stack {
+  Cycle, Function, Move, RepeatCount, after_move, max_cycle, max_repeat, min_repeat, repeated,
+}
 
 // An edge's position in the graph.
 pub type EdgeId = u32
@@ -68,6 +73,31 @@ pub fn CallGraph.function_count(self) -> Size { @tables.size - 1 }
 
 pub inline fn CallGraph.function(self, edge: EdgeId) -> Function { @edges[edge].function }
 
+// The functions of a stack's edges.
+pub spec fn CallGraph.frames(self, stack: [EdgeId]) -> [Function] {
+  stack.map(edge => @edges.get(edge)?.function else 0)
+}
+
+// Whether each entry that an earlier graph had is still in its place, or could be discarded.
+spec fn CallGraph.keeps_entries_of(self, before: CallGraph) -> Bool {
+  every caller in 0..before.tables.size {
+    every place in 1..=capacity {
+      if before.has_place(caller, place) and not before.may_discard(caller, place) {
+        @has_place(caller, place) and @entry(caller, place).edge == before.entry(caller, place).edge
+      }
+    }
+  }
+}
+
+// Whether a table is full, and this is its rarest entry, or the oldest of those that are as rare.
+spec fn CallGraph.may_discard(self, caller: Int, place: Int) -> Bool {
+  rarest = @entry(caller, place)
+  @has_place(caller, place) and @has_place(caller, capacity) and every at in 1..=capacity {
+    other = @entry(caller, at)
+    rarest.weight < other.weight or (rarest.weight == other.weight and rarest.edge <= other.edge)
+  }
+}
+
 // Parsing a run's text pushes the graph out of the cache. Reading it all back in order is far
 // quicker than missing on one edge at a time.
 pub fn CallGraph.prefetch(self) {
@@ -77,8 +107,8 @@ pub fn CallGraph.prefetch(self) {
 }
 
 // Codes the moves that follow `stack` and enters them. Both sides know that the first isn't a call
-// by the edge `left`, and that no repeat goes past `max_depth`. An encoder gets each move from
-// `next`, and both pass it to `on_move`.
+// by the edge `left`, and that no repeat goes past `max_depth`. An encoder reads them and their end
+// from `given`, and a decoder adds those to `decoded`.
 //
 // Functions have to be numbered in order of first use.
 pub inline fn CallGraph.code<C: Coder>(
@@ -87,45 +117,97 @@ pub inline fn CallGraph.code<C: Coder>(
   edit stack: List<EdgeId>,
   left: EdgeId,
   max_depth: Int,
-  next: fn() -> Move?,
-  on_move: fn(Move),
+  given: [u8],
+  edit at: Size,
+  edit decoded: List<u8>,
 ) {
+  proved require @is_valid() and @has_edges(stack)
+  claim @is_valid() and @has_edges(stack) and @extends(old self)
+
   var top = stack.last() else root, ruled_out = left
   loop {
-    move = if C.is_encoder { next() } else { none }
-    callee = if move is some(:call(function)) { function } else { u32.max_value() }
-    usual = @edges[top].usual
-    if not C.is_encoder { @entries.prefetch(@tables[@edges[top].function].start()) }
-    if usual != root and usual != ruled_out {
-      expected = @edges[usual].function
-      if coder.fork(edit @edges[top].usual_odds, callee == expected) {
-        stack.push(usual)
-        on_move(:call(expected))
-        (top, ruled_out) = (usual, root)
-        continue
-      }
-    }
+    invariant @is_valid() and @has_edges(stack) and @extends(old self)
 
-    if coder.fork(edit @edges[top].end_odds, move is none) { return }
-
-    caller = @edges[top].function
-    var place = @code_listed(edit coder, caller, usual, ruled_out, callee)
-    if place == 0 {
-      if @code_is_recursion(edit coder, caller, move is some(:repeat(_, _))) {
-        on_move(@code_repeat(edit coder, edit stack, move))
-        coder.ensure(stack.size <= max_depth)
-        (top, ruled_out) = (stack[stack.size - 1], root)
-        continue
-      }
-
-      place = @add_edge(caller, @code_function(edit coder, callee))
-    }
-
-    edge = @learn_unusual(top, ruled_out, place)
-    stack.push(edge)
-    on_move(:call(@edges[edge].function))
-    (top, ruled_out) = (edge, root)
+    next = if C.is_encoder { read_move(given, edit at) } else { none }
+    move = @code_move(edit coder, edit stack, edit top, ruled_out, next)
+    if not C.is_encoder { put_move(edit decoded, move) }
+    if move is none { return }
+    if move is some(:repeat(_, _)) { coder.ensure(stack.size <= max_depth) }
+    ruled_out = root
   }
+}
+
+// `top` is the stack's last edge, and none stands for the stack's end.
+inline fn CallGraph.code_move<C: Coder>(
+  edit self,
+  edit coder: C,
+  edit stack: List<EdgeId>,
+  edit top: EdgeId,
+  ruled_out: EdgeId,
+  move: Move?,
+) -> Move? {
+  proved require @is_valid() and @has_edges(stack)
+  claim @is_valid() and @has_edges(stack) and @extends(old self)
+
+  // Only a full table discards an entry, and then only its rarest.
+  claim @keeps_entries_of(old self)
+
+  // The stack gains exactly the frames that the move stands for.
+  claim if succeeds {
+    if result is some(coded) {
+      @frames(stack) == after_move((old self).frames(old stack), coded)
+    } else {
+      stack == old stack
+    }
+  }
+
+  callee = if move is some(:call(function)) { function } else { u32.max_value() }
+  usual = @edges[top].usual
+  if not C.is_encoder { @entries.prefetch(@tables[@edges[top].function].start()) }
+  if usual != root and usual != ruled_out {
+    expected = @edges[usual].function
+    if coder.fork(edit @edges[top].usual_odds, callee == expected) {
+      top = usual
+      stack.push(top)
+      return :call(expected)
+    }
+  }
+
+  if coder.fork(edit @edges[top].end_odds, move is none) { return none }
+  @code_unusual(edit coder, edit stack, edit top, ruled_out, move)
+}
+
+inline fn CallGraph.code_unusual<C: Coder>(
+  edit self,
+  edit coder: C,
+  edit stack: List<EdgeId>,
+  edit top: EdgeId,
+  ruled_out: EdgeId,
+  move: Move?,
+) -> Move {
+  proved require @is_valid() and @has_edges(stack)
+  claim @is_valid() and @has_edges(stack) and @extends(old self) and @keeps_entries_of(old self)
+  claim if succeeds {
+    @frames(stack) == after_move((old self).frames(old stack), result)
+  }
+
+  callee = if move is some(:call(function)) { function } else { u32.max_value() }
+  caller = @edges[top].function
+  var place = @code_listed(edit coder, caller, @edges[top].usual, ruled_out, callee)
+  if place == 0 {
+    if @code_is_recursion(edit coder, caller, move is some(:repeat(_, _))) {
+      (cycle, count) = @code_repeat(edit coder, stack.size, move)
+      @enter_repeat(edit stack, cycle, count)
+      top = stack[stack.size - 1]
+      return :repeat(cycle, count)
+    }
+
+    place = @add_edge(caller, @code_function(edit coder, callee))
+  }
+
+  top = @learn_unusual(top, ruled_out, place)
+  stack.push(top)
+  :call(@edges[top].function)
 }
 
 inline fn CallGraph.code_is_recursion<C: Coder>(
@@ -143,9 +225,9 @@ inline fn CallGraph.code_is_recursion<C: Coder>(
 inline fn CallGraph.code_repeat<C: Coder>(
   edit self,
   edit coder: C,
-  edit stack: List<EdgeId>,
+  depth: Size,
   move: Move?,
-) -> Move {
+) -> (Cycle, RepeatCount) {
   given = if move is some(:repeat(cycle, count)) {
     (u8(cycle), Int(count))
   } else {
@@ -154,14 +236,36 @@ inline fn CallGraph.code_repeat<C: Coder>(
 
   cycle = @cycles.code(edit coder, given.0)
   extra = @counts.code(edit coder, given.1 - min_repeat)
-  coder.ensure(1 <= cycle <= min(max_cycle, stack.size) and extra <= max_repeat - min_repeat)
+  coder.ensure(1 <= cycle <= min(max_cycle, depth) and extra <= max_repeat - min_repeat)
+  (cycle, u16(min_repeat + extra))
+}
+
+inline fn CallGraph.enter_repeat(
+  edit self,
+  edit stack: List<EdgeId>,
+  cycle: Cycle,
+  count: RepeatCount,
+) {
+  claim @extends(old self) and if (old self).is_valid() { @is_valid() }
+
+  // Unfolding a repeat gives the frames that it stands for, and so the same depth.
+  claim stack.size == old stack.size + count
+  claim if (old self).has_edges(old stack) {
+    @has_edges(stack) and @frames(stack) == repeated((old self).frames(old stack), cycle, count)
+  }
 
   // The first frame may have a different caller from the one that it repeats, so it can't share
   // that one's entry in a table.
   @edges.push(Edge { ..@edges[stack[stack.size - cycle]], place: 0 })
   stack.push(u32(@edges.size - 1))
-  for _ in 1..min_repeat + extra { stack.push(stack[stack.size - cycle]) }
-  :repeat(cycle, u16(min_repeat + extra))
+  for done in 1..Int(count) {
+    invariant stack.size == old stack.size + done
+    invariant if (old self).has_edges(old stack) {
+      @has_edges(stack) and @frames(stack) == repeated((old self).frames(old stack), cycle, done)
+    }
+
+    stack.push(stack[stack.size - cycle])
+  }
 }
 
 // Counts a call that wasn't the usual one after `top`, and returns its edge.
@@ -171,6 +275,8 @@ inline fn CallGraph.learn_unusual(
   ruled_out: EdgeId,
   place: Size,
 ) -> EdgeId {
+  claim @has_same_callees(old self)
+
   caller = @edges[top].function
   usual = @edges[top].usual
   edit callees = @tables[caller]
@@ -254,6 +360,31 @@ inline fn CallGraph.code_function<C: Coder>(
 
 // Makes an edge, and an entry for it with no weight yet. Returns its place.
 fn CallGraph.add_edge(edit self, caller: Function, callee: Function) -> u8 {
+  claim @extends(old self) and @tables.size == old @tables.size
+  claim if (old self).is_valid() {
+    @is_valid()
+      and @has_place(caller, result)
+      and @entry(caller, result).edge == old @edges.size
+      and @edges.size == old @edges.size + 1
+      and @edges[old @edges.size].function == callee
+  }
+
+  // The callee takes a new place, or else that of the rarest entry in a full table.
+  claim if (old self).is_valid() {
+    not (old self).has_place(caller, result) or (old self).may_discard(caller, result)
+  }
+
+  // Every other entry of every table stays as it was.
+  claim every other in 0..@tables.size {
+    every at in 1..=capacity {
+      if (old self).is_valid()
+          and (old self).has_place(other, at)
+          and not (other == caller and at == result) {
+        @has_place(other, at) and @entry(other, at) == (old self).entry(other, at)
+      }
+    }
+  }
+
   place = if @tables[caller].size == capacity { @discard_rarest(caller) } else { @lengthen(caller) }
   @entries[Int(@tables[caller].base) + place] = Entry {
     edge: u32(@edges.size),
@@ -266,6 +397,18 @@ fn CallGraph.add_edge(edit self, caller: Function, callee: Function) -> u8 {
 
 // Returns the new place at the table's end.
 fn CallGraph.lengthen(edit self, caller: Function) -> u8 {
+  claim caller < @tables.size == old @tables.size
+    and result == @tables[caller].size == (old @tables)[caller].size + 1
+  claim every other in 0..@tables.size { other == caller or @tables[other] == (old @tables)[other] }
+  claim if (old self).has_rooms() and result <= capacity { @has_rooms() }
+  claim every other in 0..@tables.size {
+    every at in 1..=capacity {
+      if (old self).has_rooms() and (old self).has_place(other, at) {
+        @entry(other, at) == (old self).entry(other, at)
+      }
+    }
+  }
+
   edit callees = @tables[caller]
   if callees.size == 0 or (callees.size >= first_room and callees.size.is_power_of_two()) {
     start = @entries.size
@@ -280,17 +423,41 @@ fn CallGraph.lengthen(edit self, caller: Function) -> u8 {
 
 // Returns the place that it frees. Of callees that are as rare, it discards the oldest.
 fn CallGraph.discard_rarest(edit self, caller: Function) -> u8 {
+  claim if (old self).is_valid() and (old self).has_place(caller, capacity) {
+    (old self).may_discard(caller, result)
+      and @edges.size == old @edges.size
+      and every edge in 0..@edges.size {
+        edge == (old self).entry(caller, result).edge or @edges[edge] == (old @edges)[edge]
+      }
+  }
+
   edit callees = @tables[caller]
   var least = u64.max_value()
-  for entry in @entries[callees.start()..callees.start() + capacity] {
-    least = min(least, (u64(entry.weight) << 32) | u64(entry.edge))
+  listed = @entries[callees.start()..callees.start() + capacity]
+  for done, entry in listed {
+    invariant every at in 0..done { least <= listed[at].rank() }
+    invariant if done == 0 {
+      least == u64.max_value()
+    } else {
+      any at in 0..done { least == listed[at].rank() }
+    }
+
+    least = min(least, entry.rank())
   }
 
   callees.total -= u16(least >> 32)
   replace(edit @edges[u32.wrap(least)].place, 0)
 }
 
+inline fn Entry.rank(self) -> u64 {
+  claim result == (Int(@weight) << 32) + @edge
+
+  (u64(@weight) << 32) | u64(@edge)
+}
+
 fn CallGraph.age(edit self, caller: Function) {
+  claim @has_same_callees(old self)
+
   edit callees = @tables[caller]
   for edit entry in @entries[callees.start()..callees.end()] {
     callees.total -= entry.weight / 2

@@ -14,10 +14,13 @@ fn CallGraph.step<C: Coder>(edit self, edit coder: C, edit stack: List<EdgeId>, 
   kept = stack.map(edge => @function(edge)).common_prefix(next).size
   var moves = List<Move>()
   fold(next, kept, edit moves)
-  moves.reverse()
+  var given = List<u8>(), at: Size = 0, decoded = List<u8>()
+  for move in moves { put_move(edit given, move) }
+  put_move(edit given, none)
   left = stack.get(kept) else root
   stack.truncate(kept)
-  @code(edit coder, edit stack, left, next.size, () => moves.pop(), _ => {})
+  @code(edit coder, edit stack, left, next.size, given, edit at, edit decoded)
+  expect C.is_encoder or decoded == given
   expect stack.map(edge => @function(edge)) == next
 }
 

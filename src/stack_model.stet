@@ -15,6 +15,7 @@ pub type StackModel {
   kept_frames: NumberModel = NumberModel.new(),
   frames: List<u8> = [],
 }
+  claim @graph.is_valid() and every thread in @threads { @graph.has_edges(thread.edges) }
 
 pub fn StackModel.new() -> StackModel { StackModel {} }
 
@@ -33,6 +34,8 @@ pub inline fn StackModel.code<C: Coder>(
 ) -> Size {
   var at: Size = 0, calls_left = Int(max_calls)
   for sample, thread in run.threads {
+    invariant @graph.is_valid() and every other in @threads { @graph.has_edges(other.edges) }
+
     edit stack = @threads[thread].edges
     returns = run.returns[sample]
     coder.ensure(returns <= stack.size)
@@ -47,18 +50,9 @@ pub inline fn StackModel.code<C: Coder>(
 
     left = stack.get(kept) else root
     stack.truncate(kept)
-    @graph.code(
-      edit coder,
-      edit stack,
-      left,
-      kept + calls_left,
-      () => read_move(run.moves, edit at),
-      move => if not C.is_encoder { put_move(edit decoded, move) },
-    )
-
+    @graph.code(edit coder, edit stack, left, kept + calls_left, run.moves, edit at, edit decoded)
     calls_left -= stack.size - kept
     coder.ensure(calls_left >= 0)
-    if not C.is_encoder { put_move(edit decoded, none) }
   }
 
   max_calls - calls_left
