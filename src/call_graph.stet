@@ -3,12 +3,14 @@
 // It first asks whether the callee is the usual one for this function when it has this caller. If
 // not, it tries the function's table, and then all functions. One `code` is both the encoder and
 // the decoder, and learns only from what was coded, so the two hold and discard the same entries.
-part proofs/callee_tables
+part proofs/callee_tables, proofs/call_coding
 
 import ./distribution { Distribution }
 import ./numbers { NumberModel }
-import ./range_coder { Coder, Odds, certain, even_odds, guessed_odds }
-import ./run { put_move, read_move }
+import ./range_coder {
+  Coder, Cursor, Odds, Total, certain, even_odds, guessed_odds, is_coded, lost,
+}
+import ./run { move_at, move_bytes, move_end, moves_at, moves_end, put_move, read_move }
 import ./stack {
   Cycle, Function, Move, RepeatCount, after_move, max_cycle, max_repeat, min_repeat, repeated,
 }
@@ -27,6 +29,14 @@ type Edge {
   usual_odds: Odds = first_usual_odds,
   end_odds: Odds = first_end_odds,
   place: u8 = 0,
+}
+  claim @function != no_callee
+
+// Stands in for the callee of a move that isn't a call.
+const no_callee: Function = u32.max_value()
+
+inline fn callee_of(move: Move?) -> Function {
+  if move is some(:call(function)) { function } else { no_callee }
 }
 
 const first_usual_odds = guessed_odds(65)
@@ -126,6 +136,7 @@ pub inline fn CallGraph.code<C: Coder>(
 
   var top = stack.last() else root, ruled_out = left
   loop {
+    invariant top == top_of(stack)
     invariant @is_valid() and @has_edges(stack) and @extends(old self)
 
     next = if C.is_encoder { read_move(given, edit at) } else { none }
@@ -146,7 +157,8 @@ inline fn CallGraph.code_move<C: Coder>(
   ruled_out: EdgeId,
   move: Move?,
 ) -> Move? {
-  proved require @is_valid() and @has_edges(stack)
+  proved require @is_valid() and @has_edges(stack) and top == top_of(stack)
+  claim if succeeds { top == top_of(stack) }
   claim @is_valid() and @has_edges(stack) and @extends(old self)
 
   // Only a full table discards an entry, and then only its rarest.
@@ -161,12 +173,22 @@ inline fn CallGraph.code_move<C: Coder>(
     }
   }
 
-  callee = if move is some(:call(function)) { function } else { u32.max_value() }
+  // A decoder reads the move that the encoder wrote, and learns and discards the same.
+  claim every stream: List<u8> {
+    every wanted: Move? {
+      next =
+        Coding.of(old self, old coder, stream).with_stack(old stack).after_move(ruled_out, wanted)
+      if is_coded<C>(wanted == move, next.cursor.is_valid()) {
+        succeeds and result == wanted and Coding.of(self, coder, stream).with_stack(stack) == next
+      }
+    }
+  }
+
   usual = @edges[top].usual
   if not C.is_encoder { @entries.prefetch(@tables[@edges[top].function].start()) }
   if usual != root and usual != ruled_out {
     expected = @edges[usual].function
-    if coder.fork(edit @edges[top].usual_odds, callee == expected) {
+    if coder.fork(edit @edges[top].usual_odds, callee_of(move) == expected) {
       top = usual
       stack.push(top)
       return :call(expected)
@@ -174,6 +196,21 @@ inline fn CallGraph.code_move<C: Coder>(
   }
 
   if coder.fork(edit @edges[top].end_odds, move is none) { return none }
+  prove every stream: List<u8> {
+    every wanted: Move? {
+      start = Coding.of(old self, old coder, stream)
+      next = start.with_stack(old stack).after_move(ruled_out, wanted)
+      now = Coding.of(self, coder, stream)
+      if is_coded<C>(wanted == move, next.cursor.is_valid()) {
+        wanted is some(unusual) and now.with_stack(stack).after_unusual(ruled_out, unusual) == next
+      }
+    }
+  } by {
+    unfold Coding.of(old self, old coder, stream)
+      .with_stack(old stack)
+      .after_move(ruled_out, wanted) 1
+  }
+
   @code_unusual(edit coder, edit stack, edit top, ruled_out, move)
 }
 
@@ -185,26 +222,106 @@ inline fn CallGraph.code_unusual<C: Coder>(
   ruled_out: EdgeId,
   move: Move?,
 ) -> Move {
-  proved require @is_valid() and @has_edges(stack)
+  proved require @is_valid() and @has_edges(stack) and top == top_of(stack)
+  claim if succeeds { top == top_of(stack) }
   claim @is_valid() and @has_edges(stack) and @extends(old self) and @keeps_entries_of(old self)
   claim if succeeds {
     @frames(stack) == after_move((old self).frames(old stack), result)
   }
 
-  callee = if move is some(:call(function)) { function } else { u32.max_value() }
+  claim every stream: List<u8> {
+    every wanted: Move {
+      next = Coding.of(old self, old coder, stream)
+        .with_stack(old stack)
+        .after_unusual(ruled_out, wanted)
+      if is_coded<C>(wanted == move, next.cursor.is_valid()) {
+        succeeds and result == wanted and Coding.of(self, coder, stream).with_stack(stack) == next
+      }
+    }
+  }
+
+  callee = callee_of(move)
   caller = @edges[top].function
   var place = @code_listed(edit coder, caller, @edges[top].usual, ruled_out, callee)
+  prove every stream: List<u8> {
+    every wanted: Move {
+      start = Coding.of(old self, old coder, stream)
+      next = start.with_stack(old stack).after_unusual(ruled_out, wanted)
+      now = Coding.of(self, coder, stream)
+      if is_coded<C>(wanted == move, next.cursor.is_valid()) {
+        (now, place)
+          == start.after_listed(caller, (old @edges)[top].usual, ruled_out, callee_of(wanted))
+      }
+    }
+  } by {
+    unfold Coding.of(old self, old coder, stream)
+      .with_stack(old stack)
+      .after_unusual(ruled_out, wanted) 1
+  }
+
   if place == 0 {
     if @code_is_recursion(edit coder, caller, move is some(:repeat(_, _))) {
+      prove every stream: List<u8> {
+        every wanted: Move {
+          start = Coding.of(old self, old coder, stream)
+          next = start.with_stack(old stack).after_unusual(ruled_out, wanted)
+          now = Coding.of(self, coder, stream)
+          if is_coded<C>(wanted == move, next.cursor.is_valid()) {
+            wanted is :repeat(length, frames)
+              and now.after_repeat(length, frames).with_stack(stack).with_repeat(length, frames)
+                == next
+          }
+        }
+      } by {
+        unfold Coding.of(old self, old coder, stream)
+          .with_stack(old stack)
+          .after_unusual(ruled_out, wanted) 1
+      }
+
       (cycle, count) = @code_repeat(edit coder, stack.size, move)
       @enter_repeat(edit stack, cycle, count)
       top = stack[stack.size - 1]
       return :repeat(cycle, count)
     }
 
-    place = @add_edge(caller, @code_function(edit coder, callee))
+    prove every stream: List<u8> {
+      every wanted: Move {
+        start = Coding.of(old self, old coder, stream)
+        next = start.with_stack(old stack).after_unusual(ruled_out, wanted)
+        now = Coding.of(self, coder, stream)
+        if is_coded<C>(wanted == move, next.cursor.is_valid()) {
+          wanted is :call(function)
+            and now.after_new_edge(caller, function) is (added, at)
+            and added.with_stack(stack).with_call(ruled_out, at) == next
+        }
+      }
+    } by {
+      unfold Coding.of(old self, old coder, stream)
+        .with_stack(old stack)
+        .after_unusual(ruled_out, wanted) 1
+    }
+
+    place = @code_new_edge(edit coder, caller, callee)
   }
 
+  prove every stream: List<u8> {
+    every wanted: Move {
+      start = Coding.of(old self, old coder, stream)
+      next = start.with_stack(old stack).after_unusual(ruled_out, wanted)
+      now = Coding.of(self, coder, stream)
+      if is_coded<C>(wanted == move, next.cursor.is_valid()) {
+        wanted is :call(function)
+          and @edges.get(@entry(caller, place).edge)?.function == function
+          and now.with_stack(stack).with_call(ruled_out, place) == next
+      }
+    }
+  } by {
+    unfold Coding.of(old self, old coder, stream)
+      .with_stack(old stack)
+      .after_unusual(ruled_out, wanted) 1
+  }
+
+  prove @is_valid() and @keeps_entries_of(old self) and @extends(old self)
   top = @learn_unusual(top, ruled_out, place)
   stack.push(top)
   :call(@edges[top].function)
@@ -216,6 +333,16 @@ inline fn CallGraph.code_is_recursion<C: Coder>(
   caller: Function,
   is_recursion: Bool,
 ) -> Bool {
+  claim @has_same_callees(old self) and @entries == old @entries
+  claim every stream: List<u8> {
+    every wanted: Bool {
+      next = Coding.of(old self, old coder, stream).after_is_recursion(caller, wanted)
+      if is_coded<C>(wanted == is_recursion, next.cursor.is_valid()) {
+        succeeds and result == wanted and Coding.of(self, coder, stream) == next
+      }
+    }
+  }
+
   edit callees = @tables[caller]
   if not coder.fork(edit @recursion_odds[Int(callees.has_recursed)], is_recursion) { return false }
   callees.has_recursed = true
@@ -228,6 +355,18 @@ inline fn CallGraph.code_repeat<C: Coder>(
   depth: Size,
   move: Move?,
 ) -> (Cycle, RepeatCount) {
+  claim every stream: List<u8> {
+    every wanted: (Cycle, RepeatCount) {
+      next = Coding.of(old self, old coder, stream).after_repeat(wanted.0, wanted.1)
+      if is_coded<C>(
+        move == some(:repeat(wanted.0, wanted.1)),
+        wanted.0 <= depth and next.cursor.is_valid(),
+      ) {
+        succeeds and result == wanted and Coding.of(self, coder, stream) == next
+      }
+    }
+  }
+
   given = if move is some(:repeat(cycle, count)) {
     (u8(cycle), Int(count))
   } else {
@@ -254,12 +393,18 @@ inline fn CallGraph.enter_repeat(
     @has_edges(stack) and @frames(stack) == repeated((old self).frames(old stack), cycle, count)
   }
 
+  claim every before: Coding {
+    if before.graph == old self and before.stack == old stack {
+      before.with_repeat(cycle, count) == Coding { graph: self, cursor: before.cursor, stack }
+    }
+  }
+
   // The first frame may have a different caller from the one that it repeats, so it can't share
   // that one's entry in a table.
   @edges.push(Edge { ..@edges[stack[stack.size - cycle]], place: 0 })
   stack.push(u32(@edges.size - 1))
   for done in 1..Int(count) {
-    invariant stack.size == old stack.size + done
+    invariant stack == repeated(old stack + [u32(old @edges.size)], cycle, done - 1)
     invariant if (old self).has_edges(old stack) {
       @has_edges(stack) and @frames(stack) == repeated((old self).frames(old stack), cycle, done)
     }
@@ -276,6 +421,7 @@ inline fn CallGraph.learn_unusual(
   place: Size,
 ) -> EdgeId {
   claim @has_same_callees(old self)
+  claim top < @edges.size and result == @entry(@edges[top].function, place).edge
 
   caller = @edges[top].function
   usual = @edges[top].usual
@@ -304,28 +450,72 @@ inline fn CallGraph.code_listed<C: Coder>(
   ruled_out: EdgeId,
   callee: Function,
 ) -> Size {
+  claim every stream: List<u8> {
+    every wanted: Function {
+      next = Coding.of(old self, old coder, stream).after_listed(caller, usual, ruled_out, wanted)
+      if is_coded<C>(wanted == callee, next.0.cursor.is_valid()) {
+        succeeds and result == next.1 and Coding.of(self, coder, stream) == next.0
+      }
+    }
+  }
+
   callees = @tables[caller]
   other = if ruled_out == usual { root } else { ruled_out }
   total = callees.total - @weight_of(callees, usual) - @weight_of(callees, other)
   if total == 0 { return 0 }
 
   listed = @entries[callees.start()..callees.end()]
-  wanted = if C.is_encoder {
-    listed.find_where(
-      entry => entry.tag == u16.wrap(callee) and @edges[entry.edge].function == callee
-    )
-  } else {
-    none
-  }
-
+  found = if C.is_encoder { @find(listed, callee) } else { none }
   edit odds = @listed_odds[callees.size.bit_width()][total.bit_width()]
-  if not coder.fork(edit odds, wanted is not none) { return 0 }
+  if not coder.fork(edit odds, found is not none) { return 0 }
+  code_entry(edit coder, listed, usual, other, total, found) + 1
+}
+
+inline fn CallGraph.find(self, listed: [Entry], callee: Function) -> Size? {
+  claim result == listed.find_where(entry => @is_for(entry, callee))
+
+  listed.find_where(
+    entry => entry.tag == u16.wrap(callee) and @edges[entry.edge].function == callee
+  )
+}
+
+// Codes a position among the entries by their weights, without those of two edges.
+inline fn code_entry<C: Coder>(
+  edit coder: C,
+  listed: [Entry],
+  usual: EdgeId,
+  other: EdgeId,
+  total: Total,
+  position: Size?,
+) -> Size {
+  spec weights = weights_without(listed, usual, other)
+  claim every stream: List<u8> {
+    every wanted: Size {
+      next = (old coder).cursor(stream).after_pick(weights, total, wanted)
+      if is_coded<C>(wanted == position, next.is_valid()) {
+        succeeds and result == wanted and coder.cursor(stream) == next
+      }
+    }
+  }
 
   unit = coder.unit(total)
   var start: u32 = 0
   for at, entry in listed {
+    invariant start == weights[..at].sum() and identical(coder, old coder)
+    invariant every passed in 0..at {
+      C.is_encoder or not coder.cursor([]).after_pick(weights, total, passed).is_valid()
+    }
+
     weight = entry.weight * u16((entry.edge != usual) & (entry.edge != other))
-    if coder.offer(unit, start, weight, at == wanted) { return at + 1 }
+    prove weight == weights[at]
+    prove every later in at + 1..listed.size {
+      unit * weights[..later].sum() >= unit * start + unit * weight
+    } by {
+      prove weights[..later] == weights[..at + 1] + weights[at + 1..later]
+      prove weights[..later].sum() >= start + weight
+    }
+
+    if coder.offer(unit, start, weight, at == position) { return at }
     start += weight
   }
 
@@ -342,12 +532,46 @@ inline fn CallGraph.weight_of(self, callees: Table, edge: EdgeId) -> u16 {
   @entries[Int(callees.base) + place].weight * u16(place != 0)
 }
 
+// Codes a callee that its caller's table doesn't have, and returns the place that it's given.
+inline fn CallGraph.code_new_edge<C: Coder>(
+  edit self,
+  edit coder: C,
+  caller: Function,
+  callee: Function,
+) -> Size {
+  proved require @is_valid()
+  claim @is_valid() and @extends(old self) and @keeps_entries_of(old self)
+  claim every stream: List<u8> {
+    every wanted: Function {
+      next = Coding.of(old self, old coder, stream).after_new_edge(caller, wanted)
+      if is_coded<C>(wanted == callee, next.0.cursor.is_valid()) {
+        succeeds
+          and (Coding.of(self, coder, stream), result) == next
+          and @edges.get(@entry(caller, result).edge)?.function == wanted
+      }
+    }
+  }
+
+  @add_edge(caller, @code_function(edit coder, callee))
+}
+
 inline fn CallGraph.code_function<C: Coder>(
   edit self,
   edit coder: C,
   callee: Function,
 ) -> Function {
-  known = u32(@function_count())
+  claim if succeeds { result != no_callee }
+  claim @tables == old @tables or @tables == old @tables + [Table {}]
+  claim every stream: List<u8> {
+    every wanted: Function {
+      next = Coding.of(old self, old coder, stream).after_function(wanted)
+      if is_coded<C>(wanted == callee, next.cursor.is_valid()) {
+        succeeds and result == wanted and Coding.of(self, coder, stream) == next
+      }
+    }
+  }
+
+  known = u32(@tables.size) - 1
   if coder.fork(edit @new_odds, callee == known) {
     @tables.push(Table {})
     return known
@@ -360,6 +584,7 @@ inline fn CallGraph.code_function<C: Coder>(
 
 // Makes an edge, and an entry for it with no weight yet. Returns its place.
 fn CallGraph.add_edge(edit self, caller: Function, callee: Function) -> u8 {
+  proved require callee != no_callee
   claim @extends(old self) and @tables.size == old @tables.size
   claim if (old self).is_valid() {
     @is_valid()

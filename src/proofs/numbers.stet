@@ -48,11 +48,41 @@ pub spec fn NumberModel.has_learned(self, before: NumberModel, number: Int) -> B
   }
 }
 
-pub proof fn learns_one_way(a: NumberModel, b: NumberModel, before: NumberModel, number: Int) {
-  require 0 <= number <= Int.max_value()
+pub spec fn NumberModel.after(self, number: Int) -> NumberModel {
+  opaque
 
-  about a.has_learned(before, number), b.has_learned(before, number)
-  claim if a.has_learned(before, number) and b.has_learned(before, number) { a == b }
+  require 0 <= number <= Int.max_value()
+  claim every other: NumberModel {
+    if other.has_learned(self, number) { other == result }
+  }
+
+  width = u64(number).bit_width()
+  left = noise_bits(width)
+  var model = self
+  model.widths = overwritten(@widths, tree_after(@widths, width_bits, width))
+  if width > 1 {
+    model.high_bits[width] = overwritten(
+      @high_bits[width],
+      tree_after(@high_bits[width], width - 1 - left, number >> left),
+    )
+  }
+
+  model
+}
+
+// Turns a list back into an array.
+spec fn overwritten<n>(array: [Odds; n], forks: [Odds]) -> [Odds; n] {
+  require forks.size == n
+  claim result == forks
+
+  var copied = array
+  for k in 0..n {
+    invariant copied[..k] == forks[..k]
+
+    copied[k] = forks[k]
+  }
+
+  copied
 }
 
 spec fn noise_bits(width: Int) -> Int { max(width - 1 - learned_bits, 0) }
@@ -80,6 +110,7 @@ spec fn fork_of(width: Int, value: Int) -> Int {
 
 spec fn tree_after(forks: [Odds], width: Int, value: Int) -> [Odds] {
   require width >= 0, value >= 0
+  claim result.size == forks.size
 
   if width == 0 { return forks }
   (before, fork) = (tree_after(forks, width - 1, value / 2), fork_of(width - 1, value / 2))
