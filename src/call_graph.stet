@@ -10,7 +10,7 @@ import ./numbers { NumberModel }
 import ./range_coder {
   Coder, Cursor, Odds, Total, certain, even_odds, guessed_odds, is_coded, lost,
 }
-import ./run { move_at, move_bytes, move_end, moves_at, moves_end, put_move, read_move }
+import ./run { are_moves, move_at, move_bytes, move_end, moves_at, moves_end, put_move, read_move }
 import ./stack {
   Cycle, Function, Move, RepeatCount, after_move, max_cycle, max_repeat, min_repeat, repeated,
 }
@@ -133,11 +133,63 @@ pub inline fn CallGraph.code<C: Coder>(
 ) {
   proved require @is_valid() and @has_edges(stack)
   claim @is_valid() and @has_edges(stack) and @extends(old self)
+  claim if C.is_encoder { at == moves_end(given, old at) }
+  claim every stream: List<u8> {
+    every wanted: (List<u8>, Size) {
+      (moves, first) = wanted
+      next = Coding.of(old self, old coder, stream)
+        .with_stack(old stack)
+        .after_moves(left, max_depth, moves, first)
+      if are_moves(moves, first)
+          and is_coded<C>(moves == given and first == old at, next.cursor.is_valid()) {
+        succeeds
+          and Coding.of(self, coder, stream).with_stack(stack) == next
+          and (C.is_encoder or decoded == old decoded + moves[first..moves_end(moves, first)])
+      }
+    }
+  }
 
   var top = stack.last() else root, ruled_out = left
   loop {
+    spec done = if C.is_encoder { at - old at } else { decoded.size - old decoded.size }
+
+    invariant done >= 0 and moves_end(given, at) == moves_end(given, old at)
+    invariant every stream: List<u8> {
+      every wanted: (List<u8>, Size) {
+        (moves, first) = wanted
+        last = Coding.of(old self, old coder, stream)
+          .with_stack(old stack)
+          .after_moves(left, max_depth, moves, first)
+        if are_moves(moves, first)
+            and is_coded<C>(moves == given and first == old at, last.cursor.is_valid()) {
+          are_moves(moves, first + done)
+            and moves_end(moves, first + done) == moves_end(moves, first)
+            and Coding.of(self, coder, stream)
+                .with_stack(stack)
+                .after_moves(ruled_out, max_depth, moves, first + done)
+              == last
+            and (C.is_encoder or decoded == old decoded + moves[first..first + done])
+        }
+      }
+    }
+
     invariant top == top_of(stack)
     invariant @is_valid() and @has_edges(stack) and @extends(old self)
+
+    prove every stream: List<u8> {
+      every wanted: (List<u8>, Size) {
+        (moves, first) = wanted
+        last = Coding.of(old self, old coder, stream)
+          .with_stack(old stack)
+          .after_moves(left, max_depth, moves, first)
+        step = Coding.of(self, coder, stream)
+          .with_stack(stack)
+          .after_move(ruled_out, move_at(moves, first + done))
+        if are_moves(moves, first) and not C.is_encoder and last.cursor.is_valid() {
+          step.cursor.is_valid()
+        }
+      }
+    }
 
     next = if C.is_encoder { read_move(given, edit at) } else { none }
     move = @code_move(edit coder, edit stack, edit top, ruled_out, next)

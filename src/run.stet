@@ -22,6 +22,21 @@ pub spec fn Run.is_valid(self) -> Bool {
   @times.size == @threads.size and @times.size == @returns.size
 }
 
+// Where a sample starts in `moves`.
+pub spec fn Run.offset(self, sample: Int) -> Int {
+  if not (0 < sample <= @returns.size) { return 0 }
+  moves_end(@moves, kept_end(@offset(sample - 1), @returns[sample - 1]))
+}
+
+// Whether `moves` has each sample's, and nothing else.
+pub spec fn Run.has_moves(self) -> Bool {
+  @offset(@returns.size) == @moves.size and every sample, left in @returns {
+    left <= many_returns
+      and @offset(sample) >= 0
+      and are_moves(@moves, kept_end(@offset(sample), left))
+  }
+}
+
 pub fn Run.clear(edit self) {
   @times.clear()
   @threads.clear()
@@ -117,7 +132,7 @@ pub inline fn read_move(moves: [u8], edit at: Size) -> Move? {
 // Starts a sample that keeps this many frames of a stack, and returns its item for `returns`.
 pub inline fn put_kept(edit moves: List<u8>, depth: Size, kept: Size) -> u8 {
   claim (old moves).is_prefix_of(moves) and moves.size == kept_end(old moves.size, result)
-  claim result <= many_returns
+  claim result == min(depth - kept, many_returns)
 
   // The returns are read back, whatever is put after them.
   claim every later: List<u8> {
@@ -183,6 +198,18 @@ pub spec fn moves_end(bytes: [u8], at: Int) -> Int {
   } else {
     moves_end(bytes, move_end(bytes, at))
   }
+}
+
+// Whether the moves at an offset, and their end, are just as `put_move` would put them.
+pub spec fn are_moves(bytes: [u8], at: Int) -> Bool {
+  decreases max(bytes.size - at, 0)
+  claim if result { 0 <= at < moves_end(bytes, at) <= bytes.size }
+
+  move = move_at(bytes, at)
+  0 <= at
+    and move_end(bytes, at) <= bytes.size
+    and bytes[at..move_end(bytes, at)] == move_bytes(move)
+    and (move is none or are_moves(bytes, move_end(bytes, at)))
 }
 
 // The same, for how many frames a sample keeps.

@@ -1,9 +1,15 @@
 // Codes each stack as moves from what it keeps of the same thread's previous stack.
-import ./call_graph { CallGraph, EdgeId, root }
+part proofs/stack_model
+
+import ./call_graph { CallGraph, Coding, EdgeId, root }
 import ./numbers { NumberModel }
 import ./page { Page, threads_used }
-import ./range_coder { Coder, Corrupt }
-import ./run { Run, many_returns, put_kept, put_move, read_kept, read_move }
+import ./range_coder { Coder, Corrupt, Cursor, is_coded, lost }
+import ./run {
+  Run, are_moves, kept_at, kept_end, moves_end, many_returns, put_kept, put_move, read_kept,
+  read_move,
+}
+import ./summary { Thread }
 
 // `position` is the thread's in the last page that had it.
 data ThreadStack { edges: List<EdgeId> = [], position: u16 = 0 }
@@ -32,30 +38,154 @@ pub inline fn StackModel.code<C: Coder>(
   max_calls: Size,
   edit decoded: List<u8>,
 ) -> Size {
+  // A decoder reads the moves that the encoder wrote, and learns and discards the same.
+  claim every stream: List<u8> {
+    every moves: List<u8> {
+      whole = Run { ..run, moves }
+      next = Stacks.of(old self, old coder, stream, max_calls).after_run(whole, run.threads.size)
+      if whole.is_valid()
+          and whole.has_moves()
+          and is_coded<C>(moves == run.moves, next.cursor.is_valid()) {
+        succeeds
+          and Stacks.of(self, coder, stream, max_calls - result) == next
+          and (C.is_encoder or decoded == old decoded + moves)
+      }
+    }
+  }
+
   var at: Size = 0, calls_left = Int(max_calls)
   for sample, thread in run.threads {
-    invariant @graph.is_valid() and every other in @threads { @graph.has_edges(other.edges) }
-
-    edit stack = @threads[thread].edges
-    returns = run.returns[sample]
-    coder.ensure(returns <= stack.size)
-    var kept = stack.size - returns
-    if returns == many_returns {
-      // What's kept varies less than what's left, when a thread comes out of a deep recursion.
-      given = if C.is_encoder { read_kept(run.moves, edit at, stack.size, returns) } else { 0 }
-      kept = @kept_frames.code(edit coder, given)
-      coder.ensure(kept <= stack.size - returns)
-      if not C.is_encoder { _ = put_kept(edit decoded, stack.size, kept) }
+    invariant if C.is_encoder and run.is_valid() and run.has_moves() { at == run.offset(sample) }
+    invariant every stream: List<u8> {
+      every moves: List<u8> {
+        whole = Run { ..run, moves }
+        start = Stacks.of(old self, old coder, stream, max_calls)
+        if whole.is_valid()
+            and whole.has_moves()
+            and is_coded<C>(
+              moves == run.moves,
+              start.after_run(whole, run.threads.size).cursor.is_valid(),
+            ) {
+          Stacks.of(self, coder, stream, calls_left) == start.after_run(whole, sample)
+            and 0 <= whole.offset(sample) <= moves.size
+            and (C.is_encoder or decoded == old decoded + moves[..whole.offset(sample)])
+        }
+      }
     }
 
-    left = stack.get(kept) else root
-    stack.truncate(kept)
-    @graph.code(edit coder, edit stack, left, kept + calls_left, run.moves, edit at, edit decoded)
-    calls_left -= stack.size - kept
-    coder.ensure(calls_left >= 0)
+    prove every stream: List<u8> {
+      every moves: List<u8> {
+        whole = Run { ..run, moves }
+        start = Stacks.of(old self, old coder, stream, max_calls)
+        if start.after_run(whole, run.threads.size).cursor.is_valid() {
+          start.after_run(whole, sample + 1).cursor.is_valid()
+        }
+      }
+    } by {
+      reads_earlier_stacks(
+        Stacks.of(old self, old coder, stream, max_calls),
+        Run { ..run, moves },
+        sample + 1,
+        run.threads.size,
+      )
+    }
+
+    @code_stack(
+      edit coder,
+      thread,
+      run.returns[sample],
+      edit calls_left,
+      run.moves,
+      edit at,
+      edit decoded,
+    )
   }
 
   max_calls - calls_left
+}
+
+// `left` is the sample's item in `returns`.
+inline fn StackModel.code_stack<C: Coder>(
+  edit self,
+  edit coder: C,
+  thread: Thread,
+  left: u8,
+  edit calls_left: Int,
+  given: [u8],
+  edit at: Size,
+  edit decoded: List<u8>,
+) {
+  claim if C.is_encoder and left <= many_returns { at == moves_end(given, kept_end(old at, left)) }
+  claim every stream: List<u8> {
+    every wanted: (List<u8>, Size) {
+      (moves, first) = wanted
+      next = Stacks.of(old self, old coder, stream, old calls_left)
+        .after_stack(thread, left, moves, first)
+      if left <= many_returns
+          and are_moves(moves, kept_end(first, left))
+          and is_coded<C>(moves == given and first == old at, next.cursor.is_valid()) {
+        succeeds
+          and Stacks.of(self, coder, stream, calls_left) == next
+          and (C.is_encoder
+            or decoded == old decoded + moves[first..moves_end(moves, kept_end(first, left))])
+      }
+    }
+  }
+
+  edit stack = @threads[thread].edges
+  coder.ensure(left <= stack.size)
+  var kept = stack.size - left
+  if left == many_returns {
+    kept = code_kept(edit @kept_frames, edit coder, stack.size, given, edit at, edit decoded)
+  }
+
+  ruled_out = stack.get(kept) else root
+  stack.truncate(kept)
+  @graph.code(edit coder, edit stack, ruled_out, kept + calls_left, given, edit at, edit decoded)
+  calls_left -= stack.size - kept
+  coder.ensure(calls_left >= 0)
+}
+
+// What's kept varies less than what's left, when a thread comes out of a deep recursion.
+inline fn code_kept<C: Coder>(
+  edit model: NumberModel,
+  edit coder: C,
+  depth: Size,
+  given: [u8],
+  edit at: Size,
+  edit decoded: List<u8>,
+) -> Size {
+  claim if C.is_encoder { at == old at + 8 }
+  claim every stream: List<u8> {
+    every wanted: (List<u8>, Size) {
+      (moves, first) = wanted
+      number = kept_at(moves, first, depth, many_returns)
+      fits = 0 <= number <= depth - many_returns and first + 8 <= moves.size
+      if is_coded<C>(
+        moves == given and first == old at,
+        fits and (old model).advance((old coder).cursor(stream), number).is_valid(),
+      ) {
+        fits
+          and succeeds
+          and result == number
+          and model == (old model).after(number)
+          and coder.cursor(stream) == (old model).advance((old coder).cursor(stream), number)
+          and (C.is_encoder or decoded == old decoded + moves[first..first + 8])
+      }
+    }
+  } by {
+    if wanted.1 + 8 <= wanted.0.size and decoded.size == old decoded.size + 8 {
+      little_endian_same(decoded[old decoded.size..], wanted.0[wanted.1..wanted.1 + 8])
+    }
+  }
+
+  kept = model.code(
+    edit coder,
+    if C.is_encoder { read_kept(given, edit at, depth, many_returns) } else { 0 },
+  )
+  coder.ensure(kept <= depth - many_returns)
+  if not C.is_encoder { _ = put_kept(edit decoded, depth, kept) }
+  kept
 }
 
 // Returns the page for a run whose moves are about to be decoded, without those moves.

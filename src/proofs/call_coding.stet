@@ -14,6 +14,23 @@ spec fn Coding.spoiled(self) -> Coding { Coding { ..self, cursor: lost() } }
 
 spec fn top_of(stack: [EdgeId]) -> EdgeId { stack.last() else root }
 
+// Codes the moves at an offset, and their end.
+pub spec fn Coding.after_moves(
+  self,
+  ruled_out: EdgeId,
+  max_depth: Int,
+  moves: [u8],
+  at: Int,
+) -> Coding {
+  decreases max(moves.size - at, 0)
+  claim if result.cursor.is_valid() { @cursor.is_valid() }
+
+  next = @after_move(ruled_out, move_at(moves, at))
+  move = move_at(moves, at) else return next
+  if move is :repeat(_, _) and next.stack.size > max_depth { return @spoiled() }
+  next.after_moves(root, max_depth, moves, move_end(moves, at))
+}
+
 spec fn Coding.after_move(self, ruled_out: EdgeId, move: Move?) -> Coding {
   opaque
 

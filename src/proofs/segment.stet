@@ -23,3 +23,18 @@ pub fn samples_come_back(model: SampleModel, cadence: Cadence, run: Run) -> Bool
   coders.digits.finish()
   decoded == Run { ..run, moves: [] } and unpacker == packer
 }
+
+// Every stack comes back with its moves. The unpacker's tables end just as the packer's do, so the
+// two have discarded exactly the same entries.
+pub fn stacks_come_back(model: StackModel, run: Run, calls: Size) -> Bool {
+  proved require run.is_valid() and run.has_moves()
+  claim succeeds and result
+
+  var packer = copy model, unpacker = copy model, moves = List<u8>()
+  stream = encode_stacks(edit packer, run, calls)
+  var coder = Decoder.new(stream)
+  prove Stacks.of(unpacker, coder, stream, calls).after_run(run, run.threads.size).cursor.is_valid()
+  _ = decode_stacks(edit unpacker, edit coder, Run { ..run, moves: [] }, calls, edit moves)
+  coder.finish()
+  moves == run.moves and unpacker == packer
+}
