@@ -4,7 +4,7 @@ part proofs/numbers
 import ./range_coder { Coder, Cursor, Odds, even_odds, is_coded, lost }
 
 // Learns how often each number below `limit` comes up. It's a binary tree, with odds at each fork.
-pub type IndexModel { limit: u32, width: Size, forks: List<Odds> }
+pub type IndexModel { pub readonly limit: u32, width: Size, forks: List<Odds> }
   claim @width <= 32 and @limit <= 1 << @width
 
 pub fn IndexModel.new(limit: u32) -> IndexModel {
@@ -20,7 +20,7 @@ pub fn IndexModel.code<C: Coder>(edit self, edit coder: C, index: u32) -> u32 {
         succeeds
           and result == value
           and coder.cursor(stream) == next
-          and @has_learned(old self, value)
+          and self == (old self).after(value)
       }
     }
   }

@@ -359,11 +359,6 @@ pub fn Decoder.new(input: [u8]) -> Decoder {
   Decoder { rest: input[8..], offset, range: u64.max_value() }
 }
 
-// Whether this stands where the Encoder does, in a stream that has all that the Encoder has coded.
-pub spec fn Decoder.follows(self, encoder: Encoder, stream: [u8]) -> Bool {
-  @cursor(stream) == encoder.cursor(stream)
-}
-
 // Fails unless the input ends just where its Encoder finished.
 pub fn Decoder.finish(self) {
   if @rest.size > 0 or @offset != 0 { fail Corrupt {} }

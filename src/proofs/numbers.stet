@@ -9,10 +9,8 @@ pub spec fn IndexModel.advance(self, cursor: Cursor, index: u32) -> Cursor {
   if index < @limit { after_tree(cursor, @forks, @width, index) } else { lost() }
 }
 
-pub spec fn IndexModel.has_learned(self, before: IndexModel, index: u32) -> Bool {
-  @limit == before.limit
-    and @width == before.width
-    and @forks == tree_after(before.forks, @width, index)
+pub spec fn IndexModel.after(self, index: u32) -> IndexModel {
+  IndexModel { ..self, forks: tree_after(@forks, @width, index) }
 }
 
 pub spec fn NumberModel.advance(self, cursor: Cursor, number: Int) -> Cursor {

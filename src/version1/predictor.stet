@@ -3,9 +3,11 @@
 // It tries the table for the last three symbols, then the table for the last one, and then all
 // symbols. The tables change only in `code`, by the symbol that was coded, and that one function is
 // both the encoder and the decoder. So the two always hold, and discard, the same entries.
+part proofs/predictor
+
 import ./callee_table { Ceiling, Symbol, Table, capacity }
 import ../numbers { IndexModel }
-import ../range_coder { Coder, Odds, even_odds }
+import ../range_coder { Coder, Cursor, Decoder, Encoder, Odds, even_odds, is_coded, lost }
 
 // Stands in for a symbol where there's none. It's never below a predictor's count of symbols.
 pub const no_symbol: Symbol = u32.max_value()
@@ -69,21 +71,43 @@ pub fn Predictor.code<C: Coder>(
   symbol: Symbol,
   ruled_out: Symbol? = none,
 ) -> Symbol {
-  if @tables.size >= @max_tables { @tables.clear() }
-  @turn += 1
-  if ruled_out is some(other) { @ruled_out_on[other] = @turn }
+  // A decoder reads what the encoder wrote, and learns and discards the same.
+  claim @all_symbols.limit == old @all_symbols.limit
+  claim every stream: List<u8> {
+    every wanted: Symbol {
+      (next, answer) =
+        Coding.of(old self, old coder, stream).after_symbol(context, ruled_out, wanted)
+      if is_coded<C>(
+        wanted == symbol and symbol < (old self).all_symbols.limit,
+        next.cursor.is_valid(),
+      ) {
+        succeeds and result == answer and identical(Coding.of(self, coder, stream), next)
+      }
+    }
+  }
 
+  @start_turn(ruled_out)
   long = @table_at(context.key(:long))
   if @code_in_table(edit coder, :long, long, symbol) is some(coded) { return coded }
 
   short = @table_at(context.key(:short))
   coded =
     @code_in_table(edit coder, :short, short, symbol) else @code_new(edit coder, short, symbol)
-  @tables.value_at(long).add(coded)
+  @add(long, coded)
   coded
 }
 
-inline fn Predictor.table_at(edit self, key: u64) -> Int {
+fn Predictor.start_turn(edit self, ruled_out: Symbol?) {
+  if @tables.size >= @max_tables { @tables.clear() }
+  @turn += 1
+  if ruled_out is some(other) { @ruled_out_on[other] = @turn }
+}
+
+fn Predictor.add(edit self, position: Int, symbol: Symbol) {
+  @tables.value_at(position).add(symbol)
+}
+
+fn Predictor.table_at(edit self, key: u64) -> Int {
   @tables.position(key) else @tables.position_or_insert(key, Table.new())
 }
 
@@ -95,40 +119,81 @@ inline fn Predictor.code_in_table<C: Coder>(
   position: Int,
   symbol: Symbol,
 ) -> Symbol? {
-  edit callees = @tables.value_at(position)
-  var weights = [u16(0); capacity], total: u32 = 0, candidates: u32 = 0
-  for at in 0..Int(callees.size) {
-    is_candidate = u16(@ruled_out_on[callees.symbols[at]] != @turn)
-    weights[at] = callees.weights[at] * is_candidate
-    total += weights[at]
-    candidates += is_candidate
+  claim @all_symbols.limit == old @all_symbols.limit
+  claim every stream: List<u8> {
+    every wanted: Symbol {
+      (next, answer) = Coding.of(old self, old coder, stream).after_table(order, position, wanted)
+      if is_coded<C>(wanted == symbol, next.cursor.is_valid()) {
+        succeeds and result == answer and identical(Coding.of(self, coder, stream), next)
+      }
+    }
   }
 
+  Candidates { weights, total, count } = @candidates(position)
   if total == 0 { return none }
 
-  found = if C.is_encoder { callees.find(symbol) } else { none }
-  edit odds = @hit_odds[Int(order)][candidates.bit_width()][total.bit_width()]
+  found = if C.is_encoder { @find(position, symbol) } else { none }
+  edit odds = @hit_odds[Int(order)][count.bit_width()][total.bit_width()]
   if not coder.bit(edit odds, found is not none) {
-    for other in callees.symbols[..callees.size] { @ruled_out_on[other] = @turn }
+    @rule_out(position)
     return none
   }
 
   // Most functions have just one callee, which takes no bits, and so needs no division.
-  at = if weights[0] == total {
-    0
-  } else {
-    coder.pick(weights[..callees.size], total, found else 0)
+  at = if weights[0] == total { 0 } else { coder.pick(weights, total, found else 0) }
+  @count(position, at)
+}
+
+// A table's symbols that aren't ruled out. The others have no weight.
+data Candidates { weights: [u16; capacity], total: u32, count: u32 }
+
+inline fn Predictor.candidates(self, position: Int) -> Candidates {
+  callees = @tables.value_at(position)
+  var weights = [u16(0); capacity], total: u32 = 0, count: u32 = 0
+  for at in 0..Int(callees.size) {
+    is_candidate = u16(@ruled_out_on[callees.symbols[at]] != @turn)
+    weights[at] = callees.weights[at] * is_candidate
+    total += weights[at]
+    count += is_candidate
   }
 
-  coded = callees.symbols[at]
+  Candidates { weights, total, count }
+}
+
+inline fn Predictor.find(self, position: Int, symbol: Symbol) -> Size? {
+  @tables.value_at(position).find(symbol)
+}
+
+fn Predictor.rule_out(edit self, position: Int) {
+  callees = @tables.value_at(position)
+  for other in callees.symbols[..callees.size] { @ruled_out_on[other] = @turn }
+}
+
+// Counts another sighting of a table's symbol, and returns it.
+fn Predictor.count(edit self, position: Int, at: Size) -> Symbol {
+  edit callees = @tables.value_at(position)
+  symbol = callees.symbols[at]
   callees.count(at, @ceiling)
-  coded
+  symbol
 }
 
 // Codes a symbol that neither table has, and adds it to the one at this position.
 fn Predictor.code_new<C: Coder>(edit self, edit coder: C, position: Int, symbol: Symbol) -> Symbol {
+  claim @all_symbols.limit == old @all_symbols.limit
+  claim every stream: List<u8> {
+    every wanted: Symbol {
+      (next, answer) = Coding.of(old self, old coder, stream).after_new(position, wanted)
+      if is_coded<C>(
+        wanted == symbol and symbol < (old self).all_symbols.limit,
+        next.cursor.is_valid(),
+      ) {
+        succeeds and result == answer and identical(Coding.of(self, coder, stream), next)
+      }
+    }
+  }
+
   coded = @all_symbols.code(edit coder, symbol)
   coder.ensure(@ruled_out_on[coded] != @turn)
-  @tables.value_at(position).add(coded)
+  @add(position, coded)
   coded
 }
