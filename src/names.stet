@@ -28,6 +28,16 @@ pub spec fn Names.spelling(self, number: Int) -> [u8] {
   if 0 <= number < @starts.size - 1 { @bytes[@starts[number]..@starts[number + 1]] } else { [] }
 }
 
+// Whether the name with this number is `text[start..end]`.
+pub spec fn Names.has_at(self, number: u32, text: [u8], start: Size, end: Size) -> Bool {
+  start <= end <= text.size and @spelling(number) == text[start..end] + [';']
+}
+
+// Whether the names in an earlier list still have their numbers.
+pub spec fn Names.extends(self, before: Names) -> Bool {
+  every number in 0..before.starts.size - 1 { @spelling(number) == before.spelling(number) }
+}
+
 // This holds of any names that were parts of lines.
 pub spec fn Names.has_no_newline(self) -> Bool { not @bytes.has('\n') }
 
@@ -44,7 +54,7 @@ pub fn Names.reserve(edit self, count: Size, bytes: Size) {
 
 pub fn Names.push(edit self, name: [u8]) {
   claim @starts.size == old @starts.size + 1 and @spelling(old @starts.size - 1) == name + [';']
-  claim every number in 0..old @starts.size - 1 { @spelling(number) == (old self).spelling(number) }
+  claim @extends(old self)
   claim if (old self).has_no_newline() and not name.has('\n') { @has_no_newline() }
 
   @bytes.truncate(@total_bytes())
@@ -74,6 +84,7 @@ pub fn Numbering.new(seed: u64) -> Numbering {
 // Returns the number of the name `text[..size]`.
 pub inline fn Numbering.number(edit self, text: [u8], size: Size) -> u32 {
   require size + padding <= text.size
+  claim @names.has_at(result, text, 0, size) and @names.extends(old @names)
 
   var slot = @first_slot(text, size)
   loop {
@@ -95,6 +106,10 @@ pub simd fn Numbering.number_all(
 ) {
   require starts.size == ends.size
 
+  // Each number stands for its own name, whatever the hashes are.
+  claim numbers.size == starts.size and @names.extends(old @names)
+  claim every k in 0..starts.size { @names.has_at(numbers[k], text, starts[k], ends[k]) }
+
   numbers.clear()
   numbers.grow_to(starts.size, 0)
   for at, start in starts {
@@ -109,6 +124,9 @@ pub simd fn Numbering.number_all(
 
   var at = @names.first_doubt(text, starts, ends, numbers, 0)
   while at < starts.size {
+    invariant numbers.size == starts.size and at <= starts.size and @names.extends(old @names)
+    invariant every k in 0..at { @names.has_at(numbers[k], text, starts[k], ends[k]) }
+
     numbers[at] = @number(text[starts[at]..], ends[at] - starts[at])
     at = @names.first_doubt(text, starts, ends, numbers, at + 1)
   }
@@ -124,6 +142,8 @@ inline fn Names.first_doubt(
   first: Size,
 ) -> Size {
   require starts.size == guesses.size, ends.size == guesses.size
+  claim result <= guesses.size
+    and every k in first..result { @has_at(guesses[k], text, starts[k], ends[k]) }
 
   (known_starts, known_bytes) = (@starts[..], @bytes[..])
   for at in first..guesses.size {
@@ -140,6 +160,8 @@ inline fn Names.first_doubt(
 
 // Whether the name with this number is `text[..size]`.
 pub inline fn Names.is_at(self, number: u32, text: [u8], size: Size) -> Bool {
+  claim if result { @has_at(number, text, 0, size) }
+
   start = @starts[number]
   @starts[Int(number) + 1] - start == size + 1
     and first_difference(@bytes[start..], text, size) >= size
@@ -147,10 +169,15 @@ pub inline fn Names.is_at(self, number: u32, text: [u8], size: Size) -> Bool {
 
 // Returns where two padded texts first differ, or at least `limit` if that isn't before it.
 pub inline fn first_difference(a: [u8], b: [u8], limit: Size) -> Size {
+  claim result <= min(a.size, b.size) and a[..result] == b[..result]
+
   var at: Size = 0
   loop {
+    invariant at <= min(a.size, b.size) and a[..at] == b[..at]
+
     (left, right) = (a[at..at + padding], b[at..at + padding])
     differences = masks.bitmask_x64(k => left[k] != right[k])
+    prove left[..differences.trailing_zeros()] == right[..differences.trailing_zeros()]
     if differences != 0 { return at + differences.trailing_zeros() }
     at += padding
     if at >= limit { return at }

@@ -2,8 +2,11 @@
 // is empty, a tab and the frames with semicolons between them.
 import masks
 import ./names { Numbering, first_difference, padding }
-import ./run { Run, put_calls, put_kept, put_move, row }
-import ./stack { Function, Move, fold, may_repeat }
+import ./run {
+  Run, are_moves, calls_are_moves, kept_at, kept_end, move_bytes, moves_at, moves_end,
+  moves_read_back, put_calls, put_kept, put_move, row,
+}
+import ./stack { Function, Move, calls_unfold, fold, may_repeat, unfolded }
 import ./summary { Thread, Time }
 
 pub table Mistake | message: LogLine {
@@ -210,19 +213,64 @@ simd fn Parser.put_moves(edit self) {
     edit stack = @stacks[change.thread].functions
     entered = @pending.functions[first..]
     first += change.entered
-    @run.returns.push(put_kept(edit @run.moves, stack.size, change.kept))
-    stack.truncate(change.kept)
-    for at in 0..=change.entered by row { stack.extend(entered[at..at + row]) }
-    stack.truncate(change.kept + change.entered)
+    limit = @functions.names.count()
+    @run.returns.push(put_change(edit @run.moves, edit stack, change, entered, limit, edit @folded))
+  }
+}
 
-    if may_repeat(stack, change.kept) {
-      @folded.clear()
-      fold(stack, change.kept, edit @folded)
-      for move in @folded { put_move(edit @run.moves, move) }
-    } else {
-      put_calls(edit @run.moves, entered, change.entered, @functions.names.count())
+// Changes a stack, and puts the moves for that. `entered` has a row to spare, and its functions are
+// below `limit`. Returns the sample's item for `returns`.
+inline fn put_change(
+  edit moves: List<u8>,
+  edit stack: List<Function>,
+  change: Change,
+  entered: [Function],
+  limit: Size,
+  edit folded: List<Move>,
+) -> u8 {
+  // What's put is read as just the frames that were kept and entered, whether it's folded or not.
+  claim if change.kept <= old stack.size
+      and change.entered <= entered.size
+      and every function in entered[..change.entered] { function < limit } {
+    first = kept_end(old moves.size, result)
+    stack == (old stack)[..change.kept] + entered[..change.entered]
+      and (old moves).is_prefix_of(moves)
+      and kept_at(moves, old moves.size, old stack.size, result) == change.kept
+      and are_moves(moves, first)
+      and moves_end(moves, first) == moves.size
+      and unfolded(stack[..change.kept], moves_at(moves, first)) == stack
+  }
+
+  left = put_kept(edit moves, stack.size, change.kept)
+  stack.truncate(change.kept)
+  spec (outer, start) = (stack, moves)
+  for at in 0..=change.entered by row {
+    invariant at <= entered.size and stack == outer + entered[..at]
+
+    stack.extend(entered[at..at + row])
+  }
+
+  stack.truncate(change.kept + change.entered)
+
+  spec var put = List<Move>()
+  if may_repeat(stack, change.kept) {
+    folded.clear()
+    fold(stack, change.kept, edit folded)
+    for done, move in folded {
+      invariant moves == start + folded[..done].flat_map(each => move_bytes(each))
+
+      put_move(edit moves, move)
     }
 
-    put_move(edit @run.moves, none)
+    spec put = folded
+  } else {
+    put_calls(edit moves, entered, change.entered, limit)
+    spec put = entered[..change.entered].map(function => Move.call(function))
+    proof calls_unfold(outer, entered[..change.entered])
+    proof calls_are_moves(entered[..change.entered])
   }
+
+  put_move(edit moves, none)
+  proof moves_read_back(moves, start.size, put)
+  left
 }

@@ -228,6 +228,23 @@ pub proof fn move_reads_back(bytes: [u8], at: Int, move: Move?) {
   claim move_at(bytes, at) == move and move_end(bytes, at) == at + move_bytes(move).size
 }
 
+pub proof fn moves_read_back(bytes: [u8], at: Int, moves: [Move]) {
+  claim if 0 <= at <= bytes.size
+      and bytes[at..] == moves.flat_map(move => move_bytes(move)) + move_bytes(none) {
+    are_moves(bytes, at) and moves_at(bytes, at) == moves and moves_end(bytes, at) == bytes.size
+  }
+
+  if appears_at(bytes, move_bytes(moves.first()), at) {
+    move_reads_back(bytes, at, moves.first())
+    if moves.size > 0 { moves_read_back(bytes, move_end(bytes, at), moves[1..]) }
+  }
+}
+
+pub proof fn calls_are_moves(functions: [Function]) {
+  claim functions.map(function => Move.call(function)).flat_map(move => move_bytes(move))
+    == functions.flat_map(function => move_bytes(:call(function)))
+}
+
 test "moves are read as they were put" (drawn: List<Move?>) {
   all = drawn + [:call(far_call - 1), :call(far_call), :call(end), :repeat(max_cycle, 8), none]
   var moves = List<u8>(), at: Size = 0

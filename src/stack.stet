@@ -134,3 +134,7 @@ pub spec fn repeated(stack: [Function], cycle: Int, count: Int) -> [Function] {
 pub proof fn unfolds_in_turn(stack: [Function], first: [Move], second: [Move]) {
   claim unfolded(unfolded(stack, first), second) == unfolded(stack, first + second)
 }
+
+pub proof fn calls_unfold(stack: [Function], functions: [Function]) {
+  claim unfolded(stack, functions.map(function => Move.call(function))) == stack + functions
+}
