@@ -53,6 +53,43 @@ test "a changed byte is found without a checksum" (position: u16, flip: u8) {
   expect decoded_times(block.payload, block.summary) fails Corrupt {}
 }
 
+// Returns what unpack makes of a payload whose header was forged to match.
+fn forged_times(payload: Payload) -> List<Time> {
+  decoded_times(payload.bytes(), payload.summary() else panic("the counts are small"))
+}
+
+fn payload_of(text: Text) -> Payload {
+  block = packed(text)
+  Payload.read(block.payload, block.summary)
+}
+
+test "names that decode well are refused if they aren't the ones that were packed" {
+  var payload = payload_of("1\tt\tab;c\n")
+  expect forged_times(payload) == [1]
+  payload.functions.stream = payload_of(each("1\tt\tab;d\n", "1\tt\tc;ab\n")).functions.stream
+  expect forged_times(payload) fails Corrupt {}
+}
+
+test "threads' names are refused if they only end in other places" {
+  var payload = payload_of("1\ta;b\n2\tc\n")
+  payload.threads.stream = payload_of("1\ta\n2\tb;c\n").threads.stream
+  expect forged_times(payload) fails Corrupt {}
+}
+
+test "samples are refused if a function or a thread has no name" {
+  (payload, fewer) = (payload_of("1\ta\tf\n2\tb\tg\n"), payload_of("1\ta\tf\n"))
+  expect forged_times(Payload { ..payload, functions: fewer.functions }) fails Corrupt {}
+  expect forged_times(Payload { ..payload, threads: fewer.threads }) fails Corrupt {}
+}
+
+test "a missing, repeated or misplaced segment is refused" {
+  block = packed("1\tt\tf\n".repeat(segment_samples) + "1\tt\tg\n".repeat(segment_samples))
+  payload = Payload.read(block.payload, block.summary)
+  order: List<Int> = each([0], [1], [1, 0], [0, 0], [0, 1, 1])
+  changed = Payload { ..payload, segments: order.map(at => payload.segments[at]) }
+  expect Payload.read(changed.bytes(), block.summary) fails Corrupt {}
+}
+
 test "a stream that turns to noise at any point is corrupt" {
   block = example()
   which = each(0..6)

@@ -11,6 +11,9 @@ import ./scanning { Damage }
 import ./time_range { Bound, TimeRange }
 import ./unpack
 
+// A file is only ever written by the call that replaces it completely or not at all.
+claim never uses files except [files.read, io.save_or_print]
+
 // Each core holds a block in memory, and more would only wait for the input or the output.
 const max_cores = 8
 

@@ -55,3 +55,31 @@ test "in whatever order the cores act, a run gives the right bytes or reports a 
 
   expect io.read("again") == expected and io.read_text("back") == text
 }
+
+test "a bad line in a later span leaves the old output" {
+  io.save("out", "keep me")
+  expect by_spans(text_of(server_samples(200)) + "x\n", 100, 4000) fails BadLine { .. }
+  expect io.read_text("out") == "keep me" and io.list_names(".") == ["in", "out"]
+}
+
+test "whatever fails while several cores pack, the output is the old file or the whole archive" {
+  expected = by_spans(text_of(server_samples(12)), 100, 150)
+  io.save("old", "keep me")
+  simulate(() => {
+    pack("in", Sizes { block_samples: 20, piece_bytes: 100, span_bytes: 150 }, "old")
+  }) catch io.Error(_) {
+    expect Fs.files["old"] == "keep me".bytes or Fs.files["old"] == expected
+    return
+  }
+
+  expect Fs.files["old"] == expected
+}
+
+test "a file that has become shorter isn't packed" {
+  text = text_of(server_samples(12))
+  io.save("in", text)
+  io.save("out", "keep me")
+  plan = Plan { block_samples: 20, piece_bytes: 100, span_bytes: 150, seed: 0 }
+  expect pack_file(io.open("in"), text.size + 1, plan, "out") fails io.Error { reason: :busy, .. }
+  expect io.read_text("out") == "keep me"
+}

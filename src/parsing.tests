@@ -1,5 +1,6 @@
+import random
 import sim
-import ./plain { Drawn, samples_of, server_samples, text_of }
+import ./plain { Drawn, PlainSample, samples_of, server_samples, text_of }
 import ./version1/batches { batches_of }
 
 // Checks that this parser and the first version's find the same samples, or the same mistake.
@@ -44,6 +45,23 @@ test "a server's samples" { check_against_version1(text_of(server_samples(500)))
 test "lines with separators anywhere" (size: u8) {
   parts = List.filled_by(size, _ => sim.one_of(["\n1\t", "\n2\t\t", "\t", ";", ";", "a", "a;"]))
   check_against_version1("0\t{parts.join("")}\n")
+}
+
+// The parser works on 64 bytes, 32 ends and 16 frames at a time.
+test "long stacks of long and short names, which differ by as little as a byte" (seed: u32) {
+  var rng = random.new(seed), frames = List<Text>()
+  longest = [2, 9, 70, 140][rng.below(4)]
+  check_against_version1(text_of(List.filled_by(30, time => {
+    if rng.below(2) == 0 and not frames.is_empty() {
+      edit name = frames[rng.below(frames.size)]
+      if rng.below(2) == 0 { name.push('f') } else { _ = name.pop() }
+    } else {
+      frames.truncate(rng.below(frames.size + 1))
+      for _ in 0..rng.below(70) { frames.push("f".repeat(rng.below(longest))) }
+    }
+
+    PlainSample { time, thread: "t".repeat(63 + rng.below(8) / 6), frames }
+  })))
 }
 
 test "good and bad times" {

@@ -1,0 +1,75 @@
+import system { FakeDisk }
+import ./archive { end_block, header_for }
+import ./block { PackedNames, Payload }
+import ./names { padding }
+import ./parsing { Parser }
+import ./sample_model { Cadence }
+import ./segment { Models, summarize }
+
+with Fs, Disk, FileInfo, FileControl = FakeDisk.new()
+
+fn line(time: Int) -> Text { "{time}\tt\tmain;f{time}\n" }
+
+fn lines(count: Size) -> Text { List.filled_by(count, line).join("") }
+
+// Three segments of one line each, which are quick enough to unpack in many orders.
+fn small_payload(first: Size) -> Payload {
+  var parser = Parser.new(0), models = Models.new(first)
+  segments = [first, first + 1, first + 2].map(time => {
+    parser.start_run()
+    size = parser.add_lines(line(time) + " ".repeat(padding), 1, 1)
+    models.encode(parser.run, summarize(parser.run, parser.calls), Cadence { tick: 1 }, size)
+  })
+
+  Payload {
+    functions: PackedNames.of(parser.functions.names),
+    threads: PackedNames.of(parser.threads.names),
+    segments,
+  }
+}
+
+// Saves three blocks, and returns where the second starts. Any damage is in the sixth line's
+// segment, where only a digest can show it.
+fn save_archive(is_damaged: Bool) -> Size {
+  blocks = [0, 1, 2].map(number => {
+    var payload = small_payload(3 * number)
+    if is_damaged and number == 1 { payload.segments[2].summary.digest ^= 1 }
+    summary = payload.summary() else panic("the counts are small")
+    header_for(:second, number, summary, payload.bytes()) + payload.bytes()
+  })
+
+  io.save("in", blocks.flatten() + end_block(blocks.size))
+  blocks[0].size
+}
+
+test "a core that works alone prints all that comes before any damage, and nothing after it" {
+  is_damaged = each(false, true)
+  offset = save_archive(is_damaged)
+  var text = List<u8>(), damage: Damage? = none
+  with Jobs = Schedule.new(1) {
+    run_lead(Input.open("in"), TimeRange {}, bytes => text.extend(bytes)) catch Damage(found) {
+      damage = found
+    }
+  }
+
+  if is_damaged {
+    expect damage == Damage { offset, fault: :bad_payload }
+    expect text == lines(5).bytes
+  } else {
+    expect damage is none and text == lines(9).bytes
+  }
+}
+
+test "in whatever order the cores act, segments and blocks are printed in theirs" {
+  _ = save_archive(false)
+  simulate(only: [], () => unpack("in", TimeRange {}, "out"))
+  expect io.read_text("out") == lines(9)
+}
+
+test "in whatever order the cores act, a damaged segment is reported and the old output stays" {
+  offset = save_archive(true)
+  io.save("out", "keep me")
+  var damage: Damage? = none
+  simulate(only: [], () => unpack("in", TimeRange {}, "out")) catch Damage(found) { damage = found }
+  expect damage == Damage { offset, fault: :bad_payload } and io.read_text("out") == "keep me"
+}
