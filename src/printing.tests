@@ -38,3 +38,14 @@ test "a function with far more callees than a table holds" {
   text = List.filled_by(1500, i => "{i}\tt{i * i % 101}\troute;page{i * i % 499};render\n").join("")
   expect printed(text, 5000) == text
 }
+
+test "a deep recursion of any cycle is carried from page to page" {
+  cycle = each(1..=9)
+  text = text_of([1000, 999, 1020, 957, 900, 70, 1000].map(depth => PlainSample {
+    time: depth,
+    thread: "t",
+    frames: List.filled_by(depth, k => "f{k % cycle}"),
+  }))
+
+  expect printed(text, each(1, 1 << 20)) == text
+}

@@ -74,7 +74,7 @@ pub const row = 16
 // below `limit`.
 pub inline fn put_calls(edit moves: List<u8>, functions: [Function], count: Size, limit: Size) {
   claim if count <= functions.size and every function in functions[..count] { function < limit } {
-    moves == old moves + functions[..count].flat_map(function => move_bytes(:call(function)))
+    moves == old moves + call_bytes(functions[..count])
   }
 
   if limit > far_call {
@@ -109,8 +109,7 @@ pub inline fn put_calls(edit moves: List<u8>, functions: [Function], count: Size
 proof fn near_calls_are_words(functions: [Function]) {
   require every function in functions { function < far_call }
   claim functions.flat_map(function => word_bytes(function)).size == 2 * functions.size
-  claim functions.flat_map(function => word_bytes(function))
-    == functions.flat_map(function => move_bytes(:call(function)))
+  claim functions.flat_map(function => word_bytes(function)) == call_bytes(functions)
 }
 
 pub inline fn read_move(moves: [u8], edit at: Size) -> Move? {
@@ -161,6 +160,10 @@ pub spec fn move_bytes(move: Move?) -> [u8] {
     some(:repeat(cycle, count)) => word_bytes(far_call + cycle) + word_bytes(count)
     none => word_bytes(end)
   }
+}
+
+pub spec fn call_bytes(functions: [Function]) -> [u8] {
+  functions.flat_map(function => move_bytes(:call(function)))
 }
 
 spec fn word_bytes(word: Int) -> [u8] { [u8(word.floor_mod(256)), u8((word / 256).floor_mod(256))] }
@@ -242,7 +245,7 @@ pub proof fn moves_read_back(bytes: [u8], at: Int, moves: [Move]) {
 
 pub proof fn calls_are_moves(functions: [Function]) {
   claim functions.map(function => Move.call(function)).flat_map(move => move_bytes(move))
-    == functions.flat_map(function => move_bytes(:call(function)))
+    == call_bytes(functions)
 }
 
 test "moves are read as they were put" (drawn: List<Move?>) {

@@ -6,8 +6,8 @@ import ./numbers { NumberModel }
 import ./page { Page, threads_used }
 import ./range_coder { Coder, Corrupt, Cursor, is_coded, lost }
 import ./run {
-  Run, are_moves, kept_at, kept_end, moves_end, many_returns, put_kept, put_move, read_kept,
-  read_move,
+  Run, are_moves, call_bytes, move_bytes, kept_at, kept_end, moves_end, many_returns, put_kept,
+  put_move, read_kept, read_move,
 }
 import ./summary { Thread }
 
@@ -200,8 +200,14 @@ pub fn StackModel.open_page(edit self, run: Run) -> Page fails Corrupt {
     }
   }
 
+  // Each thread starts with the frames that its first sample's returns leave of its stack.
+  claim if succeeds {
+    result.frames == (old self).first_frames(run, run.threads.size)
+  }
+
   var page = Page { times: run.times, returns: run.returns }
   page.positions.reserve_exact(run.threads.size)
+  @frames.clear()
   for sample, thread in run.threads {
     invariant page.positions.size == sample and page.threads.size == threads_used(page.positions)
     invariant every done in 0..sample {
@@ -212,19 +218,49 @@ pub fn StackModel.open_page(edit self, run: Run) -> Page fails Corrupt {
       page.threads.get(page.positions[done]) == run.threads[done]
     }
 
+    invariant @frames == (old self).first_frames(run, sample)
+    invariant @threads.size == old @threads.size
+    invariant every k in 0..@threads.size { @threads[k].edges == (old @threads)[k].edges }
+    invariant every done in 0..sample {
+      run.threads[done] < @threads.size
+        and @threads[run.threads[done]].position == page.positions[done]
+    }
+
+    invariant every opened in page.threads { run.threads[..sample].has(opened) }
+
     edit stack = @threads[thread]
     if page.threads.get(stack.position) != thread {
       depth = Size.of(stack.edges.size - run.returns[sample]) else fail Corrupt {}
       stack.position = u16(page.threads.size)
       page.threads.push(thread)
-      for edge in stack.edges[..depth] { put_move(edit @frames, :call(@graph.function(edge))) }
-      put_move(edit @frames, none)
+      put_frames(edit @frames, @graph, stack.edges[..depth])
     }
 
     page.positions.push(stack.position)
   }
 
   page.frames = copy @frames[..]
-  @frames.clear()
   page
+}
+
+inline fn put_frames(edit moves: List<u8>, graph: CallGraph, stack: [EdgeId]) {
+  claim moves == old moves + call_bytes(graph.frames(stack)) + move_bytes(none)
+
+  for done, edge in stack {
+    invariant moves == old moves + call_bytes(graph.frames(stack[..done]))
+
+    put_move(edit moves, :call(graph.function(edge)))
+  }
+
+  put_move(edit moves, none)
+}
+
+// A page's `frames`, as far as the run's first `count` samples.
+pub spec fn StackModel.first_frames(self, run: Run, count: Int) -> [u8] {
+  if not (0 < count <= run.threads.size) { return [] }
+  (earlier, thread) = (@first_frames(run, count - 1), run.threads[count - 1])
+  if run.threads[..count - 1].has(thread) { return earlier }
+  stack = @threads.get(thread)?.edges else return []
+  depth = max(stack.size - (run.returns.get(count - 1) else 0), 0)
+  earlier + call_bytes(@graph.frames(stack[..depth])) + move_bytes(none)
 }

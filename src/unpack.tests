@@ -42,22 +42,25 @@ fn save_archive(is_damaged: Bool) -> Size {
   blocks[0].size
 }
 
-test "a core that works alone prints all that comes before any damage, and nothing after it" {
-  is_damaged = each(false, true)
-  offset = save_archive(is_damaged)
-  var text = List<u8>(), damage: Damage? = none
-  with Jobs = Schedule.new(1) {
-    run_lead(Input.open("in"), TimeRange {}, bytes => text.extend(bytes)) catch Damage(found) {
-      damage = found
+test "any number of cores print all that comes before a damaged segment, and nothing after it" {
+  offset = save_archive(true)
+  count = each(1, 3)
+  simulate(only: [], () => {
+    with Jobs = Schedule.new(count) {
+      cores.each(count, core => {
+        if core != lead { return run_helper(core, TimeRange {}) }
+        var text = List<u8>()
+        run_lead(Input.open("in"), TimeRange {}, bytes => text.extend(bytes)) catch Damage(found) {
+          expect text == lines(5).bytes and found == Damage { offset, fault: :bad_payload }
+          fail found
+        }
+      })
     }
+  }) catch Damage(_) {
+    return
   }
 
-  if is_damaged {
-    expect damage == Damage { offset, fault: :bad_payload }
-    expect text == lines(5).bytes
-  } else {
-    expect damage is none and text == lines(9).bytes
-  }
+  panic("the damage wasn't reported")
 }
 
 test "in whatever order the cores act, segments and blocks are printed in theirs" {
