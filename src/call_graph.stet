@@ -154,6 +154,8 @@ pub inline fn CallGraph.code<C: Coder>(
     spec done = if C.is_encoder { at - old at } else { decoded.size - old decoded.size }
 
     invariant done >= 0 and moves_end(given, at) == moves_end(given, old at)
+
+    // Coding the moves that are left leads to where coding them all does.
     invariant every stream: List<u8> {
       every wanted: (List<u8>, Size) {
         (moves, first) = wanted
@@ -172,9 +174,6 @@ pub inline fn CallGraph.code<C: Coder>(
         }
       }
     }
-
-    invariant top == top_of(stack)
-    invariant @is_valid() and @has_edges(stack) and @extends(old self)
 
     prove every stream: List<u8> {
       every wanted: (List<u8>, Size) {
@@ -562,9 +561,6 @@ inline fn code_entry<C: Coder>(
     prove weight == weights[at]
     prove every later in at + 1..listed.size {
       unit * weights[..later].sum() >= unit * start + unit * weight
-    } by {
-      prove weights[..later] == weights[..at + 1] + weights[at + 1..later]
-      prove weights[..later].sum() >= start + weight
     }
 
     if coder.offer(unit, start, weight, at == position) { return at }

@@ -54,7 +54,6 @@ inline fn put_digits(edit text: [u8], at: Size, number: u64) -> Size {
   word = (digits | 0x3030_3030_3030_3030) >> (8 * skipped)
   text.store_le64(at, word)
   prove text[at..at + 8 - skipped] == eight_digits(Int(number))[skipped..] by {
-    loaded_word_has_bytes(text, at)
     shifts_digits(digits, skipped)
   }
 

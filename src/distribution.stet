@@ -81,7 +81,6 @@ inline fn Distribution.learn<n>(edit self, number: u8) {
   slowness = (u16(@seen) + 16).bit_width() - 1
   @seen = min(@seen, memory - 1) + 1
   for k in 0..n {
-    invariant every j in k..n { @starts[j] == (old @starts)[j] }
     invariant every j in 0..k {
       @starts[j]
         == (old @starts)[j]

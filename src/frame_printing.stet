@@ -84,8 +84,6 @@ inline fn put_call(
     if shows((old out)[start..at], old sizes, stack, names) {
       shows(out[start..result], sizes, stack + [function], names)
     }
-  } by {
-    shows_call((old out)[start..at], old sizes, stack, function, names)
   }
 
   end = put_name(edit out, at, names, function)
@@ -114,9 +112,6 @@ inline fn put_repeat(
 
   var at = from
   for done in 0..Int(count) {
-    invariant from <= at <= out.size
-      and out[..from] == (old out)[..from]
-      and (old sizes).is_prefix_of(sizes)
     invariant every stack: List<Function> {
       if shows((old out)[start..from], old sizes, stack, names) {
         shows(out[start..at], sizes, repeated(stack, cycle, done), names)
@@ -164,9 +159,9 @@ inline fn put_short_calls(
   (starts, bytes) = (names.starts[..], names.bytes[..])
   var at = from, next = first
   while moves.le16(next) is some(word) and word < far_call and at + padding <= out.size {
-    invariant from <= at <= out.size and out[..from] == (old out)[..from] and next >= first
     invariant (old sizes).is_prefix_of(sizes) and moves_end(moves, next) == moves_end(moves, first)
-    invariant short_calls(moves, first, next) + moves_at(moves, next) == moves_at(moves, first)
+
+    // The line has a frame for each call that's been read.
     invariant every stack: List<Function> {
       if shows((old out)[..from], old sizes, stack, names) {
         shows(out[..at], sizes, unfolded(stack, short_calls(moves, first, next)), names)
@@ -176,17 +171,11 @@ inline fn put_short_calls(
     size = starts[Int(word) + 1] - starts[word]
     if not (0 <= size <= padding) { break }
     spec (line, ends) = (out[..at], sizes)
-    prove move_at(moves, next) == :call(word)
     out[at..at + padding].copy_from(bytes[starts[word]..starts[word] + padding])
     at += size
     sizes.push(at)
     next += 2
     prove out[..at] == line + names.spelling(word)
-    prove every stack: List<Function> {
-      if shows(line, ends, stack, names) { shows(out[..at], sizes, stack + [u32(word)], names) }
-    } by {
-      shows_call(line, ends, stack, word, names)
-    }
   }
 
   (at, next)

@@ -124,7 +124,6 @@ pub simd fn Numbering.number_all(
 
   var at = @names.first_doubt(text, starts, ends, numbers, 0)
   while at < starts.size {
-    invariant numbers.size == starts.size and at <= starts.size and @names.extends(old @names)
     invariant every k in 0..at { @names.has_at(numbers[k], text, starts[k], ends[k]) }
 
     numbers[at] = @number(text[starts[at]..], ends[at] - starts[at])
@@ -177,7 +176,6 @@ pub inline fn first_difference(a: [u8], b: [u8], limit: Size) -> Size {
 
     (left, right) = (a[at..at + padding], b[at..at + padding])
     differences = masks.bitmask_x64(k => left[k] != right[k])
-    prove left[..differences.trailing_zeros()] == right[..differences.trailing_zeros()]
     if differences != 0 { return at + differences.trailing_zeros() }
     at += padding
     if at >= limit { return at }

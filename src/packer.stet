@@ -97,9 +97,7 @@ fn OpenBlock.end_segment(edit self) {
   spec coarse = @cadence
   @cadence = @cadence.then(@parser.run, origin)
   proof finer_tick_fits(@models.samples, coarse, @cadence, origin, origin)
-  prove every time in @parser.run.times { @models.samples.is_on_tick(@cadence, time) } by {
-    finer_tick_fits(@models.samples, coarse, @cadence, origin, time)
-  }
+  prove every time in @parser.run.times { @models.samples.is_on_tick(@cadence, time) }
 
   @segments.push(@models.encode(@parser.run, summary, @cadence, @text_bytes))
   @samples += summary.samples

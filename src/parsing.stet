@@ -244,11 +244,7 @@ inline fn put_change(
   left = put_kept(edit moves, stack.size, change.kept)
   stack.truncate(change.kept)
   spec (outer, start) = (stack, moves)
-  for at in 0..=change.entered by row {
-    invariant at <= entered.size and stack == outer + entered[..at]
-
-    stack.extend(entered[at..at + row])
-  }
+  for at in 0..=change.entered by row { stack.extend(entered[at..at + row]) }
 
   stack.truncate(change.kept + change.entered)
 

@@ -90,7 +90,7 @@ simd fn print_all(edit out: List<u8>, edit lines: [Line], page: Page, names: Blo
   for sample, position in page.positions {
     spec done = read_page(page, names.threads, names.functions, sample)
 
-    invariant at <= out.size
+    // The text has the lines so far, and each thread's latest is still there to be copied.
     invariant if page.is_valid() {
       out[..at] == joined(done.lines)
         and next_move == done.next_move
@@ -139,11 +139,6 @@ simd fn print_all(edit out: List<u8>, edit lines: [Line], page: Page, names: Blo
 
     spec outer_frames = kept_frames(page, done, position, left)
     spec stack = unfolded(outer_frames, moves_at(page.moves, next_move))
-    prove if page.is_valid() { out[..start] == head }
-    prove if page.is_valid() {
-      shows(out[start..at], line.sizes, outer_frames, names.functions)
-        and is_named(out[start..at], line.sizes, thread)
-    }
 
     at = put_moves(
       edit out,
@@ -184,8 +179,6 @@ simd fn print_all(edit out: List<u8>, edit lines: [Line], page: Page, names: Blo
         names.functions,
       )
     }
-
-    proof unfold read_page(page, names.threads, names.functions, sample + 1) 1
   }
 
   at
@@ -247,7 +240,6 @@ inline fn Line.open(
 
   @sizes.clear()
   @sizes.push(at - start)
-  prove shows(out[start..at], @sizes, [], names)
   _end = put_moves(edit out, at, start, edit @sizes, page.frames, edit next_frame, names)
   kept = read_kept(page.moves, edit next_move, @sizes.size - 1 + left, left)
   proof shows_outer_frames(out[start.._end], @sizes, given, kept, names)
@@ -272,8 +264,6 @@ inline fn Line.reopen(
         and is_named(out[start..result], @sizes, thread)
         and shows(out[start..result], @sizes, outer(stack, kept), names)
     }
-  } by {
-    outer_frames_come_first(stack, kept, names)
   }
 
   at = put_copy(edit out, start, @start, @sizes[kept])

@@ -187,7 +187,6 @@ pub fn Encoder.finish(take self) -> List<u8> {
   spec carried = @output
   @output.put_be64(@low)
   proof same_words(carried, @output, carried.size)
-  proof unfold words(@output, @output.size) 2
   @output.shrink_to_fit()
   @output
 }
@@ -299,9 +298,6 @@ inline fn Encoder.narrow(edit self, start: u64, size: u64) {
     @cursor(stream) == (old self).cursor(stream).after(Int(start), Int(size))
   } by {
     unfold words(stream, old @output.size + 12) 1
-    unfold @cursor(stream) 1
-    unfold (old self).cursor(stream) 1
-    unfold (old self).cursor(stream).after(Int(start), Int(size)) 1
   }
 
   @low = @low +% start
@@ -312,8 +308,6 @@ inline fn Encoder.narrow(edit self, start: u64, size: u64) {
     @has_carry = false
     spec carried = @output
     @output.put_be32(u32(@low >> 32))
-    proof same_words(carried, @output, carried.size)
-    prove word_at(@output, carried.size) == @low >> 32
     spec sum = @low
     @low = @low <<% 32
     prove (Int(sum >> 32) << 64) + Int(@low) == Int(sum) << 32
@@ -335,10 +329,8 @@ inline fn add_carry(edit output: [u8], has_carry: Bool) {
       and Int(has_carry) <= headroom(old output, at + 4)
     invariant every k in at + 4..output.size { (old output)[k] == 255 and output[k] == 0 }
 
-    prove output.load_be32(at) == word_at(old output, at)
     word = output.load_be32(at) +% u32(has_carry)
     output.store_be32(at, word)
-    prove word_at(output, at) == word
     proof if word >= u32(has_carry) { carries(old output, output, at, output.size, Int(has_carry)) }
     if word >= u32(has_carry) { return }
     at -= 4
@@ -353,7 +345,6 @@ pub fn Decoder.new(input: [u8]) -> Decoder {
     succeeds and result.cursor(input) == Encoder.new().cursor(input)
   }
 
-  proof unfold words(input, 8) 3
   offset = input.be64(0) else fail Corrupt {}
   if offset == u64.max_value() { fail Corrupt {} }
   Decoder { rest: input[8..], offset, range: u64.max_value() }
@@ -435,9 +426,6 @@ pub Decoder is Coder {
 
       prove every later in index + 1..weights.size {
         step * weights[..later].sum() >= start + step * weight
-      } by {
-        prove weights[..later] == weights[..index + 1] + weights[index + 1..later]
-        prove weights[..later].sum() >= weights[..index].sum() + weight
       }
 
       size = step * weight

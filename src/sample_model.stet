@@ -26,7 +26,6 @@ pub fn Cadence.then(self, run: Run, origin: Time) -> Cadence {
 
   var tick = Int(@tick), gaps = List<Int>()
   for done, time in run.times {
-    invariant tick >= 0 and is_multiple(@tick, tick)
     invariant every earlier in run.times[..done] { is_multiple(earlier - origin, tick) }
 
     if tick == 1 { break }
@@ -38,7 +37,6 @@ pub fn Cadence.then(self, run: Run, origin: Time) -> Cadence {
 
     at = (run.times.size - 1) * probe / measured_gaps
     if run.threads[..at].find_last(run.threads[at]) is some(before) {
-      proof subtracts(run.times[at] - origin, run.times[before] - origin, tick)
       gaps.push((run.times[at] - run.times[before]).abs())
     }
   }
@@ -128,10 +126,6 @@ pub inline fn SampleModel.code<C: Coder>(
             and (C.is_encoder or has_added(old decoded, run, at, decoded))
         }
       }
-    }
-
-    invariant every time: Time {
-      if C.is_encoder and (old self).is_on_tick(cadence, time) { @is_on_tick(cadence, time) }
     }
 
     prove every streams: Coders<List<u8>> {
@@ -265,8 +259,6 @@ inline fn SampleModel.code_time<C: Coder>(
     if thread < @threads.size and @can_encode(cadence, [wanted]) {
       is_multiple(wanted - (@threads[thread].last_time + cadence.period), cadence.tick)
     }
-  } by {
-    subtracts(wanted - @threads[thread].last_time, cadence.period, cadence.tick)
   }
 
   edit history = @threads[thread]

@@ -150,8 +150,6 @@ pub proof fn shows_outer_frames(
       and 0 <= sizes[0] <= sizes[kept] <= line.size
       and shows(line[..sizes[kept]], sizes[..kept + 1], stack[..kept], names)
   }
-
-  if 0 <= kept <= stack.size { outer_frames_come_first(stack, kept, names) }
 }
 
 pub proof fn lines_have_no_newline(page: Page, threads: Names, functions: Names, count: Int) {
@@ -159,7 +157,6 @@ pub proof fn lines_have_no_newline(page: Page, threads: Names, functions: Names,
   require threads.has_no_newline(), functions.has_no_newline()
   claim every line in read_page(page, threads, functions, count).lines { not line.has('\n') }
 
-  unfold read_page(page, threads, functions, count) 1
   if count > 0 {
     lines_have_no_newline(page, threads, functions, count - 1)
     before = read_page(page, threads, functions, count - 1)

@@ -218,9 +218,8 @@ pub fn StackModel.open_page(edit self, run: Run) -> Page fails Corrupt {
       page.threads.get(page.positions[done]) == run.threads[done]
     }
 
+    // A thread's remembered position is right once it's on this page, so it's only opened once.
     invariant @frames == (old self).first_frames(run, sample)
-    invariant @threads.size == old @threads.size
-    invariant every k in 0..@threads.size { @threads[k].edges == (old @threads)[k].edges }
     invariant every done in 0..sample {
       run.threads[done] < @threads.size
         and @threads[run.threads[done]].position == page.positions[done]
@@ -246,11 +245,7 @@ pub fn StackModel.open_page(edit self, run: Run) -> Page fails Corrupt {
 inline fn put_frames(edit moves: List<u8>, graph: CallGraph, stack: [EdgeId]) {
   claim moves == old moves + call_bytes(graph.frames(stack)) + move_bytes(none)
 
-  for done, edge in stack {
-    invariant moves == old moves + call_bytes(graph.frames(stack[..done]))
-
-    put_move(edit moves, :call(graph.function(edge)))
-  }
+  for edge in stack { put_move(edit moves, :call(graph.function(edge))) }
 
   put_move(edit moves, none)
 }

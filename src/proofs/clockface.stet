@@ -12,7 +12,6 @@ proof fn splits_fours(high: u64, low: u64, fours: u64, hundreds: u64) {
   prove fours *% 10_486 == high * 10_486 + ((low * 10_486) << 32)
   prove (high * 10_486) >> 20 == high / 100
   prove (low * 10_486) >> 20 == low / 100
-  prove hundreds == high / 100 + ((low / 100) << 32)
   prove fours -% 100 *% hundreds == high % 100 + ((low % 100) << 32)
 }
 
@@ -24,14 +23,6 @@ proof fn splits_twos(a: u64, b: u64, c: u64, d: u64, twos: u64, tens: u64) {
   claim every k in 0..8 {
     byte_of(digits, k) == [a / 10, a % 10, b / 10, b % 10, c / 10, c % 10, d / 10, d % 10][k]
   }
-
-  prove twos *% 103 == a * 103 + ((b * 103) << 16) + ((c * 103) << 32) + ((d * 103) << 48)
-  prove (a * 103) >> 10 == a / 10,
-    (b * 103) >> 10 == b / 10,
-    (c * 103) >> 10 == c / 10,
-    (d * 103) >> 10 == d / 10
-  prove tens == a / 10 + ((b / 10) << 16) + ((c / 10) << 32) + ((d / 10) << 48)
-  prove twos -% 10 *% tens == a % 10 + ((b % 10) << 16) + ((c % 10) << 32) + ((d % 10) << 48)
 }
 
 proof fn digits_in_pairs(n: Int) {
@@ -40,8 +31,6 @@ proof fn digits_in_pairs(n: Int) {
   spec (a, b, c, d) = (n / 10_000 / 100, n / 10_000 % 100, n % 10_000 / 100, n % 10_000 % 100)
   claim every k in 0..8 {
     eight_digits(n)[k] == 48 + [a / 10, a % 10, b / 10, b % 10, c / 10, c % 10, d / 10, d % 10][k]
-  } by {
-    cases k
   }
 }
 
@@ -50,8 +39,6 @@ proof fn shifts_digits(digits: u64, skipped: Int) {
   claim every k in 0..8 - skipped {
     byte_of((digits | 0x3030_3030_3030_3030) >> (8 * skipped), k)
       == byte_of(digits, k + skipped) + '0'
-  } by {
-    cases skipped, k
   }
 }
 

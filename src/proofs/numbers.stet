@@ -153,6 +153,4 @@ proof fn masks_low_bits(value: Int, width: Int) {
 proof fn splits_bits(value: Int, low: Int, width: Int) {
   require value >= 0, low >= 0, 0 <= width <= 32
   claim value >> low == ((value >> (low + width)) << width) + (value >> low) % (1 << width)
-
-  prove value >> (low + width) == (value >> low) >> width
 }

@@ -36,9 +36,5 @@ proof fn carries(before: [u8], after: [u8], at: Int, end: Int, carry: Int) {
   claim words(after, end) == words(before, end) + carry
   claim headroom(after, end) == headroom(before, end) - carry
 
-  if end > at + 4 {
-    carries(before, after, at, end - 4, carry)
-  } else {
-    same_words(before, after, at)
-  }
+  if end > at + 4 { carries(before, after, at, end - 4, carry) }
 }

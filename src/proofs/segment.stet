@@ -33,7 +33,6 @@ pub fn stacks_come_back(model: StackModel, run: Run, calls: Size) -> Bool {
   var packer = copy model, unpacker = copy model, moves = List<u8>()
   stream = encode_stacks(edit packer, run, calls)
   var coder = Decoder.new(stream)
-  prove Stacks.of(unpacker, coder, stream, calls).after_run(run, run.threads.size).cursor.is_valid()
   _ = decode_stacks(edit unpacker, edit coder, Run { ..run, moves: [] }, calls, edit moves)
   coder.finish()
   moves == run.moves and unpacker == packer
