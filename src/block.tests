@@ -1,5 +1,5 @@
 import ./payloads { blocks_of, text_in }
-import ./packer { PackedBlock, Packer }
+import ./packer { PackedBlock }
 import ./plain { server_samples, text_of }
 
 fn packed(text: Text) -> PackedBlock { blocks_of([text])[0] }

@@ -2,14 +2,9 @@
 // ended. It may spoil the padding after that. The line's thread is at `start`, and `sizes` has how
 // far each frame ends from there.
 import ./names { Names, padding }
-import ./run { far_call, kept_at, kept_end, move_at, moves_at, moves_end, read_kept, read_move }
-import ./spelling {
-  after_time, but_last, joined, keeps_all, kept_frames, lines_have_no_newline, lines_in_range,
-  measures, outer, outer_frames_come_first, read_page, spelled, shows, shows_call, shows_frame,
-  shows_outer_frames, splits_at_newlines, starts_with_lines,
-}
+import ./run { far_call, move_at, moves_at, moves_end, read_move }
+import ./spelling { shows, shows_call, shows_frame }
 import ./stack { Cycle, Function, Move, RepeatCount, repeated, unfolded, unfolds_in_turn }
-import ./time_range { TimeRange }
 
 pub inline fn put_moves(
   edit out: List<u8>,

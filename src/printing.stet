@@ -2,15 +2,14 @@
 // its thread's previous one, so only the frames that differ are spelled out.
 import ./clockface { Clockface }
 import ./frame_printing { make_room, put_copy, put_moves, put_name }
-import ./names { Names, padding }
+import ./names { Names }
 import ./page { Page, threads_used }
-import ./run { far_call, kept_at, kept_end, move_at, moves_at, moves_end, read_kept, read_move }
+import ./run { kept_at, kept_end, moves_at, moves_end, read_kept }
 import ./spelling {
   after_time, but_last, joined, keeps_all, kept_frames, lines_have_no_newline, lines_in_range,
-  measures, outer, outer_frames_come_first, read_page, spelled, shows, shows_call, shows_frame,
-  shows_outer_frames, splits_at_newlines, starts_with_lines,
+  measures, outer, read_page, shows, shows_outer_frames, splits_at_newlines, starts_with_lines,
 }
-import ./stack { Cycle, Function, Move, RepeatCount, repeated, unfolded, unfolds_in_turn }
+import ./stack { Function, unfolded }
 import ./summary { Time }
 import ./time_range { TimeRange }
 

@@ -1,4 +1,4 @@
-import ./block { PageSource, Payload }
+import ./block { Payload }
 import ./payloads { blocks_of, text_in }
 import ./plain { AnyTime, Drawn, PlainSample, samples_of, server_samples, text_of }
 

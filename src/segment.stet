@@ -7,7 +7,7 @@ import ./page { Page }
 import ./range_coder { Corrupt, Decoder, Encoder }
 import ./run { Run }
 import ./sample_model { Cadence, Coders, Coding, SampleModel }
-import ./stack_model { StackModel, Stacks }
+import ./stack_model { StackModel }
 import ./summary { Summary, Time, mix }
 
 pub const segment_samples = 4096

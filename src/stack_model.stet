@@ -6,8 +6,8 @@ import ./numbers { NumberModel }
 import ./page { Page, threads_used }
 import ./range_coder { Coder, Corrupt, Cursor, is_coded, lost }
 import ./run {
-  Run, are_moves, call_bytes, move_bytes, kept_at, kept_end, moves_end, many_returns, put_kept,
-  put_move, read_kept, read_move,
+  Run, are_moves, call_bytes, kept_at, kept_end, many_returns, move_bytes, moves_end, put_kept,
+  put_move, read_kept,
 }
 import ./summary { Thread }
 

@@ -1,5 +1,5 @@
 import ./batches { batches_of, printed }
-import ../plain { AnyTime, Drawn, PlainSample, samples_of, server_samples, text_of }
+import ../plain { AnyTime, Drawn, samples_of, server_samples, text_of }
 
 test "printing undoes parsing" (drawn: List<Drawn>, size: u8) {
   text = text_of(samples_of(drawn))
