@@ -2,7 +2,7 @@
 ## Open questions
 - SPEC.md names no format for a recording. This reads one sample a line: a time, a thread and the frames, as README.md shows. Other formats have to be converted first.
 - SPEC.md doesn't say which recursion is folded. Here it's any cycle of one to eight functions, once it goes on for eight more frames. Shorter runs are cheaper as plain calls.
-- SPEC.md asks for "a few bytes per sample", and TICKET.md puts speed first. So `pack` writes a second format, which is several times faster and up to a fifth larger on servers' recordings. The first is still read, but the old program can't read the second.
+- SPEC.md asks for "a few bytes per sample", and the ticket to tune it put speed first. So `pack` writes a second format, which is several times faster and up to a fifth larger on servers' recordings. The first is still read, but the old program can't read the second.
 
 ## Rules that must always hold
 1. Every sample comes back with its thread, its time and its exact frames, in the order that it was recorded.
@@ -11,6 +11,7 @@
 4. Asking for a time range gives every sample in it, and no other.
 5. A damaged or incomplete archive is reported, and never unpacked as wrong samples.
 6. A run that fails leaves the file that it was to replace as it was.
+7. An archive that an earlier release wrote still unpacks to the same samples.
 
 ## Other rules
 - A last line with no newline is accepted, and comes back with one. A blank line is refused.

@@ -47,13 +47,30 @@ That hour takes 4.3 bytes a sample, and a real recording of the Go compiler take
 An archive is made of independent blocks of up to 131,072 samples (`--block-samples`), and only those that overlap a range are decoded. Each core packs its own span of a file, which is about a block's worth of text and at least 100 MB. So a smaller file, or a pipe, is packed by one core while another reads. src/archive.stet has the layout, and src/block.stet leads to the models.
 
 ## What's proved
-- The calls and counts that a stack's recursion is folded into stand for the same frames, and so the same depth. Spelling them out again as text is only tested.
-- The earliest and latest times that are worked out for a segment, which is part of a block, cover its samples, and a block's cover its segments'. If those times miss a range, so does every time between them. Splitting a recording at a time puts each time in exactly one part. Storing those times and stepping through the blocks is only tested.
-- No bytes can crash the reading of a block's header.
-- In reading version 1, a callee table discards an entry only when it's full, and then only its rarest. For new archives, that's only tested.
+These are about version 2 unless they say otherwise. Each stage is proved by itself, for the calls that don't panic. `stet doc FILE --code` prints a file without its proofs.
+
+**Samples come back.**
+- A segment, which is part of a block, decodes from its bytes to the threads, times, returns and moves that were encoded, in order (src/proofs/segment.stet). That includes the range coder, and counting times in ticks. It supposes that the two sides start with the same models, that the parser's lists are well formed, and that the segment is decoded in one piece. Those, and decoding it a page at a time as `unpack` does, are only tested.
+- A page prints as its samples' lines, each with its time in decimal, its thread and its frames (src/spelling.stet says how a page reads).
+- The number that's looked up for a name stands for that name. Splitting lines into names, and compressing the names, are only tested.
+
+**Recursion keeps its depth.** The calls and counts that a stack is folded into stand for the same frames. The models and the printer both unfold them to just those frames, and so does version 1's reader.
+
+**Both sides discard the same entries.**
+- After such a segment, the unpacker's tables are the same as the packer's. In version 1, tables that are the same before a symbol are the same after it. Going through a whole block of those is only tested.
+- In both versions, a table discards an entry only when it's full, and then only one with the least weight. That the weights count the calls is only tested. Version 1 also drops all of its tables when it has too many.
+
+**A range gives its samples and no others.**
+- A segment's earliest and latest times cover its samples, and a block's cover its segments'. Headers and payloads are read back as they were written, with those times.
+- A block of either version, or a segment, is only passed over if the range has no time between those two. Of a page's lines, just those in the range are printed.
+- Splitting a recording at a time puts each time in exactly one part.
+- Finding each header in a file, putting the cores' pages in order, and choosing version 1's lines are only tested.
+
+**A block's header** is only accepted with the right checksum, and no bytes can crash the reading of one.
 
 ## What's only tested, or checked as it runs
-- **The whole round trip** is tested, and not proved: on generated recordings, on extreme ones, on a kept archive of each version, and by slow/week.sh on 60 million samples. The parser is also compared with version 1's plain one.
-- **The packer and the unpacker discard the same entries** because they run the same model code. Tests compare their tables after every stack.
-- **Every sample is checked before it's printed,** by checksums of its whole block's bytes, and by digests of the names and the segment that the encoder was given. Tests try changed bytes, missing blocks and archives that are cut short.
-- **`-o` replaces a file completely or not at all.** That's tested with simulated kills, power cuts and disk failures.
+- **The whole round trip,** from text to text, is tested: on generated recordings, on extreme ones, and by slow/week.sh on 60 million samples. The parser is also compared with version 1's plain one.
+- **Old archives still unpack.** src/kept.tests has four of each version from earlier releases. They have odd names, times in any order, every cycle of recursion, tables that fill up, and 66,000 functions.
+- **Every sample is checked before it's printed,** by checksums of its whole block's bytes, and by digests of the names and the segment that the encoder was given. Tests try changed bytes, forged names and segments, missing blocks and archives that are cut short.
+- **`pack` checks as it codes** that a callee's share fits in the coder's range, and that threads and functions are numbered in order. It would panic rather than write what couldn't be read.
+- **`-o` replaces a file completely or not at all.** That's tested with simulated kills, power cuts and disk failures, and the compiler checks that nothing else writes a file.
