@@ -42,7 +42,8 @@ pub fn NumberModel.new() -> NumberModel {
   NumberModel { widths: [even_odds; widths], high_bits: [[even_odds; 1 << learned_bits]; widths] }
 }
 
-pub inline fn NumberModel.code<C: Coder>(edit self, edit coder: C, number: Int) -> Int {
+// This isn't inline, since version 1's decoder then copies the whole model at each call.
+pub fn NumberModel.code<C: Coder>(edit self, edit coder: C, number: Int) -> Int {
   require number >= 0
 
   // A decoder reads what the encoder wrote, and learns the same from it.
@@ -129,10 +130,8 @@ pub inline fn NumberModel.code<C: Coder>(edit self, edit coder: C, number: Int) 
     }
 
     part = coder.raw(part_width, u32((number >> left) & ((1 << part_width) - 1)))
-    prove part < 1 << part_width
-    spec sum = (coded << part_width) + part
+    proof joins_bits(coded, part, part_width)
     coded = (coded << part_width) | Int(part)
-    prove coded == sum
   }
 
   coded

@@ -154,3 +154,10 @@ proof fn splits_bits(value: Int, low: Int, width: Int) {
   require value >= 0, low >= 0, 0 <= width <= 32
   claim value >> low == ((value >> (low + width)) << width) + (value >> low) % (1 << width)
 }
+
+proof fn joins_bits(high: Int, low: Int, width: Int) {
+  require high >= 0, 0 <= width <= 32, 0 <= low < 1 << width
+  claim if high << width <= Int.max_value() { (high << width) | low == (high << width) + low }
+
+  cases width
+}

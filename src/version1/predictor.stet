@@ -97,7 +97,7 @@ pub fn Predictor.code<C: Coder>(
   coded
 }
 
-fn Predictor.start_turn(edit self, ruled_out: Symbol?) {
+inline fn Predictor.start_turn(edit self, ruled_out: Symbol?) {
   if @tables.size >= @max_tables { @tables.clear() }
   @turn += 1
   if ruled_out is some(other) { @ruled_out_on[other] = @turn }
@@ -107,7 +107,7 @@ fn Predictor.add(edit self, position: Int, symbol: Symbol) {
   @tables.value_at(position).add(symbol)
 }
 
-fn Predictor.table_at(edit self, key: u64) -> Int {
+inline fn Predictor.table_at(edit self, key: u64) -> Int {
   @tables.position(key) else @tables.position_or_insert(key, Table.new())
 }
 
@@ -129,7 +129,8 @@ inline fn Predictor.code_in_table<C: Coder>(
     }
   }
 
-  Candidates { weights, total, count } = @candidates(position)
+  var weights = [u16(0); capacity]
+  (total, count) = @weigh(position, edit weights)
   if total == 0 { return none }
 
   found = if C.is_encoder { @find(position, symbol) } else { none }
@@ -144,12 +145,10 @@ inline fn Predictor.code_in_table<C: Coder>(
   @count(position, at)
 }
 
-// A table's symbols that aren't ruled out. The others have no weight.
-data Candidates { weights: [u16; capacity], total: u32, count: u32 }
-
-inline fn Predictor.candidates(self, position: Int) -> Candidates {
+// Sets the weights of a table's symbols that aren't ruled out, and returns their total and count.
+inline fn Predictor.weigh(self, position: Int, edit weights: [u16; capacity]) -> (u32, u32) {
   callees = @tables.value_at(position)
-  var weights = [u16(0); capacity], total: u32 = 0, count: u32 = 0
+  var total: u32 = 0, count: u32 = 0
   for at in 0..Int(callees.size) {
     is_candidate = u16(@ruled_out_on[callees.symbols[at]] != @turn)
     weights[at] = callees.weights[at] * is_candidate
@@ -157,14 +156,14 @@ inline fn Predictor.candidates(self, position: Int) -> Candidates {
     count += is_candidate
   }
 
-  Candidates { weights, total, count }
+  (total, count)
 }
 
 inline fn Predictor.find(self, position: Int, symbol: Symbol) -> Size? {
   @tables.value_at(position).find(symbol)
 }
 
-fn Predictor.rule_out(edit self, position: Int) {
+inline fn Predictor.rule_out(edit self, position: Int) {
   callees = @tables.value_at(position)
   for other in callees.symbols[..callees.size] { @ruled_out_on[other] = @turn }
 }

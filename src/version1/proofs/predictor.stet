@@ -101,6 +101,14 @@ spec fn Coding.after_table(self, order: Order, position: Int, symbol: Symbol) ->
   (@spoiled(), none)
 }
 
+data Candidates { weights: [u16; capacity], total: u32, count: u32 }
+
+fn Predictor.candidates(self, position: Int) -> Candidates {
+  var weights = [u16(0); capacity]
+  (total, count) = @weigh(position, edit weights)
+  Candidates { weights, total, count }
+}
+
 spec fn Coding.after_new(self, position: Int, symbol: Symbol) -> (Coding, Symbol) {
   opaque
 
