@@ -1,5 +1,8 @@
 #!/usr/bin/env python3
 """Runs $PROGRAM with its standard streams redirected, which the simulated machine can't do."""
+import itertools
+import os
+import socket
 import subprocess
 from pathlib import Path
 
@@ -17,5 +20,49 @@ Path("recording").write_bytes(RECORDING)
 assert run("pack recording -o archive") == (0, b"")
 ARCHIVE = Path("archive").read_bytes()
 
-assert run("unpack --from 2 -o archive < archive") == REFUSAL
-assert Path("archive").read_bytes() == ARCHIVE
+# The ways to lead a stream to a file, which also has two other names.
+INPUTS = ["{}", "{}.link", "{}.hard", "< {}", "- < {}.hard", "0<> {}", "/dev/stdin < {}"]
+PRINTS = [">> {}", "1<> {}.link"]
+SAVES = ["-o {}", "-o {}.link", "-o {}.hard", "-o - >> {}", "-o /dev/stdout >> {}"]
+COMMANDS = [
+    ("pack", RECORDING, SAVES),
+    ("unpack --from 2", ARCHIVE, SAVES + PRINTS),
+    ("info", ARCHIVE, PRINTS),
+]
+
+
+def make_file(name, contents):
+    for suffix in ("", ".link", ".hard"):
+        Path(name + suffix).unlink(missing_ok=True)
+    Path(name).write_bytes(contents)
+    os.symlink(name, f"{name}.link")
+    os.link(name, f"{name}.hard")
+
+
+def test_input_is_never_changed():
+    """However they're reached, a command runs just if its input and output are different files."""
+    wrong = []
+    for command, contents, outputs in COMMANDS:
+        for source, sink, name in itertools.product(INPUTS, outputs, ["in", "other"]):
+            make_file("in", contents)
+            make_file("other", contents)
+            line = f"{command} {source.format('in')} {sink.format(name)}"
+            expected = REFUSAL if name == "in" else (0, b"")
+            if run(line) != expected or Path("in").read_bytes() != contents:
+                wrong.append(line)
+    assert not wrong, f"{len(wrong)} went wrong: {wrong}"
+
+
+def test_two_way_streams_are_accepted():
+    """A terminal or a socket is often both the input and the output."""
+    assert run("pack -o - < /dev/null > /dev/null") == (0, b"")
+    ours, theirs = socket.socketpair()
+    ours.sendall(ARCHIVE)
+    ours.shutdown(socket.SHUT_WR)
+    subprocess.run([os.environ["PROGRAM"], "unpack"], stdin=theirs, stdout=theirs, check=True)
+    theirs.close()
+    assert ours.makefile("rb").read() == RECORDING
+
+
+test_two_way_streams_are_accepted()
+test_input_is_never_changed()
