@@ -12,6 +12,7 @@
 5. A damaged or incomplete archive is reported, and never unpacked as wrong samples.
 6. A run that fails leaves the file that it was to replace as it was.
 7. An archive that an earlier release wrote still unpacks to the same samples.
+8. A command never changes its input. It's refused if its output is that file, even through a link or a redirection.
 
 ## Other rules
 - A last line with no newline is accepted, and comes back with one. A blank line is refused.

@@ -57,7 +57,7 @@ fn run(command: Command) {
   match command {
     :pack(options) => run_pack(options)
     :unpack(options) => run_unpack(options)
-    :info(options) => Console.print(info.describe(Input.open(options.archive?.path())))
+    :info(options) => run_info(options)
   }
 }
 
@@ -77,10 +77,18 @@ fn run_unpack(options: UnpackOptions) {
   unpack.unpack(input, range, output)
 }
 
+fn run_info(options: InfoOptions) {
+  input = options.archive?.path()
+  refuse_same_file(input, none)
+  Console.print(info.describe(Input.open(input)))
+}
+
+// None stands for a standard stream, which the shell may have led to a file. A terminal or a socket
+// can be both, since what's written to one doesn't change what's read.
 fn refuse_same_file(input: Path?, output: Path?) {
-  if input is some(from) and output is some(to) and io.is_same_file(from, to) {
-    fail OutputIsInput {}
-  }
+  from = io.stat(input else "/dev/stdin") else return
+  to = io.stat(output else "/dev/stdout") else return
+  if from.is_same_file(to) and from.kind is not :char_device | :socket { fail OutputIsInput {} }
 }
 
 fn main() -> u8 {

@@ -20,7 +20,7 @@ Path("recording").write_bytes(RECORDING)
 assert run("pack recording -o archive") == (0, b"")
 ARCHIVE = Path("archive").read_bytes()
 
-# The ways to lead a stream to a file, which also has two other names.
+# The ways to lead a stream to a file, by its name or a link.
 INPUTS = ["{}", "{}.link", "{}.hard", "< {}", "- < {}.hard", "0<> {}", "/dev/stdin < {}"]
 PRINTS = [">> {}", "1<> {}.link"]
 SAVES = ["-o {}", "-o {}.link", "-o {}.hard", "-o - >> {}", "-o /dev/stdout >> {}"]
@@ -31,12 +31,13 @@ COMMANDS = [
 ]
 
 
-def make_file(name, contents):
-    for suffix in ("", ".link", ".hard"):
-        Path(name + suffix).unlink(missing_ok=True)
-    Path(name).write_bytes(contents)
-    os.symlink(name, f"{name}.link")
-    os.link(name, f"{name}.hard")
+def make_files(contents):
+    for name in ("in", "other"):
+        for suffix in ("", ".link", ".hard"):
+            Path(name + suffix).unlink(missing_ok=True)
+        Path(name).write_bytes(contents)
+        os.symlink(name, f"{name}.link")
+    os.link("in", "in.hard")
 
 
 def test_input_is_never_changed():
@@ -44,8 +45,7 @@ def test_input_is_never_changed():
     wrong = []
     for command, contents, outputs in COMMANDS:
         for source, sink, name in itertools.product(INPUTS, outputs, ["in", "other"]):
-            make_file("in", contents)
-            make_file("other", contents)
+            make_files(contents)
             line = f"{command} {source.format('in')} {sink.format(name)}"
             expected = REFUSAL if name == "in" else (0, b"")
             if run(line) != expected or Path("in").read_bytes() != contents:
