@@ -1,10 +1,13 @@
 import system { FakeDisk }
+import tasks
 import ./archive { end_block, header_for }
 import ./block { PackedNames, Payload }
 import ./names { padding }
 import ./parsing { Parser }
 import ./sample_model { Cadence }
 import ./segment { Models, summarize }
+import ./version1/batches { batches_of }
+import ./version1/block as version1_block
 
 with Fs, Disk, FileInfo, FileControl = FakeDisk.new()
 
@@ -75,4 +78,25 @@ test "in whatever order the cores act, a damaged segment is reported and the old
   var damage: Damage? = none
   simulate(only: [], () => unpack("in", TimeRange {}, "out")) catch Damage(found) { damage = found }
   expect damage == Damage { offset, fault: :bad_payload } and io.read_text("out") == "keep me"
+}
+
+fn version1_archive(time: Size) -> List<u8> {
+  batch = batches_of([line(time)])[0]
+  payload = version1_block.encode(batch, batch.summary())
+  header_for(:first, 0, batch.summary(), payload) + payload + end_block(1)
+}
+
+test "version 1's blocks don't pile up behind a slow reader" {
+  io.save("in", List.filled_by(40, version1_archive).flatten())
+  with Jobs = Schedule.new(4) {
+    cores.each(4, core => {
+      if core != lead { return run_helper(core, TimeRange {}) }
+      var written = 0
+      run_lead(Input.open("in"), TimeRange {}, _ => {
+        _ = tasks.sleep(1s)
+        written += 1
+        expect Jobs.add_block.calls.size - written <= 4
+      })
+    })
+  }
 }
