@@ -122,6 +122,7 @@ locked type SpanQueue {
   written: Size = 0,
   outcomes: Deque<Outcome?> = Deque(),
 }
+  claim @outcomes.size <= @max_ahead  // So a slow output can't fill the memory.
 
 locked port Spans = SpanQueue { next_step, finish }
 

@@ -1,6 +1,6 @@
 import system { FakeDisk }
 import tasks
-import ./archive { end_block, header_for }
+import ./archive { Version, end_block, header_for }
 import ./block { PackedNames, Payload }
 import ./names { padding }
 import ./parsing { Parser }
@@ -80,23 +80,50 @@ test "in whatever order the cores act, a damaged segment is reported and the old
   expect damage == Damage { offset, fault: :bad_payload } and io.read_text("out") == "keep me"
 }
 
-fn version1_archive(time: Size) -> List<u8> {
-  batch = batches_of([line(time)])[0]
-  payload = version1_block.encode(batch, batch.summary())
-  header_for(:first, 0, batch.summary(), payload) + payload + end_block(1)
+// An archive whose one block has three lines.
+fn small_archive(version: Version) -> List<u8> {
+  (summary, payload) = match version {
+    :first => {
+      batch = batches_of([lines(3)])[0]
+      (batch.summary(), version1_block.encode(batch, batch.summary()))
+    }
+    :second => {
+      small = small_payload(0)
+      (small.summary() else panic("the counts are small"), small.bytes())
+    }
+  }
+
+  header_for(version, 0, summary, payload) + payload + end_block(1)
 }
 
-test "version 1's blocks don't pile up behind a slow reader" {
-  io.save("in", List.filled_by(40, version1_archive).flatten())
-  with Jobs = Schedule.new(4) {
-    cores.each(4, core => {
+// Joins archives of these versions over and over, and takes `pause` to read each piece of the text.
+fn check_read_ahead(versions: [Version], count: CoreCount, pause: Duration) {
+  rounds = 40.ceil_div(versions.size)
+  io.save("in", versions.flat_map(small_archive).repeat(rounds))
+  with Jobs = Schedule.new(count) {
+    cores.each(count, core => {
       if core != lead { return run_helper(core, TimeRange {}) }
-      var written = 0
-      run_lead(Input.open("in"), TimeRange {}, _ => {
-        _ = tasks.sleep(1s)
-        written += 1
-        expect Jobs.add_block.calls.size - written <= 4
+      var text = List<u8>()
+      run_lead(Input.open("in"), TimeRange {}, bytes => {
+        _ = tasks.sleep(pause)
+        text.extend(bytes)
+        expect Jobs.add_block.calls.size - text.size / lines(3).size <= 2 * count
       })
+
+      expect text == lines(3).repeat(versions.size * rounds).bytes
     })
   }
+}
+
+type CoreCount = Int where 1 <= it <= 8
+type Versions = List<Version> where 1 <= it.size <= 5
+
+test "version 1's blocks don't pile up behind a slow reader" { check_read_ahead([:first], 4, 1s) }
+
+test "at any pace, no more than two blocks for each core are read and not yet written" (
+  versions: Versions,
+  count: CoreCount,
+  pause_ms: u8,
+) {
+  check_read_ahead(versions, count, Duration.from_ms(pause_ms))
 }
