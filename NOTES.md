@@ -13,6 +13,7 @@
 6. A run that fails leaves the file that it was to replace as it was.
 7. An archive that an earlier release wrote still unpacks to the same samples.
 8. A command never changes its input. It's refused if its output is that file, even through a link or a redirection.
+9. Only a few blocks are in memory at once, however long the input is, and however slowly the output is read.
 
 ## Other rules
 - A last line with no newline is accepted, and comes back with one. A blank line is refused.

@@ -27,21 +27,28 @@ pub type Part =
 // Blocks are numbered as they're added, and sheets by their turn to be written.
 pub type Job = decode(block: Size, Part) | print(turn: Size, Page, Frozen<BlockNames>, Sheet)
 
-pub type Output = sheet(core: Size, Sheet) | batch(Batch) | damage(Damage)
+// A page's text, on one of this core's sheets.
+pub data Output { core: Size, sheet: Sheet }
 
-pub type LeadStep = write(Output) | add_block | work(Job) | stop
+// What's written or reported after a block's pages.
+pub type Ending = batch(Batch) | damage(Damage)
 
-// `parts` haven't been started, and `unfinished` counts those that have too. `ending` comes after
-// the pages.
+pub type LeadStep = write(Output) | write_ending(Ending) | add_block | work(Job) | stop
+
+// `parts` haven't been started, and `unfinished` counts those that have too.
 data OpenBlock {
   offset: Int,
   parts: List<Part>,
   unfinished: Size,
   names: Frozen<BlockNames>? = none,
   pages: Deque<Page> = Deque(),
-  ending: Output? = none,
+  ending: Ending? = none,
 }
 
+// Whether its jobs have ended, and it has no page to print. If its names are damaged, none can be.
+fn OpenBlock.is_done(self) -> Bool { @unfinished == 0 and (@pages.is_empty() or @names is none) }
+
+// However slow the output is, all that waits for it is in a few blocks or on a few sheets.
 pub locked type Schedule {
   blocks: Deque<OpenBlock> = Deque(),
   first_block: Size = 0,
@@ -90,11 +97,15 @@ pub fn Schedule.is_finished(self) -> Bool {
 // The lead prints rather than decodes, so that it's soon free to write.
 pub fn Schedule.next_step(edit self) -> LeadStep? {
   @close_blocks()
-  if not @has_all_blocks and @blocks.size < @max_blocks { return :add_block }
+  if not @has_all_blocks and @has_room() { return :add_block }
   if edit @outputs.first() is some(first) and first.take() is some(output) {
     @outputs.pop_front()
     @first_turn += 1
     return :write(output)
+  }
+
+  if @endings_due() > 0 and @blocks[0].ending.take() is some(ending) {
+    return :write_ending(ending)
   }
 
   if @is_finished() {
@@ -103,6 +114,22 @@ pub fn Schedule.next_step(edit self) -> LeadStep? {
   }
 
   :work(try (@printing_job(lead) else @decoding_job()))
+}
+
+// A few of version 1's blocks may wait to be written while the next ones are decoded.
+fn Schedule.has_room(self) -> Bool {
+  @blocks.size < @max_blocks + min(@endings_due(), @max_blocks)
+}
+
+// How many of the next things to write are the endings of blocks.
+fn Schedule.endings_due(self) -> Size {
+  if not @outputs.is_empty() { return 0 }
+  var count: Size = 0
+  while @blocks.get(count) is some(block) and block.is_done() and block.ending is not none {
+    count += 1
+  }
+
+  count
 }
 
 pub fn Schedule.next_job(edit self, core: Size) -> Job? { @decoding_job() else @printing_job(core) }
@@ -125,13 +152,9 @@ fn Schedule.printing_job(edit self, core: Size) -> Job? {
   :print(@first_turn + @outputs.size - 1, page, names, try @spare_sheets[core].pop())
 }
 
-// Drops the first blocks once they have nothing more to print. If a block's names are damaged,
-// that's as soon as its jobs end.
+// Drops the first blocks once they have nothing more to print or write.
 fn Schedule.close_blocks(edit self) {
-  while edit @blocks.first() is some(block)
-      and block.unfinished == 0
-      and (block.pages.is_empty() or block.names is none) {
-    if block.ending is not none { @outputs.push_back(block.ending.take()) }
+  while @blocks.first() is some(block) and block.is_done() and block.ending is none {
     @blocks.pop_front()
     @first_block += 1
     changed.wake_all()
@@ -155,7 +178,7 @@ pub fn Schedule.put_back(edit self, block: Size, take part: Part) {
   changed.wake_all()
 }
 
-pub fn Schedule.finish(edit self, block: Size, take ending: Output?) {
+pub fn Schedule.finish(edit self, block: Size, take ending: Ending?) {
   edit open = @blocks[block - @first_block]
   open.unfinished -= 1
   if ending is not none { open.ending = ending }

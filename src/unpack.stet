@@ -36,7 +36,9 @@ fn run_lead(take input: Input, range: TimeRange, add: fn([u8]) fails io.Error) {
         damage = found
         Jobs.end_blocks()
       }
-      :write(output) => write(output, range, add)
+      :write(output) => write(output, add)
+      :write_ending(:batch(batch)) => version1.print(batch, range, add)
+      :write_ending(:damage(found)) => fail found
       :work(job) => work(lead, job, range)
       :stop => break
     }
@@ -90,15 +92,10 @@ fn parts_of(block: Block, take bytes: List<u8>, range: TimeRange) -> List<Part> 
   [names, :samples(Box.of(PageSource.new(payload, range)))]
 }
 
-fn write(take output: Output, range: TimeRange, add: fn([u8]) fails io.Error) {
-  match take output {
-    :sheet(core, sheet) => {
-      add(sheet.text())
-      Jobs.return_sheet(core, sheet)
-    }
-    :batch(batch) => version1.print(batch, range, add)
-    :damage(found) => fail found
-  }
+fn write(take output: Output, add: fn([u8]) fails io.Error) {
+  Output { core, sheet } = take output
+  add(sheet.text())
+  Jobs.return_sheet(core, sheet)
 }
 
 fn work(core: Size, take job: Job, range: TimeRange) {
@@ -107,7 +104,7 @@ fn work(core: Size, take job: Job, range: TimeRange) {
     :print(turn, page, names, blank) => {
       var sheet = blank
       sheet.print(page, names.value, range)
-      Jobs.set_output(turn, :sheet(core, sheet))
+      Jobs.set_output(turn, Output { core, sheet })
     }
   }
 }

@@ -120,6 +120,10 @@ type Versions = List<Version> where 1 <= it.size <= 5
 
 test "version 1's blocks don't pile up behind a slow reader" { check_read_ahead([:first], 4, 1s) }
 
+test "nor do they behind sheets that aren't yet written" {
+  check_read_ahead([:first, :second, :first, :first, :first], 2, 0ms)
+}
+
 test "at any pace, no more than two blocks for each core are read and not yet written" (
   versions: Versions,
   count: CoreCount,
