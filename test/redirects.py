@@ -64,5 +64,12 @@ def test_two_way_streams_are_accepted():
     assert ours.makefile("rb").read() == RECORDING
 
 
+def test_lost_output_is_reported():
+    for line in ["pack recording -o -", "unpack archive", "info archive"]:
+        outcome = run(f"{line} > /dev/full")
+        assert outcome == (2, b'squeeze: "standard output": the disk is full\n'), (line, outcome)
+
+
+test_lost_output_is_reported()
 test_two_way_streams_are_accepted()
 test_input_is_never_changed()
