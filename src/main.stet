@@ -80,7 +80,8 @@ fn run_unpack(options: UnpackOptions) {
 fn run_info(options: InfoOptions) {
   input = options.archive?.path()
   refuse_same_file(input, none)
-  Console.print(info.describe(Input.open(input)))
+  description = info.describe(Input.open(input))
+  io.with_stdout(add => add("{description}\n"))
 }
 
 // None stands for a standard stream, which the shell may have led to a file. A terminal or a socket
