@@ -14,3 +14,18 @@ if echo '71 0.5: 1a34f read' | awk -f "$converter" 2> /dev/null; then
   echo "a recording with no call stacks should be refused"
   exit 1
 fi
+
+# A pipeline's exit code is pack's, so pack has to fail when the converter does.
+expect_refusal() {
+  cp perf.sqz kept.sqz
+  if awk -f "$converter" bad.txt 2> /dev/null | "$PROGRAM" pack -o kept.sqz 2> /dev/null ||
+    ! cmp -s perf.sqz kept.sqz; then
+    echo "this should be refused, and the old archive kept:"
+    cat bad.txt
+    exit 1
+  fi
+}
+
+# A stack with source lines in it, from `perf script -F +srcline`.
+printf '   71     0.000000500: \n\t  1a34f read\n  read.c:26\n\t   32f7 main\n\n' > bad.txt
+expect_refusal
