@@ -29,3 +29,21 @@ expect_refusal() {
 # A stack with source lines in it, from `perf script -F +srcline`.
 printf '   71     0.000000500: \n\t  1a34f read\n  read.c:26\n\t   32f7 main\n\n' > bad.txt
 expect_refusal
+
+# A stray line is refused wherever it is.
+for line in $(seq "$(wc -l < perf.txt)"); do
+  sed "${line}a\\
+stray" perf.txt > bad.txt
+  expect_refusal
+done
+
+# So is the output of a perf that died, unless it ends just after a sample.
+first_sample=$(sed '/^$/q' perf.txt | wc -c)
+for size in $(seq 0 $(($(wc -c < perf.txt) - 1))); do
+  head -c "$size" perf.txt > bad.txt
+  if [ "$size" -ne "$first_sample" ]; then expect_refusal; fi
+done
+
+# So are frames that have lost their sample.
+tail -n +2 perf.txt > bad.txt
+expect_refusal
