@@ -24,3 +24,4 @@
 - An archive that's cut short fails whatever the range. Joined archives that are cut just at a join look complete.
 - `info` reads only the headers, so it doesn't vouch for the samples. It shows dates as if times were nanoseconds since 1970.
 - There's no limit on a stack's depth, so a small archive that was made to do harm can use up the memory.
+- scripts/from-perf.awk refuses a line that it doesn't know, a sample that's cut short, and input with no samples. It then prints a line that makes `pack` fail too.

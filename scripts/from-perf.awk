@@ -11,8 +11,16 @@ function finish_sample() {
   depth = 0
 }
 
+# A pipe doesn't carry the exit code, so the output also ends with a line that pack refuses.
+function refuse(problem) {
+  print "from-perf: " problem > "/dev/stderr"
+  print "from-perf failed"
+  has_failed = 1
+  exit 1
+}
+
 # A frame is an address and a name. The innermost comes first.
-/^\t/ {
+/^\t/ && start != "" {
   sub(/^[ \t]*[0-9a-f]+ /, "")
   gsub(/;/, ":")
   frames = depth++ > 0 ? $0 ";" frames : $0
@@ -29,9 +37,16 @@ NF == 2 && $2 ~ /^[0-9]+\.[0-9]+:$/ {
   next
 }
 
-NF > 0 {
-  print "from-perf: line " NR " is neither a sample nor a frame" > "/dev/stderr"
-  exit 1
+# It ends with an empty line.
+/^$/ {
+  finish_sample()
+  next
 }
 
-END { finish_sample() }
+{ refuse("line " NR " is neither a sample nor one of its frames") }
+
+END {
+  if (has_failed) exit 1
+  if (time == "") refuse("there are no samples")
+  if (start != "") refuse("the last sample is cut short")
+}
