@@ -17,6 +17,8 @@ To pack a real profile from Linux's perf:
     perf script -i tmp/perf.data --ns -F tid,time,ip,sym | awk -f scripts/from-perf.awk |
       tmp/squeeze pack -o tmp/perf.sqz
 
+perf's times count from when the machine started, so give `--from` and `--to` as numbers for those, and not as dates.
+
 ## Recordings
 Each line is a sample, with tabs between its three parts:
 
@@ -42,7 +44,7 @@ These are for an hour of a made-up busy server, on four cores. It has 3 million 
 
 Apart from the pipe, the text went to /dev/null. A pipe alone takes 1.7 s to carry it. `PROGRAM=tmp/squeeze test/busy.py 3000000` times a similar hour.
 
-That hour takes 4.3 bytes a sample, and a real recording of the Go compiler takes 4.9. Version 1 took 3.9 and 4.3. Much of what's left is the clock's jitter.
+That hour takes 4.3 bytes a sample, and a real recording of the Go compiler takes 4.9. Version 1 took 3.9 and 4.3. Much of what's left is the clock's jitter. A program whose functions' names come to more than 2 MB takes about twice as much.
 
 An archive is made of independent blocks of up to 131,072 samples (`--block-samples`), and only those that overlap a range are decoded. Each core packs its own span of a file, which is about a block's worth of text and at least 100 MB. So a smaller file, or a pipe, is packed by one core while another reads. src/archive.stet has the layout, and src/block.stet leads to the models.
 
@@ -64,7 +66,7 @@ These are about version 2 unless they say otherwise. Each stage is proved by its
 - A segment's earliest and latest times cover its samples, and a block's cover its segments'. Headers and payloads are read back as they were written, with those times.
 - A block of either version, or a segment, is only passed over if the range has no time between those two. Of a page's lines, just those in the range are printed.
 - Splitting a recording at a time puts each time in exactly one part.
-- Finding each header in a file, putting the cores' pages in order, and choosing version 1's lines are only tested.
+- Reading `--from` and `--to`, giving each block its own header, finding each header in a file, putting the cores' pages in order, and choosing version 1's lines are only tested.
 
 **A block's header** is only accepted with the right checksum, and no bytes can crash the reading of one.
 
@@ -74,3 +76,5 @@ These are about version 2 unless they say otherwise. Each stage is proved by its
 - **Every sample is checked before it's printed,** by checksums of its whole block's bytes, and by digests of the names and the segment that the encoder was given. Tests try changed bytes, forged names and segments, missing blocks and archives that are cut short.
 - **`pack` checks as it codes** that a callee's share fits in the coder's range, and that threads and functions are numbered in order. It would panic rather than write what couldn't be read.
 - **`-o` replaces a file completely or not at all.** That's tested with simulated kills, power cuts and disk failures, and the compiler checks that nothing else writes a file.
+- **An output that's also the input is refused.** That's tested through links and redirections.
+- **Size, speed and memory** are tested, including that a range skips other blocks, and that a slow reader doesn't make blocks pile up.
