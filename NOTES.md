@@ -1,13 +1,8 @@
 # Notes
 ## Open questions
-- SPEC.md names no format for a recording. This reads one sample a line: a time, a thread and the frames, as README.md shows. Other formats have to be converted first.
-- SPEC.md doesn't say which recursion is folded. Here it's any cycle of one to eight functions, once it goes on for eight more frames. Shorter runs are cheaper as plain calls.
-- SPEC.md asks for "a few bytes per sample", and the ticket to tune it put speed first. So `pack` writes a second format, which is several times faster and up to a fifth larger on servers' recordings. The first is still read, but the old program can't read the second.
 - Should a last line with no newline be refused? It's accepted, and comes back with one. So if a profiler dies or is still writing, its half of a line is packed as a stack that never ran, with no warning. Refusing it would also stop recordings that just lack the newline.
 - Should `unpack` look for the next good header after damage? Now a damaged header, or an hour that's cut short in a joined week, hides every block after it. That's reported, but no option gets those samples back.
-- Should something vouch for a whole week? Joined archives that are cut just at a join, or lack an hour, look complete. Noticing that would mean giving up joining them with `cat`.
-- Will archives come from strangers? There's no limit on a stack's depth, so one of 4 KB can take over 1 GB to unpack, and a larger one all of the memory. A limit would refuse the deepest honest stacks too.
-- Is 8 to 10 bytes a sample still "a few"? That's what a recording takes if its names come to more than 2 MB, or if its first lines are far shorter than the rest, since either makes its blocks small. Larger blocks would take more memory, and longer for a short range.
+- Is 8 to 10 bytes a sample still "a few"? That's what a recording takes if its names come to more than 2 MB, since that makes its blocks small. Larger blocks would take more memory, and longer for a short range.
 
 ## Rules that must always hold
 1. Every sample comes back with its thread, its time and its exact frames, in the order that it was recorded.
@@ -21,13 +16,20 @@
 9. Only a few blocks are in memory at once, however long the input is, and however slowly the output is read.
 
 ## Other rules
+- A recording has one sample a line, as README.md shows. Other formats have to be converted first.
+- Cycles of one to eight functions are folded, once they go on for eight more frames.
+- `pack` writes the second format, and the first is still read.
+- Archives join with `cat`, so a week that lacks an hour, or is cut just at a join, looks complete.
+- Archives come from our own machines. Depth has no limit, so a stranger's archive can use up the memory.
+- A recording whose first lines are unusually short may pack larger.
+- `info`, and a range elsewhere, needn't notice damaged samples.
 - A blank line is refused.
 - Names are any bytes, of any length, and may be empty. A carriage return or a third tab is part of a name.
 - The same recording and `--block-samples` give the same archive, from a file or a pipe, on any number of cores. At most eight are used.
 - A block may have fewer samples than `--block-samples`. It also ends with its span of the text, or once it has a great many names or calls.
-- `unpack` prints the samples that come before any damage, and then fails. Damaged samples outside the range aren't noticed.
+- `unpack` prints the samples that come before any damage, and then fails.
 - An archive that's cut short fails whatever the range.
-- `info` reads only the headers, so it doesn't vouch for the samples. It shows dates as if times were nanoseconds since 1970.
+- `info` shows dates as if times were nanoseconds since 1970.
 - A run that's interrupted or killed leaves a hidden, partial file beside its `-o` file. The next run to that name removes it.
 - A new output file gets the system's usual permissions, and not the input's.
 - scripts/from-perf.awk refuses a line that it doesn't know, a sample that's cut short, and input with no samples. It then prints a line that makes `pack` fail too.

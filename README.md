@@ -30,6 +30,15 @@ Each line is a sample, with tabs between its three parts:
 
 Each command reads standard input if it's given no file. Archives can be joined with `cat`, so a week can be packed an hour at a time. The exit code is 1 for a bad line or a damaged archive, and 2 for a wrong command line or a file that can't be read or written.
 
+## Limits
+- Only the lines above are read, so a profiler's own format has to be converted first.
+- Recursion is folded if its cycle has up to eight functions, and goes on for eight more frames. Anything else is coded as plain calls.
+- `pack` writes version 2, which a program that only knew version 1 can't read.
+- A joined week that lacks a whole hour looks complete.
+- Only unpack archives from machines that you trust. A stack's depth has no limit, so a stranger's small archive can use up the memory.
+- A recording whose first lines are unusually short may pack larger, since its blocks are sized by those.
+- `info` doesn't notice damaged samples, and a range needn't notice those outside it. To check an archive, unpack all of it.
+
 ## Size and speed
 These are for an hour of a made-up busy server, on four cores. It has 3 million samples with nanosecond times, from 64 threads and 8,000 functions, and is 3.3 GB as text. Version 1 is the earlier format and the program that wrote it. Its archives still unpack, and can be joined with new ones.
 
