@@ -37,6 +37,17 @@ test "a bad line is reported by its number, and the old output stays" with scena
   })
 }
 
+test "a half-written last line is a bad line" with scenarios {
+  (text, number) = each(("1000\tweb\tmain;serve;read\n2000\tweb\tmain;ser", 2), ("5\tweb", 1))
+  refused = refusal(1, "line {number}: there's no newline at its end, so it may be cut short")
+  with_tool(() => {
+    write_file("cut", text)
+    expect run_command("pack -o old", input: text) == refused
+    expect run_command("pack cut -o old") == refused
+    expect read_file("old") == "keep me"
+  })
+}
+
 test "mistakes on the command line" with scenarios {
   with_tool(() => {
     expect run_command("pack x -o a") == refusal(2, `"x": no such file or folder`)
