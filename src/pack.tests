@@ -1,7 +1,8 @@
 import system { FakeDisk }
-import ./plain { server_samples, text_of }
+import ./plain { Drawn, samples_of, server_samples, text_of }
 import ./time_range { TimeRange }
 import ./unpack { unpack }
+import ./version1/parsing as plain_parsing
 
 with Fs, Disk, FileInfo, FileControl = FakeDisk.new()
 
@@ -35,6 +36,52 @@ test "each line is packed once, wherever the spans end" {
     unpack("out", TimeRange {}, "back")
     expect io.read_text("back") == "{text}\n"
   }
+}
+
+fn bad_line_in(attempt: fn() fails BadLine | io.Error) -> BadLine? {
+  attempt() catch BadLine(bad) { return bad }
+  none
+}
+
+// Each way to pack has to give the very same bytes back, or name the plain parser's bad line.
+fn check_exact_or_refused(text: Str, piece_bytes: Size, span_bytes: Size) {
+  expected = bad_line_in(() => { _ = plain_parsing.parse(text) })
+  expect bad_line_in(() => { _ = by_spans(text, piece_bytes, span_bytes) }) == expected
+  expect bad_line_in(() => { _ = as_stream(text, piece_bytes, span_bytes) }) == expected
+  if expected is not none { return }
+
+  expect io.read("out") == as_stream(text, piece_bytes, span_bytes)
+  unpack("out", TimeRange {}, "back")
+  expect io.read_text("back") == text
+}
+
+type FewDrawn = List<Drawn> where it.size <= 4
+
+table Scrap | text: Str {
+  digit     | "7"
+  tab       | "\t"
+  semicolon | ";"
+  newline   | "\n"
+  cr        | "\r"
+  line      | "1\tt\tf\n"
+}
+
+test "a recording that's cut anywhere and ends in anything is refused, or comes back exactly" (
+  drawn: FewDrawn,
+  lost_bytes: u8,
+  ending: List<Scrap>,
+  sizes: (u8, u8),
+) {
+  whole = text_of(samples_of(drawn))
+  text =
+    whole.first_bytes(max(whole.size - lost_bytes, 0)) + ending.map(scrap => scrap.text).join("")
+  check_exact_or_refused(text, Int(sizes.0) + 1, Int(sizes.1) + 1)
+}
+
+test "a recording is only packed if it's cut between two lines, wherever the spans end" {
+  text = "1\ta\tf;g\n2\t\n30\tb\tmain;serve\n"
+  span_bytes = each(1, 8, 11, 100)
+  for size in 0..=text.size { check_exact_or_refused(text[..size], 5, span_bytes) }
 }
 
 test "the first bad line is numbered from the start of the input" {

@@ -12,6 +12,7 @@ import ./summary { Thread, Time }
 pub table Mistake | message: LogLine {
   no_thread       | "expected a time, a tab and a thread"
   bad_time        | "the time must be a whole number below 2^63, with no sign or leading zero"
+  no_newline      | "there's no newline at its end, so it may be cut short"
 }
 
 pub data BadLine { number: Size, mistake: Mistake }

@@ -28,8 +28,8 @@ pub fn parse(text: [u8]) -> Piece fails BadLine {
   var frames = Frames {}, threads = Map<Name, Previous>(), lines = List<Line>(), rest = text
   while not rest.is_empty() {
     (line, after) = rest.cut('\n')
-    rest = after else []
     number = lines.size + 1
+    rest = after else fail BadLine { number, mistake: :no_newline }
     (digits, some(fields)) = line.cut('\t') else fail BadLine { number, mistake: :no_thread }
     time = parse_time(digits) else fail BadLine { number, mistake: :bad_time }
     (name, stack) = fields.cut('\t')
@@ -93,7 +93,7 @@ test "what's written is parsed" (drawn: List<Drawn>) {
 }
 
 test "a name that only begins like the previous one is a different function" {
-  stacks = parsed("1\tt\tmain;read\n2\tt\tmain;reader\n3\tt\tmain;read;x\n4\tt\tmai")
+  stacks = parsed("1\tt\tmain;read\n2\tt\tmain;reader\n3\tt\tmain;read;x\n4\tt\tmai\n")
     .map(s => s.frames.join(" "))
   expect stacks == ["main read", "main reader", "main read x", "mai"]
 }
