@@ -1,11 +1,10 @@
 # Notes
 ## Open questions
-- Should a last line with no newline be refused? It's accepted, and comes back with one. So if a profiler dies or is still writing, its half of a line is packed as a stack that never ran, with no warning. Refusing it would also stop recordings that just lack the newline.
 - Should `unpack` look for the next good header after damage? Now a damaged header, or an hour that's cut short in a joined week, hides every block after it. That's reported, but no option gets those samples back.
 - Is 8 to 10 bytes a sample still "a few"? That's what a recording takes if its names come to more than 2 MB, since that makes its blocks small. Larger blocks would take more memory, and longer for a short range.
 
 ## Rules that must always hold
-1. Every sample comes back with its thread, its time and its exact frames, in the order that it was recorded.
+1. Every sample comes back with its thread, its time and its exact frames, in the order that it was recorded. Whatever `pack` accepts, `unpack` gives back byte for byte.
 2. Folding recursion never changes a stack's depth.
 3. When the callee tables fill up, the packer and the unpacker discard exactly the same entries.
 4. Asking for a time range gives every sample in it, and no other.
@@ -23,7 +22,7 @@
 - Archives come from our own machines. Depth has no limit, so a stranger's archive can use up the memory.
 - A recording whose first lines are unusually short may pack larger.
 - `info`, and a range elsewhere, needn't notice damaged samples.
-- A blank line is refused.
+- A blank line is refused. A last line with no newline is refused for that, whatever else is wrong with it.
 - Names are any bytes, of any length, and may be empty. A carriage return or a third tab is part of a name.
 - The same recording and `--block-samples` give the same archive, from a file or a pipe, on any number of cores. At most eight are used.
 - A block may have fewer samples than `--block-samples`. It also ends with its span of the text, or once it has a great many names or calls.

@@ -26,6 +26,11 @@ Each line is a sample, with tabs between its three parts:
 2. **The thread,** a name or a number.
 3. **The frames,** outermost first, with semicolons between them. An empty stack has no second tab.
 
+Every line ends with a newline. A last line without one is refused, since a profiler that died may have written only half of it. To pack just the whole lines of a recording that was cut:
+
+    printf '1000\tweb\tmain;serve;read\n2000\tweb\tmain;ser' > tmp/cut.txt
+    head -n "$(wc -l < tmp/cut.txt)" tmp/cut.txt | tmp/squeeze pack -o tmp/cut.sqz
+
 `unpack` gives the lines back byte for byte, in their order. `--from` is included and `--to` isn't. If the times are nanoseconds since 1970, either can be written as `2027-01-08T05:00:00Z`.
 
 Each command reads standard input if it's given no file. Archives can be joined with `cat`, so a week can be packed an hour at a time. The exit code is 1 for a bad line or a damaged archive, and 2 for a wrong command line or a file that can't be read or written.
@@ -80,7 +85,7 @@ These are about version 2 unless they say otherwise. Each stage is proved by its
 **A block's header** is only accepted with the right checksum, and no bytes can crash the reading of one.
 
 ## What's only tested, or checked as it runs
-- **The whole round trip,** from text to text, is tested: on generated recordings, on extreme ones, and by slow/week.sh on 60 million samples. The parser is also compared with version 1's plain one.
+- **The whole round trip,** from text to text, is tested: on generated recordings, on ones that are cut anywhere, on extreme ones, and by slow/week.sh on 60 million samples. The parser is also compared with version 1's plain one.
 - **Old archives still unpack.** src/kept.tests has four of each version from earlier releases. They have odd names, times in any order, every cycle of recursion, tables that fill up, and 66,000 functions.
 - **Every sample is checked before it's printed,** by checksums of its whole block's bytes, and by digests of the names and the segment that the encoder was given. Tests try changed bytes, forged names and segments, missing blocks and archives that are cut short.
 - **`pack` checks as it codes** that a callee's share fits in the coder's range, and that threads and functions are numbered in order. It would panic rather than write what couldn't be read.

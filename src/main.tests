@@ -98,10 +98,9 @@ test "a range of timestamps, from a file or a pipe" with scenarios {
   })
 }
 
-test "an empty recording, a missing last newline, and bytes that aren't UTF-8" with scenarios {
+test "an empty recording, and bytes that aren't UTF-8" with scenarios {
   with_tool(() => {
     expect run_command("unpack", input: packed("")) == CommandResult {}
-    expect run_command("unpack", input: packed("1\ta\tf")).stdout == "1\ta\tf\n"
     odd: List<u8> = ['1', '\t', 255, '\t', 0, '\t', 200, '\r', '\n']
     expect run_command("pack -o a", input: odd) == CommandResult {}
     expect run_command("unpack a -o back") == CommandResult {}

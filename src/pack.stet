@@ -155,23 +155,21 @@ fn outcome_of(file: io.File, size: Size, plan: Plan, span: Size) -> Outcome {
 
 fn pack_span(file: io.File, size: Size, plan: Plan, span: Size) -> List<PackedBlock> {
   end = min((span + 1) * plan.span_bytes, size)
-  var buffer = List.filled(plan.piece_bytes + 1 + padding, u8(0)), piece_bytes = plan.piece_bytes
+  var buffer = List.filled(plan.piece_bytes + padding, u8(0)), piece_bytes = plan.piece_bytes
   var at = first_line(file, span * plan.span_bytes, end, edit buffer)
   var packer = Packer.new(plan.block_samples, plan.seed)
   while at < end {
-    var filled = min(piece_bytes, size - at)
+    filled = min(piece_bytes, size - at)
     read_exactly(file, at, edit buffer[..filled])
-    if at + filled == size {
-      buffer[filled] = '\n'
-      filled += 1
-    }
 
     // A line that's cut off is read again with the next piece.
     if buffer[..filled].find_last('\n') is some(last) {
       at += packer.add(buffer, min(last + 1, end - at))
+    } else if at + filled == size {
+      fail packer.bad_line(:no_newline)
     } else {
       piece_bytes *= 2
-      buffer.grow_to(piece_bytes + 1 + padding, 0)
+      buffer.grow_to(piece_bytes + padding, 0)
     }
   }
 
@@ -231,8 +229,8 @@ fn pack_stream(take input: io.Reader, plan: Plan, add: fn([u8]) fails io.Error) 
 
 type Source { input: io.Reader, piece_bytes: Size, pieces_left: Size = 0, has_ended: Bool = false }
 
-// Returns some whole lines and then 1 + `padding` newlines, or none at the end of the round or of
-// the input.
+// Returns some lines and then padding, or none at the end of the round or of the input. Only the
+// input's last line can lack its newline.
 fn Source.next(edit self) -> List<u8>? {
   if @pieces_left == 0 { return none }
   @pieces_left -= 1
@@ -249,7 +247,7 @@ fn Source.next(edit self) -> List<u8>? {
 }
 
 fn Source.take_bytes(edit self, size: Size) -> List<u8> {
-  bytes = concat([@input.buffered()[..size], [u8('\n'); 1 + padding]])
+  bytes = concat([@input.buffered()[..size], [u8(0); padding]])
   @input.skip(size)
   bytes
 }
@@ -258,7 +256,7 @@ fn Source.take_bytes(edit self, size: Size) -> List<u8> {
 type Cutter { packer: Packer, span_bytes: Size, at: Size = 0 }
 
 fn Cutter.add(edit self, take piece: List<u8>) {
-  size = piece.size - 1 - padding
+  size = if piece.find_last('\n') is some(last) { last + 1 } else { 0 }
   var done = 0
   while done < size {
     span_left = @span_bytes - @at % @span_bytes
@@ -267,4 +265,6 @@ fn Cutter.add(edit self, take piece: List<u8>) {
     done += added
     @at += added
   }
+
+  if size < piece.size - padding { fail @packer.bad_line(:no_newline) }
 }

@@ -29,12 +29,12 @@ test "the archive is the same over many rounds, and when a line is longer than a
 }
 
 test "each line is packed once, wherever the spans end" {
-  text = "1\ta\tf;g\n2\t\n30\tb\tmain;serve;read\n4\ta"
-  ending = each("", "\n")
-  for span_bytes in 1..text.size + 2 {
-    expect by_spans(text + ending, 5, span_bytes) == as_stream(text + ending, 7, span_bytes)
+  text = "1\ta\tf;g\n2\t\n30\tb\tmain;serve;read\n4\ta\n"
+  for span_bytes in 1..=text.size {
+    expect by_spans(text, 5, span_bytes) == as_stream(text, 7, span_bytes)
     unpack("out", TimeRange {}, "back")
-    expect io.read_text("back") == "{text}\n"
+    expect io.read_text("back") == text
+    check_exact_or_refused(text[..text.size - 1], 5, span_bytes)
   }
 }
 

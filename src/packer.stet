@@ -1,6 +1,6 @@
 // Packs lines into blocks as they come, so that only one run of them is held at a time.
 import ./block { PackedNames, Payload }
-import ./parsing { BadLine, Parser }
+import ./parsing { BadLine, Mistake, Parser }
 import ./sample_model { Cadence, finer_tick_fits, is_multiple }
 import ./segment { Models, Segment, segment_samples, summarize }
 import ./summary { Summary }
@@ -46,16 +46,14 @@ pub fn Packer.new(max_samples: SampleLimit, seed: u64) -> Packer {
 }
 
 // Adds the lines that start before `end`, and returns how many bytes they took. Each has to end
-// with a newline, and the last has to be followed by padding. A bad one is numbered from the first
-// line that `take_blocks` hasn't returned.
+// with a newline, and the last has to be followed by padding.
 pub fn Packer.add(edit self, text: [u8], end: Size) -> ignorable Size fails BadLine {
   var at: Size = 0
   while at < end {
     wanted = min(segment_samples, @max_samples - @open.samples)
     room = min(end - at, max_segment_text - @open.text_bytes)
     size = @open.parser.add_lines(text[at..], room, wanted) catch mistake {
-      before = @finished.sum(block => block.summary.samples) + @open.samples
-      fail BadLine { number: before + @open.parser.run.times.size + 1, mistake }
+      fail @bad_line(mistake)
     }
 
     at += size
@@ -67,6 +65,12 @@ pub fn Packer.add(edit self, text: [u8], end: Size) -> ignorable Size fails BadL
   }
 
   at
+}
+
+// Blames the next line, which is numbered from the first that `take_blocks` hasn't returned.
+pub fn Packer.bad_line(self, mistake: Mistake) -> BadLine {
+  before = @finished.sum(block => block.summary.samples) + @open.samples
+  BadLine { number: before + @open.parser.run.times.size + 1, mistake }
 }
 
 // Finishes the open block, if it has any samples.

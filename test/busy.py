@@ -82,6 +82,10 @@ def check(count):
 
     with open("busy.txt", "ab") as text:
         text.write(b"oops")
+    no_newline = "there's no newline at its end, so it may be cut short"
+    expect_refusal("pack busy.txt -o -", f"line {count + 1}: {no_newline}")
+    with open("busy.txt", "ab") as text:
+        text.write(b"\n")
     expect_refusal("pack busy.txt -o -", f"line {count + 1}: expected a time, a tab and a thread")
     os.truncate("busy.sqz", size - 1000)
     for arguments in ("unpack busy.sqz", "unpack busy.sqz --to 1"):
