@@ -31,4 +31,41 @@ def test_large_program():
     assert blocks == 1 and size < 5 * count, (blocks, size / count)
 
 
+def lines_naming(total, size, are_threads=False):
+    """Yields samples with `total` bytes of names of one size, counting a byte for each one's end.
+
+    Enough samples follow them to show whether the block has ended.
+    """
+    names = [b"%0*x" % (size, i) for i in range(total // (size + 1))]
+    step = 1 if are_threads else len(names) // 50_000 + 1
+    for i in range(0, len(names), step):
+        yield b"%d\t%s%s\n" % (i, b"" if are_threads else b"\t", b";".join(names[i : i + step]))
+    yield from [b"1\t\n"] * 10_000
+
+
+def test_names_of_any_shape():
+    """However many names there are, a block goes on until it has 16 MB of them, and then ends.
+
+    Names of under 8 bytes are left out, since their calls fill a block before it has 2 MB of them.
+    """
+    shapes = [(size, False) for size in (8, 20, 100, 5000, 10**6)] + [(200, True)]
+    wrong = []
+    for size, are_threads in shapes:
+        for total, expected in [(3 << 20, 1), ((16 << 20) - 2, 1), (17 << 20, 2)]:
+            blocks, _ = packed(lines_naming(total, size, are_threads))
+            if blocks != expected:
+                wrong.append((size, are_threads, total, blocks))
+    assert not wrong, f"{len(wrong)} went wrong: {wrong}"
+
+
+def test_fewer_names_keep_their_size():
+    """Under 2 MB of names, new calls end a block just where they did in the last release."""
+    rng = random.Random(1)
+    names = [b"%039x" % i for i in range(50_000)]
+    lines = (b"%d\tt\t%s\n" % (i, b";".join(rng.choices(names, k=8))) for i in range(80_000))
+    assert packed(lines) == (3, 1_577_209)
+
+
 test_large_program()
+test_names_of_any_shape()
+test_fewer_names_keep_their_size()
