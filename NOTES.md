@@ -1,7 +1,6 @@
 # Notes
 ## Open questions
 - Should `unpack` look for the next good header after damage? Now a damaged header, or an hour that's cut short in a joined week, hides every block after it. That's reported, but no option gets those samples back.
-- Is 8 to 10 bytes a sample still "a few"? That's what a recording takes if its names come to more than 2 MB, since that makes its blocks small. Larger blocks would take more memory, and longer for a short range.
 
 ## Rules that must always hold
 1. Every sample comes back with its thread, its time and its exact frames, in the order that it was recorded. Whatever `pack` accepts, `unpack` gives back byte for byte.
@@ -25,7 +24,7 @@
 - A blank line is refused. A last line with no newline is refused for that, whatever else is wrong with it.
 - Names are any bytes, of any length, and may be empty. A carriage return or a third tab is part of a name.
 - The same recording and `--block-samples` give the same archive, from a file or a pipe, on any number of cores. At most eight are used.
-- A block may have fewer samples than `--block-samples`. It also ends with its span of the text, or once it has a great many names or calls.
+- A block may have fewer samples than `--block-samples`. It also ends with its span of the text, or once it has 16 MB of names, or has entered 8 million frames, or has learned 262,144 different calls. Beyond 2 MB of names, it may learn one call for each 8 bytes of them.
 - `unpack` prints the samples that come before any damage, and then fails.
 - An archive that's cut short fails whatever the range.
 - `info` shows dates as if times were nanoseconds since 1970.

@@ -10,8 +10,10 @@ pub type SampleLimit = Int where it >= 1
 // A block also ends with the segment that takes it past one of these, so that deep stacks, new
 // names or new calls can't fill the memory.
 const max_calls = 1 << 23
-const max_name_bytes = 1 << 21
-const max_edges = 1 << 18
+const max_name_bytes = 1 << 24
+
+// Each new function is also a new call, so beyond 2 MB of names, this grows with them.
+fn max_edges(name_bytes: Size) -> Size { max(1 << 18, name_bytes / 8) }
 
 // A segment also ends with the line that takes it to this size.
 const max_segment_text = 1 << 23
@@ -111,8 +113,9 @@ fn OpenBlock.end_segment(edit self) {
 }
 
 fn OpenBlock.is_full(self, max_samples: SampleLimit) -> Bool {
+  name_bytes = @parser.functions.names.total_bytes() + @parser.threads.names.total_bytes()
   @samples >= max_samples
     or @calls >= max_calls
-    or @parser.functions.names.total_bytes() + @parser.threads.names.total_bytes() >= max_name_bytes
-    or @models.stacks.graph.edge_count() >= max_edges
+    or name_bytes >= max_name_bytes
+    or @models.stacks.graph.edge_count() >= max_edges(name_bytes)
 }

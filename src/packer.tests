@@ -14,7 +14,9 @@ test "blocks don't depend on the seed, or on where the pieces were cut" (
   expect blocks.size == samples.size.ceil_div(max_samples)
 }
 
+// The first line is long enough to be a segment by itself, and the second reaches the limit.
 test "a block ends early when its names are large" {
-  blocks = blocks_of(["1\tt\t{"f".repeat(max_name_bytes)}\n", "2\tt\n".repeat(5000)], 10_000)
-  expect blocks.map(block => block.summary.samples) == [segment_samples, 5001 - segment_samples]
+  large = ["f".repeat(max_name_bytes - 100), "g".repeat(100)].map(name => "1\tt\t{name}\n")
+  blocks = blocks_of(large + ["2\tt\n".repeat(5000)], 10_000)
+  expect blocks.map(block => block.summary.samples) == [1 + segment_samples, 5001 - segment_samples]
 }
