@@ -201,6 +201,50 @@ test "a missing block, a repeated block and other bytes are reported" with scena
   })
 }
 
+fn shown(time: Int) -> Text { "{time} (1970-01-01T00:00:00.{time.zero_pad(9)}Z)" }
+
+// The report of a block whose header can be read.
+fn loss(offset: Int, problem: Str, earliest: Int, latest: Int) -> Text {
+  "at byte {offset}: {problem}; lost the samples from {shown(earliest)} to {shown(latest)}"
+}
+
+test "salvage gives the hours after one that's cut short" with scenarios {
+  with_tool(() => {
+    (first, second, third) = (packed("1\ta\n"), packed(recording), packed("60\tc\tmain\n"))
+    cut_block = offsets(second)[1]
+    week = concat([first, second[..cut_block + header_size + 5], third])
+    write_file("week", week)
+    lost = loss(first.size + cut_block, "a block's samples are damaged", 25, 30)
+    report = "{lost}, and perhaps more after them"
+    expected = refusal(1, report, "1\ta\n{first_lines(2)}60\tc\tmain\n")
+    expect run_command("unpack week --salvage") == expected
+    expect run_command("unpack --salvage", input: week) == expected
+    expect run_command("unpack week --salvage --from 60") == refusal(1, report, "60\tc\tmain\n")
+  })
+}
+
+test "salvage unpacks a sound archive as usual, but never to a file" with scenarios {
+  text = "1000\tweb\tmain;serve;read\n2000\tweb\tmain;serve;write\n2500\tgc\n1500\tweb\tmain\n"
+  with_tool(() => {
+    _ = packed(text, 1)
+    expect run_command("unpack a --salvage") == CommandResult { stdout: text }
+    expect run_command("unpack a --salvage --from 1500 --to 2500 -o -")
+      == CommandResult { stdout: "2000\tweb\tmain;serve;write\n1500\tweb\tmain\n" }
+    expect run_command("unpack a --salvage -o old").exit_code == 2
+    expect run_command("unpack a --salvage -o new").exit_code == 2
+    expect read_file("old") == "keep me" and read_file("new") is none
+    expect run_command("unpack --salvage", input: packed("")) == CommandResult {}
+  })
+}
+
+test "salvage reports an input that has no blocks, once" with scenarios {
+  with_tool(() => {
+    expect run_command("unpack --salvage", input: "SQZ2{"not a header, ".repeat(10)}SQZ1\n")
+      == refusal(1, "at byte 0: no block's header can be read here")
+    expect run_command("unpack --salvage") == refusal(1, "at byte 0: the archive is cut short")
+  })
+}
+
 test "info adds up the blocks" with scenarios {
   with_tool(() => {
     size = packed(recording).size
