@@ -4,7 +4,8 @@ import server/scenarios {
   CommandResult, check_all_or_nothing, read_file, read_file_bytes, run_command, write_file,
 }
 import ./archive { header_size, read_header }
-import ./plain { AnyTime, Drawn, samples_of, server_samples, text_of }
+import ./harming { Harm, KnownBlock, harmed, known_block, known_week, remains_of }
+import ./plain { AnyTime, Drawn, PlainSample, samples_of, server_samples, text_of }
 
 const recording = "10\ta\tmain;read\n20\tb\tidle\n30\ta\tmain;write\n25\tb\n50\ta\tmain\n"
 
@@ -243,6 +244,62 @@ test "salvage reports an input that has no blocks, once" with scenarios {
       == refusal(1, "at byte 0: no block's header can be read here")
     expect run_command("unpack --salvage") == refusal(1, "at byte 0: the archive is cut short")
   })
+}
+
+// Salvage has to give what's left of the blocks, and report what isn't, from a file or a pipe.
+fn check_salvage(blocks: [KnownBlock], bytes: [u8], from: Int = 0, to: Int = 100) {
+  remains = remains_of(blocks, bytes)
+  write_file("a", bytes)
+  salvaged = run_command("unpack a --salvage --from {from} --to {to}")
+  expect run_command("unpack --salvage --from {from} --to {to}", input: bytes) == salvaged
+  expect salvaged.stdout == text_of(remains.samples.filter(sample => from <= sample.time < to))
+
+  is_sound = run_command("unpack a").exit_code == 0
+  expect salvaged.exit_code == Int(not is_sound) and salvaged.stderr.is_empty() == is_sound
+  for gap in remains.gaps { expect salvaged.stderr.contains("at byte {gap}: ") }
+  for (offset, times) in remains.lost {
+    lost = "from {shown(times[0])} to {shown(times[1])}"
+    expect salvaged.stderr.lines()
+        .count(line => line.contains("byte {offset}: ") and line.contains(lost))
+      == 1
+  }
+}
+
+type Harms = List<Harm> where it.size <= 4
+
+test "whatever is changed, lost or inserted, salvage gives just the intact blocks' samples" (
+  harms: Harms,
+  ends: (u8, u8),
+) with scenarios {
+  blocks = known_week()
+  bytes = harmed(blocks, harms)
+  with_tool(() => {
+    check_salvage(blocks, bytes)
+    check_salvage(blocks, bytes, ends.0 % 100, ends.0 % 100 + Int(ends.1))
+  })
+}
+
+fn block_at(number: Size, time: Int, depth: Size = 1) -> KnownBlock {
+  frames = List.filled_by(depth, i => "f{i * i % 15}")
+  samples = [time, time + 1].map(at => PlainSample { time: at, thread: "t", frames })
+  known_block(:second, number, samples)
+}
+
+test "a cut block hides none, though its size leads to the header that's due" with scenarios {
+  cut = known_block(:second, 0, server_samples(100)
+    .map(sample => PlainSample { ..sample, time: 9 }))
+  rest = [block_at(0, 20), block_at(1, 30), known_block(:second, 2, [])]
+  bytes = cut.bytes[..cut.bytes.size - rest[0].bytes.size] + harming.joined(rest)
+  with_tool(() => check_salvage([cut] + rest, bytes, from: 20))
+}
+
+// These end with the S that the next block starts with, so they seem whole without it.
+test "a block that has lost its last byte doesn't take the next one's first" with scenarios {
+  cut = each(block_at(0, 10, depth: 14), known_block(:second, 366, []))
+  expect cut.bytes.last() == 'S'
+  rest = [block_at(0, 20), known_block(:second, 1, [])]
+  bytes = cut.bytes[..cut.bytes.size - 1] + harming.joined(rest)
+  with_tool(() => check_salvage([cut] + rest, bytes))
 }
 
 test "info adds up the blocks" with scenarios {

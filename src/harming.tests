@@ -1,0 +1,118 @@
+// Damages a joined archive for tests, and says which of its blocks are still there. It finds them
+// by comparing bytes with the originals, so it shares no checksum or search with the program.
+import ./archive { Version, header_for, header_size }
+import ./payloads { blocks_of }
+import ./plain { PlainSample, text_of }
+import ./summary { Summary }
+import ./version1/batches { batches_of }
+import ./version1/block as version1
+
+// An archive's last block has no samples.
+pub data KnownBlock { bytes: List<u8>, samples: List<PlainSample> }
+
+pub fn known_block(version: Version, number: Size, samples: [PlainSample]) -> KnownBlock {
+  (summary, payload) = if samples.is_empty() {
+    (Summary { earliest: 0, latest: 0, samples: 0, calls: 0, name_bytes: 0, digest: 0 }, List<u8>())
+  } else if version is :first {
+    batch = batches_of([text_of(samples)])[0]
+    (batch.summary(), version1.encode(batch, batch.summary()))
+  } else {
+    block = blocks_of([text_of(samples)])[0]
+    (block.summary, block.payload)
+  }
+
+  KnownBlock { bytes: header_for(version, number, summary, payload) + payload, samples }
+}
+
+// Four archives, of which one is empty. The times are below 100, and out of order.
+pub fn known_week() -> List<KnownBlock> {
+  var blocks = List<KnownBlock>()
+  for (version, count) in [(Version.second, 3), (:first, 2), (:second, 0), (:second, 3)] {
+    for number in 0..=count {
+      times: List<Int> = if number < count { [0, 5].map(k => blocks.size * 37 % 90 + k) } else { [] }
+      samples = times.map(time => PlainSample { time, thread: "t", frames: ["main", "f{time}"] })
+      blocks.push(known_block(version, number, samples))
+    }
+  }
+
+  blocks
+}
+
+pub fn joined(blocks: [KnownBlock]) -> List<u8> { blocks.flat_map(block => block.bytes) }
+
+// Some way before or after the start of a block, since that's where a search is likely to slip.
+pub data Place { block: u8, shift: i8 }
+
+pub type Harm =
+  | change(Place)
+  | lose(Place, Place)
+  | blank(Place, Place)
+  | insert_junk(Place, size: u8)
+  | insert_copy(Place, Place, at: Place)
+  | overwrite(Place, Place, at: Place)
+  | cut(Place)
+
+pub fn harmed(blocks: [KnownBlock], harms: [Harm]) -> List<u8> {
+  var bytes = joined(blocks)
+  for harm in harms {
+    match harm {
+      :change(place) => if edit bytes.get(place.within(bytes, blocks)) is some(byte) { byte ^= 1 }
+      :lose(a, b) => {
+        (start, end) = between(a, b, bytes, blocks)
+        bytes.remove_range(start, end)
+      }
+      :blank(a, b) => {
+        (start, end) = between(a, b, bytes, blocks)
+        for edit byte in bytes[start..end] { byte = 0 }
+      }
+      :insert_junk(place, size) => {
+        at = place.within(bytes, blocks)
+        bytes = concat([bytes[..at], "SQZ2SSQZ1SQ".repeat(24).first_bytes(size), bytes[at..]])
+      }
+      :insert_copy(a, b, place) | :overwrite(a, b, place) => {
+        (start, end) = between(a, b, bytes, blocks)
+        at = place.within(bytes, blocks)
+        resume = if harm is :overwrite(_, _, _) { min(at + end - start, bytes.size) } else { at }
+        bytes = concat([bytes[..at], bytes[start..end], bytes[resume..]])
+      }
+      :cut(place) => bytes.truncate(place.within(bytes, blocks))
+    }
+  }
+
+  bytes
+}
+
+fn Place.within(self, bytes: [u8], blocks: [KnownBlock]) -> Size {
+  start = blocks[..Int(@block) % (blocks.size + 1)].sum(block => block.bytes.size)
+  (start + @shift).clamp(0, bytes.size)
+}
+
+fn between(a: Place, b: Place, bytes: [u8], blocks: [KnownBlock]) -> (Size, Size) {
+  (one, other) = (a.within(bytes, blocks), b.within(bytes, blocks))
+  (min(one, other), max(one, other))
+}
+
+// `lost` has the offset and the times of each block that has its header but not its payload, and
+// `gaps` has the start of each stretch that no intact block covers.
+pub data Remains {
+  samples: List<PlainSample> = [],
+  lost: List<(Int, List<Int>)> = [],
+  gaps: List<Int> = [],
+}
+
+pub fn remains_of(blocks: [KnownBlock], bytes: [u8]) -> Remains {
+  var remains = Remains {}, covered = 0
+  for at in 0..bytes.size {
+    if blocks.first_where(block => bytes[at..].starts_with(block.bytes)) is some(intact) {
+      remains.samples.extend(intact.samples)
+      covered = at + intact.bytes.size
+    } else if blocks.first_where(block => bytes[at..].starts_with(block.bytes[..header_size]))
+        is some(lost) {
+      remains.lost.push((at, lost.samples.map(sample => sample.time)))
+    }
+
+    if at == covered { remains.gaps.push(at) }
+  }
+
+  remains
+}
