@@ -27,6 +27,8 @@ pub table Version | magic: Str {
   second          | "SQZ2"
 }
 
+pub const magic_prefix = "SQZ"
+
 pub data Header {
   version: Version,
   number: Size,
@@ -39,6 +41,7 @@ pub table Fault  | message: LogLine {
   not_an_archive | "this isn't an archive that this version can read"
   cut_short      | "the archive is cut short"
   bad_header     | "a block's header is damaged"
+  no_header      | "no block's header can be read here"
   bad_payload    | "a block's samples are damaged"
   out_of_order   | "a block is missing or out of order"
 }

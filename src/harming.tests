@@ -29,7 +29,12 @@ pub fn known_week() -> List<KnownBlock> {
   var blocks = List<KnownBlock>()
   for (version, count) in [(Version.second, 3), (:first, 2), (:second, 0), (:second, 3)] {
     for number in 0..=count {
-      times: List<Int> = if number < count { [0, 5].map(k => blocks.size * 37 % 90 + k) } else { [] }
+      times: List<Int> = if number < count {
+        [0, 5].map(k => blocks.size * 37 % 90 + k)
+      } else {
+        []
+      }
+
       samples = times.map(time => PlainSample { time, thread: "t", frames: ["main", "f{time}"] })
       blocks.push(known_block(version, number, samples))
     }

@@ -1,8 +1,7 @@
 // Describes an archive from its headers, without unpacking it.
-import time { Timestamp }
 import ./input { Input }
 import ./scanning { Scanner }
-import ./summary { Time }
+import ./summary { Time, both_ways }
 
 pub fn describe(take input: Input) -> Text {
   var scanner = Scanner.new(input), blocks = 0, samples = i128(0)
@@ -24,5 +23,3 @@ pub fn describe(take input: Input) -> Text {
 
   text
 }
-
-fn both_ways(nanos: Time) -> Text { "{nanos} ({Timestamp.from_nanos(nanos).format_fixed(9)})" }

@@ -206,7 +206,7 @@ fn shown(time: Int) -> Text { "{time} (1970-01-01T00:00:00.{time.zero_pad(9)}Z)"
 
 // The report of a block whose header can be read.
 fn loss(offset: Int, problem: Str, earliest: Int, latest: Int) -> Text {
-  "at byte {offset}: {problem}; lost the samples from {shown(earliest)} to {shown(latest)}"
+  "at byte {offset}: {problem}; lost a block with times from {shown(earliest)} to {shown(latest)}"
 }
 
 test "salvage gives the hours after one that's cut short" with scenarios {
@@ -216,7 +216,7 @@ test "salvage gives the hours after one that's cut short" with scenarios {
     week = concat([first, second[..cut_block + header_size + 5], third])
     write_file("week", week)
     lost = loss(first.size + cut_block, "a block's samples are damaged", 25, 30)
-    report = "{lost}, and perhaps more after them"
+    report = "{lost}, and perhaps more after it"
     expected = refusal(1, report, "1\ta\n{first_lines(2)}60\tc\tmain\n")
     expect run_command("unpack week --salvage") == expected
     expect run_command("unpack --salvage", input: week) == expected

@@ -1,13 +1,28 @@
 // Steps through an archive's blocks. A payload that isn't asked for is passed over, which in a file
 // means that it's never read.
+import system
 import ./input { Input }
 import ./archive { Fault, Header, header_size, read_header }
+import ./summary { Summary, both_ways }
 
-// `offset` is where the block at fault starts, or where an archive that's cut short ends.
-pub data Damage { offset: Int, fault: Fault }
+// `offset` is where the fault starts, except that a Scanner gives the end of an archive that's cut
+// short. Only a salvage says what was lost.
+pub data Damage { offset: Int, fault: Fault, loss: Loss? = none }
+
+// A block whose header could be read. It's alone if the next one is where that header says.
+pub data Loss { summary: Summary, is_alone: Bool }
 
 Damage is Shown {
-  fn text(self) -> LogLine { "at byte {@offset}: {@fault.message}" }
+  fn text(self) -> LogLine {
+    var line: LogLine = "at byte {@offset}: {@fault.message}"
+    if @loss is some(loss) {
+      times = "{both_ways(loss.summary.earliest)} to {both_ways(loss.summary.latest)}"
+      line.add("; lost a block with times from {system.unquoted_line(times)}")
+      if not loss.is_alone { line.add(", and perhaps more after it") }
+    }
+
+    line
+  }
 }
 
 pub data Block { offset: Int, header: Header }

@@ -1,4 +1,9 @@
+import time { Timestamp }
+
 pub type Time = Int where it >= 0
+
+// Shows a time as a number, and as a date in case it counts nanoseconds since 1970.
+pub fn both_ways(nanos: Time) -> Text { "{nanos} ({Timestamp.from_nanos(nanos).format_fixed(9)})" }
 
 // A thread's position in a list of names.
 pub type Thread = u32
