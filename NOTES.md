@@ -1,6 +1,6 @@
 # Notes
 ## Open questions
-- Should `unpack` look for the next good header after damage? Now a damaged header, or an hour that's cut short in a joined week, hides every block after it. That's reported, but no option gets those samples back.
+- Should `--salvage` print a block twice if damage has left two copies of it? It does, and reports the one that's out of order. Each copy is intact, and the same bytes could be an hour that was cut and then joined again, or two hours that are alike.
 
 ## Rules that must always hold
 1. Every sample comes back with its thread, its time and its exact frames, in the order that it was recorded. Whatever `pack` accepts, `unpack` gives back byte for byte.
@@ -12,6 +12,7 @@
 7. An archive that an earlier release wrote still unpacks to the same samples.
 8. A command never changes its input. It's refused if its output is that file, even through a link or a redirection.
 9. Only a few blocks are in memory at once, however long the input is, and however slowly the output is read.
+10. `--salvage` prints every sample in the range from every intact block, and never a sample that wasn't recorded.
 
 ## Other rules
 - A recording has one sample a line, as README.md shows. Other formats have to be converted first.
@@ -25,9 +26,12 @@
 - Names are any bytes, of any length, and may be empty. A carriage return or a third tab is part of a name.
 - The same recording and `--block-samples` give the same archive, from a file or a pipe, on any number of cores. At most eight are used.
 - A block may have fewer samples than `--block-samples`. It also ends with its span of the text, or once it has 16 MB of names, or has entered 8 million frames, or has learned 262,144 different calls. Beyond 2 MB of names, it may learn one call for each 8 bytes of them.
-- `unpack` prints the samples that come before any damage, and then fails.
+- Without `--salvage`, `unpack` prints the samples that come before any damage, and then fails.
 - An archive that's cut short fails whatever the range.
-- `info` shows dates as if times were nanoseconds since 1970.
+- `--salvage` reports damage whatever the range, in the archive's order. Each lost block whose header can be read gets a line, and so does each other stretch that doesn't follow such a block.
+- `--salvage` also reports a block that's missing or out of order, and an archive that lacks its end, since `unpack` fails for those.
+- A forged block has the right checksums but doesn't decode. `--salvage` reports it as lost, though it may first print those of its segments that have the right digests.
+- `info` and `--salvage` show dates as if times were nanoseconds since 1970.
 - A run that's interrupted or killed leaves a hidden, partial file beside its `-o` file. The next run to that name removes it.
 - A new output file gets the system's usual permissions, and not the input's.
 - scripts/from-perf.awk refuses a line that it doesn't know, a sample that's cut short, and input with no samples. It then prints a line that makes `pack` fail too.

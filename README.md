@@ -35,6 +35,16 @@ Every line ends with a newline. A last line without one is refused, since a prof
 
 Each command reads standard input if it's given no file. Archives can be joined with `cat`, so a week can be packed an hour at a time. The exit code is 1 for a bad line or a damaged archive, and 2 for a wrong command line or a file that can't be read or written.
 
+## Damaged archives
+`unpack` stops at the first damage. With `--salvage`, it goes on, and prints the samples of every block whose header and payload are intact, in the archive's order:
+
+    head -c 100 tmp/demo.sqz | cat - tmp/demo.sqz > tmp/damaged.sqz
+    tmp/squeeze unpack tmp/damaged.sqz --salvage > tmp/saved.txt
+
+It reports each damaged stretch on standard error, with the byte where it starts, and then exits with 1. If a lost block's header can be read, the report has its earliest and latest times. If it also says "and perhaps more after it", blocks whose headers are gone may have had other times.
+
+It takes `--from` and `--to`, but reads the whole archive even so, since a block that's cut short could hide others anywhere. It doesn't take `-o FILE`, because a run that fails never replaces a file.
+
 ## Limits
 - Only the lines above are read, so a profiler's own format has to be converted first.
 - Recursion is folded if its cycle has up to eight functions, and goes on for eight more frames. Anything else is coded as plain calls.

@@ -9,7 +9,7 @@ import ./pack { Sizes }
 import ./parsing { BadLine }
 import ./scanning { Damage }
 import ./time_range { Bound, TimeRange }
-import ./unpack
+import ./unpack { DamageWasReported }
 
 // A file is only ever written by the call that replaces it completely or not at all.
 claim never uses files except [files.read, io.save_or_print]
@@ -35,7 +35,11 @@ data UnpackOptions {
   from: Bound?,          // leave out the samples before this time
   to: Bound?,            // leave out the samples at or after this time
   out: cli.FileOrDash?,  // write the samples here
-} where are_in_order(from, to), "--from is later than --to"
+  salvage: Bool,         // go on past damage, and print every intact block
+}
+  where are_in_order(from, to), "--from is later than --to",
+    not salvage or out?.file() is none,
+    "--salvage only prints, since a run that fails never replaces a file"
 
 fn are_in_order(from: Bound?, to: Bound?) -> Bool {
   if from is some(start) and to is some(end) { start.time <= end.time } else { true }
@@ -74,7 +78,7 @@ fn run_unpack(options: UnpackOptions) {
   output = options.out?.path()
   refuse_same_file(input, output)
   range = TimeRange { from: options.from?.time else 0, to: options.to?.time }
-  unpack.unpack(input, range, output)
+  if options.salvage { unpack.salvage(input, range) } else { unpack.unpack(input, range, output) }
 }
 
 fn run_info(options: InfoOptions) {
@@ -99,6 +103,7 @@ fn main() -> u8 {
     return match failure {
       BadLine(bad) => io.report(1, "squeeze: {bad}")
       Damage(damage) => io.report(1, "squeeze: {damage}")
+      DamageWasReported(_) => 1
       OutputIsInput(_) => io.report(2, "squeeze: the output would replace the input")
       io.Error(e) => io.report(2, "squeeze: {e}")
     }

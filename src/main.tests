@@ -232,7 +232,8 @@ test "salvage unpacks a sound archive as usual, but never to a file" with scenar
     expect run_command("unpack a --salvage --from 1500 --to 2500 -o -")
       == CommandResult { stdout: "2000\tweb\tmain;serve;write\n1500\tweb\tmain\n" }
     expect run_command("unpack a --salvage -o old").exit_code == 2
-    expect run_command("unpack a --salvage -o new").exit_code == 2
+    message = "--salvage only prints, since a run that fails never replaces a file (see --help)"
+    expect run_command("unpack a --salvage -o new") == refusal(2, message)
     expect read_file("old") == "keep me" and read_file("new") is none
     expect run_command("unpack --salvage", input: packed("")) == CommandResult {}
   })
@@ -277,6 +278,17 @@ test "whatever is changed, lost or inserted, salvage gives just the intact block
     check_salvage(blocks, bytes)
     check_salvage(blocks, bytes, ends.0 % 100, ends.0 % 100 + Int(ends.1))
   })
+}
+
+test "salvage reports a forged block of either version with its times, and goes on" with scenarios {
+  blocks = known_week()
+  forged = each(1, 4)
+  var block = copy blocks[forged].bytes
+  block[each(header_size, header_size + 16, block.size - 1)] ^= 1
+  block.store_le32(68, crc32c(0, block[header_size..]))
+  block.store_le32(72, crc32c(0, block[..72]))
+  bytes = concat([harming.joined(blocks[..forged]), block, harming.joined(blocks[forged + 1..])])
+  with_tool(() => check_salvage(blocks, bytes))
 }
 
 fn block_at(number: Size, time: Int, depth: Size = 1) -> KnownBlock {

@@ -7,7 +7,7 @@ import ./archive { Header }
 import ./block { PackedNames, PageSource }
 import ./page { Page }
 import ./printing { BlockNames, Sheet }
-import ./scanning { Damage }
+import ./scanning { Damage, Loss }
 import ./version1/batch { Batch }
 
 // Cores that have nothing to do wait for this.
@@ -38,8 +38,9 @@ pub type LeadStep = write(Output) | write_ending(Ending) | add_block | work(Job)
 // `parts` haven't been started, and `unfinished` counts those that have too.
 data OpenBlock {
   offset: Int,
-  parts: List<Part>,
-  unfinished: Size,
+  loss: Loss? = none,
+  parts: List<Part> = [],
+  unfinished: Size = 0,
   names: Frozen<BlockNames>? = none,
   pages: Deque<Page> = Deque(),
   ending: Ending? = none,
@@ -61,6 +62,7 @@ pub locked type Schedule {
 
 pub locked port Jobs = Schedule {
   add_block,
+  add_damage,
   end_blocks,
   next_step,
   next_job,
@@ -82,10 +84,15 @@ pub fn Schedule.new(cores: Size) -> Schedule {
   }
 }
 
-// The last part is started first.
-pub fn Schedule.add_block(edit self, offset: Int, take parts: List<Part>) {
-  @blocks.push_back(OpenBlock { offset, unfinished: parts.size, parts })
+// The last part is started first. If one can't be decoded, `loss` goes in the report.
+pub fn Schedule.add_block(edit self, offset: Int, take parts: List<Part>, loss: Loss?) {
+  @blocks.push_back(OpenBlock { offset, loss, unfinished: parts.size, parts })
   changed.wake_all()
+}
+
+// Damage takes a block's place, so that it's reported in its turn.
+pub fn Schedule.add_damage(edit self, damage: Damage) {
+  @blocks.push_back(OpenBlock { offset: damage.offset, ending: :damage(damage) })
 }
 
 pub fn Schedule.end_blocks(edit self) { @has_all_blocks = true }
@@ -186,10 +193,8 @@ pub fn Schedule.finish(edit self, block: Size, take ending: Ending?) {
 }
 
 pub fn Schedule.report_damage(edit self, block: Size) {
-  @finish(block, :damage(Damage {
-    offset: @blocks[block - @first_block].offset,
-    fault: :bad_payload,
-  }))
+  OpenBlock { offset, loss, .. } = @blocks[block - @first_block]
+  @finish(block, :damage(Damage { offset, fault: :bad_payload, loss }))
 }
 
 pub fn Schedule.set_output(edit self, turn: Size, take output: Output) {

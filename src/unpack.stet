@@ -5,7 +5,8 @@ import ./archive { open_payload, unpack_version1 }
 import ./block { PageSource }
 import ./input { Input }
 import ./printing { BlockNames }
-import ./scanning { Block, Damage, Scanner }
+import ./salvaging { Salvager }
+import ./scanning { Block, Damage, Loss, Scanner }
 import ./schedule { Job, Jobs, Output, Part, Schedule, changed, lead }
 import ./time_range { TimeRange }
 import ./version1/printing as version1
@@ -27,24 +28,67 @@ pub fn unpack(input: Path?, range: TimeRange, output: Path?) {
   }
 }
 
+pub type DamageWasReported {}
+
+// Prints the text of every intact block. It reports damage as it goes, and then fails at the end.
+pub fn salvage(input: Path?, range: TimeRange) {
+  count = cores.count()
+  with Jobs = Schedule.new(count) {
+    cores.each(count, core => {
+      if core != lead { return run_helper(core, range) }
+      var salvager = Salvager.new(Input.open(input)), is_damaged = false
+      io.with_stdout(add => {
+        take_steps(
+          range,
+          add,
+          () => add_salvaged(edit salvager, range),
+          damage => {
+            Log.line("squeeze: {damage}")
+            is_damaged = true
+          },
+        )
+      })
+
+      if is_damaged { fail DamageWasReported {} }
+    })
+  }
+}
+
 fn run_lead(take input: Input, range: TimeRange, add: fn([u8]) fails io.Error) {
   var scanner = Scanner.new(input), damage: Damage? = none
-  loop {
-    :ok(step) = changed.wait_for_item(() => Jobs.next_step()) else panic("nothing cancels the lead")
-    match take step {
-      :add_block => add_block(edit scanner, range) catch Damage(found) {
+  take_steps(
+    range,
+    add,
+    () => {
+      add_block(edit scanner, range) catch Damage(found) {
         damage = found
         Jobs.end_blocks()
       }
-      :write(output) => write(output, add)
-      :write_ending(:batch(batch)) => version1.print(batch, range, add)
-      :write_ending(:damage(found)) => fail found
-      :work(job) => work(lead, job, range)
-      :stop => break
-    }
-  }
+    },
+    found => fail found,
+  )
 
   if damage is some(found) { fail found }
+}
+
+// `load` adds a block to the jobs or ends them, and `report` gets damage in its turn to be written.
+fn take_steps<E>(
+  range: TimeRange,
+  add: fn([u8]) fails io.Error,
+  load: fn() fails io.Error,
+  report: fn(Damage) fails E,
+) {
+  loop {
+    :ok(step) = changed.wait_for_item(() => Jobs.next_step()) else panic("nothing cancels the lead")
+    match take step {
+      :add_block => load()
+      :write(output) => write(output, add)
+      :write_ending(:batch(batch)) => version1.print(batch, range, add)
+      :write_ending(:damage(found)) => report(found)
+      :work(job) => work(lead, job, range)
+      :stop => return
+    }
+  }
 }
 
 type HelperStep = work(Job) | stop
@@ -74,8 +118,43 @@ fn add_block(edit scanner: Scanner, range: TimeRange) {
 
   while scanner.next_block() is some(block) {
     if range.overlaps(block.header.summary) {
-      Jobs.add_block(block.offset, parts_of(block, scanner.read_payload(block), range))
+      Jobs.add_block(block.offset, parts_of(block, scanner.read_payload(block), range), none)
       return
+    }
+  }
+
+  Jobs.end_blocks()
+}
+
+// Loads the next intact block that overlaps the range, or the next damage.
+fn add_salvaged(edit salvager: Salvager, range: TimeRange) {
+  // It only passes over blocks that have no time in the range, and never over damage.
+  claim if succeeds {
+    after Salvager.next(_) returned found {
+      match found {
+        some(:intact(block, _)) => range.misses(block.header.summary)
+          or Jobs.add_block(block.offset) called
+          or Jobs.add_damage called
+        some(:damage(damage)) => Jobs.add_damage(damage) called
+        none => Jobs.end_blocks called
+      }
+    }
+  }
+
+  claim before Jobs.end_blocks() { last Salvager.next returned none }
+
+  while take salvager.next() is some(found) {
+    match take found {
+      :damage(damage) => return Jobs.add_damage(damage)
+      :intact(block, payload) => if range.overlaps(block.header.summary) {
+        // Only a forged block can have the right checksums and still fail to decode.
+        loss = Loss { summary: block.header.summary, is_alone: true }
+        parts = parts_of(block, payload, range) catch damage {
+          return Jobs.add_damage(Damage { ..damage, loss })
+        }
+
+        return Jobs.add_block(block.offset, parts, loss)
+      }
     }
   }
 

@@ -80,6 +80,30 @@ test "in whatever order the cores act, a damaged segment is reported and the old
   expect damage == Damage { offset, fault: :bad_payload } and io.read_text("out") == "keep me"
 }
 
+test "in whatever order the cores act, salvage gives samples and damage in the archive's order" {
+  offset = save_archive(true)
+  hour = io.read("in")
+  io.save("in", concat([hour, "junk", small_archive(:first)]))
+  count = each(1, 3)
+  simulate(only: [], () => {
+    with Jobs = Schedule.new(count) {
+      cores.each(count, core => {
+        if core != lead { return run_helper(core, TimeRange {}) }
+        var salvager = Salvager.new(Input.open("in")), text = List<u8>(), reports = List<Int>()
+        take_steps(
+          TimeRange {},
+          bytes => text.extend(bytes),
+          () => add_salvaged(edit salvager, TimeRange {}),
+          damage => reports.push(damage.offset),
+        )
+
+        last_block = lines(9)[lines(6).size..]
+        expect text == "{lines(5)}{last_block}{lines(3)}".bytes and reports == [offset, hour.size]
+      })
+    }
+  })
+}
+
 // An archive whose one block has three lines.
 fn small_archive(version: Version) -> List<u8> {
   (summary, payload) = match version {
