@@ -27,6 +27,7 @@ SAVES = ["-o {}", "-o {}.link", "-o {}.hard", "-o - >> {}", "-o /dev/stdout >> {
 COMMANDS = [
     ("pack", RECORDING, SAVES),
     ("unpack --from 2", ARCHIVE, SAVES + PRINTS),
+    ("unpack --salvage", ARCHIVE, PRINTS),
     ("info", ARCHIVE, PRINTS),
 ]
 
@@ -65,7 +66,8 @@ def test_two_way_streams_are_accepted():
 
 
 def test_lost_output_is_reported():
-    for line in ["pack recording -o -", "unpack archive", "info archive"]:
+    lines = ["pack recording -o -", "unpack archive", "unpack archive --salvage", "info archive"]
+    for line in lines:
         outcome = run(f"{line} > /dev/full")
         assert outcome == (2, b'squeeze: "standard output": the disk is full\n'), (line, outcome)
 
