@@ -94,11 +94,14 @@ These are about version 2 unless they say otherwise. Each stage is proved by its
 
 **A block's header** is only accepted with the right checksum, and no bytes can crash the reading of one.
 
+**A salvage's search** finds the very next header of either version, wherever it starts, if the input doesn't change meanwhile. An intact block that's been found is only passed over if the range has no time between its two. Choosing where each search starts, telling whether a payload is intact, and the reports are only tested.
+
 ## What's only tested, or checked as it runs
 - **The whole round trip,** from text to text, is tested: on generated recordings, on ones that are cut anywhere, on extreme ones, and by slow/week.sh on 60 million samples. The parser is also compared with version 1's plain one.
 - **Old archives still unpack.** src/kept.tests has four of each version from earlier releases. They have odd names, times in any order, every cycle of recursion, tables that fill up, and 66,000 functions.
 - **Every sample is checked before it's printed,** by checksums of its whole block's bytes, and by digests of the names and the segment that the encoder was given. Tests try changed bytes, forged names and segments, missing blocks and archives that are cut short.
+- **`--salvage` gives just the intact blocks' samples.** It's compared with a plain model, on archives of both versions in which bytes are changed, lost and inserted, from a file and a pipe.
 - **`pack` checks as it codes** that a callee's share fits in the coder's range, and that threads and functions are numbered in order. It would panic rather than write what couldn't be read.
 - **`-o` replaces a file completely or not at all.** That's tested with simulated kills, power cuts and disk failures, and the compiler checks that nothing else writes a file.
 - **An output that's also the input is refused.** That's tested through links and redirections.
-- **Size, speed and memory** are tested, including that a range skips other blocks, and that a slow reader doesn't make blocks pile up.
+- **Size, speed and memory** are tested, including that a range skips other blocks, that a block holds 16 MB of names, and that a slow reader doesn't make blocks pile up.
