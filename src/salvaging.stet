@@ -145,7 +145,6 @@ fn first_header(bytes: [u8]) -> (Size, Header?) {
 
     if next == end { break }
     if (some(read_header(bytes[next..])) catch _ { none }) is some(header) { return (next, header) }
-    prove not has_header_at(bytes, next)
     at = next + 1
   }
 

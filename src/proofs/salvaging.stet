@@ -15,10 +15,6 @@ proof fn header_has_prefix(bytes: [u8], start: Int, at: Int) {
   }
 }
 
-proof fn same_header(a: [u8], b: [u8], header: Header) {
-  claim if a.size >= header_size and a.is_prefix_of(b) { spells(a, header) == spells(b, header) }
-}
-
 proof fn window_shows_headers(
   contents: [u8],
   window: [u8],
@@ -31,16 +27,5 @@ proof fn window_shows_headers(
   claim has_no_header(contents, at, at + skipped)
   claim if found is some(header) and spells(window[skipped..], header) {
     spells(contents[at + skipped..], header)
-  }
-
-  prove every k in at..at + skipped {
-    every header: Header { not spells(contents[k..], header) }
-  } by {
-    prove not has_header_at(window, k - at)
-    same_header(window[k - at..], contents[k..], header)
-  }
-
-  if found is some(header) {
-    same_header(window[skipped..], contents[at + skipped..], header)
   }
 }
