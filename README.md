@@ -68,7 +68,7 @@ These are for an hour of a made-up busy server, on four cores. It has 3 million 
 
 Apart from the pipe, the text went to /dev/null. A pipe alone takes 1.7 s to carry it. `PROGRAM=tmp/squeeze test/busy.py 3000000` times a similar hour.
 
-That hour takes 4.3 bytes a sample, and a real recording of the Go compiler takes 4.9. Version 1 took 3.9 and 4.3. Much of what's left is the clock's jitter. Each block also spells out the names that it uses, so a larger program takes more: a made-up one with 34,000 C++ functions and 3.5 MB of names takes 7.4. A block holds up to 16 MB of names, and with that many, four cores take about 160 MB.
+That hour takes 4.3 bytes a sample, and a real recording of the Go compiler takes 4.9. Version 1 took 3.9 and 4.3. Much of what's left is the clock's jitter. Each block also spells out the names that it uses, so a larger program takes more: a made-up one with 34,000 C++ functions and 3.5 MB of names takes 7.4. A block holds up to 16 MB of names. With 150,000 functions that nearly fill that, four cores take about 160 MB of memory, and with millions of short names that never repeat, 850 MB.
 
 An archive is made of independent blocks of up to 131,072 samples (`--block-samples`), and only those that overlap a range are decoded. Each core packs its own span of a file, which is about a block's worth of text and at least 100 MB. So a smaller file, or a pipe, is packed by one core while another reads. src/archive.stet has the layout, and src/block.stet leads to the models.
 
