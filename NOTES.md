@@ -1,18 +1,23 @@
 # Notes
 ## Open questions
-- Should `--salvage` print a block twice if damage has left two copies of it? It does, and reports the one that's out of order. Each copy is intact, and the same bytes could be an hour that was cut and then joined again, or two hours that are alike.
+None.
 
 ## Rules that must always hold
 1. Every sample comes back with its thread, its time and its exact frames, in the order that it was recorded. Whatever `pack` accepts, `unpack` gives back byte for byte.
 2. Folding recursion never changes a stack's depth.
 3. When the callee tables fill up, the packer and the unpacker discard exactly the same entries.
-4. Asking for a time range gives every sample in it, and no other.
+4. Asking for a time range, threads or functions gives every sample that fits them all, and no other.
 5. A damaged or incomplete archive is reported, and never unpacked as wrong samples.
 6. A run that fails leaves the file that it was to replace as it was.
 7. An archive that an earlier release wrote still unpacks to the same samples.
 8. A command never changes its input. It's refused if its output is that file, even through a link or a redirection.
 9. Only a few blocks are in memory at once, however long the input is, and however slowly the output is read.
-10. `--salvage` prints every sample in the range from every intact block, and never a sample that wasn't recorded.
+10. `--salvage` prints every chosen sample from every intact block, and never a sample that wasn't recorded. That goes for each intact copy of a block, even if damage has left two.
+11. Every count of `stacks` and `top` equals what counting the lines of `unpack` would give for that window, with the same threads and functions.
+12. Each chosen sample is counted exactly once in a window. The counts of `stacks`, and the self column of `top`, each add up to the number of samples.
+13. Where `unpack` would fail for either window, `stacks` and `top` print nothing and exit with 1, unless they're given `--salvage`.
+14. Memory may grow with the different stacks for `stacks`, and with the different functions for `top`, but never with the number of samples.
+15. Comparing two windows decodes no block that lies outside both.
 
 ## Other rules
 - A recording has one sample a line, as README.md shows. Other formats have to be converted first.
@@ -32,6 +37,11 @@
 - `--salvage` also reports a block that's missing or out of order, and an archive that lacks its end, since `unpack` fails for those.
 - A forged block has the right checksums but doesn't decode. `--salvage` reports it as lost, though it may first print those of its segments that have the right digests.
 - `info` and `--salvage` show dates as if times were nanoseconds since 1970.
+- With `--salvage`, `stacks` and `top` count just what `unpack` would print, so that includes each copy of a block, and those segments of a forged one. Damage is reported once, even with two windows.
+- A function that's really named `[empty]` is chosen and counted together with the empty stack. A frame whose name is empty is another function, which `--function ''` chooses.
+- The word after `--thread` or `--function` is always the name, even if it starts with a dash.
+- `stacks` and `top` print names as they were recorded, even with spaces or tabs in them.
+- If the base is given only one end, it's open at the other, whatever `--from` and `--to` are.
 - A run that's interrupted or killed leaves a hidden, partial file beside its `-o` file. The next run to that name removes it.
 - A new output file gets the system's usual permissions, and not the input's.
 - scripts/from-perf.awk refuses a line that it doesn't know, a sample that's cut short, and input with no samples. It then prints a line that makes `pack` fail too.
