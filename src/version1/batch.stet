@@ -1,6 +1,6 @@
 // A batch is a run of samples that needs nothing from outside itself. It's what one block holds.
 import xxh
-import ../stack { Move }
+import ../stack { Function, Move, enter }
 import ../summary { Summary, Thread, Time, mix }
 
 pub type Name = List<u8>
@@ -14,6 +14,18 @@ pub data Batch {
   threads: List<Name> = [],
   samples: List<Sample> = [],
   moves: List<Move> = [],
+}
+
+// Passes each sample to `visit`, with its whole stack.
+pub inline fn Batch.each_stack<E>(self, visit: fn(Sample, [Function]) fails E) {
+  var stacks = List<List<Function>>.filled(@threads.size, []), first_move = 0
+  for sample in @samples {
+    edit stack = stacks[sample.thread]
+    stack.truncate(stack.size - sample.returns)
+    for move in @moves[first_move..first_move + sample.move_count] { enter(edit stack, move) }
+    first_move += sample.move_count
+    visit(sample, stack)
+  }
 }
 
 pub fn Batch.summary(self) -> Summary {

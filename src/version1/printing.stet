@@ -1,6 +1,6 @@
 // Writes a batch's samples as the lines that they were parsed from.
 import ./batch { Batch, Name }
-import ../stack { Function, enter }
+import ../stack { Function }
 import ../time_range { TimeRange }
 
 const chunk_bytes = 1 << 16
@@ -10,14 +10,9 @@ const stack_texts = 256
 
 // Passes the text to `add`, in chunks of whole lines.
 pub fn print<E>(batch: Batch, range: TimeRange, add: fn([u8]) fails E) {
-  var stacks = List<List<Function>>.filled(batch.threads.size, [])
-  var texts = List.filled(stack_texts, StackText {}), chunk = List<u8>(), first_move = 0
-  for sample in batch.samples {
-    edit stack = stacks[sample.thread]
-    stack.truncate(stack.size - sample.returns)
-    for move in batch.moves[first_move..first_move + sample.move_count] { enter(edit stack, move) }
-    first_move += sample.move_count
-    if not range.has(sample.time) { continue }
+  var texts = List.filled(stack_texts, StackText {}), chunk = List<u8>()
+  batch.each_stack((sample, stack) => {
+    if not range.has(sample.time) { return }
 
     edit stack_text = texts[sample.thread % stack_texts]
     stack_text.change_to(stack, batch.functions)
@@ -30,7 +25,7 @@ pub fn print<E>(batch: Batch, range: TimeRange, add: fn([u8]) fails E) {
       add(chunk)
       chunk.clear()
     }
-  }
+  })
 
   add(chunk)
 }
