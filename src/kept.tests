@@ -9,6 +9,7 @@ import random
 import sha256 { sha256 }
 import system { FakeDisk }
 import ./archive { Version, header_for }
+import ./filter { Filter }
 import ./payloads { blocks_of }
 import ./plain { PlainSample, text_of }
 import ./summary { Summary }
@@ -21,7 +22,7 @@ with Fs, Disk, FileInfo, FileControl = FakeDisk.new()
 
 fn unpacked(archive: [u8], range: TimeRange = TimeRange {}) -> Text {
   io.save("in", archive)
-  unpack("in", range, "out")
+  unpack("in", range, Filter {}, "out")
   io.read_text("out")
 }
 

@@ -2,6 +2,8 @@
 import cli
 import cores
 import io
+import system
+import ./filter { Filter }
 import ./packer { SampleLimit }
 import ./info
 import ./input { Input }
@@ -32,10 +34,12 @@ data PackOptions {
 
 data UnpackOptions {
   archive: cli.FileOrDash?,
-  from: Bound?,          // leave out the samples before this time
-  to: Bound?,            // leave out the samples at or after this time
-  out: cli.FileOrDash?,  // write the samples here
-  salvage: Bool,         // go on past damage, and print every intact block
+  from: Bound?,                 // leave out the samples before this time
+  to: Bound?,                   // leave out the samples at or after this time
+  thread: List<cli.AnyText>,    // keep just the samples of these threads
+  function: List<cli.AnyText>,  // keep just the samples that have one of these functions
+  out: cli.FileOrDash?,         // write the samples here
+  salvage: Bool,                // go on past damage, and print every intact block
 }
   where are_in_order(from, to), "--from is later than --to",
     not salvage or out?.file() is none,
@@ -52,7 +56,12 @@ InfoOptions is cli.Cli { archive as "ARCHIVE" }
 PackOptions is cli.Cli { recording as "RECORDING", out as "-o --out" }
 
 UnpackOptions is cli.Cli {
-  archive as "ARCHIVE", from as "--from TIME", to as "--to TIME", out as "-o --out"
+  archive as "ARCHIVE",
+  from as "--from TIME",
+  to as "--to TIME",
+  thread as "--thread NAME",
+  function as "--function NAME",
+  out as "-o --out"
 }
 
 type OutputIsInput {}
@@ -78,7 +87,18 @@ fn run_unpack(options: UnpackOptions) {
   output = options.out?.path()
   refuse_same_file(input, output)
   range = TimeRange { from: options.from?.time else 0, to: options.to?.time }
-  if options.salvage { unpack.salvage(input, range) } else { unpack.unpack(input, range, output) }
+  filter = filter_of(options.thread, options.function)
+  if options.salvage { return unpack.salvage(input, range, filter) }
+  unpack.unpack(input, range, filter, output)
+}
+
+fn filter_of(threads: [cli.AnyText], functions: [cli.AnyText]) -> Filter {
+  Filter { threads: names_of(threads), functions: names_of(functions) }
+}
+
+// A name is the bytes that were typed, even if they aren't UTF-8.
+fn names_of(arguments: [cli.AnyText]) -> Set<List<u8>> {
+  Set.of(arguments.map(argument => system.raw_name_bytes(argument.text())))
 }
 
 fn run_info(options: InfoOptions) {

@@ -3,9 +3,9 @@ import crc { crc32c }
 import server/scenarios {
   CommandResult, check_all_or_nothing, read_file, read_file_bytes, run_command, write_file,
 }
-import ./archive { header_size, read_header }
+import ./archive { Version, header_size, read_header }
 import ./harming { Harm, KnownBlock, harmed, known_block, known_week, remains_of }
-import ./plain { AnyTime, Drawn, PlainSample, samples_of, server_samples, text_of }
+import ./plain { AnyTime, Asked, Drawn, PlainSample, samples_of, server_samples, text_of }
 
 const recording = "10\ta\tmain;read\n20\tb\tidle\n30\ta\tmain;write\n25\tb\n50\ta\tmain\n"
 
@@ -312,6 +312,92 @@ test "a block that has lost its last byte doesn't take the next one's first" wit
   rest = [block_at(0, 20), known_block(:second, 1, [])]
   bytes = cut.bytes[..cut.bytes.size - 1] + harming.joined(rest)
   with_tool(() => check_salvage([cut] + rest, bytes))
+}
+
+// Each group of samples is an archive of one block, in the version that it's paired with.
+type Hours = List<(Version, List<Drawn>)> where 1 <= it.size <= 3
+
+// Joins them as the file a, and returns their samples. The times are made small, so that some meet.
+fn save_hours(hours: Hours) -> List<PlainSample> {
+  var blocks = List<KnownBlock>()
+  for (version, drawn) in hours {
+    samples = samples_of(drawn).map(sample => PlainSample { ..sample, time: sample.time % 16 })
+    blocks.push(known_block(version, 0, samples))
+    if not samples.is_empty() { blocks.push(known_block(version, 1, [])) }
+  }
+
+  write_file("a", harming.joined(blocks))
+  blocks.flat_map(block => block.samples)
+}
+
+type SmallTime = Int where 0 <= it <= 16
+
+test "unpack prints just the samples with the threads and functions that are asked for" (
+  hours: Hours,
+  asked: Asked,
+  from: SmallTime,
+) with scenarios {
+  with_tool(() => {
+    samples = save_hours(hours)
+    expect run_command("unpack a {asked.options()}")
+      == CommandResult { stdout: text_of(asked.chosen(samples, 0, 16)) }
+    expect run_command("unpack a --salvage --from {from} {asked.options()}")
+      == CommandResult { stdout: text_of(asked.chosen(samples, from, 16)) }
+  })
+}
+
+fn walks(depth: Size) -> Text {
+  List.filled_by(depth, k => ["walk", "eval"][k % 2]).join(";")
+}
+
+fn outage() -> Text {
+  """
+    10\tweb\tmain;serve;read
+    20\tweb\tmain;serve;write
+    30\tgc
+    100\tweb\tmain;serve;lock
+    110\tdb\tmain;{walks(13)}
+    120\tweb\tmain;serve;lock
+    99\tdb\tmain;walk
+    130\tweb2\tmain.init;operator new(unsigned long)
+    140\tgc
+    150\tweb\tmain;serve;read
+    160\tweb2\tmain;serve;lock
+    170\tdb\tmain;{walks(13)}
+    180\tdb\tmain;{walks(14)}
+    190\tweb\tmain;serve
+    200\tweb\tmain;serve;lock
+    105\tdb\tmain;walker;lock
+
+    """
+}
+
+// Runs a command on the outage, which is packed as the file a.
+fn check_outage(command: Str, lines: [Text]) {
+  with_tool(() => {
+    _ = packed(outage(), 3)
+    expect run_command(command) == CommandResult { stdout: lines.map(line => "{line}\n").join("") }
+  })
+}
+
+test "names match whole, and an empty stack is chosen as [empty] but printed as it was"
+    with scenarios {
+  check_outage(
+    "unpack a --function walk --function '[empty]' --thread db --thread gc --from 30 --to 140",
+    ["30\tgc", "110\tdb\tmain;{walks(13)}", "99\tdb\tmain;walk"],
+  )
+}
+
+test "matching nothing is no error" with scenarios {
+  check_outage("unpack a {each("--thread we", "--function 'main;serve'", "--function ''")}", [])
+}
+
+test "a name may start with a dash" with scenarios {
+  with_tool(() => {
+    _ = packed("1\t--to\t-[View draw]\n2\t--to\tdraw\n3\tt\t-[View draw]\n")
+    expect run_command("unpack a --thread --to --function '-[View draw]'")
+      == CommandResult { stdout: "1\t--to\t-[View draw]\n" }
+  })
 }
 
 test "info adds up the blocks" with scenarios {

@@ -14,6 +14,12 @@ pub type Names { pub readonly bytes: List<u8>, pub readonly starts: List<Size> }
 
 pub fn Names.new() -> Names { Names { bytes: List.filled(padding, 0), starts: [0] } }
 
+pub fn Names.of(list: [List<u8>]) -> Names {
+  var names = Names.new()
+  for name in list { names.push(name) }
+  names
+}
+
 pub fn Names.count(self) -> Size { @starts.size - 1 }
 
 // This includes a byte for the end of each name.

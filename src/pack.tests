@@ -1,5 +1,6 @@
 import system { FakeDisk }
 import ./plain { Drawn, samples_of, server_samples, text_of }
+import ./filter { Filter }
 import ./time_range { TimeRange }
 import ./unpack { unpack }
 import ./version1/parsing as plain_parsing
@@ -32,7 +33,7 @@ test "each line is packed once, wherever the spans end" {
   text = "1\ta\tf;g\n2\t\n30\tb\tmain;serve;read\n4\ta\n"
   for span_bytes in 1..=text.size {
     expect by_spans(text, 5, span_bytes) == as_stream(text, 7, span_bytes)
-    unpack("out", TimeRange {}, "back")
+    unpack("out", TimeRange {}, Filter {}, "back")
     expect io.read_text("back") == text
     check_exact_or_refused(text[..text.size - 1], 5, span_bytes)
   }
@@ -51,7 +52,7 @@ fn check_exact_or_refused(text: Str, piece_bytes: Size, span_bytes: Size) {
   if expected is not none { return }
 
   expect io.read("out") == as_stream(text, piece_bytes, span_bytes)
-  unpack("out", TimeRange {}, "back")
+  unpack("out", TimeRange {}, Filter {}, "back")
   expect io.read_text("back") == text
 }
 
@@ -95,7 +96,7 @@ test "in whatever order the cores act, a run gives the right bytes or reports a 
   expected = by_spans(text, 100, 150)
   simulate(() => {
     pack("in", Sizes { block_samples: 20, piece_bytes: 100, span_bytes: 150 }, "again")
-    unpack("again", TimeRange {}, "back")
+    unpack("again", TimeRange {}, Filter {}, "back")
   }) catch io.Error(_) {
     return
   }

@@ -14,11 +14,17 @@ pub fn text_of(samples: [PlainSample]) -> Text {
   text
 }
 
+pub fn PlainSample.counted_frames(self) -> List<Text> {
+  if @frames.is_empty() { ["[empty]"] } else { @frames }
+}
+
 // There are few names, so that stacks overlap, and some are prefixes of others.
 pub table Word | text: Str {
   a            | "a"
   ab           | "ab"
+  a_dot        | "a."
   b            | "b"
+  bracketed    | "[empty]"
   empty        | ""
   odd          | "é f(x, y)\r"
 }
@@ -46,6 +52,26 @@ pub fn samples_of(drawn: [Drawn]) -> List<PlainSample> {
       frames: words.map(word => "{word.text}"),
     }
   })
+}
+
+pub type FewWords = List<Word> where it.size <= 2
+
+// The names to choose samples by.
+pub data Asked { threads: FewWords = [], functions: FewWords = [] }
+
+pub fn Asked.options(self) -> Text {
+  threads = @threads.map(word => " --thread '{word.text}'")
+  functions = @functions.map(word => " --function '{word.text}'")
+  (threads + functions).join("")
+}
+
+pub fn Asked.chosen(self, samples: [PlainSample], from: Int, to: Int) -> List<PlainSample> {
+  samples.filter(
+    sample => from <= sample.time < to
+      and (@threads.is_empty() or @threads.any(word => word.text == sample.thread))
+      and (@functions.is_empty()
+        or @functions.any(word => sample.counted_frames().has("{word.text}")))
+  )
 }
 
 // Four threads that wander through a call graph. They're sampled about every 10 ms, by a clock that

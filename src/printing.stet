@@ -1,19 +1,21 @@
 // Writes a page's samples as the lines that they were parsed from. Each line starts as a copy of
 // its thread's previous one, so only the frames that differ are spelled out.
 import ./clockface { Clockface }
+import ./filter { Sieve }
 import ./frame_printing { make_room, put_copy, put_moves, put_name }
 import ./names { Names }
 import ./page { Page, threads_used }
+import ./page_stacks { PageStacks }
 import ./run { kept_at, kept_end, moves_at, moves_end, read_kept }
 import ./spelling {
-  after_time, but_last, joined, keeps_all, kept_frames, lines_have_no_newline, lines_in_range,
+  after_time, but_last, chosen_lines, joined, keeps_all, kept_frames, lines_have_no_newline,
   measures, outer, read_page, shows, shows_outer_frames, splits_at_newlines, starts_with_lines,
 }
 import ./stack { Function, unfolded }
-import ./summary { Time }
 import ./time_range { TimeRange }
 
-pub data BlockNames { functions: Names, threads: Names }
+// There's no sieve if every thread and function is wanted.
+pub data BlockNames { functions: Names, threads: Names, sieve: Sieve? = none }
 
 // A buffer for one page's text, which is `bytes[..size]`. `lines` has an item for each thread.
 pub type Sheet { bytes: List<u8> = [], size: Size = 0, lines: List<Line> = [] }
@@ -26,47 +28,61 @@ pub fn Sheet.new() -> Sheet { Sheet {} }
 
 pub fn Sheet.text(self) -> [u8] { @bytes[..@size] }
 
-// Replaces the text with the page's lines that are in the range.
+// Replaces the text with the page's lines that are in the range, and that pass any sieve.
 pub fn Sheet.print(edit self, page: Page, names: BlockNames, range: TimeRange) {
   spec lines = read_page(page, names.threads, names.functions, page.times.size).lines
 
-  // It prints each sample in the range and no other, with its time, its thread and its frames.
+  // It prints each chosen sample and no other, with its time, its thread and its frames.
   claim if page.is_valid() and names.threads.has_no_newline() and names.functions.has_no_newline() {
-    @size <= @bytes.size and @text() == lines_in_range(lines, page.times, range, lines.size)
+    @size <= @bytes.size and @text() == chosen_lines(lines, choose(page, names, range), lines.size)
   }
 
+  chosen = choose(page, names, range)
   @lines.grow_to(page.threads.size, Line {})
   @size = print_all(edit @bytes, edit @lines, page, names)
   proof if page.is_valid() and names.threads.has_no_newline() and names.functions.has_no_newline() {
     lines_have_no_newline(page, names.threads, names.functions, page.times.size)
     splits_at_newlines(@bytes, lines)
-    keeps_all(lines, page.times, range, lines.size)
+    keeps_all(lines, chosen, lines.size)
   }
 
-  if not page.times.all(time => range.has(time)) { @keep_range(page.times, range) }
+  if chosen.has(false) { @keep_lines(chosen) }
 }
 
-fn Sheet.keep_range(edit self, times: [Time], range: TimeRange) {
-  // Given a line for each time, it keeps just those in the range, whole and in order.
+// Says for each of the page's samples whether to print it.
+fn choose(page: Page, names: BlockNames, range: TimeRange) -> List<Bool> {
+  sieve = names.sieve else return page.times.map(time => range.has(time))
+  var chosen = List<Bool>(), stacks = PageStacks.new()
+  for sample, position in page.positions {
+    stacks.read(page, sample)
+    passes = sieve.passes(page.threads[position], stacks.latest[position])
+    chosen.push(passes and range.has(page.times[sample]))
+  }
+
+  chosen
+}
+
+fn Sheet.keep_lines(edit self, chosen: [Bool]) {
+  // Given a line for each sample, it keeps just the chosen ones, whole and in order.
   claim every lines: List<List<u8>> {
-    if lines.size == times.size and starts_with_lines(old @bytes, lines) {
-      @size <= @bytes.size and @bytes[..@size] == lines_in_range(lines, times, range, times.size)
+    if lines.size == chosen.size and starts_with_lines(old @bytes, lines) {
+      @size <= @bytes.size and @bytes[..@size] == chosen_lines(lines, chosen, chosen.size)
     }
   }
 
   var from: Size = 0, to: Size = 0
-  for done, time in times {
+  for done, is_chosen in chosen {
     invariant to <= from and @bytes.size == old @bytes.size
     invariant every lines: List<List<u8>> {
-      if lines.size == times.size and starts_with_lines(old @bytes, lines) {
+      if lines.size == chosen.size and starts_with_lines(old @bytes, lines) {
         from <= @bytes.size
           and starts_with_lines(@bytes[from..], lines[done..])
-          and @bytes[..to] == lines_in_range(lines, times, range, done)
+          and @bytes[..to] == chosen_lines(lines, chosen, done)
       }
     }
 
     size = @bytes[from..].find_or_end('\n') + 1
-    if range.has(time) {
+    if is_chosen {
       @bytes.copy_items(from, to, size)
       to += size
     }

@@ -3,8 +3,6 @@ import ./names { Names }
 import ./page { Page }
 import ./run { kept_at, kept_end, moves_at, moves_end }
 import ./stack { Function, unfolded }
-import ./summary { Time }
-import ./time_range { TimeRange }
 
 // A plain reading of a page's first samples. `stacks` has each thread's latest stack.
 pub spec data Reading {
@@ -76,13 +74,13 @@ pub spec fn starts_with_lines(text: [u8], lines: [List<u8>]) -> Bool {
     and starts_with_lines(text[line.size + 1..], lines[1..])
 }
 
-// The text of those of the first `count` lines whose times are in the range.
-pub spec fn lines_in_range(lines: [List<u8>], times: [Time], range: TimeRange, count: Int) -> [u8] {
-  require 0 <= count <= min(lines.size, times.size)
+// The text of those of the first `count` lines that are chosen.
+pub spec fn chosen_lines(lines: [List<u8>], chosen: [Bool], count: Int) -> [u8] {
+  require 0 <= count <= min(lines.size, chosen.size)
 
   if count == 0 { return [] }
-  earlier = lines_in_range(lines, times, range, count - 1)
-  if range.has(times[count - 1]) { earlier + lines[count - 1] + ['\n'] } else { earlier }
+  earlier = chosen_lines(lines, chosen, count - 1)
+  if chosen[count - 1] { earlier + lines[count - 1] + ['\n'] } else { earlier }
 }
 
 // A stack's names, each with a semicolon after it.
@@ -186,9 +184,7 @@ pub proof fn splits_at_newlines(text: [u8], lines: [List<u8>]) {
   }
 }
 
-pub proof fn keeps_all(lines: [List<u8>], times: [Time], range: TimeRange, count: Int) {
-  require 0 <= count <= min(lines.size, times.size)
-  claim if every time in times { range.has(time) } {
-    lines_in_range(lines, times, range, count) == joined(lines[..count])
-  }
+pub proof fn keeps_all(lines: [List<u8>], chosen: [Bool], count: Int) {
+  require 0 <= count <= min(lines.size, chosen.size)
+  claim if not chosen.has(false) { chosen_lines(lines, chosen, count) == joined(lines[..count]) }
 }

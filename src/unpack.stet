@@ -1,8 +1,9 @@
-// Unpacks the samples in a time range, on all cores.
+// Unpacks the samples in a time range that pass a filter, on all cores.
 import cores
 import io
 import ./archive { open_payload, unpack_version1 }
 import ./block { PageSource }
+import ./filter { Filter }
 import ./input { Input }
 import ./printing { BlockNames }
 import ./salvaging { Salvager }
@@ -15,14 +16,14 @@ import ./version1/printing as version1
 const page_bytes = 1 << 19
 
 // Saves or prints the text. If it meets damage, it first prints all that came before that.
-pub fn unpack(input: Path?, range: TimeRange, output: Path?) {
+pub fn unpack(input: Path?, range: TimeRange, filter: Filter, output: Path?) {
   count = cores.count()
   with Jobs = Schedule.new(count) {
     cores.each(count, core => {
       if core == lead {
-        io.save_or_print(output, add => run_lead(Input.open(input), range, add))
+        io.save_or_print(output, add => run_lead(Input.open(input), range, filter, add))
       } else {
-        run_helper(core, range)
+        run_helper(core, range, filter)
       }
     })
   }
@@ -31,15 +32,16 @@ pub fn unpack(input: Path?, range: TimeRange, output: Path?) {
 pub type DamageWasReported {}
 
 // Prints the text of every intact block. It reports damage as it goes, and then fails at the end.
-pub fn salvage(input: Path?, range: TimeRange) {
+pub fn salvage(input: Path?, range: TimeRange, filter: Filter) {
   count = cores.count()
   with Jobs = Schedule.new(count) {
     cores.each(count, core => {
-      if core != lead { return run_helper(core, range) }
+      if core != lead { return run_helper(core, range, filter) }
       var salvager = Salvager.new(Input.open(input)), is_damaged = false
       io.with_stdout(add => {
         take_steps(
           range,
+          filter,
           add,
           () => add_salvaged(edit salvager, range),
           damage => {
@@ -54,10 +56,11 @@ pub fn salvage(input: Path?, range: TimeRange) {
   }
 }
 
-fn run_lead(take input: Input, range: TimeRange, add: fn([u8]) fails io.Error) {
+fn run_lead(take input: Input, range: TimeRange, filter: Filter, add: fn([u8]) fails io.Error) {
   var scanner = Scanner.new(input), damage: Damage? = none
   take_steps(
     range,
+    filter,
     add,
     () => {
       add_block(edit scanner, range) catch Damage(found) {
@@ -74,6 +77,7 @@ fn run_lead(take input: Input, range: TimeRange, add: fn([u8]) fails io.Error) {
 // `load` adds a block to the jobs or ends them, and `report` gets damage in its turn to be written.
 fn take_steps<E>(
   range: TimeRange,
+  filter: Filter,
   add: fn([u8]) fails io.Error,
   load: fn() fails io.Error,
   report: fn(Damage) fails E,
@@ -83,9 +87,9 @@ fn take_steps<E>(
     match take step {
       :add_block => load()
       :write(output) => write(output, add)
-      :write_ending(:batch(batch)) => version1.print(batch, range, add)
+      :write_ending(:batch(batch)) => version1.print(batch, range, filter, add)
       :write_ending(:damage(found)) => report(found)
-      :work(job) => work(lead, job, range)
+      :work(job) => work(lead, job, range, filter)
       :stop => return
     }
   }
@@ -94,8 +98,10 @@ fn take_steps<E>(
 type HelperStep = work(Job) | stop
 
 // A helper is canceled if the lead fails.
-fn run_helper(core: Size, range: TimeRange) {
-  while changed.wait_for_item(() => next_step(core)) is :ok(:work(job)) { work(core, job, range) }
+fn run_helper(core: Size, range: TimeRange, filter: Filter) {
+  while changed.wait_for_item(() => next_step(core)) is :ok(:work(job)) {
+    work(core, job, range, filter)
+  }
 }
 
 fn next_step(core: Size) -> HelperStep? {
@@ -177,9 +183,9 @@ fn write(take output: Output, add: fn([u8]) fails io.Error) {
   Jobs.return_sheet(core, sheet)
 }
 
-fn work(core: Size, take job: Job, range: TimeRange) {
+fn work(core: Size, take job: Job, range: TimeRange, filter: Filter) {
   match take job {
-    :decode(block, part) => decode(core, block, part) catch _ { Jobs.report_damage(block) }
+    :decode(block, part) => decode(core, block, part, filter) catch _ { Jobs.report_damage(block) }
     :print(turn, page, names, blank) => {
       var sheet = blank
       sheet.print(page, names.value, range)
@@ -188,10 +194,11 @@ fn work(core: Size, take job: Job, range: TimeRange) {
   }
 }
 
-fn decode(core: Size, block: Size, take part: Part) {
+fn decode(core: Size, block: Size, take part: Part, filter: Filter) {
   match take part {
     :names(functions, threads) => {
-      names = BlockNames { functions: functions.unpack(), threads: threads.unpack() }
+      var names = BlockNames { functions: functions.unpack(), threads: threads.unpack() }
+      if not filter.is_empty() { names.sieve = filter.sieve(names.threads, names.functions) }
       Jobs.set_names(block, Frozen.of(names))
     }
     :samples(source) => decode_samples(core, block, source)

@@ -51,9 +51,14 @@ test "any number of cores print all that comes before a damaged segment, and not
   simulate(only: [], () => {
     with Jobs = Schedule.new(count) {
       cores.each(count, core => {
-        if core != lead { return run_helper(core, TimeRange {}) }
+        if core != lead { return run_helper(core, TimeRange {}, Filter {}) }
         var text = List<u8>()
-        run_lead(Input.open("in"), TimeRange {}, bytes => text.extend(bytes)) catch Damage(found) {
+        run_lead(
+          Input.open("in"),
+          TimeRange {},
+          Filter {},
+          bytes => text.extend(bytes),
+        ) catch Damage(found) {
           expect text == lines(5).bytes and found == Damage { offset, fault: :bad_payload }
           fail found
         }
@@ -68,7 +73,7 @@ test "any number of cores print all that comes before a damaged segment, and not
 
 test "in whatever order the cores act, segments and blocks are printed in theirs" {
   _ = save_archive(false)
-  simulate(only: [], () => unpack("in", TimeRange {}, "out"))
+  simulate(only: [], () => unpack("in", TimeRange {}, Filter {}, "out"))
   expect io.read_text("out") == lines(9)
 }
 
@@ -76,7 +81,10 @@ test "in whatever order the cores act, a damaged segment is reported and the old
   offset = save_archive(true)
   io.save("out", "keep me")
   var damage: Damage? = none
-  simulate(only: [], () => unpack("in", TimeRange {}, "out")) catch Damage(found) { damage = found }
+  simulate(only: [], () => unpack("in", TimeRange {}, Filter {}, "out")) catch Damage(found) {
+    damage = found
+  }
+
   expect damage == Damage { offset, fault: :bad_payload } and io.read_text("out") == "keep me"
 }
 
@@ -88,10 +96,11 @@ test "in whatever order the cores act, salvage gives samples and damage in the a
   simulate(only: [], () => {
     with Jobs = Schedule.new(count) {
       cores.each(count, core => {
-        if core != lead { return run_helper(core, TimeRange {}) }
+        if core != lead { return run_helper(core, TimeRange {}, Filter {}) }
         var salvager = Salvager.new(Input.open("in")), text = List<u8>(), reports = List<Int>()
         take_steps(
           TimeRange {},
+          Filter {},
           bytes => text.extend(bytes),
           () => add_salvaged(edit salvager, TimeRange {}),
           damage => reports.push(damage.offset),
@@ -126,9 +135,9 @@ fn check_read_ahead(versions: [Version], count: CoreCount, pause: Duration) {
   io.save("in", versions.flat_map(small_archive).repeat(rounds))
   with Jobs = Schedule.new(count) {
     cores.each(count, core => {
-      if core != lead { return run_helper(core, TimeRange {}) }
+      if core != lead { return run_helper(core, TimeRange {}, Filter {}) }
       var text = List<u8>()
-      run_lead(Input.open("in"), TimeRange {}, bytes => {
+      run_lead(Input.open("in"), TimeRange {}, Filter {}, bytes => {
         _ = tasks.sleep(pause)
         text.extend(bytes)
         expect Jobs.add_block.calls.size - text.size / lines(3).size <= 2 * count

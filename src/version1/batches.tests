@@ -3,6 +3,7 @@ import ./batch { Batch }
 import ./batching { Batcher }
 import ./parsing { parse }
 import ./printing { print }
+import ../filter { Filter }
 import ../time_range { TimeRange }
 
 pub fn batches_of(pieces: [Text], max_samples: Int = 1_000_000) -> List<Batch> {
@@ -14,6 +15,6 @@ pub fn batches_of(pieces: [Text], max_samples: Int = 1_000_000) -> List<Batch> {
 
 pub fn printed(batches: [Batch], range: TimeRange = TimeRange {}) -> Text {
   var text = List<u8>()
-  for batch in batches { print(batch, range, chunk => text.extend(chunk)) }
+  for batch in batches { print(batch, range, Filter {}, chunk => text.extend(chunk)) }
   text.into_text_lossy()
 }

@@ -1,5 +1,7 @@
 // Writes a batch's samples as the lines that they were parsed from.
 import ./batch { Batch, Name }
+import ../filter { Filter }
+import ../names { Names }
 import ../stack { Function }
 import ../time_range { TimeRange }
 
@@ -9,10 +11,11 @@ const chunk_bytes = 1 << 16
 const stack_texts = 256
 
 // Passes the text to `add`, in chunks of whole lines.
-pub fn print<E>(batch: Batch, range: TimeRange, add: fn([u8]) fails E) {
+pub fn print<E>(batch: Batch, range: TimeRange, filter: Filter, add: fn([u8]) fails E) {
+  sieve = filter.sieve(Names.of(batch.threads), Names.of(batch.functions))
   var texts = List.filled(stack_texts, StackText {}), chunk = List<u8>()
   batch.each_stack((sample, stack) => {
-    if not range.has(sample.time) { return }
+    if not (range.has(sample.time) and sieve.passes(sample.thread, stack)) { return }
 
     edit stack_text = texts[sample.thread % stack_texts]
     stack_text.change_to(stack, batch.functions)
