@@ -11,7 +11,7 @@ import ./range_coder { Corrupt }
 import ./sample_model { Cadence, Coders }
 import ./segment { Models, Segment, segment_samples }
 import ./summary { Summary, Time, mix }
-import ./time_range { TimeRange }
+import ./time_range { Windows }
 
 pub data Payload { functions: PackedNames, threads: PackedNames, segments: List<Segment> }
   where segments.size > 0
@@ -304,47 +304,54 @@ pub spec fn is_payload(bytes: [u8], payload: Payload, summary: Summary) -> Bool 
     and every segment in payload.segments { is_storable(segment.summary) }
 }
 
-// Decodes a block a segment at a time, as far as the last one that overlaps a range.
+// Decodes a block a segment at a time, as far as the last one that overlaps a window.
 // `segments` has those that are left, last first.
 pub type PageSource {
   segments: List<Segment>,
   models: Models,
-  range: TimeRange,
+  windows: Windows,
   functions: u32,
   threads: u32,
 }
 
-pub fn PageSource.new(take payload: Payload, range: TimeRange) -> PageSource {
-  claim result.range == range and result.segments.reversed().is_prefix_of(payload.segments)
+pub fn PageSource.new(take payload: Payload, windows: Windows) -> PageSource {
+  claim result.windows == windows and result.segments.reversed().is_prefix_of(payload.segments)
 
-  // It only drops segments that have no time in the range.
+  // It only drops segments that have no time in a window.
   claim every at in result.segments.size..payload.segments.size {
-    range.misses(payload.segments[at].summary)
+    windows.misses(payload.segments[at].summary)
   }
 
   Payload { functions, threads, segments } = take payload
   models = Models.new(segments[0].summary.earliest)
   var needed = segments
-  while needed.last() is some(last) and not range.overlaps(last.summary) { needed.pop() }
+  while needed.last() is some(last) and not windows.overlaps(last.summary) { needed.pop() }
   needed.reverse()
-  PageSource { segments: needed, models, range, functions: functions.count, threads: threads.count }
+  PageSource {
+    segments: needed,
+    models,
+    windows,
+    functions: functions.count,
+    threads: threads.count,
+  }
 }
 
 pub fn PageSource.has_ended(self) -> Bool { @segments.is_empty() }
 
-// Returns the next segment's pages, which are none if it's outside the range.
+// Returns the next segment's pages, which are none if it's outside the windows.
 pub fn PageSource.next_pages(edit self, page_bytes: Size) -> List<Page> fails Corrupt {
-  claim @range == old @range
+  claim @windows == old @windows
 
-  // It takes one segment, and gives all of its samples unless the range has none of their times.
+  // It takes one segment, and gives all of its samples unless the windows have none of their times.
   claim if succeeds and (old @segments).last() is some(segment) {
     @segments + [segment] == old @segments
-      and (@range.misses(segment.summary)
+      and (@windows.misses(segment.summary)
         or result.sum(page => page.times.size) == segment.summary.samples)
   }
 
   segment = @segments.pop() else return []
-  pages = @models.decode(segment, if @range.overlaps(segment.summary) { page_bytes } else { none })
+  pages =
+    @models.decode(segment, if @windows.overlaps(segment.summary) { page_bytes } else { none })
   if @models.samples.thread_count() > @threads
       or @models.stacks.graph.function_count() > @functions {
     fail Corrupt {}

@@ -1,15 +1,20 @@
 import ./payloads { blocks_of, text_in }
 import ./packer { PackedBlock }
 import ./plain { server_samples, text_of }
+import ./time_range { TimeRange }
 
 fn packed(text: Text) -> PackedBlock { blocks_of([text])[0] }
 
 // Checks all that unpack would, and returns the times on the pages.
-fn decoded_times(bytes: [u8], summary: Summary, range: TimeRange = TimeRange {}) -> List<Time> {
+fn decoded_times(
+  bytes: [u8],
+  summary: Summary,
+  windows: Windows = Windows { range: TimeRange {} },
+) -> List<Time> {
   payload = Payload.read(bytes, summary)
   _ = payload.functions.unpack()
   _ = payload.threads.unpack()
-  var source = PageSource.new(payload, range), times = List<Time>()
+  var source = PageSource.new(payload, windows), times = List<Time>()
   while not source.has_ended() {
     for page in source.next_pages(2000) { times.extend(page.times) }
   }
@@ -27,7 +32,17 @@ test "only the segments in a range are put on pages, though the clock gets finer
   block = packed(times.map(time => "{time}\t{time % 7}\n").join(""))
   expect decoded_times(block.payload, block.summary) == times
   range = TimeRange { from: 500_000, to: 500_001 }
-  expect decoded_times(block.payload, block.summary, range) == times.chunk(1, segment_samples)
+  expect decoded_times(block.payload, block.summary, Windows { range })
+    == times.chunk(1, segment_samples)
+}
+
+test "the segments of both windows are put on pages, and none between them" {
+  times = List.filled_by(2 * segment_samples + 9, i => Time(i))
+  block = packed(times.map(time => "{time}\tt\n").join(""))
+  (early, late) = (TimeRange { to: 1 }, TimeRange { from: 2 * segment_samples })
+  windows = each(Windows { range: early, base: late }, Windows { range: late, base: early })
+  expect decoded_times(block.payload, block.summary, windows)
+    == times[..segment_samples] + times[2 * segment_samples..]
 }
 
 test "a range may end at a segment's edge or between segments, and the clock may go back" {

@@ -1,7 +1,7 @@
 import ./block { PageSource, Payload }
 import ./payloads { blocks_of }
 import ./plain { Drawn, PlainSample, samples_of, text_of }
-import ./time_range { TimeRange }
+import ./time_range { TimeRange, Windows }
 
 // Packs the samples, and returns the frames of each as they're rebuilt.
 fn rebuilt(samples: [PlainSample], page_bytes: Size) -> List<List<Text>> {
@@ -9,7 +9,7 @@ fn rebuilt(samples: [PlainSample], page_bytes: Size) -> List<List<Text>> {
   for block in blocks_of([text_of(samples)]) {
     payload = Payload.read(block.payload, block.summary)
     names = payload.functions.unpack()
-    var source = PageSource.new(payload, TimeRange {})
+    var source = PageSource.new(payload, Windows { range: TimeRange {} })
     while not source.has_ended() {
       for page in source.next_pages(page_bytes) {
         var stacks = PageStacks.new()

@@ -47,6 +47,19 @@ pub proof fn parts_share_no_sample(split: Time, time: Time) {
   claim TimeRange { to: split }.has(time) != TimeRange { from: split }.has(time)
 }
 
+// The times that a command reads: a range, and perhaps a base to compare it with.
+pub data Windows { range: TimeRange, base: TimeRange? = none }
+
+pub fn Windows.overlaps(self, summary: Summary) -> Bool {
+  claim result or @misses(summary)
+
+  @range.overlaps(summary) or (@base is some(base) and base.overlaps(summary))
+}
+
+pub spec fn Windows.misses(self, summary: Summary) -> Bool {
+  @range.misses(summary) and if @base is some(base) { base.misses(summary) } else { true }
+}
+
 // An end of a range, as someone types it: a number, or a timestamp that stands for its nanoseconds
 // since 1970.
 pub data Bound { time: Time }
@@ -74,6 +87,17 @@ test "a range has its start and not its end" {
   range = TimeRange { from: 10, to: 20 }
   expect [9, 10, 19, 20].map(time => range.has(time)) == [false, true, true, false]
   expect TimeRange {}.has(0) and TimeRange {}.has(Int.max_value())
+}
+
+test "a block between two windows is skipped" {
+  windows = Windows { range: TimeRange { from: 21 }, base: TimeRange { to: 10 } }
+  blocks = [(9, 20), (10, 20), (10, 21)].map(((earliest, latest)) => Summary {
+    ..Batch {}.summary(),
+    earliest,
+    latest,
+  })
+
+  expect blocks.map(summary => windows.overlaps(summary)) == [true, false, true]
 }
 
 test "a block just outside the range is skipped" {

@@ -9,7 +9,7 @@ import ./printing { BlockNames }
 import ./salvaging { Salvager }
 import ./scanning { Block, Damage, Loss, Scanner }
 import ./schedule { Job, Jobs, Output, Part, Schedule, changed, lead }
-import ./time_range { TimeRange }
+import ./time_range { TimeRange, Windows }
 import ./version1/printing as version1
 
 // A page's text should fit in a core's cache, and still have several lines from each thread.
@@ -174,7 +174,7 @@ fn parts_of(block: Block, take bytes: List<u8>, range: TimeRange) -> List<Part> 
   }
 
   names = Part.names(payload.functions, payload.threads)
-  [names, :samples(Box.of(PageSource.new(payload, range)))]
+  [names, :samples(Box.of(PageSource.new(payload, Windows { range })))]
 }
 
 fn write(take output: Output, add: fn([u8]) fails io.Error) {
