@@ -1,6 +1,7 @@
 // Counts an archive's chosen samples, on all cores. Each block is counted by itself, with its own
 // numbers for functions, and then added to the whole in the archive's order.
 import cores
+import io
 import ./archive { Header, open_payload, unpack_version1 }
 import ./block { PageSource }
 import ./filter { Filter, Sieve, empty_frame }
@@ -13,17 +14,30 @@ import ./stack { Function }
 import ./summary { Thread, Time }
 import ./tally { Counts, Tally }
 import ./time_range { Windows }
+import ./unpack { DamageWasReported }
 
 // No text is made, so a page may as well be a whole segment.
 const page_bytes = 1 << 48
 
 pub data Query { windows: Windows, filter: Filter = Filter {}, salvage: Bool = false }
 
+// Saves or prints the counts, once it has them all. After a salvage that met damage, it then fails.
+pub fn report<T: Tally>(input: Path?, query: Query, output: Path?) {
+  var is_damaged = false
+  io.save_or_print(output, add => {
+    Counted { tally, functions, has_reported_damage } = take count<T>(Input.open(input), query)
+    is_damaged = has_reported_damage
+    tally.print(functions, query.windows.base is not none, add)
+  })
+
+  if is_damaged { fail DamageWasReported {} }
+}
+
 // `functions` has the names of the tally's numbers, which are just those in the chosen samples.
-pub data Counted<T> { tally: T, functions: Names, has_reported_damage: Bool }
+data Counted<T> { tally: T, functions: Names, has_reported_damage: Bool }
 
 // It fails at the first damage, unless it's to salvage. Then it reports each in its turn.
-pub fn count<T: Tally>(take input: Input, query: Query) -> Counted<T> {
+fn count<T: Tally>(take input: Input, query: Query) -> Counted<T> {
   source: Source = if query.salvage {
     :salvager(Salvager.new(input))
   } else {

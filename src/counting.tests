@@ -18,6 +18,8 @@ Kept is Tally {
   fn merge(edit self, take other: Kept, renumber: fn(Function) -> Function) {
     for (stack, counts) in other.samples { @samples.push((stack.map(renumber), counts)) }
   }
+
+  fn print<E>(take self, _names: Names, _has_base: Bool, _add: fn([u8]) fails E) {}
 }
 
 fn kept(archive: [u8], query: Query) -> List<(List<Text>, Counts)> {

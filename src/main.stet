@@ -3,6 +3,7 @@ import cli
 import cores
 import io
 import system
+import ./counting { Query }
 import ./filter { Filter }
 import ./packer { SampleLimit }
 import ./info
@@ -10,7 +11,9 @@ import ./input { Input }
 import ./pack { Sizes }
 import ./parsing { BadLine }
 import ./scanning { Damage }
-import ./time_range { Bound, TimeRange }
+import ./stack_counts { StackCounts }
+import ./tally { Tally }
+import ./time_range { Bound, TimeRange, Windows }
 import ./unpack { DamageWasReported }
 
 // A file is only ever written by the call that replaces it completely or not at all.
@@ -22,9 +25,10 @@ const max_cores = 8
 // Compresses profiler recordings. Each line of a recording is a sample: a time, a thread and the
 // frames, with tabs between them. Frames are outermost first, as in main;serve;read.
 type Command =
-  | pack(PackOptions)      // compress a recording
-  | unpack(UnpackOptions)  // print an archive's samples
-  | info(InfoOptions)      // print an archive's size and the times that it covers
+  | pack(PackOptions)                   // compress a recording
+  | unpack(SampleOptions)               // print an archive's samples
+  | stacks(SampleOptions, BaseOptions)  // count each different stack, for a flame graph
+  | info(InfoOptions)                   // print an archive's size and the times that it covers
 
 data PackOptions {
   recording: cli.FileOrDash?,
@@ -32,18 +36,23 @@ data PackOptions {
   block_samples: SampleLimit = 131_072,  // more packs smaller, and fewer unpacks a range sooner
 }
 
-data UnpackOptions {
+data SampleOptions {
   archive: cli.FileOrDash?,
   from: Bound?,                 // leave out the samples before this time
   to: Bound?,                   // leave out the samples at or after this time
   thread: List<cli.AnyText>,    // keep just the samples of these threads
   function: List<cli.AnyText>,  // keep just the samples that have one of these functions
-  out: cli.FileOrDash?,         // write the samples here
-  salvage: Bool,                // go on past damage, and print every intact block
+  out: cli.FileOrDash?,         // write the output here
+  salvage: Bool,                // go on past damage, and use every intact block
 }
   where are_in_order(from, to), "--from is later than --to",
     not salvage or out?.file() is none,
     "--salvage only prints, since a run that fails never replaces a file"
+
+data BaseOptions {
+  base_from: Bound?,  // compare with the samples from this time on
+  base_to: Bound?,    // compare with the samples before this time
+} where are_in_order(base_from, base_to), "--base-from is later than --base-to"
 
 fn are_in_order(from: Bound?, to: Bound?) -> Bool {
   if from is some(start) and to is some(end) { start.time <= end.time } else { true }
@@ -52,10 +61,11 @@ fn are_in_order(from: Bound?, to: Bound?) -> Bool {
 data InfoOptions { archive: cli.FileOrDash? }
 
 Command is cli.Cli
+BaseOptions is cli.Cli { base_from as "--base-from TIME", base_to as "--base-to TIME" }
 InfoOptions is cli.Cli { archive as "ARCHIVE" }
 PackOptions is cli.Cli { recording as "RECORDING", out as "-o --out" }
 
-UnpackOptions is cli.Cli {
+SampleOptions is cli.Cli {
   archive as "ARCHIVE",
   from as "--from TIME",
   to as "--to TIME",
@@ -70,6 +80,7 @@ fn run(command: Command) {
   match command {
     :pack(options) => run_pack(options)
     :unpack(options) => run_unpack(options)
+    :stacks(options, base) => run_count<StackCounts>(options, base)
     :info(options) => run_info(options)
   }
 }
@@ -82,18 +93,34 @@ fn run_pack(options: PackOptions) {
   pack.pack(input, sizes, output)
 }
 
-fn run_unpack(options: UnpackOptions) {
+fn run_unpack(options: SampleOptions) {
   input = options.archive?.path()
   output = options.out?.path()
   refuse_same_file(input, output)
-  range = TimeRange { from: options.from?.time else 0, to: options.to?.time }
-  filter = filter_of(options.thread, options.function)
+  (range, filter) = (range_of(options.from, options.to), options.filter())
   if options.salvage { return unpack.salvage(input, range, filter) }
   unpack.unpack(input, range, filter, output)
 }
 
-fn filter_of(threads: [cli.AnyText], functions: [cli.AnyText]) -> Filter {
-  Filter { threads: names_of(threads), functions: names_of(functions) }
+fn run_count<T: Tally>(options: SampleOptions, base: BaseOptions) {
+  input = options.archive?.path()
+  output = options.out?.path()
+  refuse_same_file(input, output)
+  windows = Windows { range: range_of(options.from, options.to), base: base.range() }
+  query = Query { windows, filter: options.filter(), salvage: options.salvage }
+  counting.report<T>(input, query, output)
+}
+
+fn range_of(from: Bound?, to: Bound?) -> TimeRange {
+  TimeRange { from: from?.time else 0, to: to?.time }
+}
+
+fn BaseOptions.range(self) -> TimeRange? {
+  if @base_from is none and @base_to is none { none } else { range_of(@base_from, @base_to) }
+}
+
+fn SampleOptions.filter(self) -> Filter {
+  Filter { threads: names_of(@thread), functions: names_of(@function) }
 }
 
 // A name is the bytes that were typed, even if they aren't UTF-8.

@@ -6,6 +6,7 @@ import server/scenarios {
 import ./archive { Version, header_size, read_header }
 import ./harming { Harm, KnownBlock, harmed, known_block, known_week, remains_of }
 import ./plain { AnyTime, Asked, Drawn, PlainSample, samples_of, server_samples, text_of }
+import ./reports { plain_stacks }
 
 const recording = "10\ta\tmain;read\n20\tb\tidle\n30\ta\tmain;write\n25\tb\n50\ta\tmain\n"
 
@@ -280,15 +281,20 @@ test "whatever is changed, lost or inserted, salvage gives just the intact block
   })
 }
 
-test "salvage reports a forged block of either version with its times, and goes on" with scenarios {
+// The known week, with a block that has the right checksums but doesn't decode.
+fn forged_week() -> List<u8> {
   blocks = known_week()
   forged = each(1, 4)
   var block = copy blocks[forged].bytes
   block[each(header_size, header_size + 16, block.size - 1)] ^= 1
   block.store_le32(68, crc32c(0, block[header_size..]))
   block.store_le32(72, crc32c(0, block[..72]))
-  bytes = concat([harming.joined(blocks[..forged]), block, harming.joined(blocks[forged + 1..])])
-  with_tool(() => check_salvage(blocks, bytes))
+  concat([harming.joined(blocks[..forged]), block, harming.joined(blocks[forged + 1..])])
+}
+
+test "salvage reports a forged block of either version with its times, and goes on" with scenarios {
+  bytes = forged_week()
+  with_tool(() => check_salvage(known_week(), bytes))
 }
 
 fn block_at(number: Size, time: Int, depth: Size = 1) -> KnownBlock {
@@ -397,6 +403,153 @@ test "a name may start with a dash" with scenarios {
     _ = packed("1\t--to\t-[View draw]\n2\t--to\tdraw\n3\tt\t-[View draw]\n")
     expect run_command("unpack a --thread --to --function '-[View draw]'")
       == CommandResult { stdout: "1\t--to\t-[View draw]\n" }
+  })
+}
+
+test "stacks gives each different stack a line, in byte order" with scenarios {
+  check_outage("stacks a", [
+    "[empty] 2",
+    "main.init;operator new(unsigned long) 1",
+    "main;serve 1",
+    "main;serve;lock 4",
+    "main;serve;read 2",
+    "main;serve;write 1",
+    "main;walk 1",
+    "main;{walks(13)} 2",
+    "main;{walks(14)} 1",
+    "main;walker;lock 1",
+  ])
+}
+
+test "stacks gives the base's count and then the range's" with scenarios {
+  check_outage("stacks a --from 100 --to 200 --base-to 100 --thread web --thread gc", [
+    "[empty] 1 1",
+    "main;serve 0 1",
+    "main;serve;lock 0 2",
+    "main;serve;read 1 1",
+    "main;serve;write 1 0",
+  ])
+}
+
+test "stacks are ordered by their joined frames, and not by their names or their lines"
+    with scenarios {
+  stacks = ["", ";", ";a", "a", "a\t", "a !", "a.;b", "a;", "a;b", "a;b;c", "a<", "ab", "é"]
+  with_tool(() => {
+    _ = packed(stacks.reversed().map(stack => "1\tt\t{stack}\n").join(""))
+    expect run_command("stacks a").stdout == stacks.map(stack => "{stack} 1\n").join("")
+  })
+}
+
+// Either end may be left out.
+data Ends { from: SmallTime?, to: SmallTime? }
+
+fn Ends.options(self, prefix: Str) -> Text {
+  (@from.map(time => " --{prefix}from {time}") else "")
+    + (@to.map(time => " --{prefix}to {time}") else "")
+}
+
+fn Ends.in_order(self) -> Ends {
+  if @from is some(from) and @to is some(to) and from > to {
+    Ends { from: to, to: from }
+  } else {
+    self
+  }
+}
+
+test "any samples, windows and names are counted as a plain model counts them" (
+  hours: Hours,
+  asked: Asked,
+  ends: (Ends, Ends),
+) with scenarios {
+  (range, base) = (ends.0.in_order(), ends.1.in_order())
+  with_tool(() => {
+    samples = save_hours(hours)
+    for names in [Asked {}, asked] {
+      options = "{range.options("")}{base.options("base-")}{names.options()}"
+      chosen = names.chosen(samples, range.from else 0, range.to else 16)
+      quiet = if base.options("").is_empty() {
+        none
+      } else {
+        some(names.chosen(samples, base.from else 0, base.to else 16))
+      }
+
+      expect run_command("stacks a {options}")
+        == CommandResult { stdout: plain_stacks(chosen, quiet) }
+    }
+  })
+}
+
+// The samples of lines that have frames.
+fn samples_in(text: Str) -> List<PlainSample> {
+  text.lines().map(line => {
+    [time, thread, frames] = line.split('\t').list() else panic("a line has three parts")
+    PlainSample {
+      time: time.to_int() else panic("a time is a number"),
+      thread,
+      frames: frames.split(';').map(frame => "{frame}"),
+    }
+  })
+}
+
+// The counts have to be those of unpack's lines, with its reports and its exit code.
+fn check_counts(bytes: [u8], range: (Int, Int), base: (Int, Int)) {
+  write_file("a", bytes)
+  windows = "--from {range.0} --to {range.1} --base-from {base.0} --base-to {base.1}"
+  for salvage in ["", "--salvage"] {
+    first = run_command("unpack a {salvage} --from {range.0} --to {range.1}")
+    second = run_command("unpack a {salvage} --from {base.0} --to {base.1}")
+    (chosen, quiet) = (samples_in(first.stdout), samples_in(second.stdout))
+    exit_code = max(first.exit_code, second.exit_code)
+    for (command, report) in [("stacks", plain_stacks(chosen, quiet))] {
+      counted = run_command("{command} a {salvage} {windows}")
+      expect run_command("{command} {salvage} {windows}", input: bytes) == counted
+      expect counted.exit_code == exit_code
+      expect counted.stdout == if exit_code == 0 or salvage != "" { report } else { "" }
+      expect [first, second].any(run => run.exit_code == exit_code and run.stderr == counted.stderr)
+    }
+  }
+}
+
+test "whatever is changed, lost or inserted, counting fails or salvages as unpack does" (
+  harms: Harms,
+  starts: (u8, u8),
+) with scenarios {
+  (from, base_from) = (Int(starts.0 % 100), Int(starts.1 % 100))
+  bytes = harmed(known_week(), harms)
+  with_tool(() => check_counts(bytes, (from, from + 30), (base_from, base_from + 10)))
+}
+
+test "a forged block of either version is met by counting just where unpack meets it"
+    with scenarios {
+  bytes = forged_week()
+  with_tool(() => {
+    for (range, base) in [((0, 100), (0, 1)), ((0, 1), (30, 70)), ((0, 30), (70, 100))] {
+      check_counts(bytes, range, base)
+    }
+  })
+}
+
+test "counts replace a file only if they're whole" with scenarios {
+  command = "stacks"
+  with_tool(() => {
+    bytes = packed(recording)
+    expect run_command("{command} -o old", input: bytes[..bytes.size - 1]).exit_code == 1
+    expect run_command("{command} a -o old --salvage").exit_code == 2
+    expect read_file("old") == "keep me"
+    expect run_command("{command} a -o a") == refusal(2, "the output would replace the input")
+    expect run_command("{command} a -o new") == CommandResult {}
+    expect read_file("new") == run_command("{command} a").stdout
+    check_all_or_nothing("{command} a -o old")
+  })
+}
+
+test "a base has its ends in order, and is only for counting" with scenarios {
+  with_tool(() => {
+    _ = packed(recording)
+    expect run_command("stacks a --base-from 2 --base-to 1")
+      == refusal(2, "--base-from is later than --base-to (see --help)")
+    expect run_command("stacks a --from 2 --to 1").exit_code == 2
+    expect run_command("unpack a --base-to 1").exit_code == 2
   })
 }
 

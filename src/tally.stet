@@ -1,4 +1,5 @@
 // What `stacks` and `top` have in common: each adds up stacks, in both windows at once.
+import ./names { Names }
 import ./stack { Function }
 import ./summary { Time }
 import ./time_range { Windows }
@@ -27,4 +28,7 @@ pub trait Tally: Copy + Owned {
 
   // Adds a tally whose functions have other numbers. It only renumbers those that were counted.
   merge(edit self, take other: Self, renumber: fn(Function) -> Function)
+
+  // Passes the command's output to `add`.
+  print<E>(take self, names: Names, has_base: Bool, add: fn([u8]) fails E) fails E
 }

@@ -29,7 +29,7 @@ pub fn unpack(input: Path?, range: TimeRange, filter: Filter, output: Path?) {
   }
 }
 
-pub type DamageWasReported {}
+pub data DamageWasReported {}
 
 // Prints the text of every intact block. It reports damage as it goes, and then fails at the end.
 pub fn salvage(input: Path?, range: TimeRange, filter: Filter) {
