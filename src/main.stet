@@ -5,6 +5,7 @@ import io
 import system
 import ./counting { Query }
 import ./filter { Filter }
+import ./function_counts { FunctionCounts }
 import ./packer { SampleLimit }
 import ./info
 import ./input { Input }
@@ -28,6 +29,7 @@ type Command =
   | pack(PackOptions)                   // compress a recording
   | unpack(SampleOptions)               // print an archive's samples
   | stacks(SampleOptions, BaseOptions)  // count each different stack, for a flame graph
+  | top(SampleOptions, BaseOptions)     // rank the functions by their samples
   | info(InfoOptions)                   // print an archive's size and the times that it covers
 
 data PackOptions {
@@ -81,6 +83,7 @@ fn run(command: Command) {
     :pack(options) => run_pack(options)
     :unpack(options) => run_unpack(options)
     :stacks(options, base) => run_count<StackCounts>(options, base)
+    :top(options, base) => run_count<FunctionCounts>(options, base)
     :info(options) => run_info(options)
   }
 }

@@ -6,7 +6,7 @@ import server/scenarios {
 import ./archive { Version, header_size, read_header }
 import ./harming { Harm, KnownBlock, harmed, known_block, known_week, remains_of }
 import ./plain { AnyTime, Asked, Drawn, PlainSample, samples_of, server_samples, text_of }
-import ./reports { plain_stacks }
+import ./reports { plain_stacks, plain_top }
 
 const recording = "10\ta\tmain;read\n20\tb\tidle\n30\ta\tmain;write\n25\tb\n50\ta\tmain\n"
 
@@ -440,6 +440,74 @@ test "stacks are ordered by their joined frames, and not by their names or their
   })
 }
 
+test "top ranks the functions, and counts a recursion once" with scenarios {
+  check_outage("top a", [
+    "samples\t16",
+    "self\tself%\ttotal\ttotal%\tfunction",
+    "5\t31.3\t5\t31.3\tlock",
+    "3\t18.8\t4\t25.0\twalk",
+    "2\t12.5\t2\t12.5\t[empty]",
+    "2\t12.5\t2\t12.5\tread",
+    "1\t6.3\t8\t50.0\tserve",
+    "1\t6.3\t3\t18.8\teval",
+    "1\t6.3\t1\t6.3\toperator new(unsigned long)",
+    "1\t6.3\t1\t6.3\twrite",
+    "0\t0.0\t13\t81.3\tmain",
+    "0\t0.0\t1\t6.3\tmain.init",
+    "0\t0.0\t1\t6.3\twalker",
+  ])
+}
+
+const compared_headings = "self\tself%\ttotal\ttotal%\tself+\ttotal+\tfunction"
+
+test "top ranks by the change from a base, which may overlap the range" with scenarios {
+  check_outage("top a --from 100 --base-from 10 --base-to 101", [
+    "samples\t12\tbase\t5",
+    compared_headings,
+    "5\t41.7\t5\t41.7\t+21.7\t+21.7\tlock",
+    "1\t8.3\t3\t25.0\t+8.3\t+25.0\teval",
+    "1\t8.3\t1\t8.3\t+8.3\t+8.3\toperator new(unsigned long)",
+    "1\t8.3\t6\t50.0\t+8.3\t-10.0\tserve",
+    "0\t0.0\t1\t8.3\t+0.0\t+8.3\tmain.init",
+    "0\t0.0\t1\t8.3\t+0.0\t+8.3\twalker",
+    "0\t0.0\t10\t83.3\t+0.0\t+3.3\tmain",
+    "2\t16.7\t3\t25.0\t-3.3\t+5.0\twalk",
+    "1\t8.3\t1\t8.3\t-11.7\t-11.7\t[empty]",
+    "1\t8.3\t1\t8.3\t-11.7\t-11.7\tread",
+    "0\t0.0\t0\t0.0\t-20.0\t-20.0\twrite",
+  ])
+}
+
+test "a range with no samples is compared as shares of zero" with scenarios {
+  check_outage("top a --salvage --function write --from 100 --base-to 100", [
+    "samples\t0\tbase\t1",
+    compared_headings,
+    "0\t0.0\t0\t0.0\t+0.0\t-100.0\tmain",
+    "0\t0.0\t0\t0.0\t+0.0\t-100.0\tserve",
+    "0\t0.0\t0\t0.0\t-100.0\t-100.0\twrite",
+  ])
+}
+
+test "changes that are shown alike are still ranked by their exact values" with scenarios {
+  with_tool(() => {
+    _ = packed("1\tt\ta\n2\tt\tb\n" + "1\tt\tc\n2\tt\tc\n".repeat(2500), 10_000)
+    expect run_command("top a --from 2 --base-to 2").stdout.lines()[2..] == [
+      "1\t0.0\t1\t0.0\t+0.0\t+0.0\tb",
+      "2500\t100.0\t2500\t100.0\t+0.0\t+0.0\tc",
+      "0\t0.0\t0\t0.0\t+0.0\t+0.0\ta",
+    ]
+  })
+}
+
+test "top prints not even its headings for what isn't an archive" with scenarios {
+  with_tool(() => {
+    expect run_command(
+      "top",
+      input: "This is not an archive, and it is longer than any header that an archive could begin with.\n",
+    ) == refusal(1, "at byte 0: this isn't an archive that this version can read")
+  })
+}
+
 // Either end may be left out.
 data Ends { from: SmallTime?, to: SmallTime? }
 
@@ -475,6 +543,7 @@ test "any samples, windows and names are counted as a plain model counts them" (
 
       expect run_command("stacks a {options}")
         == CommandResult { stdout: plain_stacks(chosen, quiet) }
+      expect run_command("top a {options}") == CommandResult { stdout: plain_top(chosen, quiet) }
     }
   })
 }
@@ -500,7 +569,10 @@ fn check_counts(bytes: [u8], range: (Int, Int), base: (Int, Int)) {
     second = run_command("unpack a {salvage} --from {base.0} --to {base.1}")
     (chosen, quiet) = (samples_in(first.stdout), samples_in(second.stdout))
     exit_code = max(first.exit_code, second.exit_code)
-    for (command, report) in [("stacks", plain_stacks(chosen, quiet))] {
+    for (command, report) in [
+      ("stacks", plain_stacks(chosen, quiet)),
+      ("top", plain_top(chosen, quiet)),
+    ] {
       counted = run_command("{command} a {salvage} {windows}")
       expect run_command("{command} {salvage} {windows}", input: bytes) == counted
       expect counted.exit_code == exit_code
@@ -530,7 +602,7 @@ test "a forged block of either version is met by counting just where unpack meet
 }
 
 test "counts replace a file only if they're whole" with scenarios {
-  command = "stacks"
+  command = each("stacks", "top")
   with_tool(() => {
     bytes = packed(recording)
     expect run_command("{command} -o old", input: bytes[..bytes.size - 1]).exit_code == 1
@@ -548,7 +620,7 @@ test "a base has its ends in order, and is only for counting" with scenarios {
     _ = packed(recording)
     expect run_command("stacks a --base-from 2 --base-to 1")
       == refusal(2, "--base-from is later than --base-to (see --help)")
-    expect run_command("stacks a --from 2 --to 1").exit_code == 2
+    expect run_command("top a --from 2 --to 1").exit_code == 2
     expect run_command("unpack a --base-to 1").exit_code == 2
   })
 }
