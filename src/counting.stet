@@ -49,8 +49,8 @@ fn count<T: Tally>(take input: Input, query: Query) -> Counted<T> {
     source,
     (edit unread) => unread.next(query.windows),
     :in_order,
-    Whole { tally: T.new(), functions: Numbering.new(seed) },
-    (take found) => count_found<T>(found, query),
+    Whole { tally: T.new(seed), functions: Numbering.new(seed) },
+    (take found) => count_found<T>(found, query, seed),
     (edit sum, take part) => sum.add(part, query.salvage),
   )
 
@@ -80,8 +80,8 @@ fn Source.next(edit self, windows: Windows) -> Found? {
 // What a block adds. A forged one may have both samples and damage, as it does for `unpack`.
 type Part<T> { tally: T, functions: Names = Names.new(), damage: Damage? = none }
 
-fn count_found<T: Tally>(take found: Found, query: Query) -> Part<T> {
-  var part = Part { tally: T.new() }
+fn count_found<T: Tally>(take found: Found, query: Query, seed: u64) -> Part<T> {
+  var part = Part { tally: T.new(seed) }
   match found {
     :damage(damage) => part.damage = damage
     :intact(block, payload) => part.count_block(block.header, payload, query) catch _ {

@@ -11,7 +11,7 @@ with Fs, Disk, FileInfo, FileControl = FakeDisk.new()
 data Kept { samples: List<(List<Function>, Counts)> = [] }
 
 Kept is Tally {
-  fn new() -> Kept { Kept {} }
+  fn new(_seed: u64) -> Kept { Kept {} }
 
   fn add(edit self, stack: [Function], counts: Counts) { @samples.push((copy stack, counts)) }
 

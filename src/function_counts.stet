@@ -13,7 +13,7 @@ pub type FunctionCounts { samples: Counts = Counts {}, rows: List<Row> = [], sta
 data Row { own: Counts = Counts {}, total: Counts = Counts {}, last_stack: Size = 0 }
 
 pub FunctionCounts is Tally {
-  fn new() -> FunctionCounts { FunctionCounts {} }
+  fn new(_seed: u64) -> FunctionCounts { FunctionCounts {} }
 
   fn add(edit self, stack: [Function], counts: Counts) {
     @stacks += 1

@@ -1,67 +1,129 @@
 // Counts each different stack, and prints them as flame graph tools read them.
-import parallel
-import ./names { Names }
+import ./frame_printing { make_room, put_copy, put_name }
+import ./names { Names, Numbering, padding }
 import ./stack { Function }
+import ./stack_order { StoredStack, frame_bytes, in_order }
 import ./tally { Counts, Tally }
 
-pub type StackCounts { stacks: Map<List<Function>, Counts> = Map() }
+// `counts` has an item for each of `stacks`. Those that are waiting aren't yet in either.
+pub type StackCounts { stacks: Numbering, counts: List<Counts> = [], waiting: Waiting = Waiting {} }
+
+// Stacks are looked up many at a time, so that the processor can wait for them all at once.
+data Waiting {
+  bytes: List<u8> = [],
+  starts: List<Size> = [],
+  ends: List<Size> = [],
+  counts: List<Counts> = [],
+}
+
+const max_waiting_bytes = 1 << 13
 
 pub StackCounts is Tally {
-  fn new() -> StackCounts { StackCounts {} }
+  fn new(seed: u64) -> StackCounts { StackCounts { stacks: Numbering.new(seed) } }
 
   fn add(edit self, stack: [Function], counts: Counts) {
-    @stacks.get_or_insert(stack, Counts {}).add(counts)
+    @add_frames(stack.size, depth => stack[depth], counts)
   }
 
   fn merge(edit self, take other: StackCounts, renumber: fn(Function) -> Function) {
-    var renumbered = List<Function>()
-    for stack, counts in other.stacks {
-      renumbered.clear()
-      for function in stack { renumbered.push(renumber(function)) }
-      @add(renumbered, counts)
+    other.look_up()
+    for number, counts in other.counts {
+      frames = other.stacks.names.name(number)
+      @add_frames(
+        frames.size / frame_bytes,
+        depth => renumber(frames.load_le32(frame_bytes * depth)),
+        counts,
+      )
     }
   }
 
   fn print<E>(take self, names: Names, has_base: Bool, add: fn([u8]) fails E) {
-    pieces = Pieces.of(names)
-    var lines = (take @stacks).into_list()
-    lines.parallel_each((_, edit line) => pieces.rank(edit line.0))
-    parallel.sort_owned(edit lines, (a, b) => a.0 < b.0)
-    var text = List<u8>()
-    for (ranks, counts) in lines {
-      text.clear()
-      for rank in ranks { text.extend(pieces.texts.name(rank)) }
-      if has_base { text.extend(" {counts.base}") }
-      text.extend(" {counts.range}\n")
-      add(text)
+    @look_up()
+    order = in_order(@stacks.names, names)
+    var text = List<u8>(), done: Size = 0
+    while done < order.size {
+      (size, lines) = @put_lines(edit text, order[done..], names, has_base)
+      add(text[..size])
+      done += lines
     }
   }
 }
 
-// Joined frames are made of pieces: a name and a semicolon for each caller, and then a bare name.
-// No name has a semicolon, so they're in byte order just when their pieces are, one by one. That
-// isn't so for the names, since "a.b" comes after "a" but before "a;b".
-//
-// `texts` is in byte order. `ranks` has where function f is in it at 2f, and as a caller at 2f + 1.
-type Pieces { texts: Names, ranks: List<u32> }
+inline fn StackCounts.add_frames(
+  edit self,
+  depth: Size,
+  function_at: fn(Size) -> Function,
+  counts: Counts,
+) {
+  start = @waiting.ends.last() else 0
+  end = start + frame_bytes * depth
+  @waiting.bytes.grow_to(end + padding, 0)
+  edit frames = @waiting.bytes[start..end]
+  for k in 0..depth { frames.store_le32(frame_bytes * k, function_at(k)) }
+  @waiting.starts.push(start)
+  @waiting.ends.push(end)
+  @waiting.counts.push(counts)
+  if end >= max_waiting_bytes { @look_up() }
+}
 
-fn Pieces.of(names: Names) -> Pieces {
-  order = List.filled_by(2 * names.count(), k => k).sorted_by(k => piece(names, k))
-  var pieces = Pieces { texts: Names.new(), ranks: List.filled(order.size, 0) }
-  for rank, k in order {
-    pieces.texts.push(piece(names, k))
-    pieces.ranks[k] = u32(rank)
+// Counts the stacks that are waiting.
+fn StackCounts.look_up(edit self) {
+  var numbers = List<u32>()
+  @stacks.number_all(@waiting.bytes, @waiting.starts, @waiting.ends, edit numbers)
+  @counts.grow_to(@stacks.names.count(), Counts {})
+  for k, number in numbers { @counts[number].add(@waiting.counts[k]) }
+  @waiting.starts.clear()
+  @waiting.ends.clear()
+  @waiting.counts.clear()
+}
+
+const chunk_bytes = 1 << 18
+
+// A stack is fetched this many lines before it's printed, since they're scattered once sorted.
+const lines_ahead = 8
+
+// Spells out about a chunk of the first stacks' lines, and returns how many bytes and lines that
+// is. Each starts as a copy of the callers that it shares with the one before.
+simd fn StackCounts.put_lines(
+  self,
+  edit text: List<u8>,
+  order: [StoredStack],
+  names: Names,
+  has_base: Bool,
+) -> (Size, Size) {
+  stacks = @stacks.names.bytes[..]
+
+  // The latest line is at `start`, and its first k frames take `sizes[k]` bytes.
+  var at: Size = 0, start: Size = 0, sizes: List<Size> = [0], ending = List<u8>()
+  for line, stack in order {
+    if at >= chunk_bytes { return (at, line) }
+    if order.get(line + lines_ahead) is some(later) {
+      for offset in [0, 64, 128] { stacks.prefetch(later.start + offset) }
+      @counts.prefetch(later.number)
+    }
+
+    kept = if line == 0 { 0 } else { stack.shared_callers(order[line - 1], stacks) }
+    sizes.truncate(kept + 1)
+    (start, at) = (at, put_copy(edit text, at, start, sizes[kept]))
+    for depth in kept..stack.depth {
+      at = put_name(edit text, at, names, stack.frame(stacks, depth))
+      sizes.push(at - start)
+    }
+
+    text[at - 1] = ' '
+    counts = @counts[stack.number]
+    ending.clear()
+    if has_base {
+      ending.extend_number(counts.base, 10)
+      ending.push(' ')
+    }
+
+    ending.extend_number(counts.range, 10)
+    ending.push('\n')
+    make_room(edit text, at + ending.size)
+    text[at..at + ending.size].copy_from(ending)
+    at += ending.size
   }
 
-  pieces
-}
-
-fn piece(names: Names, k: Int) -> [u8] {
-  names.bytes[names.starts[k / 2]..names.starts[k / 2 + 1] - 1 + k % 2]
-}
-
-// Replaces each function with its piece's rank.
-fn Pieces.rank(self, edit stack: [u32]) {
-  last = stack.size - 1
-  for depth, edit frame in stack { frame = @ranks[2 * Int(frame) + Int(depth < last)] }
+  (at, order.size)
 }

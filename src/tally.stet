@@ -21,7 +21,8 @@ pub fn Counts.add(edit self, more: Counts) {
 }
 
 pub trait Tally: Copy + Owned {
-  new() -> Self
+  // The seed is for hashing, and doesn't change what's printed.
+  new(seed: u64) -> Self
 
   // The stack isn't empty.
   add(edit self, stack: [Function], counts: Counts)
