@@ -3,9 +3,11 @@ import crc { crc32c }
 import server/scenarios {
   CommandResult, check_all_or_nothing, read_file, read_file_bytes, run_command, write_file,
 }
-import ./archive { Version, header_size, read_header }
+import ./archive { Version, header_for, header_size, read_header }
+import ./block { Payload }
 import ./harming { Harm, KnownBlock, harmed, known_block, known_week, remains_of }
 import ./plain { AnyTime, Asked, Drawn, PlainSample, samples_of, server_samples, text_of }
+import ./segment { segment_samples }
 import ./reports { plain_stacks, plain_top }
 
 const recording = "10\ta\tmain;read\n20\tb\tidle\n30\ta\tmain;write\n25\tb\n50\ta\tmain\n"
@@ -598,6 +600,22 @@ test "a forged block of either version is met by counting just where unpack meet
     for (range, base) in [((0, 100), (0, 1)), ((0, 1), (30, 70)), ((0, 30), (70, 100))] {
       check_counts(bytes, range, base)
     }
+  })
+}
+
+test "the segments before a forged one are counted just where unpack prints them" with scenarios {
+  times = List.filled_by(segment_samples + 2, k => k / segment_samples)
+  with_tool(() => {
+    bytes = packed(times.map(time => "{time}\tt\tf{time}\n").join(""), times.size)
+    header = read_header(bytes)
+    end = header_size + header.payload_size
+    var payload = Payload.read(bytes[header_size..end], header.summary)
+    payload.segments[1].summary.digest ^= 1
+    summary = payload.summary() else panic("the counts are small")
+    forged =
+      concat([header_for(:second, 0, summary, payload.bytes()), payload.bytes(), bytes[end..]])
+    check_counts(forged, each((0, 1), (1, 2)), (0, 1))
+    expect run_command("stacks a --salvage").stdout == "f0 {segment_samples}\n"
   })
 }
 

@@ -5,11 +5,14 @@ There are 3 million samples in an hour. The file is large enough to be packed in
 """
 import os
 import random
+import re
 import subprocess
 import sys
 import tempfile
 import time
 import zlib
+
+from plain_counts import stacks_in, stacks_text, top_text
 
 PROGRAM = os.path.abspath(os.environ["PROGRAM"])
 START = 1_800_000_000 * 10**9
@@ -56,6 +59,27 @@ def print_time(arguments):
     print(f"{time.monotonic() - before:.3f} s for {arguments}")
 
 
+def check_counts():
+    """The counts are those of the lines, both for all of them and for some that are chosen."""
+    threads, function = (b"worker-1", b"worker-63"), b"shop/package0.(*Service0).method2"
+    options = f"--thread worker-1 --thread worker-63 --function '{function.decode()}'"
+    with open("busy.txt", "rb") as text:
+        everything = stacks_in(text)
+        text.seek(0)
+        chosen = [
+            line
+            for line in text
+            if line.split(b"\t")[1] in threads and function in re.split(b"[\t;\n]", line)
+        ]
+    assert chosen and checksum_of(f'"$0" unpack busy.sqz {options}') == zlib.crc32(b"".join(chosen))
+    for command, report in [("stacks", stacks_text), ("top", top_text)]:
+        expected = zlib.crc32(report(everything))
+        assert checksum_of(f'STET_CORES=1 "$0" {command} busy.sqz') == expected
+        assert checksum_of(f'cat busy.sqz | STET_CORES=8 "$0" {command}') == expected
+        expected = zlib.crc32(report(stacks_in(chosen)))
+        assert checksum_of(f'"$0" {command} busy.sqz {options}') == expected
+
+
 def check(count):
     whole = minute = 0
     with open("busy.txt", "wb") as text:
@@ -69,6 +93,8 @@ def check(count):
     print_time("pack busy.txt -o busy.sqz")
     print_time("unpack busy.sqz")
     print_time(f"unpack busy.sqz {bounds}")
+    print_time("stacks busy.sqz")
+    print_time("top busy.sqz")
     size = os.path.getsize("busy.sqz")
     print(f"{size / count:.2f} bytes a sample")
     assert size < 5.5 * count
@@ -80,6 +106,8 @@ def check(count):
         assert checksum_of(f'STET_CORES={cores} "$0" unpack busy.sqz') == whole
         assert checksum_of(f'cat busy.sqz | STET_CORES={cores} "$0" unpack {bounds}') == minute
 
+    check_counts()
+
     with open("busy.txt", "ab") as text:
         text.write(b"oops")
     no_newline = "there's no newline at its end, so it may be cut short"
@@ -88,7 +116,7 @@ def check(count):
         text.write(b"\n")
     expect_refusal("pack busy.txt -o -", f"line {count + 1}: expected a time, a tab and a thread")
     os.truncate("busy.sqz", size - 1000)
-    for arguments in ("unpack busy.sqz", "unpack busy.sqz --to 1"):
+    for arguments in ("unpack busy.sqz", "unpack busy.sqz --to 1", "stacks busy.sqz", "top busy.sqz"):
         expect_refusal(arguments, f"at byte {size - 1000}: the archive is cut short")
 
 

@@ -4,6 +4,8 @@ import os
 import random
 import subprocess
 
+from plain_counts import stacks_in, stacks_text, top_text
+
 rng = random.Random(1)
 
 
@@ -15,11 +17,14 @@ def run(arguments, data, cores):
 
 
 def round_trip(title, lines):
-    """Returns the size of the archive."""
+    """Also counts the samples. Returns the size of the archive."""
     text = b"".join(line + b"\n" for line in lines)
     archive = run(["pack", "-o", "-"], text, cores=4)
     assert run(["pack", "-o", "-"], text, cores=1) == archive, title
     assert run(["unpack"], archive, cores=3) == text, title
+    stacks = stacks_in(text.split(b"\n")[:-1])
+    assert run(["stacks"], archive, cores=3) == stacks_text(stacks), title
+    assert run(["top"], archive, cores=3) == top_text(stacks), title
     print(f"{title}: {len(text)} bytes became {len(archive)}", flush=True)
     return len(archive)
 

@@ -2,6 +2,7 @@
 """hours.py [HOURS]: packs a made-up server's recording with $PROGRAM, at 100 samples a second.
 
 It checks the size, the round trip, and that one minute comes back far sooner than the whole.
+So does a comparison of the last minute with the first.
 """
 import os
 import random
@@ -44,11 +45,11 @@ def minutes_of_text(count):
         )
 
 
-def unpack(*arguments):
+def run(*arguments):
     """Returns the checksum of the text, and the processor time that the program took."""
     before = os.times()
     checksum = 0
-    with subprocess.Popen([PROGRAM, "unpack", *arguments], stdout=subprocess.PIPE) as child:
+    with subprocess.Popen([PROGRAM, *arguments], stdout=subprocess.PIPE) as child:
         while chunk := child.stdout.read(1 << 20):
             checksum = zlib.crc32(chunk, checksum)
     assert child.returncode == 0
@@ -69,15 +70,24 @@ def check(minutes, archive):
     sample_bytes = os.path.getsize(archive) / (minutes * SAMPLES_A_MINUTE)
     assert sample_bytes < 2.5, sample_bytes
 
-    whole, whole_seconds = unpack(archive)
+    whole, whole_seconds = run("unpack", archive)
     assert whole == checksum
 
     start = START + wanted * MINUTE
-    part, part_seconds = unpack(archive, "--from", str(start), "--to", str(start + MINUTE))
+    part, part_seconds = run("unpack", archive, "--from", str(start), "--to", str(start + MINUTE))
     assert part == wanted_checksum
     assert part_seconds < whole_seconds / 3, (part_seconds, whole_seconds)
     print(f"{sample_bytes:.2f} bytes a sample")
     print(f"processor time: {whole_seconds:.2f} s for all, {part_seconds:.2f} s for a minute")
+
+    last = START + (minutes - 1) * MINUTE
+    windows = ["--from", str(last), "--base-to", str(START + MINUTE)]
+    _, all_seconds = run("top", archive)
+    _, ends_seconds = run("top", archive, *windows)
+    assert ends_seconds < all_seconds / 3, (ends_seconds, all_seconds)
+    compared = subprocess.check_output([PROGRAM, "top", archive, *windows])
+    assert compared.startswith(b"samples\t%d\tbase\t%d\n" % (SAMPLES_A_MINUTE, SAMPLES_A_MINUTE))
+    print(f"top: {all_seconds:.2f} s for all, {ends_seconds:.2f} s to compare two minutes")
 
 
 with tempfile.TemporaryDirectory() as folder:

@@ -28,6 +28,8 @@ COMMANDS = [
     ("pack", RECORDING, SAVES),
     ("unpack --from 2", ARCHIVE, SAVES + PRINTS),
     ("unpack --salvage", ARCHIVE, PRINTS),
+    ("stacks", ARCHIVE, SAVES + PRINTS),
+    ("top", ARCHIVE, SAVES + PRINTS),
     ("info", ARCHIVE, PRINTS),
 ]
 
@@ -67,7 +69,7 @@ def test_two_way_streams_are_accepted():
 
 def test_lost_output_is_reported():
     lines = ["pack recording -o -", "unpack archive", "unpack archive --salvage", "info archive"]
-    for line in lines:
+    for line in lines + ["stacks archive", "top archive"]:
         outcome = run(f"{line} > /dev/full")
         assert outcome == (2, b'squeeze: "standard output": the disk is full\n'), (line, outcome)
 
