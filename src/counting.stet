@@ -62,6 +62,18 @@ type Source = scanner(Scanner) | salvager(Salvager)
 
 // Returns the next block that overlaps a window, or the next damage that a salvage goes past.
 fn Source.next(edit self, windows: Windows) -> Found? {
+  // It only passes over blocks that have no time in either window.
+  claim if succeeds {
+    after Scanner.next_block(_) returned found {
+      if found is some(block) {
+        windows.misses(block.header.summary) or Scanner.read_payload(_, block) called
+      }
+    }
+  }
+
+  // It gives no other block to be decoded.
+  claim if succeeds and result is some(:intact(block, _)) { windows.overlaps(block.header.summary) }
+
   match edit self {
     :scanner(scanner) => while scanner.next_block() is some(block) {
       if windows.overlaps(block.header.summary) {

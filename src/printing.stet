@@ -51,15 +51,39 @@ pub fn Sheet.print(edit self, page: Page, names: BlockNames, range: TimeRange) {
 
 // Says for each of the page's samples whether to print it.
 fn choose(page: Page, names: BlockNames, range: TimeRange) -> List<Bool> {
+  claim if page.is_valid() {
+    result.size == page.times.size and every sample, time in page.times {
+      result[sample] == (range.has(time) and is_wanted(page, names, sample))
+    }
+  }
+
   sieve = names.sieve else return page.times.map(time => range.has(time))
   var chosen = List<Bool>(), stacks = PageStacks.new()
   for sample, position in page.positions {
+    invariant chosen.size == sample
+    invariant if page.is_valid() {
+      stacks.agrees_with(read_page(page, names.threads, names.functions, sample))
+        and stacks.latest.size == threads_used(page.positions[..sample])
+        and every done in 0..sample {
+          chosen[done] == (range.has(page.times[done]) and is_wanted(page, names, done))
+        }
+    }
+
     stacks.read(page, sample)
     passes = sieve.passes(page.threads[position], stacks.latest[position])
     chosen.push(passes and range.has(page.times[sample]))
   }
 
   chosen
+}
+
+// Whether any sieve lets through the thread and the stack that are on a sample's line.
+spec fn is_wanted(page: Page, names: BlockNames, sample: Int) -> Bool {
+  sieve = names.sieve else return true
+  position = page.positions.get(sample) else return false
+  thread = page.threads.get(position) else return false
+  stacks = read_page(page, names.threads, names.functions, sample + 1).stacks
+  stacks.get(position) is some(stack) and sieve.lets_through(thread, stack)
 }
 
 fn Sheet.keep_lines(edit self, chosen: [Bool]) {

@@ -20,6 +20,10 @@ pub fn Counts.add(edit self, more: Counts) {
   @base += more.base
 }
 
+pub spec fn Counts.is_sum(self, first: Counts, second: Counts) -> Bool {
+  @range == first.range + second.range and @base == first.base + second.base
+}
+
 pub trait Tally: Copy + Owned {
   // The seed is for hashing, and doesn't change what's printed.
   new(seed: u64) -> Self
