@@ -62,13 +62,24 @@ type Source = scanner(Scanner) | salvager(Salvager)
 
 // Returns the next block that overlaps a window, or the next damage that a salvage goes past.
 fn Source.next(edit self, windows: Windows) -> Found? {
-  // It only passes over blocks that have no time in either window.
+  // It only passes over blocks that have no time in either window, and never over damage.
   claim if succeeds {
     after Scanner.next_block(_) returned found {
       if found is some(block) {
-        windows.misses(block.header.summary) or Scanner.read_payload(_, block) called
+        windows.misses(block.header.summary)
+          or (result is some(:intact(given, _)) and given == block)
       }
     }
+  }
+
+  claim if succeeds {
+    after Salvager.next(_) returned found {
+      result == found or (found is some(:intact(block, _)) and windows.misses(block.header.summary))
+    }
+  }
+
+  claim if succeeds and result is none {
+    last Scanner.next_block returned none or last Salvager.next returned none
   }
 
   // It gives no other block to be decoded.

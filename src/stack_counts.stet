@@ -22,12 +22,22 @@ pub StackCounts is Tally {
   fn new(seed: u64) -> StackCounts { StackCounts { stacks: Numbering.new(seed) } }
 
   fn add(edit self, stack: [Function], counts: Counts) {
+    claim @has_added(old self, counts.range, counts.base)
+
     @add_frames(stack.size, depth => stack[depth], counts)
   }
 
   fn merge(edit self, take other: StackCounts, renumber: fn(Function) -> Function) {
+    claim @has_added(old self, (old other).range_sum(), (old other).base_sum())
+
     other.look_up()
     for number, counts in other.counts {
+      invariant @has_added(
+        old self,
+        other.counts[..number].sum(item => item.range),
+        other.counts[..number].sum(item => item.base),
+      )
+
       frames = other.stacks.names.name(number)
       @add_frames(
         frames.size / frame_bytes,
@@ -55,6 +65,8 @@ inline fn StackCounts.add_frames(
   function_at: fn(Size) -> Function,
   counts: Counts,
 ) {
+  claim @has_added(old self, counts.range, counts.base)
+
   start = @waiting.ends.last() else 0
   end = start + frame_bytes * depth
   @waiting.bytes.grow_to(end + padding, 0)
@@ -68,13 +80,36 @@ inline fn StackCounts.add_frames(
 
 // Counts the stacks that are waiting.
 fn StackCounts.look_up(edit self) {
+  claim @has_added(old self, 0, 0) and @waiting.counts.is_empty()
+
   var numbers = List<u32>()
   @stacks.number_all(@waiting.bytes, @waiting.starts, @waiting.ends, edit numbers)
   @counts.grow_to(@stacks.names.count(), Counts {})
-  for k, number in numbers { @counts[number].add(@waiting.counts[k]) }
+  for k, counts in @waiting.counts {
+    invariant @counts.sum(item => item.range)
+      == (old @counts).sum(item => item.range) + @waiting.counts[..k].sum(item => item.range)
+    invariant @counts.sum(item => item.base)
+      == (old @counts).sum(item => item.base) + @waiting.counts[..k].sum(item => item.base)
+
+    @counts[numbers[k]].add(counts)
+  }
+
   @waiting.starts.clear()
   @waiting.ends.clear()
   @waiting.counts.clear()
+}
+
+// Whether the counts add up to this many more samples than an earlier tally's, in each window.
+spec fn StackCounts.has_added(self, before: StackCounts, range: Int, base: Int) -> Bool {
+  @range_sum() == before.range_sum() + range and @base_sum() == before.base_sum() + base
+}
+
+spec fn StackCounts.range_sum(self) -> Int {
+  @counts.sum(item => item.range) + @waiting.counts.sum(item => item.range)
+}
+
+spec fn StackCounts.base_sum(self) -> Int {
+  @counts.sum(item => item.base) + @waiting.counts.sum(item => item.base)
 }
 
 const chunk_bytes = 1 << 18
