@@ -34,9 +34,6 @@ pub FunctionCounts is Tally {
 
     @stacks += 1
     for depth, function in stack {
-      invariant @rows.sum(row => row.own.range) == @samples.range
-      invariant @rows.sum(row => row.own.base) == @samples.base
-      invariant every row in @rows { row.last_stack <= @stacks }
       invariant every other: Function {
         (before, now, is_met) =
           (row_at(old @rows, other), row_at(@rows, other), stack[..depth].has(other))

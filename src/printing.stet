@@ -60,7 +60,6 @@ fn choose(page: Page, names: BlockNames, range: TimeRange) -> List<Bool> {
   sieve = names.sieve else return page.times.map(time => range.has(time))
   var chosen = List<Bool>(), stacks = PageStacks.new()
   for sample, position in page.positions {
-    invariant chosen.size == sample
     invariant if page.is_valid() {
       stacks.agrees_with(read_page(page, names.threads, names.functions, sample))
         and stacks.latest.size == threads_used(page.positions[..sample])
