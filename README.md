@@ -1,5 +1,5 @@
 # Stack Sample Squeezer
-`squeeze` compresses profiler recordings to a few bytes a sample, and unpacks any range of time without reading the rest.
+`squeeze` compresses profiler recordings to a few bytes a sample, and unpacks any range of time without reading the rest. It also counts their stacks and functions, to show where the time went and what changed.
 
 It codes each call stack as returns and calls from the same thread's previous stack, and learns each function's usual callees as it goes. Recursion, even among several functions, is folded into counts, and an adaptive range coder writes the result.
 
@@ -35,6 +35,51 @@ Every line ends with a newline. A last line without one is refused, since a prof
 
 Each command reads standard input if it's given no file. Archives can be joined with `cat`, so a week can be packed an hour at a time. The exit code is 1 for a bad line or a damaged archive, and 2 for a wrong command line or a file that can't be read or written.
 
+## An outage review
+Here's a small recording of a server that's fine until time 100:
+
+    awk 'BEGIN { for (t = 0; t < 200; t++) {
+      leaf = t >= 100 && t % 4 ? "query;lock" : t % 2 ? "query;read" : "render"
+      printf "%d\tweb\tmain;serve;%s\n", t, leaf
+      if (t % 4 == 0) printf "%d\tgc\n", t } }' | tmp/squeeze pack -o tmp/day.sqz
+
+**Where did the time go?** `top` ranks the functions. Self counts the samples where one is the innermost frame, and total counts those that have it anywhere, once each. An empty stack counts as the frame `[empty]`. The fields have tabs between them.
+
+    $ tmp/squeeze top tmp/day.sqz --from 100 --to 200
+    samples 125
+    self    self%   total   total%  function
+    75      60.0    75      60.0    lock
+    25      20.0    25      20.0    [empty]
+    25      20.0    25      20.0    render
+    0       0.0     100     80.0    main
+    0       0.0     100     80.0    serve
+    0       0.0     75      60.0    query
+
+**What changed?** `--base-from` and `--base-to` give a quiet window to compare with, and `--thread` leaves out the idle collector. `self+` and `total+` are each share minus the base's, in percentage points, and what grew most comes first.
+
+    $ tmp/squeeze top tmp/day.sqz --from 100 --to 200 --base-from 0 --base-to 100 --thread web
+    samples 100     base    100
+    self    self%   total   total%  self+   total+  function
+    75      75.0    75      75.0    +75.0   +75.0   lock
+    0       0.0     75      75.0    +0.0    +25.0   query
+    0       0.0     100     100.0   +0.0    +0.0    main
+    0       0.0     100     100.0   +0.0    +0.0    serve
+    25      25.0    25      25.0    -25.0   -25.0   render
+    0       0.0     0       0.0     -50.0   -50.0   read
+
+**By which calls?** `stacks` counts each different stack, in the form that flame graph tools read. With a base, that window's count comes first, as for a differential flame graph. `--function` keeps the samples that have that frame.
+
+    $ tmp/squeeze stacks tmp/day.sqz --from 100 --base-to 100 --function query
+    main;serve;query;lock 0 75
+    main;serve;query;read 50 0
+
+**When did it start?** `unpack` chooses samples in the same way.
+
+    $ tmp/squeeze unpack tmp/day.sqz --function lock | head -n 1
+    101     web     main;serve;query;lock
+
+`--thread` and `--function` may be repeated. A sample then needs one of the threads and one of the functions. Names match whole, byte for byte. The two windows may overlap, and a sample in both counts in both. `-o FILE` saves the output.
+
 ## Damaged archives
 `unpack` stops at the first damage. With `--salvage`, it goes on, and prints the samples of every block whose header and payload are intact, in the archive's order:
 
@@ -44,6 +89,8 @@ Each command reads standard input if it's given no file. Archives can be joined 
 It reports each damaged stretch on standard error, with the byte where it starts, and then exits with 1. If a lost block's header can be read, the report has its earliest and latest times. If it also says "and perhaps more after it", blocks whose headers are gone may have had other times.
 
 It takes `--from` and `--to`, but reads the whole archive even so, since a block that's cut short could hide others anywhere. It doesn't take `-o FILE`, because a run that fails never replaces a file.
+
+Partial counts would look like whole ones. So where `unpack` would fail for either window, `stacks` and `top` print nothing and exit with 1. With `--salvage`, they count the intact blocks, and report and exit as `unpack` does.
 
 ## Limits
 - Only the lines above are read, so a profiler's own format has to be converted first.
@@ -70,7 +117,9 @@ Apart from the pipe, the text went to /dev/null. A pipe alone takes 1.7 s to car
 
 That hour takes 4.3 bytes a sample, and a real recording of the Go compiler takes 4.9. Version 1 took 3.9 and 4.3. Much of what's left is the clock's jitter. Each block also spells out the names that it uses, so a larger program takes more: a made-up one with 34,000 C++ functions and 3.5 MB of names takes 7.4. A block holds up to 16 MB of names. With 150,000 functions that nearly fill that, four cores take about 160 MB of memory, and with millions of short names that never repeat, 850 MB.
 
-An archive is made of independent blocks of up to 131,072 samples (`--block-samples`), and only those that overlap a range are decoded. Each core packs its own span of a file, which is about a block's worth of text and at least 100 MB. So a smaller file, or a pipe, is packed by one core while another reads. src/archive.stet has the layout, and src/block.stet leads to the models.
+Counting that script's hour takes `top` 0.55 s and 30 MB, where `unpack` takes 0.6 s. `stacks` takes 1.8 s and about 600 MB, since the hour has 1.9 million different stacks, which are 2.2 GB as text. A day of such hours, all alike, takes hardly any more memory. Ten million functions that never repeat take either command 15 to 20 s and up to 2.1 GB.
+
+An archive is made of independent blocks of up to 131,072 samples (`--block-samples`), and only those that overlap a range, or its base, are decoded. Each core packs its own span of a file, which is about a block's worth of text and at least 100 MB. So a smaller file, or a pipe, is packed by one core while another reads. src/archive.stet has the layout, and src/block.stet leads to the models.
 
 ## What's proved
 These are about version 2 unless they say otherwise. Each stage is proved by itself, for the calls that don't panic. `stet doc FILE --code` prints a file without its proofs.
@@ -88,9 +137,17 @@ These are about version 2 unless they say otherwise. Each stage is proved by its
 
 **A range gives its samples and no others.**
 - A segment's earliest and latest times cover its samples, and a block's cover its segments'. Headers and payloads are read back as they were written, with those times.
-- A block of either version, or a segment, is only passed over if the range has no time between those two. Of a page's lines, just those in the range are printed.
+- A block of either version, or a segment, is only passed over if the range has no time between those two. Of a page's lines, just those in the range that have a wanted thread and function are printed.
 - Splitting a recording at a time puts each time in exactly one part.
 - Reading `--from` and `--to`, giving each block its own header, finding each header in a file, putting the cores' pages in order, and choosing version 1's lines are only tested.
+
+**Choosing and counting.**
+- A thread and a stack pass a block's filter just if they have one of the given threads and one of the given functions, by whole names. The stacks that are rebuilt from a page, to filter or count them, are the ones that its lines spell.
+- `stacks` and `top` pass over a block or a segment only if neither window has a time between its two, and decode no block that overlaps neither.
+- When `top` counts a sample, it adds once to the total of each function in it, however often that recurs, and to the self of just the innermost. Its self counts always add up to its number of samples, in each window.
+- When `stacks` counts a sample, or adds a block's counts to the whole, the sum of its counts grows by just that much, in each window.
+- A fraction is rounded to the nearest tenth of a percent, with halves away from zero.
+- Reading the names from the command line, passing each sample on to be counted, finding a stack's own count, matching functions between blocks, working out the shares, and ordering and printing the lines are only tested.
 
 **A block's header** is only accepted with the right checksum, and no bytes can crash the reading of one.
 
@@ -101,7 +158,8 @@ These are about version 2 unless they say otherwise. Each stage is proved by its
 - **Old archives still unpack.** src/kept.tests has four of each version from earlier releases. They have odd names, times in any order, every cycle of recursion, tables that fill up, and 66,000 functions.
 - **Every sample is checked before it's printed,** by checksums of its whole block's bytes, and by digests of the names and the segment that the encoder was given. Tests try changed bytes, forged names and segments, missing blocks and archives that are cut short.
 - **`--salvage` gives just the intact blocks' samples.** It's compared with a plain model, on archives of both versions in which bytes are changed, lost and inserted, from a file and a pipe.
+- **The counts are those of `unpack`'s lines.** `stacks` and `top` are compared with plain models, on generated recordings of both versions with any windows and names, and on large and extreme ones. On damaged and forged archives, their counts, reports and exit codes are compared with `unpack`'s.
 - **`pack` checks as it codes** that a callee's share fits in the coder's range, and that threads and functions are numbered in order. It would panic rather than write what couldn't be read.
 - **`-o` replaces a file completely or not at all.** That's tested with simulated kills, power cuts and disk failures, and the compiler checks that nothing else writes a file.
 - **An output that's also the input is refused.** That's tested through links and redirections.
-- **Size, speed and memory** are tested, including that a range skips other blocks, that a block holds 16 MB of names, and that a slow reader doesn't make blocks pile up.
+- **Size, speed and memory** are tested, including that a range skips other blocks, that a block holds 16 MB of names, that a slow reader doesn't make blocks pile up, that a comparison skips the blocks between its windows, and that counting takes no more memory for more samples.
