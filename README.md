@@ -143,11 +143,11 @@ These are about version 2 unless they say otherwise. Each stage is proved by its
 
 **Choosing and counting.**
 - A thread and a stack pass a block's filter just if they have one of the given threads and one of the given functions, by whole names. The stacks that are rebuilt from a page, to filter or count them, are the ones that its lines spell.
-- `stacks` and `top` pass over a block or a segment only if neither window has a time between its two, and decode no block that overlaps neither.
+- `stacks` and `top` pass over a block or a segment only if neither window has a time between its two.
 - When `top` counts a sample, it adds once to the total of each function in it, however often that recurs, and to the self of just the innermost. Its self counts always add up to its number of samples, in each window.
 - When `stacks` counts a sample, or adds a block's counts to the whole, the sum of its counts grows by just that much, in each window.
 - A fraction is rounded to the nearest tenth of a percent, with halves away from zero.
-- Reading the names from the command line, passing each sample on to be counted, finding a stack's own count, matching functions between blocks, working out the shares, and ordering and printing the lines are only tested.
+- Reading the names from the command line, giving each block its filter, passing each sample on to be counted, finding a stack's own count, matching functions between blocks, working out the shares, and ordering and printing the lines are only tested.
 
 **A block's header** is only accepted with the right checksum, and no bytes can crash the reading of one.
 
