@@ -8,7 +8,7 @@ None.
 3. When the callee tables fill up, the packer and the unpacker discard exactly the same entries.
 4. Asking for a time range, threads or functions gives every sample that fits them all, and no other.
 5. A damaged or incomplete archive is reported, and never unpacked as wrong samples.
-6. A run that fails leaves the file that it was to replace as it was.
+6. A run that fails leaves the file that it was to replace, or add to, as it was.
 7. An archive that an earlier release wrote still unpacks to the same samples.
 8. A command never changes its input. It's refused if its output is that file, even through a link or a redirection.
 9. Only a few blocks are in memory at once, however long the input is, and however slowly the output is read.
@@ -18,6 +18,7 @@ None.
 13. Where `unpack` would fail for either window, `stacks` and `top` print nothing and exit with 1, unless they're given `--salvage`.
 14. Memory may grow with the different stacks for `stacks`, and with the different functions for `top`, but never with the number of samples.
 15. Comparing two windows decodes no block that lies outside both.
+16. After `pack --append`, `unpack` gives just what it gave before, followed by the new recording, byte for byte. The file has the bytes that `cat` would have joined.
 
 ## Other rules
 - A recording has one sample a line, as README.md shows. Other formats have to be converted first.
@@ -42,6 +43,11 @@ None.
 - The word after `--thread` or `--function` is always the name, even if it starts with a dash.
 - `stacks` and `top` print names as they were recorded, even with spaces or tabs in them.
 - If the base is given only one end, it's open at the other, whatever `--from` and `--to` are.
+- `--append` exits with 1 for an archive that's cut short or damaged, since `unpack` would stop before the new samples. It goes by checksums, as it decodes nothing, so it doesn't notice a forged block.
+- An empty file, a folder, a pipe or a device isn't an archive, so `--append` exits with 1 for those too.
+- Appends to one archive take turns, and each keeps its turn until its recording ends. A plain `-o` to that file meanwhile fails as busy.
+- If another program changes, moves or creates the file during an append, the append fails with 2. Only a change in the instant before it ends is lost.
+- An append replaces the file with a longer copy, as any `-o` replaces it. So it follows a symbolic link and keeps the permissions, but other hard links keep the old archive.
 - A run that's interrupted or killed leaves a hidden, partial file beside its `-o` file. The next run to that name removes it.
 - A new output file gets the system's usual permissions, and not the input's.
 - scripts/from-perf.awk refuses a line that it doesn't know, a sample that's cut short, and input with no samples. It then prints a line that makes `pack` fail too.
