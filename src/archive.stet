@@ -52,12 +52,18 @@ pub fn end_block(number: Size) -> List<u8> {
   header_for(:second, number, nothing, [])
 }
 
+pub fn check_payload(header: Header, payload: [u8]) fails Fault {
+  claim succeeds == (crc32c(0, payload) == header.payload_crc)
+
+  if crc32c(0, payload) != header.payload_crc { fail :bad_payload }
+}
+
 pub fn open_payload(header: Header, payload: [u8]) -> Payload fails Fault {
   claim if succeeds {
     crc32c(0, payload) == header.payload_crc and result.summary() == header.summary
   }
 
-  if crc32c(0, payload) != header.payload_crc { fail :bad_payload }
+  check_payload(header, payload)
   Payload.read(payload, header.summary) catch _ { fail :bad_payload }
 }
 
@@ -66,7 +72,7 @@ pub fn unpack_version1(header: Header, payload: [u8]) -> Batch fails Fault {
     crc32c(0, payload) == header.payload_crc and result.summary() == header.summary
   }
 
-  if crc32c(0, payload) != header.payload_crc { fail :bad_payload }
+  check_payload(header, payload)
   version1.decode(payload, header.summary) catch _ { fail :bad_payload }
 }
 

@@ -4,6 +4,7 @@ import cores
 import io
 import system
 import ./counting { Query }
+import ./destination { CannotAppend, Destination }
 import ./filter { Filter }
 import ./function_counts { FunctionCounts }
 import ./packer { SampleLimit }
@@ -36,7 +37,8 @@ data PackOptions {
   recording: cli.FileOrDash?,
   out: cli.FileOrDash,                   // write the archive here
   block_samples: SampleLimit = 131_072,  // more packs smaller, and fewer unpacks a range sooner
-}
+  append: Bool,                          // add to the archive that's there, or else start one
+} where not append or out.file() is not none, "--append needs a file to add to"
 
 data SampleOptions {
   archive: cli.FileOrDash?,
@@ -93,7 +95,13 @@ fn run_pack(options: PackOptions) {
   output = options.out.path()
   refuse_same_file(input, output)
   sizes = Sizes { block_samples: options.block_samples }
-  pack.pack(input, sizes, output)
+  destination: Destination = if options.append and output is some(path) {
+    :append(path)
+  } else {
+    :replace(output)
+  }
+
+  pack.pack(input, sizes, destination)
 }
 
 fn run_unpack(options: SampleOptions) {
@@ -153,6 +161,8 @@ fn main() -> u8 {
     return match failure {
       BadLine(bad) => io.report(1, "squeeze: {bad}")
       Damage(damage) => io.report(1, "squeeze: {damage}")
+      CannotAppend(refused) =>
+        io.report(1, "squeeze: can't add to {refused.name}: {refused.damage}")
       DamageWasReported(_) => 1
       OutputIsInput(_) => io.report(2, "squeeze: the output would replace the input")
       io.Error(e) => io.report(2, "squeeze: {e}")

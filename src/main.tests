@@ -643,6 +643,100 @@ test "a base has its ends in order, and is only for counting" with scenarios {
   })
 }
 
+const first_hour = "10\tweb\tmain;serve;read\n20\tgc\n30\tweb\tmain;serve;read\n"
+
+test "hours are added from a file or a pipe, unsorted, empty or twice" with scenarios {
+  second_hour =
+    "110\tweb\tmain;serve;lock\n15\tdb\tmain;walk;walk;walk\n120\tweb\tmain;serve;read\n"
+  with_tool(() => {
+    write_file("first.txt", first_hour)
+    expect run_command("pack first.txt -o week.sqz --append") == CommandResult {}
+    expect run_command("pack -o week.sqz --append --block-samples 1", input: second_hour)
+      == CommandResult {}
+    expect run_command("pack --append -o week.sqz") == CommandResult {}
+    expect run_command("pack first.txt --append -o week.sqz") == CommandResult {}
+    expect run_command("unpack week.sqz")
+      == CommandResult { stdout: "{first_hour}{second_hour}{first_hour}" }
+    expect run_command("stacks week.sqz --from 100 --base-to 100") == CommandResult {
+      stdout: "[empty] 2 0\nmain;serve;lock 0 1\nmain;serve;read 4 1\nmain;walk;walk;walk 1 0\n",
+    }
+  })
+}
+
+test "appending to archives of any versions, or to none, gives what cat would" (
+  hours: Hours?,
+  drawn: List<Drawn>,
+  block_samples: u8,
+) with scenarios {
+  (text, limit) = (text_of(samples_of(drawn)), Int(block_samples % 20) + 1)
+  with_tool(() => {
+    earlier = if hours is some(some_hours) { text_of(save_hours(some_hours)) } else { "" }
+    before = read_file_bytes("a") else []
+    expect run_command("pack -o a --append --block-samples {limit}", input: text)
+      == CommandResult {}
+    expect run_command("unpack a") == CommandResult { stdout: earlier + text }
+    after = read_file_bytes("a")
+    expect after == before + packed(text, limit)
+  })
+}
+
+test "an append needs a file that's an archive, and isn't the recording" with scenarios {
+  unknown = "at byte 0: this isn't an archive that this version can read"
+  with_tool(() => {
+    expect run_command("pack -o - --append", input: first_hour)
+      == refusal(2, "--append needs a file to add to (see --help)")
+    expect run_command("pack in -o in --append") == refusal(2, "the output would replace the input")
+    expect run_command("pack in -o . --append") == refusal(1, "can't add to .: {unknown}")
+    for (contents, problem) in [
+      ("Review the outage on Tuesday.\n", unknown),
+      ("", "at byte 0: the archive is cut short"),
+    ] {
+      write_file("notes.txt", contents)
+      expect run_command("pack -o notes.txt --append", input: first_hour)
+        == refusal(1, "can't add to notes.txt: {problem}")
+      expect read_file("notes.txt") == contents
+    }
+  })
+}
+
+test "whatever is changed, lost or inserted, an append is refused just where unpack fails" (
+  harms: Harms,
+) with scenarios {
+  bytes = harmed(known_week(), harms)
+  with_tool(() => {
+    write_file("week", bytes)
+    before = run_command("unpack week")
+    appended = run_command("pack in -o week --append")
+    expect appended == CommandResult {
+      exit_code: before.exit_code,
+      stderr: before.stderr.replace("squeeze: ", "squeeze: can't add to week: "),
+    }
+
+    if appended.exit_code == 0 {
+      expect run_command("unpack week") == CommandResult { stdout: before.stdout + recording }
+    } else {
+      expect read_file_bytes("week") == bytes
+    }
+  })
+}
+
+test "a bad line adds nothing to an archive, and starts none" with scenarios {
+  with_tool(() => {
+    bytes = packed(first_hour)
+    expect run_command("pack -o {each("a", "new")} --append", input: "{recording}oops\n")
+      == refusal(1, "line 6: expected a time, a tab and a thread")
+    expect read_file_bytes("a") == bytes and read_file("new") is none
+  })
+}
+
+test "whatever fails, an append adds the whole recording or nothing" with scenarios {
+  name = each("a", "new")
+  with_tool(() => {
+    _ = packed(first_hour)
+    check_all_or_nothing("pack in -o {name} --append")
+  })
+}
+
 test "info adds up the blocks" with scenarios {
   with_tool(() => {
     size = packed(recording).size

@@ -7,6 +7,7 @@ import cores
 import io
 import tasks
 import ./archive
+import ./destination { Destination }
 import ./input { Input }
 import ./names { padding }
 import ./packer { PackedBlock, Packer, SampleLimit }
@@ -31,7 +32,7 @@ fn Sizes.span_for(self, preview: [u8]) -> Size {
 }
 
 // Saves or prints the archive. It's the same on any number of cores.
-pub fn pack(path: Path?, sizes: Sizes, output: Path?) {
+pub fn pack(path: Path?, sizes: Sizes, output: Destination) {
   var input = Input.open(path)
   plan = Plan {
     block_samples: sizes.block_samples,
@@ -46,7 +47,7 @@ pub fn pack(path: Path?, sizes: Sizes, output: Path?) {
   }
 
   var unread: io.Reader? = reader
-  io.save_or_print(output, add => {
+  output.write(add => {
     pack_stream(unread.take() else panic("the output is only filled once"), plan, add)
   })
 }
@@ -75,13 +76,13 @@ fn Progress.write(edit self, blocks: [PackedBlock], add: fn([u8]) fails io.Error
 fn Progress.locate(self, bad: BadLine) -> BadLine { BadLine { ..bad, number: @lines + bad.number } }
 
 // Core 0 writes whatever is ready before each of its spans.
-fn pack_file(file: io.File, size: Size, plan: Plan, output: Path?) {
+fn pack_file(file: io.File, size: Size, plan: Plan, output: Destination) {
   spans = size.ceil_div(plan.span_bytes)
   count = min(cores.count(), spans)
   with Spans = SpanQueue { count: spans, max_ahead: 2 * count } {
     cores.each(count, core => {
       if core == 0 {
-        io.save_or_print(output, add => {
+        output.write(add => {
           var progress = Progress {}
           take_steps(core, file, size, plan, outcome => match outcome {
             :packed(blocks) => progress.write(blocks, add)

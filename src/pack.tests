@@ -1,4 +1,5 @@
 import system { FakeDisk }
+import ./destination { CannotAppend }
 import ./plain { Drawn, samples_of, server_samples, text_of }
 import ./filter { Filter }
 import ./time_range { TimeRange }
@@ -9,7 +10,7 @@ with Fs, Disk, FileInfo, FileControl = FakeDisk.new()
 
 fn by_spans(text: Str, piece_bytes: Size, span_bytes: Size) -> List<u8> {
   io.save("in", text)
-  pack("in", Sizes { block_samples: 20, piece_bytes, span_bytes }, "out")
+  pack("in", Sizes { block_samples: 20, piece_bytes, span_bytes }, :replace("out"))
   io.read("out")
 }
 
@@ -39,7 +40,7 @@ test "each line is packed once, wherever the spans end" {
   }
 }
 
-fn bad_line_in(attempt: fn() fails BadLine | io.Error) -> BadLine? {
+fn bad_line_in(attempt: fn() fails BadLine | CannotAppend | io.Error) -> BadLine? {
   attempt() catch BadLine(bad) { return bad }
   none
 }
@@ -95,7 +96,7 @@ test "in whatever order the cores act, a run gives the right bytes or reports a 
   text = text_of(server_samples(12))
   expected = by_spans(text, 100, 150)
   simulate(() => {
-    pack("in", Sizes { block_samples: 20, piece_bytes: 100, span_bytes: 150 }, "again")
+    pack("in", Sizes { block_samples: 20, piece_bytes: 100, span_bytes: 150 }, :replace("again"))
     unpack("again", TimeRange {}, Filter {}, "back")
   }) catch io.Error(_) {
     return
@@ -114,7 +115,7 @@ test "whatever fails while several cores pack, the output is the old file or the
   expected = by_spans(text_of(server_samples(12)), 100, 150)
   io.save("old", "keep me")
   simulate(() => {
-    pack("in", Sizes { block_samples: 20, piece_bytes: 100, span_bytes: 150 }, "old")
+    pack("in", Sizes { block_samples: 20, piece_bytes: 100, span_bytes: 150 }, :replace("old"))
   }) catch io.Error(_) {
     expect Fs.files["old"] == "keep me".bytes or Fs.files["old"] == expected
     return
@@ -123,11 +124,35 @@ test "whatever fails while several cores pack, the output is the old file or the
   expect Fs.files["old"] == expected
 }
 
+test "whatever fails while several cores append, the archive gains the whole recording or nothing" {
+  hour = by_spans(text_of(server_samples(12)), 100, 150)
+  simulate(() => {
+    pack("in", Sizes { block_samples: 20, piece_bytes: 100, span_bytes: 150 }, :append("out"))
+  }) catch io.Error(_) {
+    expect Fs.files["out"] == hour or Fs.files["out"] == hour + hour
+    return
+  }
+
+  expect Fs.files["out"] == hour + hour
+}
+
+test "a refused append stops the cores that are packing ahead" {
+  io.save("in", text_of(server_samples(200)))
+  sizes = Sizes { block_samples: 20, piece_bytes: 100, span_bytes: 150 }
+  io.save("out", "keep me")
+  expect simulate(only: [], () => pack("in", sizes, :append("out"))) fails CannotAppend { .. }
+  expect io.read_text("out") == "keep me" and io.list_names(".") == ["in", "out"]
+}
+
 test "a file that has become shorter isn't packed" {
   text = text_of(server_samples(12))
   io.save("in", text)
   io.save("out", "keep me")
   plan = Plan { block_samples: 20, piece_bytes: 100, span_bytes: 150, seed: 0 }
-  expect pack_file(io.open("in"), text.size + 1, plan, "out") fails io.Error { reason: :busy, .. }
+  expect pack_file(io.open("in"), text.size + 1, plan, :replace("out")) fails io.Error {
+    reason: :busy,
+    ..,
+  }
+
   expect io.read_text("out") == "keep me"
 }

@@ -1,0 +1,48 @@
+// Where a packed recording goes: in place of a file, or after the archive that's there.
+//
+// An append saves a longer copy. Writing in place would be quicker, but a kill would leave the
+// archive cut short, and `unpack` would never get past that to the hours that came later.
+import io
+import ./archive { Fault, check_payload }
+import ./input { Input }
+import ./scanning { Damage, Scanner }
+
+// With no path to replace, the archive is printed.
+pub type Destination = replace(Path?) | append(Path)
+
+pub data CannotAppend { name: Text, damage: Damage }
+
+// `fill` adds the recording's own archive.
+pub fn Destination.write<E>(self, fill: fn(fn([u8]) fails io.Error) fails E | io.Error) {
+  match self {
+    :replace(path) => io.save_or_print(path, fill)
+    :append(path) => append(path, fill) catch Damage(damage) {
+      fail CannotAppend { name: path.display(), damage }
+    }
+  }
+}
+
+fn append<E>(path: Path, fill: fn(fn([u8]) fails io.Error) fails E | io.Error) {
+  if io.stat(path) is some(found) and found.kind is not :file {
+    fail Damage { offset: 0, fault: :not_an_archive }
+  }
+
+  io.save_or_print(path, add => {
+    if io.stat(path) is not none {
+      check_intact(Input.open(path))
+      io.open(path).read_with(add)
+    }
+
+    fill(add)
+  })
+}
+
+// Fails for any damage that shows without decoding, since `unpack` would stop there.
+fn check_intact(take input: Input) {
+  var scanner = Scanner.new(input)
+  while scanner.next_block() is some(block) {
+    check_payload(block.header, scanner.read_payload(block)) catch Fault(fault) {
+      fail Damage { offset: block.offset, fault }
+    }
+  }
+}
