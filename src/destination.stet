@@ -6,6 +6,7 @@ import io
 import ./archive { Fault, check_payload }
 import ./input { Input }
 import ./scanning { Damage, Scanner }
+import ./updating { update_with }
 
 // With no path to replace, the archive is printed.
 pub type Destination = replace(Path?) | append(Path)
@@ -27,7 +28,7 @@ fn append<E>(path: Path, fill: fn(fn([u8]) fails io.Error) fails E | io.Error) {
     fail Damage { offset: 0, fault: :not_an_archive }
   }
 
-  io.save_or_print(path, add => {
+  update_with(path, add => {
     if io.stat(path) is not none {
       check_intact(Input.open(path))
       io.open(path).read_with(add)

@@ -17,9 +17,10 @@ import ./stack_counts { StackCounts }
 import ./tally { Tally }
 import ./time_range { Bound, TimeRange, Windows }
 import ./unpack { DamageWasReported }
+import ./updating
 
-// A file is only ever written by the call that replaces it completely or not at all.
-claim never uses files except [files.read, io.save_or_print]
+// A file is only ever written by the calls that replace it completely or not at all.
+claim never uses files except [files.read, io.save_or_print, updating.update_with]
 
 // Each core holds a block in memory, and more would only wait for the input or the output.
 const max_cores = 8

@@ -1,7 +1,8 @@
 // These tests run the real main on a simulated machine.
 import crc { crc32c }
 import server/scenarios {
-  CommandResult, check_all_or_nothing, read_file, read_file_bytes, run_command, write_file,
+  CommandResult, check_all_or_nothing, check_concurrent, read_file, read_file_bytes, run_command,
+  write_file,
 }
 import ./archive { Version, header_for, header_size, read_header }
 import ./block { Payload }
@@ -734,6 +735,25 @@ test "whatever fails, an append adds the whole recording or nothing" with scenar
   with_tool(() => {
     _ = packed(first_hour)
     check_all_or_nothing("pack in -o {name} --append")
+  })
+}
+
+test "two appends at once both count, even if there's no archive yet" with scenarios {
+  name = each("a", "new")
+  with_tool(() => {
+    _ = packed(first_hour)
+    check_concurrent(
+      "pack in -o {name} --append",
+      "pack -o {name} --append",
+      second_input: "5\tc\n",
+    )
+  })
+}
+
+test "a plain pack during an append is refused, or else one of them comes first" with scenarios {
+  with_tool(() => {
+    _ = packed(first_hour)
+    check_concurrent("pack in -o a --append", "pack -o a", busy: ["busy"], second_input: "5\tc\n")
   })
 }
 
