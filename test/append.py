@@ -1,0 +1,107 @@
+#!/usr/bin/env python3
+"""Appends with $PROGRAM on a real disk: through links, when killed, all at once, and to 2 GB."""
+import os
+import random
+import subprocess
+import tempfile
+import time
+from pathlib import Path
+
+PROGRAM = os.path.abspath(os.environ["PROGRAM"])
+WEEK_BYTES = 2 * 10**9
+rng = random.Random(1)
+HOUR = b"".join(
+    b"%d\tweb-%d\tmain;f%d;g%d\n" % (i * 10**7 + rng.randrange(10**7), i % 4, i % 7, i % 9)
+    for i in range(300_000)
+)
+
+
+def run(arguments, data=b""):
+    return subprocess.run([PROGRAM, *arguments.split()], input=data, capture_output=True)
+
+
+def start_append(name):
+    return subprocess.Popen([PROGRAM, "pack", "-o", name, "--append"], stdin=subprocess.PIPE)
+
+
+def append(name, data):
+    done = run(f"pack -o {name} --append", data)
+    assert (done.returncode, done.stderr) == (0, b""), done
+
+
+def test_links_and_permissions(packed):
+    assert run("pack -o plain").returncode == 0
+    os.mkdir("links")
+    os.symlink("../week", "links/current")
+    append("links/current", HOUR)
+    assert os.stat("week").st_mode == os.stat("plain").st_mode
+    os.chmod("week", 0o640)
+    append("links/current", HOUR)
+    assert os.stat("week").st_mode & 0o777 == 0o640 and os.path.islink("links/current")
+    assert Path("week").read_bytes() == 2 * packed
+
+
+def test_streams_are_not_archives(_):
+    os.mkfifo("fifo")
+    for name in ("fifo", "/dev/null", "/dev/stdout"):
+        done = run(f"pack -o {name} --append", b"1\ta\n")
+        assert (done.returncode, done.stdout) == (1, b"") and b"archive" in done.stderr, done
+
+
+def test_killed_append_changes_nothing(packed):
+    for hours in range(2):
+        with start_append("week") as child:
+            child.stdin.write(HOUR)
+            child.stdin.flush()
+            child.kill()
+        assert Path("week").read_bytes() == packed if hours else not os.path.exists("week")
+        append("week", HOUR)
+        assert os.listdir() == ["week"] and Path("week").read_bytes() == (hours + 1) * packed
+
+
+def test_appends_at_once_are_all_kept(_):
+    lines = [b"%d\tweb\tmain\n" % i for i in range(16)]
+    children = [start_append("week") for _ in lines]
+    for child, line in zip(children, lines):
+        child.stdin.write(line)
+        child.stdin.close()
+    assert [child.wait() for child in children] == [0] * len(lines)
+    assert sorted(run("unpack week").stdout.splitlines(True)) == sorted(lines)
+
+
+def test_full_week(packed):
+    """It takes seconds, and doesn't hold the week in memory."""
+    copies = WEEK_BYTES // len(packed)
+    with open("week", "wb") as week:
+        for _ in range(copies):
+            week.write(packed)
+    Path("hour").write_bytes(HOUR)
+
+    _, alone_kb = cost_of("pack hour -o alone")
+    seconds, kb = cost_of("pack hour -o week --append")
+    print(f"{seconds:.1f} s to add to a week")
+    assert seconds < 60 and kb < alone_kb + 20_000, (seconds, kb, alone_kb)
+    with open("week", "rb") as week:
+        assert all(week.read(len(packed)) == packed for _ in range(copies))
+        assert week.read() == packed
+
+
+def cost_of(arguments):
+    """Returns the seconds that a run took, and its peak memory in KB, or this script's if more."""
+    before = time.monotonic()
+    _, status, usage = os.wait4(os.posix_spawn(PROGRAM, [PROGRAM, *arguments.split()], {}), 0)
+    assert status == 0
+    return time.monotonic() - before, usage.ru_maxrss
+
+
+PACKED = run("pack -o -", HOUR).stdout
+for test in (
+    test_links_and_permissions,
+    test_streams_are_not_archives,
+    test_killed_append_changes_nothing,
+    test_appends_at_once_are_all_kept,
+    test_full_week,
+):
+    with tempfile.TemporaryDirectory() as folder:
+        os.chdir(folder)
+        test(PACKED)
