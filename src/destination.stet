@@ -24,6 +24,9 @@ pub fn Destination.write<E>(self, fill: fn(fn([u8]) fails io.Error) fails E | io
 }
 
 fn append<E>(path: Path, fill: fn(fn([u8]) fails io.Error) fails E | io.Error) {
+  // The old archive is only copied once it has been checked.
+  claim before io.File.read_with(_, _, _, _) { check_intact returned _ }
+
   if io.stat(path) is some(found) and found.kind is not :file {
     fail Damage { offset: 0, fault: :not_an_archive }
   }
@@ -40,6 +43,13 @@ fn append<E>(path: Path, fill: fn(fn([u8]) fails io.Error) fails E | io.Error) {
 
 // Fails for any damage that shows without decoding, since `unpack` would stop there.
 fn check_intact(take input: Input) {
+  claim if succeeds { last Scanner.next_block returned none }
+  claim if succeeds {
+    after Scanner.next_block(_) returned found {
+      if found is some(block) { check_payload(block.header) returned _ }
+    }
+  }
+
   var scanner = Scanner.new(input)
   while scanner.next_block() is some(block) {
     check_payload(block.header, scanner.read_payload(block)) catch Fault(fault) {

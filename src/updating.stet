@@ -10,6 +10,9 @@ const usual_mode = 0o666
 
 // `fill` may read the file, and adds all of its new contents.
 pub fn update_with<E>(path: Path, fill: fn(fn([u8]) fails io.Error) fails E | io.Error) {
+  // The file is only replaced once all of the draft has been written, and then synced.
+  claim before Disk.publish(_, _, _) { write_draft returned _ }
+
   // The package's limits still allow no file but the one that the path leads to.
   target = if Disk.save_target(path) is :other(linked) { system.any_path(linked) } else { path }
   folder = match Disk.open_to_change(:path(target)) {
@@ -49,6 +52,11 @@ fn write_draft<E>(
   path: Path,
   fill: fn(fn([u8]) fails io.Error) fails E | io.Error,
 ) {
+  claim if succeeds { file_changes.write_from returned _ }
+  claim if succeeds {
+    after file_changes.write_from(_, _, _) returned _ { io.File.sync returned _ }
+  }
+
   original = io.stat(path)
   file_changes.write_from(draft, 0, writer => fill(bytes => writer.add(bytes)))
   draft.sync()
