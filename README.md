@@ -33,7 +33,18 @@ Every line ends with a newline. A last line without one is refused, since a prof
 
 `unpack` gives the lines back byte for byte, in their order. `--from` is included and `--to` isn't. If the times are nanoseconds since 1970, either can be written as `2027-01-08T05:00:00Z`.
 
-Each command reads standard input if it's given no file. Archives can be joined with `cat`, so a week can be packed an hour at a time. The exit code is 1 for a bad line or a damaged archive, and 2 for a wrong command line or a file that can't be read or written.
+Each command reads standard input if it's given no file. Archives can be joined with `cat`. The exit code is 1 for a bad line or a damaged archive, and 2 for a wrong command line or a file that can't be read or written.
+
+## An hour at a time
+To keep one archive a week, run this every hour:
+
+    squeeze pack hour.txt -o week.sqz --append
+
+The recording's samples go after the old ones, whatever their times, and the file gets the same bytes as if you'd packed the hour by itself and joined it on with `cat`. If there's no such file, it starts one. The archive may be of either version, and `--block-samples` applies to the new samples alone. `--append` doesn't take `-o -`.
+
+- **It adds the whole hour or nothing,** even if it's killed or the power fails, since it saves a longer copy of the archive. So the disk needs room for that copy. The old samples aren't decoded, and adding an hour to a 2 GB week takes 4 to 5 s and 30 MB of memory.
+- **It exits with 1 if the file isn't an archive,** or is empty, cut short or damaged, since `unpack` would never reach the new samples. To carry on after damage, move that archive aside, and read it with `--salvage`.
+- **Appends to one archive wait for each other,** so jobs that overlap lose nothing.
 
 ## An outage review
 Here's a small recording of a server that's fine until time 100:
@@ -153,6 +164,8 @@ These are about version 2 unless they say otherwise. Each stage is proved by its
 
 **A salvage's search** finds the very next header of either version, wherever it starts, if the input doesn't change meanwhile. An intact block that's been found is only passed over if the range has no time between its two. Choosing where each search starts, telling whether a payload is intact, and the reports are only tested.
 
+**An append** only copies an archive once each block that was found in it has the right checksum. It only replaces the file once the copy has been written and synced. Finding the blocks, and the bytes of the copy, are only tested.
+
 ## What's only tested, or checked as it runs
 - **The whole round trip,** from text to text, is tested: on generated recordings, on ones that are cut anywhere, on extreme ones, and by slow/week.sh on 60 million samples. The parser is also compared with version 1's plain one.
 - **Old archives still unpack.** src/kept.tests has four of each version from earlier releases. They have odd names, times in any order, every cycle of recursion, tables that fill up, and 66,000 functions.
@@ -160,6 +173,7 @@ These are about version 2 unless they say otherwise. Each stage is proved by its
 - **`--salvage` gives just the intact blocks' samples.** It's compared with a plain model, on archives of both versions in which bytes are changed, lost and inserted, from a file and a pipe.
 - **The counts are those of `unpack`'s lines.** `stacks` and `top` are compared with plain models, on generated recordings of both versions with any windows and names, and on large and extreme ones. On damaged and forged archives, their counts, reports and exit codes are compared with `unpack`'s.
 - **`pack` checks as it codes** that a callee's share fits in the coder's range, and that threads and functions are numbered in order. It would panic rather than write what couldn't be read.
-- **`-o` replaces a file completely or not at all.** That's tested with simulated kills, power cuts and disk failures, and the compiler checks that nothing else writes a file.
+- **After `--append`, `unpack` gives the old samples and then the new ones.** The file is compared with `cat`'s, for generated archives of both versions and a 2 GB week. A damaged one has to be refused just where `unpack` fails, though a forged block isn't noticed. Tests also run several appends at once, and change the file during one.
+- **`-o` replaces a file completely or not at all,** with or without `--append`. That's tested with simulated kills, power cuts and disk failures, and the compiler checks that nothing else writes a file.
 - **An output that's also the input is refused.** That's tested through links and redirections.
 - **Size, speed and memory** are tested, including that a range skips other blocks, that a block holds 16 MB of names, that a slow reader doesn't make blocks pile up, that a comparison skips the blocks between its windows, and that counting takes no more memory for more samples.
