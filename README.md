@@ -133,38 +133,40 @@ Counting that script's hour takes `top` 0.55 s and 30 MB, where `unpack` takes 0
 An archive is made of independent blocks of up to 131,072 samples (`--block-samples`), and only those that overlap a range, or its base, are decoded. Each core packs its own span of a file, which is about a block's worth of text and at least 100 MB. So a smaller file, or a pipe, is packed by one core while another reads. src/archive.stet has the layout, and src/block.stet leads to the models.
 
 ## What's proved
-These are about version 2 unless they say otherwise. Each stage is proved by itself, for the calls that don't panic. `stet doc FILE --code` prints a file without its proofs.
+Each stage is proved by itself, and that the stages fit together is only tested. The proofs are about version 2, and don't rule out a crash, unless they say otherwise. `stet doc FILE --code` prints a file without its proofs.
+
+An archive is made of blocks. Each has a header, and a payload with its names and samples. The samples are coded in segments of up to 4,096, and each segment is decoded and printed in parts called pages.
 
 **Samples come back.**
-- A segment, which is part of a block, decodes from its bytes to the threads, times, returns and moves that were encoded, in order (src/proofs/segment.stet). That includes the range coder, and counting times in ticks. It supposes that the two sides start with the same models, that the parser's lists are well formed, and that the segment is decoded in one piece. Those, and decoding it a page at a time as `unpack` does, are only tested.
-- A page prints as its samples' lines, each with its time in decimal, its thread and its frames (src/spelling.stet says how a page reads).
-- The number that's looked up for a name stands for that name. Splitting lines into names, and compressing the names, are only tested.
+- A segment decodes to the threads, times, returns and calls that were encoded, in order (src/proofs/segment.stet). The proof supposes that the packer and the unpacker start alike, that the parser's output is well formed, and that the segment is decoded in one piece. The first two are only tested, and so is decoding a page at a time, as `unpack` does.
+- A page prints as its samples' lines, each with its time, its thread and its frames.
+- Names are stored as numbers, and the number that a name is given stands for that name. Splitting lines into names, and compressing the names, are only tested.
 
-**Recursion keeps its depth.** The calls and counts that a stack is folded into stand for the same frames. The models and the printer both unfold them to just those frames, and so does version 1's reader.
+**Recursion keeps its depth.** Folding a stack into calls and counts, and unfolding it again, gives just the same frames. For version 1, unfolding one count is proved, but rebuilding and printing whole stacks are only tested.
 
-**Both sides discard the same entries.**
-- After such a segment, the unpacker's tables are the same as the packer's. In version 1, tables that are the same before a symbol are the same after it. Going through a whole block of those is only tested.
-- In both versions, a table discards an entry only when it's full, and then only one with the least weight. That the weights count the calls is only tested. Version 1 also drops all of its tables when it has too many.
+**The packer and the unpacker discard the same entries.**
+- If their callee tables are the same before a segment, they're the same after it, with the suppositions above. For version 1, that's proved for one coding step, and only tested for a whole block.
+- In both versions, a table discards an entry only when it's full, and then only one with the least weight. That an entry's weight counts its calls is only tested. Version 1 also drops all of its tables when it has too many.
 
 **A range gives its samples and no others.**
-- A segment's earliest and latest times cover its samples, and a block's cover its segments'. Headers and payloads are read back as they were written, with those times.
-- A block of either version, or a segment, is only passed over if the range has no time between those two. Of a page's lines, just those in the range that have a wanted thread and function are printed.
-- Splitting a recording at a time puts each time in exactly one part.
-- Reading `--from` and `--to`, giving each block its own header, finding each header in a file, putting the cores' pages in order, and choosing version 1's lines are only tested.
+- The earliest and latest times that are stored for a segment or a block cover all of its samples. Headers and payloads are read back as they were written, with those times.
+- A segment, or a block of either version, is only skipped if the range has no time from its earliest to its latest. For `stacks` and `top`, that has to be so of both windows.
+- Of a page's lines, just those in the range that pass the filter are printed.
+- Every time is in exactly one of the ranges `--to T` and `--from T`.
+- Reading `--from` and `--to`, giving each block its own header, finding each header in a file, putting the pages in order, and choosing version 1's lines are only tested.
 
 **Choosing and counting.**
-- A thread and a stack pass a block's filter just if they have one of the given threads and one of the given functions, by whole names. The stacks that are rebuilt from a page, to filter or count them, are the ones that its lines spell.
-- `stacks` and `top` pass over a block or a segment only if neither window has a time between its two.
-- When `top` counts a sample, it adds once to the total of each function in it, however often that recurs, and to the self of just the innermost. Its self counts always add up to its number of samples, in each window.
-- When `stacks` counts a sample, or adds a block's counts to the whole, the sum of its counts grows by just that much, in each window.
-- A fraction is rounded to the nearest tenth of a percent, with halves away from zero.
-- Reading the names from the command line, giving each block its filter, passing each sample on to be counted, finding a stack's own count, matching functions between blocks, working out the shares, and ordering and printing the lines are only tested.
+- A sample passes the filter just if it has one of any threads that are given, and one of any functions, by whole names. The stack that's rebuilt to filter or count a sample is the one that `unpack` prints.
+- Within a block, `top` adds a sample once to the total of each function in it, however often that recurs, and to the self of just the innermost. Its self counts always add up to its number of samples, in each window.
+- When `stacks` counts a sample, or adds in a block's counts, the sum of its counts grows by just that much, in each window.
+- A share is rounded to the nearest tenth of a percent, with halves away from zero.
+- The rest is only tested, so no single count in the output is proved. That includes reading `--thread` and `--function`, deciding which windows a sample counts in, finding a stack's own count, adding up a function's counts across blocks, working out the shares, and ordering and printing the lines.
 
 **A block's header** is only accepted with the right checksum, and no bytes can crash the reading of one.
 
-**A salvage's search** finds the very next header of either version, wherever it starts, if the input doesn't change meanwhile. An intact block that's been found is only passed over if the range has no time between its two. Choosing where each search starts, telling whether a payload is intact, and the reports are only tested.
+**`--salvage`** finds the very next header of either version, wherever its search starts, if the input doesn't change meanwhile. It only skips an intact block that it has found if the block is outside the range. Choosing where each search starts, telling whether a payload is intact, and the reports are only tested.
 
-**An append** only copies an archive once each block that was found in it has the right checksum. It only replaces the file once the copy has been written and synced. Finding the blocks, and the bytes of the copy, are only tested.
+**An append** checks the checksum of each block that it finds before it copies anything, and only replaces the file once the copy has been written and synced to disk. Finding the blocks, and what the copy holds, are only tested. It isn't proved that the file which it replaces is the one that it checked and copied, and REVIEWS.md has a case where it's another.
 
 ## What's only tested, or checked as it runs
 - **The whole round trip,** from text to text, is tested: on generated recordings, on ones that are cut anywhere, on extreme ones, and by slow/week.sh on 60 million samples. The parser is also compared with version 1's plain one.
