@@ -1,8 +1,9 @@
 // These tests run the real main on a simulated machine.
 import crc { crc32c }
+import file_details
 import server/scenarios {
-  CommandResult, check_all_or_nothing, check_concurrent, read_file, read_file_bytes, run_command,
-  write_file,
+  CommandResult, check_all_or_nothing, check_concurrent, main_host, read_file, read_file_bytes,
+  run_command, write_file,
 }
 import ./archive { Version, header_for, header_size, read_header }
 import ./block { Payload }
@@ -754,6 +755,35 @@ test "a plain pack during an append is refused, or else one of them comes first"
   with_tool(() => {
     _ = packed(first_hour)
     check_concurrent("pack in -o a --append", "pack -o a", busy: ["busy"], second_input: "5\tc\n")
+  })
+}
+
+const old_line = "1\tweb\tmain;old\n"
+const new_lines = "2\tweb\tmain;new\n3\tgc\n"
+
+// Like `ln -sfn`, this replaces any link that has the name.
+fn make_link(name: Str, target: Str) {
+  main_host().run_function(() => {
+    file_details.make_symlink(system.any_path(target), "./{name}.new")
+    io.rename("./{name}.new", "./{name}")
+  })
+}
+
+test "an append to a file's name with a slash after it changes nothing" with scenarios {
+  with_tool(() => {
+    write_file("first.txt", old_line)
+    write_file("hour.txt", new_lines)
+    make_link("current", "week.sqz/")
+    expect run_command("pack first.txt -o week.sqz") == CommandResult {}
+    for name in ["week.sqz/", "hour.txt/", "next.sqz/", "current"] {
+      expect run_command("pack hour.txt -o {name} --append")
+        == refusal(2, "\"{name}\": the path or the operation is invalid")
+    }
+
+    expect run_command("unpack week.sqz") == CommandResult { stdout: old_line }
+    expect read_file("next.sqz") is none
+    expect run_command("pack hour.txt -o week.sqz --append") == CommandResult {}
+    expect run_command("unpack week.sqz") == CommandResult { stdout: "{old_line}{new_lines}" }
   })
 }
 
