@@ -787,6 +787,62 @@ test "an append to a file's name with a slash after it changes nothing" with sce
   })
 }
 
+// Every file on the machine, including hidden ones.
+fn all_files() -> Map<Text, List<u8>> { main_host().edit_disk(disk => copy disk.files) }
+
+table Named | exit_code: Int {
+  week      | 0
+  missing   | 0
+  notes     | 1
+  folder    | 1
+  hour      | 2
+}
+
+table Prefix | text: Str {
+  bare       | ""
+  here       | "./"
+  absolute   | "/here/"
+  detour     | "folder/../"
+}
+
+// Only a folder's name can have one of these.
+table Suffix | text: Str {
+  slash      | "/"
+  slashes    | "//"
+  dot        | "/."
+  dot_slash  | "/./"
+}
+
+// Each of these spells a link's target, until the last spells the argument.
+type Spellings = List<(Prefix, Suffix?)> where 1 <= it.size <= 3
+
+test "however -o is spelled or linked, an append lengthens that archive or changes nothing" (
+  named: Named,
+  spellings: Spellings,
+) with scenarios {
+  with_tool(() => {
+    main_host().run_function(() => io.make_folders("folder"))
+    write_file("week", packed(old_line))
+    write_file("notes", "Review the outage on Tuesday.\n")
+    write_file("hour", new_lines)
+    added = packed(new_lines)
+
+    var name: Text = named.name, spelled = ""
+    for k, (prefix, suffix) in spellings {
+      spelled = "{prefix.text}{name}{suffix?.text else ""}"
+      name = "link{k}"
+      make_link(name, spelled)
+    }
+
+    is_refused = named is not :folder and spellings.any(((_, suffix)) => suffix is not none)
+    exit_code = if is_refused { 2 } else { named.exit_code }
+    var expected = all_files()
+    if exit_code == 0 { expected.get_or_insert(named.name, []).extend(added) }
+    expect run_command("pack hour -o {spelled} --append --block-samples 2").exit_code == exit_code
+    expect all_files() == expected
+  })
+}
+
 test "info adds up the blocks" with scenarios {
   with_tool(() => {
     size = packed(recording).size
