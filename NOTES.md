@@ -19,6 +19,7 @@ None.
 14. Memory may grow with the different stacks for `stacks`, and with the different functions for `top`, but never with the number of samples.
 15. Comparing two windows decodes no block that lies outside both.
 16. After `pack --append`, `unpack` gives just what it gave before, followed by the new recording, byte for byte. The file has the bytes that `cat` would have joined.
+17. An append never removes a sample from any archive, or replaces a file that isn't one, however its name is spelled or moved.
 
 ## Other rules
 - A recording has one sample a line, as README.md shows. Other formats have to be converted first.
@@ -44,7 +45,7 @@ None.
 - `stacks` and `top` print names as they were recorded, even with spaces or tabs in them.
 - If the base is given only one end, it's open at the other, whatever `--from` and `--to` are.
 - `--append` exits with 1 for an archive that's cut short or damaged, since `unpack` would stop before the new samples. It goes by checksums, as it decodes nothing, so it doesn't notice a forged block.
-- An empty file, a folder, a pipe or a device isn't an archive, so `--append` exits with 1 for those too.
+- An empty file, a folder, a pipe or a device isn't an archive, so `--append` exits with 1 for those too. Any other `-o` that ends with `/` or `/.`, even by way of a link, exits with 2.
 - Appends to one archive take turns, and each keeps its turn until its recording ends. A plain `-o` to that file meanwhile fails as busy.
 - If another program changes, moves or creates the file during an append, the append fails with 2. Only a change in the instant before it ends is lost.
 - An append replaces the file with a longer copy, as any `-o` replaces it. So it follows a symbolic link and keeps the permissions, but other hard links keep the old archive.

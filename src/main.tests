@@ -787,8 +787,12 @@ test "an append to a file's name with a slash after it changes nothing" with sce
   })
 }
 
-// Every file on the machine, including hidden ones.
-fn all_files() -> Map<Text, List<u8>> { main_host().edit_disk(disk => copy disk.files) }
+// Includes hidden files, but not the removed ones that the fake disk keeps for a power cut.
+fn all_files() -> Map<Text, List<u8>> {
+  var files = main_host().edit_disk(disk => copy disk.files)
+  files.retain((name, _) => not name.starts_with("\0"))
+  files
+}
 
 table Named | exit_code: Int {
   week      | 0

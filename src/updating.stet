@@ -15,6 +15,9 @@ pub fn update_with<E>(path: Path, fill: fn(fn([u8]) fails io.Error) fails E | io
 
   // The package's limits still allow no file but the one that the path leads to.
   target = if Disk.save_target(path) is :other(linked) { system.any_path(linked) } else { path }
+
+  // Only a folder's name can end with a slash, but a draft would ignore it and replace the file.
+  if target.display().ends_with("/") { fail io.error(path, :invalid) }
   folder = match Disk.open_to_change(:path(target)) {
     :ok(opened) => opened
     :failed(reason) => fail io.error(path, reason)
