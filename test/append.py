@@ -20,8 +20,9 @@ def run(arguments, data=b""):
     return subprocess.run([PROGRAM, *arguments.split()], input=data, capture_output=True)
 
 
-def start_append(name):
-    return subprocess.Popen([PROGRAM, "pack", "-o", name, "--append"], stdin=subprocess.PIPE)
+def start_append(name, stderr=None):
+    command = [PROGRAM, "pack", "-o", name, "--append"]
+    return subprocess.Popen(command, stdin=subprocess.PIPE, stderr=stderr)
 
 
 def append(name, data):
@@ -69,6 +70,55 @@ def test_appends_at_once_are_all_kept(_):
     assert sorted(run("unpack week").stdout.splitlines(True)) == sorted(lines)
 
 
+def start_turn(name):
+    """Returns an append that keeps its turn until its input is closed."""
+    child = start_append(name, stderr=subprocess.PIPE)
+    child.stdin.write(HOUR)  # It reads little of this before it has the turn.
+    child.stdin.flush()
+    return child
+
+
+def start_waiting(name):
+    """Returns an append that has read all of its recording."""
+    child = start_append(name, stderr=subprocess.PIPE)
+    child.stdin.write(b"9\tweb\tB\n" * 20_000)  # This is more than a pipe holds.
+    child.stdin.close()
+    time.sleep(0.3)
+    return child
+
+
+def finish(child):
+    """Returns the exit code and the messages."""
+    child.stdin.close()
+    return child.wait(), child.stderr.read().decode()
+
+
+def all_files():
+    """Leaves out links, and the hidden copy that an append is writing."""
+    paths = (path for path in Path().rglob("[!.]*") if path.is_file() and not path.is_symlink())
+    return {str(path): path.read_bytes() for path in paths}
+
+
+def test_moving_on_to_the_next_week(_):
+    for case, (name, move) in enumerate([
+        ("current", "ln -sfn week2 current"),
+        ("current", "cp weeks/week week2; ln -sfn week2 current"),
+        ("weeks/week", "mv weeks last; mkdir weeks"),
+    ]):
+        os.makedirs(f"{case}/weeks")
+        os.chdir(str(case))
+        append("weeks/week", b"1\tweb\told\n")
+        os.symlink("weeks/week", "current")
+        children = [start_turn(name), start_waiting(name)]
+        subprocess.run(move, shell=True, check=True)
+        moved = all_files()
+        outcomes = [finish(child) for child in children]
+        assert all_files() == moved, (move, outcomes)
+        message = f"squeeze: can't add to {name}: it no longer leads to the same archive\n"
+        assert outcomes == [(2, message)] * 2, (move, outcomes)
+        os.chdir("..")
+
+
 def test_full_week(packed):
     """It takes seconds, and doesn't hold the week in memory."""
     copies = WEEK_BYTES // len(packed)
@@ -100,6 +150,7 @@ for test in (
     test_streams_are_not_archives,
     test_killed_append_changes_nothing,
     test_appends_at_once_are_all_kept,
+    test_moving_on_to_the_next_week,
     test_full_week,
 ):
     with tempfile.TemporaryDirectory() as folder:
