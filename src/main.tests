@@ -1,9 +1,10 @@
 // These tests run the real main on a simulated machine.
 import crc { crc32c }
 import file_details
+import sim
 import server/scenarios {
-  CommandResult, check_all_or_nothing, check_concurrent, main_host, read_file, read_file_bytes,
-  run_command, write_file,
+  CommandResult, HostProcess, remove_file, start_command, wait, check_all_or_nothing,
+  check_concurrent, main_host, read_file, read_file_bytes, run_command, write_file,
 }
 import ./archive { Version, header_for, header_size, read_header }
 import ./block { Payload }
@@ -844,6 +845,132 @@ test "however -o is spelled or linked, an append lengthens that archive or chang
     if exit_code == 0 { expected.get_or_insert(named.name, []).extend(added) }
     expect run_command("pack hour -o {spelled} --append --block-samples 2").exit_code == exit_code
     expect all_files() == expected
+  })
+}
+
+// The archive's name is `current`, which leads to `latest/week`, which leads to `weeks/week`.
+fn set_up_weeks() {
+  main_host().run_function(() => for folder in ["weeks", "next"] { io.make_folders("./{folder}") })
+  write_file("weeks/week", packed(old_line))
+  write_file("weeks/other", packed("5\tdb\tother\n"))
+  make_link("latest", "weeks")
+  make_link("current", "latest/week")
+}
+
+// The ways for `current` to lead elsewhere.
+type Move =
+  | link_to_nothing
+  | link_to_archive
+  | link_to_hard_link
+  | link_with_slash
+  | unlink
+  | link_to_folder
+  | rename_folder
+  | remake_folder
+  | rename_archive
+
+fn Move.make(self) {
+  main_host().run_function(() => match self {
+    :link_to_nothing => make_link("current", "weeks/new")
+    :link_to_archive => make_link("current", "weeks/other")
+    :link_to_hard_link => {
+      file_details.make_hard_link("weeks/week", "weeks/twin")
+      make_link("current", "weeks/twin")
+    }
+    :link_with_slash => make_link("current", "weeks/week/")
+    :unlink => io.remove("current")
+    :link_to_folder => make_link("latest", "next")
+    :rename_folder => io.rename("weeks", "last")
+    :remake_folder => {
+      io.rename("weeks", "last")
+      io.make_folders("weeks")
+    }
+    :rename_archive => io.rename("weeks/week", "weeks/last")
+  })
+}
+
+// Leaves out the hidden copy that an append is writing.
+fn visible_files() -> Map<Text, List<u8>> {
+  var files = all_files()
+  files.retain((name, _) => not name.contains("/."))
+  files
+}
+
+// An append only asks for its turn once it has read this much, or all of its input.
+const long_recording = "7\tweb\t{"f".repeat(1 << 18)}\n"
+
+// Returns one append that has its turn, one that waits for it, and one that has yet to ask.
+fn start_three_appends() -> List<HostProcess> {
+  [long_recording, long_recording, new_lines].map(text => {
+    append = start_command("pack -o current --append")
+    append.type_text(text)
+    wait(1s)
+    append
+  })
+}
+
+fn finish(append: HostProcess) -> CommandResult {
+  append.close_input()
+  exit_code = append.wait_for_exit(1m) else panic("an append is stuck")
+  CommandResult { exit_code, stdout: append.stdout(), stderr: append.stderr() }
+}
+
+test "an append whose name has come to lead elsewhere changes nothing, however far it has got"
+    with scenarios {
+  move = each(Move.all)
+  with_tool(() => {
+    set_up_weeks()
+    appends = start_three_appends()
+    move.make()
+    moved = visible_files()
+    for append in appends {
+      expect finish(append)
+        == refusal(2, "can't add to current: it no longer leads to the same archive")
+    }
+
+    expect all_files() == moved
+  })
+}
+
+test "appends that wait all land, even if their link is made again" with scenarios {
+  with_tool(() => {
+    set_up_weeks()
+    appends = start_three_appends()
+    make_link("current", each("latest/week", "/here/weeks/week"))
+    for append in appends { expect finish(append) == CommandResult {} }
+    expect run_command("unpack weeks/week").stdout
+      == "{old_line}{long_recording}{long_recording}{new_lines}"
+  })
+}
+
+// No run in these tests makes this many.
+const max_operations = 60
+
+test "whenever its name is moved, an append lengthens one archive or changes nothing"
+    with scenarios {
+  (move, operation) = (each(Move.all), each(1..=max_operations))
+  with_tool(() => {
+    set_up_weeks()
+    added = packed(recording)
+    remove_file("a")
+    (appended, snapshot) = sim.pause_at_file_operation(
+      operation,
+      1m,
+      () => run_command("pack in -o current --append --block-samples 2"),
+      _ => {
+        move.make()
+        visible_files()
+      },
+    )
+
+    moved = snapshot else return
+    expect operation < max_operations
+    files = all_files()
+    for name, bytes in moved { expect files[name].starts_with(bytes) }
+    expect appended.exit_code is 0 | 2
+    if appended.exit_code == 2 { expect files == moved }
+    expect files.count((_, bytes) => bytes.ends_with(added)) == Int(appended.exit_code == 0)
+    expect files.all((name, bytes) => bytes.ends_with(added) or moved.get(name) == bytes)
   })
 }
 
