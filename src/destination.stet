@@ -6,35 +6,40 @@ import io
 import ./archive { Fault, check_payload }
 import ./input { Input }
 import ./scanning { Damage, Scanner }
-import ./updating { update_with }
+import ./updating { Place }
 
 // With no path to replace, the archive is printed.
-pub type Destination = replace(Path?) | append(Path)
+pub type Destination = replace(Path?) | append(Place)
 
 pub data CannotAppend { name: Text, damage: Damage }
+
+// Call this before anything that may wait, since it settles which archive is meant.
+pub fn Destination.end_of(path: Path) -> Destination {
+  if io.stat(path) is some(found) and found.kind is not :file {
+    fail CannotAppend { name: path.display(), damage: Damage { offset: 0, fault: :not_an_archive } }
+  }
+
+  :append(Place.find(path))
+}
 
 // `fill` adds the recording's own archive.
 pub fn Destination.write<E>(self, fill: fn(fn([u8]) fails io.Error) fails E | io.Error) {
   match self {
     :replace(path) => io.save_or_print(path, fill)
-    :append(path) => append(path, fill) catch Damage(damage) {
-      fail CannotAppend { name: path.display(), damage }
+    :append(place) => append(place, fill) catch Damage(damage) {
+      fail CannotAppend { name: place.path.display(), damage }
     }
   }
 }
 
-fn append<E>(path: Path, fill: fn(fn([u8]) fails io.Error) fails E | io.Error) {
+fn append<E>(place: Place, fill: fn(fn([u8]) fails io.Error) fails E | io.Error) {
   // The old archive is only copied once it has been checked.
   claim before io.File.read_with(_, _, _, _) { check_intact returned _ }
 
-  if io.stat(path) is some(found) and found.kind is not :file {
-    fail Damage { offset: 0, fault: :not_an_archive }
-  }
-
-  update_with(path, add => {
-    if io.stat(path) is not none {
-      check_intact(Input.open(path))
-      io.open(path).read_with(add)
+  place.update((old_file, add) => {
+    if old_file is some(file) {
+      check_intact(Input { file: none, reader: file.reader() })
+      file.read_with(add)
     }
 
     fill(add)

@@ -2,7 +2,7 @@
 import cli
 import cores
 import io
-import system
+import system { Disk }
 import ./counting { Query }
 import ./destination { CannotAppend, Destination }
 import ./filter { Filter }
@@ -17,10 +17,10 @@ import ./stack_counts { StackCounts }
 import ./tally { Tally }
 import ./time_range { Bound, TimeRange, Windows }
 import ./unpack { DamageWasReported }
-import ./updating
+import ./updating { Moved, Place }
 
 // A file is only ever written by the calls that replace it completely or not at all.
-claim never uses files except [files.read, io.save_or_print, updating.update_with]
+claim never uses files except [files.read, Disk.open_to_change, io.save_or_print, Place.update]
 
 // Each core holds a block in memory, and more would only wait for the input or the output.
 const max_cores = 8
@@ -96,13 +96,14 @@ fn run_pack(options: PackOptions) {
   output = options.out.path()
   refuse_same_file(input, output)
   sizes = Sizes { block_samples: options.block_samples }
+  recording = Input.open(input)
   destination: Destination = if options.append and output is some(path) {
-    :append(path)
+    Destination.end_of(path)
   } else {
     :replace(output)
   }
 
-  pack.pack(input, sizes, destination)
+  pack.pack(recording, sizes, destination)
 }
 
 fn run_unpack(options: SampleOptions) {
@@ -164,6 +165,8 @@ fn main() -> u8 {
       Damage(damage) => io.report(1, "squeeze: {damage}")
       CannotAppend(refused) =>
         io.report(1, "squeeze: can't add to {refused.name}: {refused.damage}")
+      Moved(moved) =>
+        io.report(2, "squeeze: can't add to {moved.name}: it no longer leads to the same archive")
       DamageWasReported(_) => 1
       OutputIsInput(_) => io.report(2, "squeeze: the output would replace the input")
       io.Error(e) => io.report(2, "squeeze: {e}")

@@ -788,11 +788,12 @@ test "an append to a file's name with a slash after it changes nothing" with sce
   })
 }
 
-// Includes hidden files, but not the removed ones that the fake disk keeps for a power cut.
+// Includes hidden files, and each of a file's hard links.
 fn all_files() -> Map<Text, List<u8>> {
-  var files = main_host().edit_disk(disk => copy disk.files)
-  files.retain((name, _) => not name.starts_with("\0"))
-  files
+  main_host().run_function(() => {
+    files = io.walk(".", _ => true).filter(entry => entry.stat.kind is :file)
+    Map.of(files, file => (file.name, io.read(file.path)))
+  })
 }
 
 table Named | exit_code: Int {
@@ -853,6 +854,7 @@ fn set_up_weeks() {
   main_host().run_function(() => for folder in ["weeks", "next"] { io.make_folders("./{folder}") })
   write_file("weeks/week", packed(old_line))
   write_file("weeks/other", packed("5\tdb\tother\n"))
+  main_host().run_function(() => file_details.make_hard_link("weeks/week", "weeks/twin"))
   make_link("latest", "weeks")
   make_link("current", "latest/week")
 }
@@ -873,10 +875,7 @@ fn Move.make(self) {
   main_host().run_function(() => match self {
     :link_to_nothing => make_link("current", "weeks/new")
     :link_to_archive => make_link("current", "weeks/other")
-    :link_to_hard_link => {
-      file_details.make_hard_link("weeks/week", "weeks/twin")
-      make_link("current", "weeks/twin")
-    }
+    :link_to_hard_link => make_link("current", "weeks/twin")
     :link_with_slash => make_link("current", "weeks/week/")
     :unlink => io.remove("current")
     :link_to_folder => make_link("latest", "next")

@@ -32,8 +32,7 @@ fn Sizes.span_for(self, preview: [u8]) -> Size {
 }
 
 // Saves or prints the archive. It's the same on any number of cores.
-pub fn pack(path: Path?, sizes: Sizes, output: Destination) {
-  var input = Input.open(path)
+pub fn pack(take input: Input, sizes: Sizes, output: Destination) {
   plan = Plan {
     block_samples: sizes.block_samples,
     piece_bytes: sizes.piece_bytes,

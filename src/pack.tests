@@ -4,13 +4,14 @@ import ./plain { Drawn, samples_of, server_samples, text_of }
 import ./filter { Filter }
 import ./time_range { TimeRange }
 import ./unpack { unpack }
+import ./updating { Moved }
 import ./version1/parsing as plain_parsing
 
 with Fs, Disk, FileInfo, FileControl = FakeDisk.new()
 
 fn by_spans(text: Str, piece_bytes: Size, span_bytes: Size) -> List<u8> {
   io.save("in", text)
-  pack("in", Sizes { block_samples: 20, piece_bytes, span_bytes }, :replace("out"))
+  pack(Input.open("in"), Sizes { block_samples: 20, piece_bytes, span_bytes }, :replace("out"))
   io.read("out")
 }
 
@@ -40,7 +41,7 @@ test "each line is packed once, wherever the spans end" {
   }
 }
 
-fn bad_line_in(attempt: fn() fails BadLine | CannotAppend | io.Error) -> BadLine? {
+fn bad_line_in(attempt: fn() fails BadLine | CannotAppend | Moved | io.Error) -> BadLine? {
   attempt() catch BadLine(bad) { return bad }
   none
 }
@@ -96,7 +97,11 @@ test "in whatever order the cores act, a run gives the right bytes or reports a 
   text = text_of(server_samples(12))
   expected = by_spans(text, 100, 150)
   simulate(() => {
-    pack("in", Sizes { block_samples: 20, piece_bytes: 100, span_bytes: 150 }, :replace("again"))
+    pack(
+      Input.open("in"),
+      Sizes { block_samples: 20, piece_bytes: 100, span_bytes: 150 },
+      :replace("again"),
+    )
     unpack("again", TimeRange {}, Filter {}, "back")
   }) catch io.Error(_) {
     return
@@ -115,7 +120,11 @@ test "whatever fails while several cores pack, the output is the old file or the
   expected = by_spans(text_of(server_samples(12)), 100, 150)
   io.save("old", "keep me")
   simulate(() => {
-    pack("in", Sizes { block_samples: 20, piece_bytes: 100, span_bytes: 150 }, :replace("old"))
+    pack(
+      Input.open("in"),
+      Sizes { block_samples: 20, piece_bytes: 100, span_bytes: 150 },
+      :replace("old"),
+    )
   }) catch io.Error(_) {
     expect Fs.files["old"] == "keep me".bytes or Fs.files["old"] == expected
     return
@@ -127,7 +136,11 @@ test "whatever fails while several cores pack, the output is the old file or the
 test "whatever fails while several cores append, the archive gains the whole recording or nothing" {
   hour = by_spans(text_of(server_samples(12)), 100, 150)
   simulate(() => {
-    pack("in", Sizes { block_samples: 20, piece_bytes: 100, span_bytes: 150 }, :append("out"))
+    pack(
+      Input.open("in"),
+      Sizes { block_samples: 20, piece_bytes: 100, span_bytes: 150 },
+      Destination.end_of("out"),
+    )
   }) catch io.Error(_) {
     expect Fs.files["out"] == hour or Fs.files["out"] == hour + hour
     return
@@ -140,7 +153,10 @@ test "a refused append stops the cores that are packing ahead" {
   io.save("in", text_of(server_samples(200)))
   sizes = Sizes { block_samples: 20, piece_bytes: 100, span_bytes: 150 }
   io.save("out", "keep me")
-  expect simulate(only: [], () => pack("in", sizes, :append("out"))) fails CannotAppend { .. }
+  expect simulate(
+    only: [],
+    () => pack(Input.open("in"), sizes, Destination.end_of("out")),
+  ) fails CannotAppend { .. }
   expect io.read_text("out") == "keep me" and io.list_names(".") == ["in", "out"]
 }
 

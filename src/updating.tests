@@ -4,8 +4,8 @@ import system { FakeDisk }
 with Fs, Disk, FileInfo, FileControl = FakeDisk.new()
 
 fn add_to(path: Path, text: Str) {
-  update_with(path, add => {
-    if io.stat(path) is not none { add(io.read(path)) }
+  Place.find(path).update((old_file, add) => {
+    if old_file is some(file) { add(file.read_all()) }
     _ = tasks.sleep(1s)
     add(text)
   })
@@ -27,24 +27,34 @@ test "a full disk leaves the old file, and no draft" {
   expect io.read_text("file") == "old" and io.list_names(".") == ["file"]
 }
 
-type Meddling = create | extend | replace | remove
+type Meddling = create | extend | replace
 
 test "what another program does to the file meanwhile isn't undone" {
   meddling = each(Meddling.all)
   if meddling is not :create { io.save("file", "old") }
   io.save("other", "new")
-  expect update_with("file", add => {
+  expect Place.find("file").update((_, add) => {
     add("ours")
     match meddling {
       :create | :replace => io.rename("other", "file")
       :extend => io.open_to_write("file").add("new")
-      :remove => io.remove("file")
     }
   }) fails io.Error { reason: :changed, .. }
 
   match meddling {
     :create | :replace => expect io.read_text("file") == "new"
     :extend => expect io.read_text("file") == "oldnew"
-    :remove => expect io.list_names(".") == ["other"]
   }
+}
+
+test "a file that's removed meanwhile isn't brought back" {
+  io.save("file", "old")
+  expect Place.find("file").update((_, _) => io.remove("file")) fails Moved { name: "file" }
+  expect io.list_names(".") == []
+}
+
+test "a disk that can't sync a folder can still be updated" {
+  Fs.can_sync_folders = false
+  add_to("file", "new")
+  expect io.read_text("file") == "new"
 }
