@@ -87,6 +87,12 @@ def start_waiting(name):
     return child
 
 
+def wait_until_read(child, size):
+    while int(Path(f"/proc/{child.pid}/io").read_text().split()[1]) < size:
+        assert child.poll() is None
+        time.sleep(0.01)
+
+
 def finish(child):
     """Returns the exit code and the messages."""
     child.stdin.close()
@@ -117,6 +123,19 @@ def test_moving_on_to_the_next_week(_):
         message = f"squeeze: can't add to {name}: it no longer leads to the same archive\n"
         assert outcomes == [(2, message)] * 2, (move, outcomes)
         os.chdir("..")
+
+
+def test_recording_that_is_overwritten_during_the_wait(packed):
+    append("week", HOUR)
+    Path("hour").write_bytes(b"1\tweb\tmain;first\n" * 20_001)
+    slow = start_turn("week")
+    command = [PROGRAM, "pack", "hour", "-o", "week", "--append"]
+    waiting = subprocess.Popen(command, stdin=subprocess.PIPE, stderr=subprocess.PIPE)
+    wait_until_read(waiting, 1 << 18)  # It reads that much before it asks for its turn.
+    Path("hour").write_bytes(b"2\tweb\tmain;later\n" * 20_501)
+    assert finish(slow) == (0, "")
+    assert finish(waiting) == (2, 'squeeze: "hour": it has changed since it was read\n')
+    assert Path("week").read_bytes() == 2 * packed
 
 
 def test_full_week(packed):
@@ -151,6 +170,7 @@ for test in (
     test_killed_append_changes_nothing,
     test_appends_at_once_are_all_kept,
     test_moving_on_to_the_next_week,
+    test_recording_that_is_overwritten_during_the_wait,
     test_full_week,
 ):
     with tempfile.TemporaryDirectory() as folder:
