@@ -20,6 +20,7 @@ None.
 15. Comparing two windows decodes no block that lies outside both.
 16. After `pack --append`, `unpack` gives just what it gave before, followed by the new recording, byte for byte. The file has the bytes that `cat` would have joined.
 17. An append never removes a sample from any archive, or replaces a file that isn't one, however its name is spelled or moved.
+18. When `pack` exits with 0, it has stored the recording as it was when opened, unless a change kept both its size and its modification time.
 
 ## Other rules
 - A recording has one sample a line, as README.md shows. Other formats have to be converted first.
@@ -29,6 +30,7 @@ None.
 - Archives come from our own machines. Depth has no limit, so a stranger's archive can use up the memory.
 - A recording whose first lines are unusually short may pack larger.
 - `info`, and a range elsewhere, needn't notice damaged samples.
+- A file on standard input counts as a file, so `pack` fails if it changes. A change is reported ahead of any bad line that it causes. Once the last of a recording has been read, it may change, so a short one needn't fail while its append waits.
 - A blank line is refused. A last line with no newline is refused for that, whatever else is wrong with it.
 - Names are any bytes, of any length, and may be empty. A carriage return or a third tab is part of a name.
 - The same recording and `--block-samples` give the same archive, from a file or a pipe, on any number of cores. At most eight are used.

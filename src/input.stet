@@ -5,8 +5,14 @@ import io
 pub data Input { file: io.File?, reader: io.Reader }
 
 // Opens standard input if there's no path.
-pub fn Input.open(path: Path?) -> Input {
-  file = if path is some(named) { io.open(named) } else { io.open_stdin() }
+pub fn Input.open(path: Path?) -> Input { Input.of(open_file(path)) }
+
+// Returns none if standard input has to be read in order.
+pub fn open_file(path: Path?) -> io.File? {
+  if path is some(named) { io.open(named) } else { io.open_stdin() }
+}
+
+pub fn Input.of(take file: io.File?) -> Input {
   reader = if file is some(opened) { opened.reader() } else { io.stdin() }
   Input { file, reader }
 }

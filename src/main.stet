@@ -12,6 +12,7 @@ import ./info
 import ./input { Input }
 import ./pack { Sizes }
 import ./parsing { BadLine }
+import ./reading { Recording }
 import ./scanning { Damage }
 import ./stack_counts { StackCounts }
 import ./tally { Tally }
@@ -96,7 +97,7 @@ fn run_pack(options: PackOptions) {
   output = options.out.path()
   refuse_same_file(input, output)
   sizes = Sizes { block_samples: options.block_samples }
-  recording = Input.open(input)
+  recording = Recording.open(input)
   destination: Destination = if options.append and output is some(path) {
     Destination.end_of(path)
   } else {

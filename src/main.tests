@@ -1012,7 +1012,7 @@ fn Rewrite.make(self) {
 // Stands for `pack hour -o a` on a recording that's long enough for each core to read a span.
 fn pack_by_spans(_program: Str) -> u8 {
   sizes = Sizes { block_samples: 2, span_bytes: 150_000 }
-  pack.pack(Input.open("hour"), sizes, :replace("a")) catch failure {
+  pack.pack(Recording.open("hour"), sizes, :replace("a")) catch failure {
     return if failure is io.Error(e) { io.report(2, "squeeze: {e}") } else { 1 }
   }
 

@@ -8,10 +8,10 @@ import io
 import tasks
 import ./archive
 import ./destination { Destination }
-import ./input { Input }
 import ./names { padding }
 import ./packer { PackedBlock, Packer, SampleLimit }
 import ./parsing { BadLine }
+import ./reading { Recording }
 
 pub const usual_block_samples = 131_072
 
@@ -32,7 +32,7 @@ fn Sizes.span_for(self, preview: [u8]) -> Size {
 }
 
 // Saves or prints the archive. It's the same on any number of cores.
-pub fn pack(take input: Input, sizes: Sizes, output: Destination) {
+pub fn pack(take input: Recording, sizes: Sizes, output: Destination) {
   plan = Plan {
     block_samples: sizes.block_samples,
     piece_bytes: sizes.piece_bytes,
@@ -40,21 +40,19 @@ pub fn pack(take input: Input, sizes: Sizes, output: Destination) {
     seed: u64(Random.below(Int.max_value())),
   }
 
-  Input { file, reader } = take input
-  if file is some(opened) and reader.size() is some(size) and size > plan.span_bytes {
-    return pack_file(opened, size, plan, output)
+  if input.size() is some(size) and size > plan.span_bytes {
+    return pack_file(input, size, plan, output)
   }
 
-  var unread: io.Reader? = reader
+  var unread: Recording? = input
   output.write(add => {
     pack_stream(unread.take() else panic("the output is only filled once"), plan, add)
   })
 }
 
-fn preview_of(edit input: Input) -> List<u8> {
-  if input.read_exact(0, preview_bytes) is some(preview) { return preview }
-  _ = input.reader.fill(preview_bytes)
-  copy input.reader.buffered().first_items(preview_bytes)
+fn preview_of(edit input: Recording) -> List<u8> {
+  _ = input.fill(preview_bytes)
+  copy input.buffered().first_items(preview_bytes)
 }
 
 data Plan { block_samples: SampleLimit, piece_bytes: Size, span_bytes: Size, seed: u64 }
@@ -75,7 +73,7 @@ fn Progress.write(edit self, blocks: [PackedBlock], add: fn([u8]) fails io.Error
 fn Progress.locate(self, bad: BadLine) -> BadLine { BadLine { ..bad, number: @lines + bad.number } }
 
 // Core 0 writes whatever is ready before each of its spans.
-fn pack_file(file: io.File, size: Size, plan: Plan, output: Destination) {
+fn pack_file(file: Recording, size: Size, plan: Plan, output: Destination) {
   spans = size.ceil_div(plan.span_bytes)
   count = min(cores.count(), spans)
   with Spans = SpanQueue { count: spans, max_ahead: 2 * count } {
@@ -97,7 +95,7 @@ fn pack_file(file: io.File, size: Size, plan: Plan, output: Destination) {
   }
 }
 
-fn take_steps<E>(core: Size, file: io.File, size: Size, plan: Plan, write: fn(Outcome) fails E) {
+fn take_steps<E>(core: Size, file: Recording, size: Size, plan: Plan, write: fn(Outcome) fails E) {
   loop {
     // The wait only ends without a step if another core has failed.
     :ok(step) = changed.wait_for_item(() => Spans.next_step(core)) else fail file.error(:canceled)
@@ -149,18 +147,18 @@ fn SpanQueue.finish(edit self, span: Size, take outcome: Outcome) {
   changed.wake_all()
 }
 
-fn outcome_of(file: io.File, size: Size, plan: Plan, span: Size) -> Outcome {
+fn outcome_of(file: Recording, size: Size, plan: Plan, span: Size) -> Outcome {
   :packed(pack_span(file, size, plan, span) catch BadLine(bad) { return :bad(bad) })
 }
 
-fn pack_span(file: io.File, size: Size, plan: Plan, span: Size) -> List<PackedBlock> {
+fn pack_span(file: Recording, size: Size, plan: Plan, span: Size) -> List<PackedBlock> {
   end = min((span + 1) * plan.span_bytes, size)
   var buffer = List.filled(plan.piece_bytes + padding, u8(0)), piece_bytes = plan.piece_bytes
   var at = first_line(file, span * plan.span_bytes, end, edit buffer)
   var packer = Packer.new(plan.block_samples, plan.seed)
   while at < end {
     filled = min(piece_bytes, size - at)
-    read_exactly(file, at, edit buffer[..filled])
+    file.read_exactly(at, edit buffer[..filled])
 
     // A line that's cut off is read again with the next piece.
     if buffer[..filled].find_last('\n') is some(last) {
@@ -178,12 +176,12 @@ fn pack_span(file: io.File, size: Size, plan: Plan, span: Size) -> List<PackedBl
 }
 
 // Returns the offset of the first line from `start` on, or `end` if none starts before that.
-fn first_line(file: io.File, start: Size, end: Size, edit buffer: [u8]) -> Size {
+fn first_line(file: Recording, start: Size, end: Size, edit buffer: [u8]) -> Size {
   if start == 0 { return 0 }
   var at = start - 1
   while at < end {
     edit piece = buffer.first_items(end - at)
-    read_exactly(file, at, edit piece)
+    file.read_exactly(at, edit piece)
     if piece.find('\n') is some(newline) { return at + newline + 1 }
     at += piece.size
   }
@@ -191,16 +189,11 @@ fn first_line(file: io.File, start: Size, end: Size, edit buffer: [u8]) -> Size 
   end
 }
 
-// Like a Reader, this fails if the file has become shorter.
-fn read_exactly(file: io.File, at: Size, edit bytes: [u8]) {
-  if file.read_at(at, edit bytes) < bytes.size { fail file.error(:busy) }
-}
-
 // The blocks that are finished are written after each round.
 const pieces_per_round = 512
 
 // One core reads while another packs.
-fn pack_stream(take input: io.Reader, plan: Plan, add: fn([u8]) fails io.Error) {
+fn pack_stream(take input: Recording, plan: Plan, add: fn([u8]) fails io.Error) {
   var source = Source { input, piece_bytes: plan.piece_bytes }, progress = Progress {}
   var cutter = Cutter {
     packer: Packer.new(plan.block_samples, plan.seed),
@@ -227,7 +220,7 @@ fn pack_stream(take input: io.Reader, plan: Plan, add: fn([u8]) fails io.Error) 
   add(archive.end_block(progress.blocks))
 }
 
-type Source { input: io.Reader, piece_bytes: Size, pieces_left: Size = 0, has_ended: Bool = false }
+type Source { input: Recording, piece_bytes: Size, pieces_left: Size = 0, has_ended: Bool = false }
 
 // Returns some lines and then padding, or none at the end of the round or of the input. Only the
 // input's last line can lack its newline.

@@ -11,7 +11,7 @@ with Fs, Disk, FileInfo, FileControl = FakeDisk.new()
 
 fn by_spans(text: Str, piece_bytes: Size, span_bytes: Size) -> List<u8> {
   io.save("in", text)
-  pack(Input.open("in"), Sizes { block_samples: 20, piece_bytes, span_bytes }, :replace("out"))
+  pack(Recording.open("in"), Sizes { block_samples: 20, piece_bytes, span_bytes }, :replace("out"))
   io.read("out")
 }
 
@@ -19,7 +19,7 @@ fn as_stream(text: Str, piece_bytes: Size, span_bytes: Size) -> List<u8> {
   io.save("in", text)
   var bytes = List<u8>()
   plan = Plan { block_samples: 20, piece_bytes, span_bytes, seed: 0 }
-  pack_stream(io.reader("in"), plan, chunk => bytes.extend(chunk))
+  pack_stream(Recording.open("in"), plan, chunk => bytes.extend(chunk))
   bytes
 }
 
@@ -98,7 +98,7 @@ test "in whatever order the cores act, a run gives the right bytes or reports a 
   expected = by_spans(text, 100, 150)
   simulate(() => {
     pack(
-      Input.open("in"),
+      Recording.open("in"),
       Sizes { block_samples: 20, piece_bytes: 100, span_bytes: 150 },
       :replace("again"),
     )
@@ -121,7 +121,7 @@ test "whatever fails while several cores pack, the output is the old file or the
   io.save("old", "keep me")
   simulate(() => {
     pack(
-      Input.open("in"),
+      Recording.open("in"),
       Sizes { block_samples: 20, piece_bytes: 100, span_bytes: 150 },
       :replace("old"),
     )
@@ -137,7 +137,7 @@ test "whatever fails while several cores append, the archive gains the whole rec
   hour = by_spans(text_of(server_samples(12)), 100, 150)
   simulate(() => {
     pack(
-      Input.open("in"),
+      Recording.open("in"),
       Sizes { block_samples: 20, piece_bytes: 100, span_bytes: 150 },
       Destination.end_of("out"),
     )
@@ -155,7 +155,7 @@ test "a refused append stops the cores that are packing ahead" {
   io.save("out", "keep me")
   expect simulate(
     only: [],
-    () => pack(Input.open("in"), sizes, Destination.end_of("out")),
+    () => pack(Recording.open("in"), sizes, Destination.end_of("out")),
   ) fails CannotAppend { .. }
   expect io.read_text("out") == "keep me" and io.list_names(".") == ["in", "out"]
 }
@@ -165,7 +165,7 @@ test "a file that has become shorter isn't packed" {
   io.save("in", text)
   io.save("out", "keep me")
   plan = Plan { block_samples: 20, piece_bytes: 100, span_bytes: 150, seed: 0 }
-  expect pack_file(io.open("in"), text.size + 1, plan, :replace("out")) fails io.Error {
+  expect pack_file(Recording.open("in"), text.size + 1, plan, :replace("out")) fails io.Error {
     reason: :busy,
     ..,
   }

@@ -1,5 +1,6 @@
 #!/usr/bin/env python3
 """Appends with $PROGRAM on a real disk: through links, when killed, all at once, and to 2 GB."""
+import itertools
 import os
 import random
 import subprocess
@@ -138,6 +139,26 @@ def test_recording_that_is_overwritten_during_the_wait(packed):
     assert Path("week").read_bytes() == 2 * packed
 
 
+def test_recording_on_standard_input(packed):
+    """It's a file even if it's partly read or open for writing, and may be renamed or deleted."""
+    line = b"1\tweb\tmain;first\n"
+    ways = [("rb", 0), ("rb", len(line)), ("r+b", 0)]
+    changes = {"echo 2 >> hour": 2, "touch -d 2020-01-01 hour": 2, "mv hour old": 0, "rm hour": 0}
+    for (mode, start), (change, exit_code) in itertools.product(ways, changes.items()):
+        Path("week").write_bytes(packed)
+        Path("hour").write_bytes(line * 50_000)
+        slow = start_turn("week")
+        with open("hour", mode, buffering=0) as hour:
+            hour.seek(start)
+            command = [PROGRAM, "pack", "-o", "week", "--append"]
+            waiting = subprocess.Popen(command, stdin=hour, stderr=subprocess.DEVNULL)
+        wait_until_read(waiting, 1 << 18)
+        subprocess.run(change, shell=True, check=True)
+        assert (finish(slow), waiting.wait()) == ((0, ""), exit_code), (mode, start, change)
+        added = b"" if exit_code else run("pack -o -", (line * 50_000)[start:]).stdout
+        assert Path("week").read_bytes() == 2 * packed + added, (mode, start, change)
+
+
 def test_full_week(packed):
     """It takes seconds, and doesn't hold the week in memory."""
     copies = WEEK_BYTES // len(packed)
@@ -171,6 +192,7 @@ for test in (
     test_appends_at_once_are_all_kept,
     test_moving_on_to_the_next_week,
     test_recording_that_is_overwritten_during_the_wait,
+    test_recording_on_standard_input,
     test_full_week,
 ):
     with tempfile.TemporaryDirectory() as folder:
