@@ -15,6 +15,7 @@ HOUR = b"".join(
     b"%d\tweb-%d\tmain;f%d;g%d\n" % (i * 10**7 + rng.randrange(10**7), i % 4, i % 7, i % 9)
     for i in range(300_000)
 )
+WAITING = b"9\tweb\tB\n" * 20_000  # This is more than a pipe holds.
 
 
 def run(arguments, data=b""):
@@ -82,7 +83,7 @@ def start_turn(name):
 def start_waiting(name):
     """Returns an append that has read all of its recording."""
     child = start_append(name, stderr=subprocess.PIPE)
-    child.stdin.write(b"9\tweb\tB\n" * 20_000)  # This is more than a pipe holds.
+    child.stdin.write(WAITING)
     child.stdin.close()
     time.sleep(0.3)
     return child
@@ -159,6 +160,17 @@ def test_recording_on_standard_input(packed):
         assert Path("week").read_bytes() == 2 * packed + added, (mode, start, change)
 
 
+def test_chmod_during_an_append(packed):
+    append("week", HOUR)
+    os.chmod("week", 0o644)
+    slow, waiting = start_turn("week"), start_waiting("week")
+    os.chmod("week", 0o600)
+    assert finish(slow) == (2, 'squeeze: "week": it has changed since it was read\n')
+    assert finish(waiting) == (0, "")
+    assert os.stat("week").st_mode & 0o777 == 0o600
+    assert Path("week").read_bytes() == packed + run("pack -o -", WAITING).stdout
+
+
 def test_full_week(packed):
     """It takes seconds, and doesn't hold the week in memory."""
     copies = WEEK_BYTES // len(packed)
@@ -193,6 +205,7 @@ for test in (
     test_moving_on_to_the_next_week,
     test_recording_that_is_overwritten_during_the_wait,
     test_recording_on_standard_input,
+    test_chmod_during_an_append,
     test_full_week,
 ):
     with tempfile.TemporaryDirectory() as folder:
