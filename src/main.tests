@@ -1073,6 +1073,63 @@ test "whenever its recording is rewritten, pack stores what it opened or changes
   })
 }
 
+data Access { mode: Int, user: Int, group: Int }
+
+const usual_access = Access { mode: 0o644, user: 0, group: 0 }
+
+fn set_access(access: Access) {
+  main_host().run_function(() => {
+    file_details.chown("a", access.user, access.group)
+    file_details.chmod("a", access.mode)
+  })
+}
+
+fn current_access() -> Access {
+  found = main_host().run_function(() => file_details.metadata("a", follow: false))
+    else panic("the archive is there")
+  Access { mode: found.mode, user: found.user, group: found.group }
+}
+
+test "whenever an archive's mode, owner or group is set, it lasts, but for the last instant"
+    with scenarios {
+  access = each(
+    Access { ..usual_access, mode: 0o600 },
+    Access { ..usual_access, mode: 0o666 },
+    Access { ..usual_access, user: 7 },
+    Access { ..usual_access, group: 7 },
+  )
+
+  with_tool(() => {
+    var exit_codes = List<Int>(), losses = 0
+    for operation in 1..=max_operations {
+      before = packed(old_line)
+      set_access(usual_access)
+      (appended, made) = sim.pause_at_file_operation(
+        operation,
+        1m,
+        () => run_command("pack in -o a --append"),
+        _ => set_access(access),
+      )
+
+      if made is none { break }
+      expect operation < max_operations
+      exit_codes.push(appended.exit_code)
+      if current_access() != access { losses += 1 }
+      if appended.exit_code == 0 {
+        expect run_command("unpack a").stdout == "{old_line}{recording}"
+      } else {
+        expect read_file_bytes("a") == before and current_access() == access
+      }
+    }
+
+    // The change comes before the turn, or during it, or after it. No look can see one that comes
+    // just before the rename.
+    expect losses <= 1
+    exit_codes.dedup()
+    expect exit_codes == [0, 2, 0]
+  })
+}
+
 test "info adds up the blocks" with scenarios {
   with_tool(() => {
     size = packed(recording).size
