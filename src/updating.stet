@@ -1,10 +1,11 @@
 // Replaces a file with one that depends on what it held, completely or not at all, while other runs
 // wait. These are the steps of `io.update`, which would hold the whole file in memory.
 import file_changes
+import file_details
 import io
-import system { At, Disk }
+import system { Disk }
 import tasks
-import unix { FileInfo }
+import unix { FileInfo, Metadata }
 
 // A new file gets this, less the umask, as from any other save.
 const usual_mode = 0o666
@@ -46,13 +47,13 @@ pub fn Place.update<E>(self, fill: fn(read io.File?, fn([u8]) fails io.Error) fa
   // The file is only replaced once all of the draft has been written, and then synced.
   claim before Disk.publish(_, _, _) { Place.write_draft returned _ }
 
-  draft = @wait_for_draft()
-  @write_draft(draft, fill) catch failure {
-    _ = Disk.unlink(draft.into_handle())  // If this fails too, the next run removes it.
+  turn = @wait_for_turn()
+  @write_draft(turn, fill) catch failure {
+    discard(turn.draft)
     fail failure
   }
 
-  match Disk.publish(draft.into_handle(), even_if_canceled: false, stays_open: false) {
+  match Disk.publish(turn.draft.into_handle(), even_if_canceled: false, stays_open: false) {
     :done => {}
     :failed(reason) => fail io.error(@path, reason)
     else => fail io.error(@path, :other)
@@ -64,37 +65,60 @@ pub fn Place.update<E>(self, fill: fn(read io.File?, fn([u8]) fails io.Error) fa
 
 // A draft is the hidden file that will replace the target, and only one run at a time can have it.
 // A lock on the target wouldn't do, since there may be none yet.
-fn Place.wait_for_draft(self) -> io.File {
-  name = @target.name() else fail io.error(@target, :invalid)
+type Turn { draft: io.File, old_file: io.File?, original: FileState? }
+
+fn Place.wait_for_turn(self) -> Turn {
   loop {
     @check_unmoved()
-    match Disk.draft_in_turn(@folder.handle, name.bytes, :writable, usual_mode) {
-      :ok(draft) => return io.File.of(draft, @target.display())
-      :failed(:busy) => if tasks.sleep(50ms) is not :woke { fail io.error(@target, :canceled) }
-      :failed(reason) => fail io.error(@target, reason)
-    }
+    if take @try_turn() is some(turn) { return turn }
+    if tasks.sleep(50ms) is not :woke { fail io.error(@target, :canceled) }
   }
 }
+
+// A draft gets the file's permissions as it's made, so the file has to be the same on both sides of
+// that. It may not be, if another run's turn has only just ended.
+fn Place.try_turn(self) -> Turn? {
+  name = @target.name() else fail io.error(@target, :invalid)
+  old_file = @open()
+  original = old_file.map(file => FileState.of(file_details.metadata_of(file)))
+  draft = match Disk.draft_in_turn(@folder.handle, name.bytes, :writable, usual_mode) {
+    :ok(opened) => io.File.of(opened, @target.display())
+    :failed(:busy) => return none
+    :failed(reason) => fail io.error(@target, reason)
+  }
+
+  state = @state() catch failure {
+    discard(draft)
+    fail failure
+  }
+
+  if state == original { return Turn { draft, old_file, original } }
+  discard(draft)
+  none
+}
+
+// If this fails, the next run removes the draft.
+fn discard(take draft: io.File) { _ = Disk.unlink(draft.into_handle()) }
 
 // Other programs don't wait for a turn, so this fails rather than undo what one did meanwhile.
 fn Place.write_draft<E>(
   self,
-  draft: io.File,
+  turn: Turn,
   fill: fn(read io.File?, fn([u8]) fails io.Error) fails E | io.Error,
 ) {
   claim if succeeds { file_changes.write_from returned _ }
   claim if succeeds {
     after file_changes.write_from(_, _, _) returned _ {
-      io.File.sync returned _ and Place.check_unmoved returned _
+      io.File.sync returned _
+        and Place.check_unmoved returned _
+        and Place.state returned turn.original
     }
   }
 
-  file = @open()
-  original = stat_of(file)
-  file_changes.write_from(draft, 0, writer => fill(file, bytes => writer.add(bytes)))
-  draft.sync()
+  file_changes.write_from(turn.draft, 0, writer => fill(turn.old_file, bytes => writer.add(bytes)))
+  turn.draft.sync()
   @check_unmoved()
-  if stat_of(@open()) != original { fail io.error(@path, :changed) }
+  if @state() != turn.original { fail io.error(@path, :changed) }
 }
 
 fn Place.open(self) -> io.File? {
@@ -105,4 +129,18 @@ fn Place.open(self) -> io.File? {
   }
 }
 
-fn stat_of(file: read io.File?) -> io.Stat? { (try file).stat() }
+fn Place.state(self) -> FileState? {
+  match FileInfo.stat(:in_parent(@folder.handle.id(), @target), follow: false) {
+    :ok(found) => FileState.of(found)
+    :failed(:missing) => none
+    :failed(reason) => fail io.error(@path, reason)
+  }
+}
+
+// What replacing a file would undo. Its time of change is left out, as a new hard link moves that.
+data FileState { stat: io.Stat, mode: Int, user: Int, group: Int }
+
+fn FileState.of(found: Metadata) -> FileState {
+  Metadata { kind, size, modified, device, inode, mode, user, group, .. } = found
+  FileState { stat: io.Stat { kind, size, modified, device, inode }, mode, user, group }
+}
