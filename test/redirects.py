@@ -74,6 +74,19 @@ def test_lost_output_is_reported():
         assert outcome == (2, b'squeeze: "standard output": the disk is full\n'), (line, outcome)
 
 
+def test_lost_help_is_reported():
+    """It ends just as `info` does."""
+    commands = ["pack", "unpack", "stacks", "top", "info"]
+    asks = ["--help", "-h", "help"] + [f"{name} --help" for name in commands] + ["help pack"]
+    for sink in ("> /dev/full", ">&-"):
+        expected = run(f"info archive {sink}")
+        assert expected[0] == 2 and b"standard output" in expected[1], expected
+        for ask in asks:
+            outcome = run(f"{ask} {sink}")
+            assert outcome == expected, (ask, sink, outcome)
+
+
 test_lost_output_is_reported()
+test_lost_help_is_reported()
 test_two_way_streams_are_accepted()
 test_input_is_never_changed()
