@@ -54,5 +54,6 @@ None.
 - An append replaces the file with a longer copy, as any `-o` replaces it. So it follows a symbolic link and keeps the permissions, but other hard links keep the old archive.
 - A change to just an archive's access list or attributes during an append is undone. So is a `chmod` or `chown` during a run without `--append`.
 - A run that's interrupted or killed leaves a hidden, partial file beside its `-o` file. The next run to that name removes it.
+- Help that can't be written ends as `info` does: with 2 for a full or closed output, and quietly, by SIGPIPE, if a pipe's reader has gone.
 - A new output file gets the system's usual permissions, and not the input's.
 - scripts/from-perf.awk refuses a line that it doesn't know, a sample that's cut short, and input with no samples. It then prints a line that makes `pack` fail too.

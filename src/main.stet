@@ -157,9 +157,21 @@ fn refuse_same_file(input: Path?, output: Path?) {
   if from.is_same_file(to) and from.kind is not :char_device | :socket { fail OutputIsInput {} }
 }
 
+// If `cli` printed this itself, a failure to write it would look like a crash.
+fn print_help(lines: [LogLine]) -> u8 {
+  io.with_stdout(add => for line in lines { add("{line.text()}\n") }) catch e {
+    return io.report(2, "squeeze: {e}")
+  }
+
+  0
+}
+
 fn main() -> u8 {
   cores.at_most(max_cores)
-  command = cli.read<Command>("squeeze") catch e { return cli.report(e) }
+  command = cli.read<Command>("squeeze", prints_help: false) catch e {
+    return if e.reason is :help { print_help(e.help) } else { cli.report(e) }
+  }
+
   run(command) catch failure {
     return match failure {
       BadLine(bad) => io.report(1, "squeeze: {bad}")

@@ -68,6 +68,21 @@ test "mistakes on the command line" with scenarios {
   })
 }
 
+test "help is printed as it's worded" with scenarios {
+  help = """
+    usage: squeeze pack [options] [RECORDING]
+    compress a recording
+      -o, --out FILE     write the archive here (- for standard input or output) (required)
+      --block-samples N  more packs smaller, and fewer unpacks a range sooner (at least 1) (131072 by default)
+      --append           add to the archive that's there, or else start one
+      -h, --help
+
+    """
+  with_tool(() => {
+    expect run_command("pack --help") == CommandResult { stdout: help }
+  })
+}
+
 test "whatever fails, pack leaves the old file or the whole archive" with scenarios {
   with_tool(() => check_all_or_nothing("pack in -o old"))
 }
