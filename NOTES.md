@@ -1,6 +1,6 @@
 # Notes
 ## Open questions
-None.
+- Has `-o` come to lead elsewhere if a different archive takes the same name, in the same folder, while an append waits? For now it hasn't, since every earlier append also puts a new file there. So after `mv week.sqz last.sqz; mv next.sqz week.sqz`, a waiting append adds its hour to the new week, unless it saw the name missing in between and failed with 2. No archive loses a sample either way.
 
 ## Rules that must always hold
 1. Every sample comes back with its thread, its time and its exact frames, in the order that it was recorded. Whatever `pack` accepts, `unpack` gives back byte for byte.
@@ -50,7 +50,7 @@ None.
 - An empty file, a folder, a pipe or a device isn't an archive, so `--append` exits with 1 for those too. Any other `-o` that ends with `/` or `/.`, even by way of a link, exits with 2.
 - Appends to one archive take turns, and each keeps its turn until its recording ends. A plain `-o` to that file meanwhile fails as busy.
 - An append's `-o` leads to a name in a folder. If it comes to lead to another, or the archive goes from there, the append fails with 2, even if it has yet to get its turn. A link that's made again and leads to the same place does no harm.
-- If another program changes, replaces or creates the file during an append's turn, or changes its mode, owner or group, the append fails with 2. Only a change in the instant before it ends is lost. An append that's still waiting adds to whatever archive has the name when its turn comes.
+- If another program changes, replaces or creates the file during an append's turn, or changes its mode, owner or group, the append fails with 2. Only a change in the instant before it ends is lost.
 - An append replaces the file with a longer copy, as any `-o` replaces it. So it follows a symbolic link and keeps the permissions, but other hard links keep the old archive.
 - A change to just an archive's access list or attributes during an append is undone. So is a `chmod` or `chown` during a run without `--append`.
 - A run that's interrupted or killed leaves a hidden, partial file beside its `-o` file. The next run to that name removes it.

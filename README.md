@@ -17,7 +17,7 @@ To pack a real profile from Linux's perf:
     perf script -i tmp/perf.data --ns -F tid,time,ip,sym | awk -f scripts/from-perf.awk |
       tmp/squeeze pack -o tmp/perf.sqz
 
-perf's times count from when the machine started, so give `--from` and `--to` as numbers for those, and not as dates.
+perf's times count from when the machine started, so give `--from` and `--to` as numbers for those, and not as dates. Output from perf that's cut just after a sample looks whole, so check that `perf script` succeeded.
 
 ## Recordings
 Each line is a sample, with tabs between its three parts:
@@ -31,6 +31,8 @@ Every line ends with a newline. A last line without one is refused, since a prof
     printf '1000\tweb\tmain;serve;read\n2000\tweb\tmain;ser' > tmp/cut.txt
     head -n "$(wc -l < tmp/cut.txt)" tmp/cut.txt | tmp/squeeze pack -o tmp/cut.sqz
 
+If the recording is a file, and its size or modification time changes between `pack` opening it and reading the last of it, `pack` says so, exits with 2 and leaves its `-o` file as it was. That includes a file that only grows. Renaming or deleting it does no harm. A change that keeps both the size and the time goes unnoticed.
+
 `unpack` gives the lines back byte for byte, in their order. `--from` is included and `--to` isn't. If the times are nanoseconds since 1970, either can be written as `2027-01-08T05:00:00Z`.
 
 Each command reads standard input if it's given no file. Archives can be joined with `cat`. The exit code is 1 for a bad line or a damaged archive, and 2 for a wrong command line or a file that can't be read or written.
@@ -38,13 +40,18 @@ Each command reads standard input if it's given no file. Archives can be joined 
 ## An hour at a time
 To keep one archive a week, run this every hour:
 
-    squeeze pack hour.txt -o week.sqz --append
+    squeeze pack hour-05.txt -o week.sqz --append
+
+Give each hour its own file. An append may have to wait before it reads its recording, and if the next job has overwritten that by then, the hour is gone.
 
 The recording's samples go after the old ones, whatever their times, and the file gets the same bytes as if you'd packed the hour by itself and joined it on with `cat`. If there's no such file, it starts one. The archive may be of either version, and `--block-samples` applies to the new samples alone. `--append` doesn't take `-o -`.
 
 - **It adds the whole hour or nothing,** even if it's killed or the power fails, since it saves a longer copy of the archive. So the disk needs room for that copy. The old samples aren't decoded, and adding an hour to a 2 GB week takes 4 to 5 s and 30 MB of memory.
-- **It exits with 1 if the file isn't an archive,** or is empty, cut short or damaged, since `unpack` would never reach the new samples. To carry on after damage, move that archive aside, and read it with `--salvage`.
-- **Appends to one archive wait for each other,** so jobs that overlap lose nothing.
+- **It exits with 1 if the file isn't an archive,** or is empty, cut short or damaged, since `unpack` would never reach the new samples. To carry on after damage, move that archive aside, and read it with `--salvage`. It doesn't notice a forged block, which has the right checksums but doesn't decode. Only `--salvage` can reach the hours after one.
+- **Appends to one archive wait for each other,** so jobs that overlap lose nothing. They wait silently and without limit, so one whose input stalls holds up all the later ones.
+- **It exits with 2 and changes no archive if its `-o` name comes to lead elsewhere,** as when you move a link on to the next week, or rename the archive's folder. Run it again to add the hour to the new week.
+- **It exits with 2 if the archive's contents, mode, owner or group change during its turn,** and leaves the archive as you set it. Only a change in the instant before it ends is lost.
+- **Other hard links keep the old archive,** and don't get the new hour. A symbolic link is followed.
 
 ## An outage review
 Here's a small recording of a server that's fine until time 100:
@@ -100,6 +107,8 @@ Here's a small recording of a server that's fine until time 100:
 It reports each damaged stretch on standard error, with the byte where it starts, and then exits with 1. If a lost block's header can be read, the report has its earliest and latest times. If it also says "and perhaps more after it", blocks whose headers are gone may have had other times.
 
 It takes `--from` and `--to`, but reads the whole archive even so, since a block that's cut short could hide others anywhere. It doesn't take `-o FILE`, because a run that fails never replaces a file.
+
+Don't repack a damaged archive onto itself. `unpack week.sqz | pack -o week.sqz` keeps only the samples before the damage, and loses the rest, which could have been salvaged. `unpack` reports the damage, but `pack` exits with 0.
 
 Partial counts would look like whole ones. So where `unpack` would fail for either window, `stacks` and `top` print nothing and exit with 1. With `--salvage`, they count the intact blocks, and report and exit as `unpack` does.
 
@@ -166,7 +175,9 @@ An archive is made of blocks. Each has a header, and a payload with its names an
 
 **`--salvage`** finds the very next header of either version, wherever its search starts, if the input doesn't change meanwhile. It only skips an intact block that it has found if the block is outside the range. Choosing where each search starts, telling whether a payload is intact, and the reports are only tested.
 
-**An append** checks the checksum of each block that it finds before it copies anything, and only replaces the file once the copy has been written and synced to disk. Finding the blocks, and what the copy holds, are only tested. It isn't proved that the file which it replaces is the one that it checked and copied, and REVIEWS.md has a case where it's another.
+**An append** checks the checksum of each block that it finds before it copies anything, and only replaces the file once the copy has been written and synced to disk. Between writing the copy and replacing the file, it always looks again at where its name leads, and at the old file. Finding the blocks, what the copy holds, what those looks notice, and that the file which it replaces is the one that it copied, are only tested.
+
+**`pack`** looks at a recording's file again after each read of it, before it uses the bytes. That it has no other way to read, and that the look notices a change, are only tested.
 
 ## What's only tested, or checked as it runs
 - **The whole round trip,** from text to text, is tested: on generated recordings, on ones that are cut anywhere, on extreme ones, and by slow/week.sh on 60 million samples. The parser is also compared with version 1's plain one.
@@ -176,6 +187,8 @@ An archive is made of blocks. Each has a header, and a payload with its names an
 - **The counts are those of `unpack`'s lines.** `stacks` and `top` are compared with plain models, on generated recordings of both versions with any windows and names, and on large and extreme ones. On damaged and forged archives, their counts, reports and exit codes are compared with `unpack`'s.
 - **`pack` checks as it codes** that a callee's share fits in the coder's range, and that threads and functions are numbered in order. It would panic rather than write what couldn't be read.
 - **After `--append`, `unpack` gives the old samples and then the new ones.** The file is compared with `cat`'s, for generated archives of both versions and a 2 GB week. A damaged one has to be refused just where `unpack` fails, though a forged block isn't noticed. Tests also run several appends at once, and change the file during one.
+- **An append removes no sample, and replaces nothing but its archive.** That's tested with generated spellings of `-o` and chains of links, and by moving the name, or setting the archive's mode, owner or group, before each file operation.
+- **`pack` stores the recording that it opened, or fails.** Tests overwrite, lengthen, shorten, rename and delete it before each file operation.
 - **`-o` replaces a file completely or not at all,** with or without `--append`. That's tested with simulated kills, power cuts and disk failures, and the compiler checks that nothing else writes a file.
 - **An output that's also the input is refused.** That's tested through links and redirections.
 - **Size, speed and memory** are tested, including that a range skips other blocks, that a block holds 16 MB of names, that a slow reader doesn't make blocks pile up, that a comparison skips the blocks between its windows, and that counting takes no more memory for more samples.
