@@ -58,3 +58,20 @@ test "a disk that can't sync a folder can still be updated" {
   add_to("file", "new")
   expect io.read_text("file") == "new"
 }
+
+test "a file can be updated in a folder that this user may write but not read" {
+  io.make_folders("drop")
+  file_details.chmod("drop", 0o333)
+  for text in ["old", "new"] { add_to("drop/file", text) }
+  expect io.read_text("drop/file") == "oldnew"
+}
+
+test "a new hard link doesn't stop an update, and keeps the old file" {
+  io.save("file", "old")
+  Place.find("file").update((_, add) => {
+    file_details.make_hard_link("file", "backup")
+    add("new")
+  })
+
+  expect io.read_text("file") == "new" and io.read_text("backup") == "old"
+}
