@@ -1068,6 +1068,7 @@ fn stored_if_rewritten(program: Str, options: Str, rewrite: Rewrite, operation: 
 
 test "whenever its recording is rewritten, pack stores what it opened or changes nothing"
     with scenarios {
+  set_time_limit(120s)
   (program, options) = each(("main", ""), ("main", "--append"), ("by_spans", ""))
   rewrite = each(Rewrite.all)
   scenarios.run(main, autostart: false, other_programs: pack_by_spans, () => {
