@@ -1,7 +1,4 @@
 # Notes
-## Open questions
-- Has `-o` come to lead elsewhere if a different archive takes the same name, in the same folder, while an append waits? For now it hasn't, since every earlier append also puts a new file there. So after `mv week.sqz last.sqz; mv next.sqz week.sqz`, a waiting append adds its hour to the new week, unless it saw the name missing in between and failed with 2. No archive loses a sample either way.
-
 ## Rules that must always hold
 1. Every sample comes back with its thread, its time and its exact frames, in the order that it was recorded. Whatever `pack` accepts, `unpack` gives back byte for byte.
 2. Folding recursion never changes a stack's depth.

@@ -49,7 +49,7 @@ The recording's samples go after the old ones, whatever their times, and the fil
 - **It adds the whole hour or nothing,** even if it's killed or the power fails, since it saves a longer copy of the archive. So the disk needs room for that copy. The old samples aren't decoded, and adding an hour to a 2 GB week takes 4 to 5 s and 30 MB of memory.
 - **It exits with 1 if the file isn't an archive,** or is empty, cut short or damaged, since `unpack` would never reach the new samples. To carry on after damage, move that archive aside, and read it with `--salvage`. It doesn't notice a forged block, which has the right checksums but doesn't decode. Only `--salvage` can reach the hours after one.
 - **Appends to one archive wait for each other,** so jobs that overlap lose nothing. They wait silently and without limit, so one whose input stalls holds up all the later ones.
-- **It exits with 2 and changes no archive if its `-o` name comes to lead elsewhere,** as when you move a link on to the next week, or rename the archive's folder. Run it again to add the hour to the new week.
+- **It exits with 2 and changes no archive if its `-o` name comes to lead elsewhere,** as when you move a link on to the next week, or rename the archive's folder. Run it again to add the hour to the new week. But if another archive takes the same name in the same folder, a waiting append may add its hour to that one.
 - **It exits with 2 if the archive's contents, mode, owner or group change during its turn,** and leaves the archive as you set it. Only a change in the instant before it ends is lost.
 - **Other hard links keep the old archive,** and don't get the new hour. A symbolic link is followed.
 
