@@ -22,9 +22,14 @@ Kept is Tally {
   fn print<E>(take self, _names: Names, _has_base: Bool, _add: fn([u8]) fails E) {}
 }
 
-fn kept(archive: [u8], query: Query) -> List<(List<Text>, Counts)> {
+fn count_in(archive: [u8], query: Query) -> Counted<Kept> {
   io.save("in", archive)
-  counted = count<Kept>(Input.open("in"), query)
+  var log = query.damage_log()
+  count<Kept>(Input.open("in"), query, edit log)
+}
+
+fn kept(archive: [u8], query: Query) -> List<(List<Text>, Counts)> {
+  counted = count_in(archive, query)
   counted.tally.samples.map(
     ((stack, counts)) => (
       stack.map(function => counted.functions.name(function).utf8_lossy()),
@@ -32,8 +37,6 @@ fn kept(archive: [u8], query: Query) -> List<(List<Text>, Counts)> {
     )
   )
 }
-
-const all_times = Query { windows: Windows { range: TimeRange {} } }
 
 test "in whatever order the cores act, each sample is counted once in each of its windows" {
   blocks = known_week()
@@ -64,7 +67,7 @@ test "a block between the windows isn't decoded, so its damage isn't met" {
   windows = Windows { range: TimeRange { from: 3 }, base: TimeRange { to: 2 } }
   expect kept(joined(blocks), Query { windows })
     == [(["[empty]"], Counts { base: 1 }), (["[empty]"], Counts { range: 1 })]
-  expect kept(joined(blocks), all_times) fails Damage { .. }
+  expect kept(joined(blocks), Query {}) fails Damage { .. }
 }
 
 test "in whatever order the cores act, it fails with the first damage" {
@@ -72,7 +75,7 @@ test "in whatever order the cores act, it fails with the first damage" {
   for k in [1, 2] { blocks[k].bytes[header_size] ^= 1 }
   first = Damage { offset: blocks[0].bytes.size, fault: :bad_payload }
   var damage: Damage? = none
-  simulate(only: [], () => { _ = kept(joined(blocks[..4]), all_times) }) catch Damage(found) {
+  simulate(only: [], () => { _ = kept(joined(blocks[..4]), Query {}) }) catch Damage(found) {
     damage = found
   }
 
@@ -81,15 +84,12 @@ test "in whatever order the cores act, it fails with the first damage" {
 
 test "a salvage counts each intact copy of a block" {
   blocks = blocks_at([1])
-  once = kept(joined(blocks), all_times)
-  expect kept(blocks[0].bytes + joined(blocks), Query { ..all_times, salvage: true }) == once + once
+  once = kept(joined(blocks), Query {})
+  expect kept(blocks[0].bytes + joined(blocks), Query { salvage: true }) == once + once
 }
 
 test "only the names in the chosen samples are kept" {
-  io.save("in", joined(known_week()))
-  names = count<Kept>(Input.open("in"), Query {
-    windows: Windows { range: TimeRange { to: 1 } },
-  }).functions
-
+  windows = Windows { range: TimeRange { to: 1 } }
+  names = count_in(joined(known_week()), Query { windows }).functions
   expect names == Names.of(["main", "f0"])
 }

@@ -3,7 +3,7 @@ import cli
 import cores
 import io
 import system { Disk }
-import ./counting { Query }
+import ./counting
 import ./destination { CannotAppend, Destination }
 import ./filter { Filter }
 import ./function_counts { FunctionCounts }
@@ -12,12 +12,13 @@ import ./info
 import ./input { Input }
 import ./pack { Sizes }
 import ./parsing { BadLine }
+import ./query { DamageWasReported, Query }
 import ./reading { Recording }
 import ./scanning { Damage }
 import ./stack_counts { StackCounts }
 import ./tally { Tally }
 import ./time_range { Bound, TimeRange, Windows }
-import ./unpack { DamageWasReported }
+import ./unpack
 import ./updating { Moved, Place }
 
 // A file is only ever written by the calls that replace it completely or not at all.

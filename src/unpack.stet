@@ -6,6 +6,7 @@ import ./block { PageSource }
 import ./filter { Filter }
 import ./input { Input }
 import ./printing { BlockNames }
+import ./query { DamageWasReported }
 import ./salvaging { Salvager }
 import ./scanning { Block, Damage, Loss, Scanner }
 import ./schedule { Job, Jobs, Output, Part, Schedule, changed, lead }
@@ -28,8 +29,6 @@ pub fn unpack(input: Path?, range: TimeRange, filter: Filter, output: Path?) {
     })
   }
 }
-
-pub data DamageWasReported {}
 
 // Prints the text of every intact block. It reports damage as it goes, and then fails at the end.
 pub fn salvage(input: Path?, range: TimeRange, filter: Filter) {
