@@ -9,11 +9,11 @@ import random
 import sha256 { sha256 }
 import system { FakeDisk }
 import ./archive { Version, header_for }
-import ./filter { Filter }
 import ./payloads { blocks_of }
 import ./plain { PlainSample, text_of }
+import ./query { Query }
 import ./summary { Summary }
-import ./time_range { TimeRange }
+import ./time_range { TimeRange, Windows }
 import ./unpack { unpack }
 import ./version1/batches { batches_of }
 import ./version1/block as version1
@@ -22,7 +22,7 @@ with Fs, Disk, FileInfo, FileControl = FakeDisk.new()
 
 fn unpacked(archive: [u8], range: TimeRange = TimeRange {}) -> Text {
   io.save("in", archive)
-  unpack("in", range, Filter {}, "out")
+  unpack("in", Query { windows: Windows { range } }, "out")
   io.read_text("out")
 }
 

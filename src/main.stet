@@ -112,18 +112,14 @@ fn run_unpack(options: SampleOptions) {
   input = options.archive?.path()
   output = options.out?.path()
   refuse_same_file(input, output)
-  (range, filter) = (range_of(options.from, options.to), options.filter())
-  if options.salvage { return unpack.salvage(input, range, filter) }
-  unpack.unpack(input, range, filter, output)
+  unpack.unpack(input, options.query(base: none), output)
 }
 
 fn run_count<T: Tally>(options: SampleOptions, base: BaseOptions) {
   input = options.archive?.path()
   output = options.out?.path()
   refuse_same_file(input, output)
-  windows = Windows { range: range_of(options.from, options.to), base: base.range() }
-  query = Query { windows, filter: options.filter(), salvage: options.salvage }
-  counting.report<T>(input, query, output)
+  counting.report<T>(input, options.query(base.range()), output)
 }
 
 fn range_of(from: Bound?, to: Bound?) -> TimeRange {
@@ -134,8 +130,12 @@ fn BaseOptions.range(self) -> TimeRange? {
   if @base_from is none and @base_to is none { none } else { range_of(@base_from, @base_to) }
 }
 
-fn SampleOptions.filter(self) -> Filter {
-  Filter { threads: names_of(@thread), functions: names_of(@function) }
+fn SampleOptions.query(self, base: TimeRange?) -> Query {
+  Query {
+    windows: Windows { range: range_of(@from, @to), base },
+    filter: Filter { threads: names_of(@thread), functions: names_of(@function) },
+    salvage: @salvage,
+  }
 }
 
 // A name is the bytes that were typed, even if they aren't UTF-8.

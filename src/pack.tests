@@ -1,8 +1,7 @@
 import system { FakeDisk }
 import ./destination { CannotAppend }
 import ./plain { Drawn, samples_of, server_samples, text_of }
-import ./filter { Filter }
-import ./time_range { TimeRange }
+import ./query { Query }
 import ./unpack { unpack }
 import ./updating { Moved }
 import ./version1/parsing as plain_parsing
@@ -35,7 +34,7 @@ test "each line is packed once, wherever the spans end" {
   text = "1\ta\tf;g\n2\t\n30\tb\tmain;serve;read\n4\ta\n"
   for span_bytes in 1..=text.size {
     expect by_spans(text, 5, span_bytes) == as_stream(text, 7, span_bytes)
-    unpack("out", TimeRange {}, Filter {}, "back")
+    unpack("out", Query {}, "back")
     expect io.read_text("back") == text
     check_exact_or_refused(text[..text.size - 1], 5, span_bytes)
   }
@@ -54,7 +53,7 @@ fn check_exact_or_refused(text: Str, piece_bytes: Size, span_bytes: Size) {
   if expected is not none { return }
 
   expect io.read("out") == as_stream(text, piece_bytes, span_bytes)
-  unpack("out", TimeRange {}, Filter {}, "back")
+  unpack("out", Query {}, "back")
   expect io.read_text("back") == text
 }
 
@@ -102,7 +101,7 @@ test "in whatever order the cores act, a run gives the right bytes or reports a 
       Sizes { block_samples: 20, piece_bytes: 100, span_bytes: 150 },
       :replace("again"),
     )
-    unpack("again", TimeRange {}, Filter {}, "back")
+    unpack("again", Query {}, "back")
   }) catch io.Error(_) {
     return
   }

@@ -7,7 +7,7 @@ import ./archive { Header }
 import ./block { PackedNames, PageSource }
 import ./page { Page }
 import ./printing { BlockNames, Sheet }
-import ./scanning { Damage, Loss }
+import ./scanning { Damage }
 import ./version1/batch { Batch }
 
 // Cores that have nothing to do wait for this.
@@ -35,10 +35,10 @@ pub type Ending = batch(Batch) | damage(Damage)
 
 pub type LeadStep = write(Output) | write_ending(Ending) | add_block | work(Job) | stop
 
-// `parts` haven't been started, and `unfinished` counts those that have too.
+// `parts` haven't been started, and `unfinished` counts those that have too. `damage` is what to
+// report if one can't be decoded.
 data OpenBlock {
-  offset: Int,
-  loss: Loss? = none,
+  damage: Damage,
   parts: List<Part> = [],
   unfinished: Size = 0,
   names: Frozen<BlockNames>? = none,
@@ -84,15 +84,15 @@ pub fn Schedule.new(cores: Size) -> Schedule {
   }
 }
 
-// The last part is started first. If one can't be decoded, `loss` goes in the report.
-pub fn Schedule.add_block(edit self, offset: Int, take parts: List<Part>, loss: Loss?) {
-  @blocks.push_back(OpenBlock { offset, loss, unfinished: parts.size, parts })
+// The last part is started first. If one can't be decoded, the block ends with `damage`.
+pub fn Schedule.add_block(edit self, damage: Damage, take parts: List<Part>) {
+  @blocks.push_back(OpenBlock { damage, unfinished: parts.size, parts })
   changed.wake_all()
 }
 
 // Damage takes a block's place, so that it's reported in its turn.
 pub fn Schedule.add_damage(edit self, damage: Damage) {
-  @blocks.push_back(OpenBlock { offset: damage.offset, ending: :damage(damage) })
+  @blocks.push_back(OpenBlock { damage, ending: :damage(damage) })
 }
 
 pub fn Schedule.end_blocks(edit self) { @has_all_blocks = true }
@@ -193,8 +193,7 @@ pub fn Schedule.finish(edit self, block: Size, take ending: Ending?) {
 }
 
 pub fn Schedule.report_damage(edit self, block: Size) {
-  OpenBlock { offset, loss, .. } = @blocks[block - @first_block]
-  @finish(block, :damage(Damage { offset, fault: :bad_payload, loss }))
+  @finish(block, :damage(@blocks[block - @first_block].damage))
 }
 
 pub fn Schedule.set_output(edit self, turn: Size, take output: Output) {

@@ -1,15 +1,16 @@
-import system { FakeDisk }
+import system { FakeDisk, FakeLog }
 import tasks
 import ./archive { Version, end_block, header_for }
 import ./block { PackedNames, Payload }
 import ./names { padding }
 import ./parsing { Parser }
+import ./query { DamageWasReported }
 import ./sample_model { Cadence }
 import ./segment { Models, summarize }
 import ./version1/batches { batches_of }
 import ./version1/block as version1_block
 
-with Fs, Disk, FileInfo, FileControl = FakeDisk.new()
+with Fs, Disk, FileInfo, FileControl = FakeDisk.new(), Log = FakeLog.new()
 
 fn line(time: Int) -> Text { "{time}\tt\tmain;f{time}\n" }
 
@@ -45,35 +46,40 @@ fn save_archive(is_damaged: Bool) -> Size {
   blocks[0].size
 }
 
+// Unpacks the file `in`, and saves all that was printed as `out`, even if it then meets damage.
+// After each piece of text, `watch` gets the bytes that have been printed and the blocks read.
+fn unpack_on(count: Size, query: Query, watch: concurrent fn(Size, Size)) {
+  with Jobs = Schedule.new(count) {
+    run_cores(count, query, (edit log) => {
+      var text = List<u8>()
+      run_lead(Input.open("in"), query, edit log, bytes => {
+        text.extend(bytes)
+        watch(text.size, Jobs.add_block.calls.size)
+      }) catch Damage(found) {
+        io.save("out", text)
+        fail found
+      }
+
+      io.save("out", text)
+    })
+  }
+}
+
 test "any number of cores print all that comes before a damaged segment, and nothing after it" {
   offset = save_archive(true)
   count = each(1, 3)
-  simulate(only: [], () => {
-    with Jobs = Schedule.new(count) {
-      cores.each(count, core => {
-        if core != lead { return run_helper(core, TimeRange {}, Filter {}) }
-        var text = List<u8>()
-        run_lead(
-          Input.open("in"),
-          TimeRange {},
-          Filter {},
-          bytes => text.extend(bytes),
-        ) catch Damage(found) {
-          expect text == lines(5).bytes and found == Damage { offset, fault: :bad_payload }
-          fail found
-        }
-      })
-    }
-  }) catch Damage(_) {
-    return
+  expect simulate(only: [], () => unpack_on(count, Query {}, (_, _) => {})) fails Damage {
+    offset,
+    fault: :bad_payload,
+    loss: none,
   }
 
-  panic("the damage wasn't reported")
+  expect io.read_text("out") == lines(5)
 }
 
 test "in whatever order the cores act, segments and blocks are printed in theirs" {
   _ = save_archive(false)
-  simulate(only: [], () => unpack("in", TimeRange {}, Filter {}, "out"))
+  simulate(only: [], () => unpack("in", Query {}, "out"))
   expect io.read_text("out") == lines(9)
 }
 
@@ -81,9 +87,7 @@ test "in whatever order the cores act, a damaged segment is reported and the old
   offset = save_archive(true)
   io.save("out", "keep me")
   var damage: Damage? = none
-  simulate(only: [], () => unpack("in", TimeRange {}, Filter {}, "out")) catch Damage(found) {
-    damage = found
-  }
+  simulate(only: [], () => unpack("in", Query {}, "out")) catch Damage(found) { damage = found }
 
   expect damage == Damage { offset, fault: :bad_payload } and io.read_text("out") == "keep me"
 }
@@ -93,24 +97,14 @@ test "in whatever order the cores act, salvage gives samples and damage in the a
   hour = io.read("in")
   io.save("in", concat([hour, "junk", small_archive(:first)]))
   count = each(1, 3)
-  simulate(only: [], () => {
-    with Jobs = Schedule.new(count) {
-      cores.each(count, core => {
-        if core != lead { return run_helper(core, TimeRange {}, Filter {}) }
-        var salvager = Salvager.new(Input.open("in")), text = List<u8>(), reports = List<Int>()
-        take_steps(
-          TimeRange {},
-          Filter {},
-          bytes => text.extend(bytes),
-          () => add_salvaged(edit salvager, TimeRange {}),
-          damage => reports.push(damage.offset),
-        )
-
-        last_block = lines(9)[lines(6).size..]
-        expect text == "{lines(5)}{last_block}{lines(3)}".bytes and reports == [offset, hour.size]
-      })
-    }
-  })
+  expect simulate(
+    only: [],
+    () => unpack_on(count, Query { salvage: true }, (_, _) => {}),
+  ) fails DamageWasReported {}
+  last_block = lines(9)[lines(6).size..]
+  expect io.read_text("out") == "{lines(5)}{last_block}{lines(3)}"
+  expect Log.lines.size == 2
+  for k, at in [offset, hour.size] { expect Log.lines[k].contains("at byte {at}: ") }
 }
 
 // An archive whose one block has three lines.
@@ -133,19 +127,12 @@ fn small_archive(version: Version) -> List<u8> {
 fn check_read_ahead(versions: [Version], count: CoreCount, pause: Duration) {
   rounds = 40.ceil_div(versions.size)
   io.save("in", versions.flat_map(small_archive).repeat(rounds))
-  with Jobs = Schedule.new(count) {
-    cores.each(count, core => {
-      if core != lead { return run_helper(core, TimeRange {}, Filter {}) }
-      var text = List<u8>()
-      run_lead(Input.open("in"), TimeRange {}, Filter {}, bytes => {
-        _ = tasks.sleep(pause)
-        text.extend(bytes)
-        expect Jobs.add_block.calls.size - text.size / lines(3).size <= 2 * count
-      })
+  unpack_on(count, Query {}, (printed_bytes, blocks_read) => {
+    _ = tasks.sleep(pause)
+    expect blocks_read - printed_bytes / lines(3).size <= 2 * count
+  })
 
-      expect text == lines(3).repeat(versions.size * rounds).bytes
-    })
-  }
+  expect io.read_text("out") == lines(3).repeat(versions.size * rounds)
 }
 
 type CoreCount = Int where 1 <= it <= 8
