@@ -1,6 +1,7 @@
 // Damages a joined archive for tests, and says which of its blocks are still there. It finds them
 // by comparing bytes with the originals, so it shares no checksum or search with the program.
-import ./archive { Version, header_for, header_size }
+import crc { crc32c }
+import ./archive { Version, header_for, header_size, read_header }
 import ./payloads { blocks_of }
 import ./plain { PlainSample, text_of }
 import ./summary { Summary }
@@ -45,6 +46,28 @@ pub fn known_week() -> List<KnownBlock> {
 
 pub fn joined(blocks: [KnownBlock]) -> List<u8> { blocks.flat_map(block => block.bytes) }
 
+// Where each block starts.
+pub fn offsets(bytes: [u8]) -> List<Int> {
+  var starts = List<Int>(), at = 0
+  while at < bytes.size {
+    starts.push(at)
+    at += header_size + read_header(bytes[at..]).payload_size
+  }
+
+  starts
+}
+
+// The known week, with a block that has the right checksums but doesn't decode.
+pub fn forged_week() -> List<u8> {
+  blocks = known_week()
+  forged = each(1, 4)
+  var block = copy blocks[forged].bytes
+  block[each(header_size, header_size + 16, block.size - 1)] ^= 1
+  block.store_le32(68, crc32c(0, block[header_size..]))
+  block.store_le32(72, crc32c(0, block[..72]))
+  concat([joined(blocks[..forged]), block, joined(blocks[forged + 1..])])
+}
+
 // Some way before or after the start of a block, since that's where a search is likely to slip.
 pub data Place { block: u8, shift: i8 }
 
@@ -56,6 +79,8 @@ pub type Harm =
   | insert_copy(Place, Place, at: Place)
   | overwrite(Place, Place, at: Place)
   | cut(Place)
+
+pub type Harms = List<Harm> where it.size <= 4
 
 pub fn harmed(blocks: [KnownBlock], harms: [Harm]) -> List<u8> {
   var bytes = joined(blocks)

@@ -8,55 +8,38 @@ import server/scenarios {
 }
 import ./archive { Version, header_for, header_size, read_header }
 import ./block { Payload }
-import ./harming { Harm, KnownBlock, harmed, known_block, known_week, remains_of }
+import ./harming {
+  Harms, KnownBlock, forged_week, harmed, known_block, known_week, offsets, remains_of,
+}
 import ./plain { AnyTime, Asked, Drawn, PlainSample, samples_of, server_samples, text_of }
+import ./scenes/fixtures {
+  Hours, SmallTime, check_outage, max_operations, new_lines, old_line, save_hours, walks,
+}
 import ./segment { segment_samples }
 import ./reports { plain_stacks, plain_top }
 
-const recording = "10\ta\tmain;read\n20\tb\tidle\n30\ta\tmain;write\n25\tb\n50\ta\tmain\n"
+pub const recording = "10\ta\tmain;read\n20\tb\tidle\n30\ta\tmain;write\n25\tb\n50\ta\tmain\n"
 
-fn with_tool(scene: fn()) {
+pub fn first_lines(count: Int) -> Text {
+  recording.lines().first_items(count).map(line => "{line}\n").join("")
+}
+
+pub fn with_tool(scene: fn()) {
   scenarios.run(main, autostart: false, files: [("in", recording), ("old", "keep me")], scene)
 }
 
-fn refusal(exit_code: Int, message: Str, stdout: Str = "") -> CommandResult {
+pub fn refusal(exit_code: Int, message: Str, stdout: Str = "") -> CommandResult {
   CommandResult { exit_code, stdout, stderr: "squeeze: {message}\n" }
 }
 
-fn printed(lines: [Text]) -> CommandResult {
+pub fn printed(lines: [Text]) -> CommandResult {
   CommandResult { stdout: lines.map(line => "{line}\n").join("") }
 }
 
 // Packs the text as the file a, and returns that file.
-fn packed(text: Str, block_samples: Int = 2) -> List<u8> {
+pub fn packed(text: Str, block_samples: Int = 2) -> List<u8> {
   expect run_command("pack -o a --block-samples {block_samples}", input: text) == CommandResult {}
   read_file_bytes("a") else panic("pack wrote no file")
-}
-
-test "a file and standard input give the same archive" with scenarios {
-  with_tool(() => {
-    expect run_command("pack in -o b --block-samples 2") == CommandResult {}
-    expect read_file_bytes("b") == packed(recording)
-  })
-}
-
-test "a bad line is reported by its number, and the old output stays" with scenarios {
-  with_tool(() => {
-    expect run_command("pack -o old", input: "{recording}oops\n")
-      == refusal(1, "line 6: expected a time, a tab and a thread")
-    expect read_file("old") == "keep me"
-  })
-}
-
-test "a half-written last line is a bad line" with scenarios {
-  (text, number) = each(("1000\tweb\tmain;serve;read\n2000\tweb\tmain;ser", 2), ("5\tweb", 1))
-  refused = refusal(1, "line {number}: there's no newline at its end, so it may be cut short")
-  with_tool(() => {
-    write_file("cut", text)
-    expect run_command("pack -o old", input: text) == refused
-    expect run_command("pack cut -o old") == refused
-    expect read_file("old") == "keep me"
-  })
 }
 
 test "mistakes on the command line" with scenarios {
@@ -85,86 +68,6 @@ test "help is printed as it's worded" with scenarios {
   with_tool(() => {
     expect run_command("pack --help") == CommandResult { stdout: help }
   })
-}
-
-test "whatever fails, pack leaves the old file or the whole archive" with scenarios {
-  with_tool(() => check_all_or_nothing("pack in -o old"))
-}
-
-test "whatever fails, unpack leaves the old file or the whole recording" with scenarios {
-  with_tool(() => {
-    _ = packed(recording)
-    check_all_or_nothing("unpack a -o old")
-  })
-}
-
-test "unpack gives the recording back, or just a range of it" (
-  drawn: List<Drawn>,
-  block_samples: u8,
-  ends: (AnyTime, AnyTime),
-) with scenarios {
-  samples = samples_of(drawn)
-  (from, to) = (min(ends.0, ends.1), max(ends.0, ends.1))
-  with_tool(() => {
-    bytes = packed(text_of(samples), block_samples % 20 + 2)
-    expect run_command("unpack", input: bytes) == CommandResult { stdout: text_of(samples) }
-    expect run_command("unpack a --from {from} --to {to}")
-      == CommandResult { stdout: text_of(samples.filter(sample => from <= sample.time < to)) }
-  })
-}
-
-test "a range of timestamps, from a file or a pipe" with scenarios {
-  samples = server_samples(100)
-  range = "--from 2027-01-15T08:00:00.1Z --to 2027-01-15T08:00:00.2Z"
-  with_tool(() => {
-    bytes = packed(text_of(samples), 30)
-    expect run_command("unpack - {range}", input: bytes).stdout == text_of(samples[40..80])
-    expect run_command("unpack a {range} -o part") == CommandResult {}
-    expect read_file("part") == text_of(samples[40..80])
-  })
-}
-
-test "an empty recording, and bytes that aren't UTF-8" with scenarios {
-  with_tool(() => {
-    expect run_command("unpack", input: packed("")) == CommandResult {}
-    odd: List<u8> = ['1', '\t', 255, '\t', 0, '\t', 200, '\r', '\n']
-    expect run_command("pack -o a", input: odd) == CommandResult {}
-    expect run_command("unpack a -o back") == CommandResult {}
-    expect read_file_bytes("back") == odd
-  })
-}
-
-test "archives that are joined read as one" with scenarios {
-  with_tool(() => {
-    joined = packed(recording) + packed("") + packed("5\tc\tmain\n")
-    expect run_command("unpack", input: joined)
-      == CommandResult { stdout: "{recording}5\tc\tmain\n" }
-  })
-}
-
-const version1: [u8] = embed "../test/golden/version1.sqz"
-
-test "archives of both versions can be joined" with scenarios {
-  with_tool(() => {
-    joined = concat([packed(recording), version1, packed("5\tc\n")])
-    expect run_command("unpack --to 1000", input: joined)
-      == CommandResult { stdout: "{recording}0\tt0\tmain;route;page0\n5\tc\n" }
-  })
-}
-
-// Where each block starts.
-fn offsets(bytes: [u8]) -> List<Int> {
-  var starts = List<Int>(), at = 0
-  while at < bytes.size {
-    starts.push(at)
-    at += header_size + read_header(bytes[at..]).payload_size
-  }
-
-  starts
-}
-
-fn first_lines(count: Int) -> Text {
-  recording.lines().first_items(count).map(line => "{line}\n").join("")
 }
 
 test "an archive that's cut short gives its whole blocks, and then fails" with scenarios {
@@ -291,8 +194,6 @@ fn check_salvage(blocks: [KnownBlock], bytes: [u8], from: Int = 0, to: Int = 100
   }
 }
 
-type Harms = List<Harm> where it.size <= 4
-
 test "whatever is changed, lost or inserted, salvage gives just the intact blocks' samples" (
   harms: Harms,
   ends: (u8, u8),
@@ -303,17 +204,6 @@ test "whatever is changed, lost or inserted, salvage gives just the intact block
     check_salvage(blocks, bytes)
     check_salvage(blocks, bytes, ends.0 % 100, ends.0 % 100 + Int(ends.1))
   })
-}
-
-// The known week, with a block that has the right checksums but doesn't decode.
-fn forged_week() -> List<u8> {
-  blocks = known_week()
-  forged = each(1, 4)
-  var block = copy blocks[forged].bytes
-  block[each(header_size, header_size + 16, block.size - 1)] ^= 1
-  block.store_le32(68, crc32c(0, block[header_size..]))
-  block.store_le32(72, crc32c(0, block[..72]))
-  concat([harming.joined(blocks[..forged]), block, harming.joined(blocks[forged + 1..])])
 }
 
 test "salvage reports a forged block of either version with its times, and goes on" with scenarios {
@@ -344,24 +234,6 @@ test "a block that has lost its last byte doesn't take the next one's first" wit
   with_tool(() => check_salvage([cut] + rest, bytes))
 }
 
-// Each group of samples is an archive of one block, in the version that it's paired with.
-type Hours = List<(Version, List<Drawn>)> where 1 <= it.size <= 3
-
-// Joins them as the file a, and returns their samples. The times are made small, so that some meet.
-fn save_hours(hours: Hours) -> List<PlainSample> {
-  var blocks = List<KnownBlock>()
-  for (version, drawn) in hours {
-    samples = samples_of(drawn).map(sample => PlainSample { ..sample, time: sample.time % 16 })
-    blocks.push(known_block(version, 0, samples))
-    if not samples.is_empty() { blocks.push(known_block(version, 1, [])) }
-  }
-
-  write_file("a", harming.joined(blocks))
-  blocks.flat_map(block => block.samples)
-}
-
-type SmallTime = Int where 0 <= it <= 16
-
 test "unpack prints just the samples with the threads and functions that are asked for" (
   hours: Hours,
   asked: Asked,
@@ -373,40 +245,6 @@ test "unpack prints just the samples with the threads and functions that are ask
       == CommandResult { stdout: text_of(asked.chosen(samples, 0, 16)) }
     expect run_command("unpack a --salvage --from {from} {asked.options()}")
       == CommandResult { stdout: text_of(asked.chosen(samples, from, 16)) }
-  })
-}
-
-fn walks(depth: Size) -> Text {
-  List.filled_by(depth, k => ["walk", "eval"][k % 2]).join(";")
-}
-
-fn outage() -> Text {
-  """
-    10\tweb\tmain;serve;read
-    20\tweb\tmain;serve;write
-    30\tgc
-    100\tweb\tmain;serve;lock
-    110\tdb\tmain;{walks(13)}
-    120\tweb\tmain;serve;lock
-    99\tdb\tmain;walk
-    130\tweb2\tmain.init;operator new(unsigned long)
-    140\tgc
-    150\tweb\tmain;serve;read
-    160\tweb2\tmain;serve;lock
-    170\tdb\tmain;{walks(13)}
-    180\tdb\tmain;{walks(14)}
-    190\tweb\tmain;serve
-    200\tweb\tmain;serve;lock
-    105\tdb\tmain;walker;lock
-
-    """
-}
-
-// Runs a command on the outage, which is packed as the file a.
-fn check_outage(command: Str, lines: [Text]) {
-  with_tool(() => {
-    _ = packed(outage(), 3)
-    expect run_command(command) == printed(lines)
   })
 }
 
@@ -778,9 +616,6 @@ test "a plain pack during an append is refused, or else one of them comes first"
   })
 }
 
-const old_line = "1\tweb\tmain;old\n"
-const new_lines = "2\tweb\tmain;new\n3\tgc\n"
-
 // Like `ln -sfn`, this replaces any link that has the name.
 fn make_link(name: Str, target: Str) {
   main_host().run_function(() => {
@@ -960,9 +795,6 @@ test "appends that wait all land, even if their link is made again" with scenari
       == "{old_line}{long_recording}{long_recording}{new_lines}"
   })
 }
-
-// No run in these tests makes this many.
-const max_operations = 60
 
 test "whenever its name is moved, an append lengthens one archive or changes nothing"
     with scenarios {
@@ -1147,23 +979,6 @@ test "whenever an archive's mode, owner or group is set, it lasts, but for the l
     expect losses <= 1
     exit_codes.dedup()
     expect exit_codes == [0, 2, 0]
-  })
-}
-
-test "info adds up the blocks" with scenarios {
-  with_tool(() => {
-    size = packed(recording).size
-    expect run_command("info a").stdout.lines() == [
-      "samples   5",
-      "blocks    3",
-      "bytes     {size} ({size / 5}.{size % 5 * 2}0 a sample)",
-      "earliest  10 (1970-01-01T00:00:00.000000010Z)",
-      "latest    50 (1970-01-01T00:00:00.000000050Z)",
-    ]
-
-    expect run_command("info", input: packed("")).stdout
-      == "samples   0\nblocks    0\nbytes     76\n"
-    expect run_command("info") == refusal(1, "at byte 0: the archive is cut short")
   })
 }
 
