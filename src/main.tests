@@ -1,12 +1,6 @@
-// These tests run the real main on a simulated machine.
-import sim
-import server/scenarios {
-  CommandResult, HostProcess, remove_file, start_command, wait, check_all_or_nothing,
-  check_concurrent, main_host, read_file, read_file_bytes, run_command, write_file,
-}
-import ./scenes/fixtures {
-  Hours, SmallTime, check_outage, max_operations, new_lines, old_line, save_hours, walks,
-}
+// Runs the real main on a simulated machine. The tests here are of the command line, and scenes/
+// has a file for each feature, which uses these helpers.
+import server/scenarios { CommandResult, read_file, read_file_bytes, run_command }
 
 pub const recording = "10\ta\tmain;read\n20\tb\tidle\n30\ta\tmain;write\n25\tb\n50\ta\tmain\n"
 
@@ -14,8 +8,14 @@ pub fn first_lines(count: Int) -> Text {
   recording.lines().first_items(count).map(line => "{line}\n").join("")
 }
 
+// The disk starts with the recording as the file `in`, and an earlier output as `old`.
 pub fn with_tool(scene: fn()) {
   scenarios.run(main, autostart: false, files: [("in", recording), ("old", "keep me")], scene)
+}
+
+// The disk starts empty, and `other` runs for any program but main.
+pub fn with_tool_and(other: concurrent fn(Str) -> u8, scene: fn()) {
+  scenarios.run(main, autostart: false, other_programs: other, scene)
 }
 
 pub fn refusal(exit_code: Int, message: Str, stdout: Str = "") -> CommandResult {
@@ -57,106 +57,5 @@ test "help is printed as it's worded" with scenarios {
     """
   with_tool(() => {
     expect run_command("pack --help") == CommandResult { stdout: help }
-  })
-}
-
-// This is more than `pack` reads at first, so it comes back for the rest.
-fn long_hour(letter: Str, lines: Size = 5, width: Size = 80_000) -> Text {
-  "7\tweb\t{letter.repeat(width)}\n".repeat(lines)
-}
-
-// What another job may do to the file `hour`. The last three leave an open file as it was.
-table Rewrite | is_harmless: Bool = false {
-  same_size
-  more_lines
-  other_width
-  grow
-  shrink
-  empty
-  rename      | true
-  replace     | true
-  remove      | true
-}
-
-fn Rewrite.make(self) {
-  wait(1s)
-  main_host().run_function(() => {
-    file = io.open_to_write("hour")
-    match self {
-      :same_size => file.write_at(0, long_hour("b"))
-      :more_lines => file.write_at(0, long_hour("b", 6))
-      :other_width => file.write_at(0, long_hour("b", 6, 70_001))
-      :grow => file.add(new_lines)
-      :shrink => file.resize(long_hour("a", 1).size)
-      :empty => file.resize(0)
-      :rename => io.rename("hour", "hour.old")
-      :replace => io.save("hour", new_lines)
-      :remove => io.remove("hour")
-    }
-  })
-}
-
-// Stands for `pack hour -o a` on a recording that's long enough for each core to read a span.
-fn pack_by_spans(_program: Str) -> u8 {
-  sizes = Sizes { block_samples: 2, span_bytes: 150_000 }
-  pack.pack(Recording.open("hour"), sizes, :replace("a")) catch failure {
-    return if failure is io.Error(e) { io.report(2, "squeeze: {e}") } else { 1 }
-  }
-
-  0
-}
-
-type Stored = as_rewritten | refused | as_opened
-
-// Returns none if the command ends before that file operation.
-fn stored_if_rewritten(program: Str, options: Str, rewrite: Rewrite, operation: Int) -> Stored? {
-  before = packed(old_line)
-  write_file("hour", long_hour("a"))
-  (ran, made) = sim.pause_at_file_operation(
-    operation,
-    1m,
-    () => run_command("pack hour -o a {options}", program: program),
-    _ => rewrite.make(),
-  )
-
-  try made
-  rewritten = read_file("hour")
-  if ran == refusal(2, `"hour": no such file or folder`) and rewritten is none {
-    return :as_rewritten
-  }
-
-  if ran != CommandResult {} {
-    expect ran == refusal(2, `"hour": it has changed since it was read`)
-    expect read_file_bytes("a") == before
-    return :refused
-  }
-
-  stored = run_command("unpack a").stdout
-  earlier = if options == "--append" { old_line } else { "" }
-  if stored == "{earlier}{long_hour("a")}" { return :as_opened }
-  expect stored == "{earlier}{rewritten else ""}"
-  :as_rewritten
-}
-
-test "whenever its recording is rewritten, pack stores what it opened or changes nothing"
-    with scenarios {
-  set_time_limit(120s)
-  (program, options) = each(("main", ""), ("main", "--append"), ("by_spans", ""))
-  rewrite = each(Rewrite.all)
-  scenarios.run(main, autostart: false, other_programs: pack_by_spans, () => {
-    var stages = List<Stored>(), operation = 1
-    while stored_if_rewritten(program, options, rewrite, operation) is some(stored) {
-      stages.push(stored)
-      operation += 1
-    }
-
-    // The change comes before the opening, or during the reading, or after it.
-    stages.dedup()
-    expect stages
-      == if rewrite.is_harmless {
-        [:as_rewritten, :as_opened]
-      } else {
-        [:as_rewritten, :refused, :as_opened]
-      }
   })
 }
