@@ -1,19 +1,11 @@
-import ./payloads { blocks_of, text_in }
-import ./version1/batches { batches_of, printed }
+import ./building { block_of }
+import ./payloads { text_in }
+import ./version1/batches { printed }
 import ./summary { Summary }
 
 const text = "30\tb\tmain;read\n10\ta\tmain\n"
 
-fn example(version: Version) -> List<u8> {
-  if version is :first {
-    batch = batches_of([text])[0]
-    payload = version1.encode(batch, batch.summary())
-    return header_for(version, 7, batch.summary(), payload) + payload
-  }
-
-  packed = blocks_of([text])[0]
-  header_for(version, 7, packed.summary, packed.payload) + packed.payload
-}
+fn example(version: Version) -> List<u8> { block_of(version, 7, text) }
 
 fn unpacked(bytes: [u8]) -> Text {
   header = read_header(bytes)

@@ -1,28 +1,15 @@
 // Damages a joined archive for tests, and says which of its blocks are still there. It finds them
 // by comparing bytes with the originals, so it shares no checksum or search with the program.
 import crc { crc32c }
-import ./archive { Version, header_for, header_size, read_header }
-import ./payloads { blocks_of }
+import ./archive { Version, header_size, read_header }
+import ./building { block_of }
 import ./plain { PlainSample, text_of }
-import ./summary { Summary }
-import ./version1/batches { batches_of }
-import ./version1/block as version1
 
 // An archive's last block has no samples.
 pub data KnownBlock { bytes: List<u8>, samples: List<PlainSample> }
 
 pub fn known_block(version: Version, number: Size, samples: [PlainSample]) -> KnownBlock {
-  (summary, payload) = if samples.is_empty() {
-    (Summary { earliest: 0, latest: 0, samples: 0, calls: 0, name_bytes: 0, digest: 0 }, List<u8>())
-  } else if version is :first {
-    batch = batches_of([text_of(samples)])[0]
-    (batch.summary(), version1.encode(batch, batch.summary()))
-  } else {
-    block = blocks_of([text_of(samples)])[0]
-    (block.summary, block.payload)
-  }
-
-  KnownBlock { bytes: header_for(version, number, summary, payload) + payload, samples }
+  KnownBlock { bytes: block_of(version, number, text_of(samples)), samples }
 }
 
 // Four archives, of which one is empty. The times are below 100, and out of order.

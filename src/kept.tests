@@ -8,15 +8,12 @@ import io
 import random
 import sha256 { sha256 }
 import system { FakeDisk }
-import ./archive { Version, header_for }
-import ./payloads { blocks_of }
+import ./archive { Version }
+import ./building { block_of }
 import ./plain { PlainSample, text_of }
 import ./query { Query }
-import ./summary { Summary }
 import ./time_range { TimeRange, Windows }
 import ./unpack { unpack }
-import ./version1/batches { batches_of }
-import ./version1/block as version1
 
 with Fs, Disk, FileInfo, FileControl = FakeDisk.new()
 
@@ -114,17 +111,7 @@ test "an archive with odd names, times and recursion still unpacks" {
 // of its SHA-256, shows that it's the one that the earlier release wrote. If the packer fairly
 // changes its choices, get the file from that release.
 fn rebuilt(version: Version, text: Text, fingerprint: Str) -> List<u8> {
-  (summary, payload) = if version is :first {
-    var batch = copy batches_of([text])[0]
-    batch.sort_names()
-    (batch.summary(), version1.encode(batch, batch.summary()))
-  } else {
-    block = blocks_of([text])[0]
-    (block.summary, block.payload)
-  }
-
-  nothing = Summary { earliest: 0, latest: 0, samples: 0, calls: 0, name_bytes: 0, digest: 0 }
-  archive = header_for(version, 0, summary, payload) + payload + header_for(version, 1, nothing, [])
+  archive = block_of(version, 0, text) + block_of(version, 1, "")
   expect codec.hex(sha256(archive)[..8]) == fingerprint
   archive
 }

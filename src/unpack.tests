@@ -1,14 +1,13 @@
 import system { FakeDisk, FakeLog }
 import tasks
-import ./archive { Version, end_block, header_for }
+import ./archive { Version, end_block }
 import ./block { PackedNames, Payload }
+import ./building { block_holding, block_of }
 import ./names { padding }
 import ./parsing { Parser }
 import ./query { DamageWasReported }
 import ./sample_model { Cadence }
 import ./segment { Models, summarize }
-import ./version1/batches { batches_of }
-import ./version1/block as version1_block
 
 with Fs, Disk, FileInfo, FileControl = FakeDisk.new(), Log = FakeLog.new()
 
@@ -38,8 +37,7 @@ fn save_archive(is_damaged: Bool) -> Size {
   blocks = [0, 1, 2].map(number => {
     var payload = small_payload(3 * number)
     if is_damaged and number == 1 { payload.segments[2].summary.digest ^= 1 }
-    summary = payload.summary() else panic("the counts are small")
-    header_for(:second, number, summary, payload.bytes()) + payload.bytes()
+    block_holding(number, payload)
   })
 
   io.save("in", blocks.flatten() + end_block(blocks.size))
@@ -107,20 +105,15 @@ test "in whatever order the cores act, salvage gives samples and damage in the a
   for k, at in [offset, hour.size] { expect Log.lines[k].contains("at byte {at}: ") }
 }
 
-// An archive whose one block has three lines.
+// An archive whose one block has three lines. In version 2, each is on a page of its own.
 fn small_archive(version: Version) -> List<u8> {
-  (summary, payload) = match version {
-    :first => {
-      batch = batches_of([lines(3)])[0]
-      (batch.summary(), version1_block.encode(batch, batch.summary()))
-    }
-    :second => {
-      small = small_payload(0)
-      (small.summary() else panic("the counts are small"), small.bytes())
-    }
+  block = if version is :first {
+    block_of(version, 0, lines(3))
+  } else {
+    block_holding(0, small_payload(0))
   }
 
-  header_for(version, 0, summary, payload) + payload + end_block(1)
+  block + end_block(1)
 }
 
 // Joins archives of these versions over and over, and takes `pause` to read each piece of the text.

@@ -1,7 +1,8 @@
 // What `stacks` and `top` print, from sound archives and from damaged ones.
 import server/scenarios { CommandResult, check_all_or_nothing, read_file, run_command, write_file }
-import ../archive { header_for, header_size, read_header }
+import ../archive { header_size, read_header }
 import ../block { Payload }
+import ../building { block_holding }
 import ../harming { Harms, forged_week, harmed, known_week }
 import ../main { packed, recording, refusal, with_tool }
 import ../plain { Asked, PlainSample }
@@ -212,9 +213,7 @@ test "the segments before a forged one are counted just where unpack prints them
     end = header_size + header.payload_size
     var payload = Payload.read(bytes[header_size..end], header.summary)
     payload.segments[1].summary.digest ^= 1
-    summary = payload.summary() else panic("the counts are small")
-    forged =
-      concat([header_for(:second, 0, summary, payload.bytes()), payload.bytes(), bytes[end..]])
+    forged = block_holding(0, payload) + bytes[end..]
     check_counts(forged, each((0, 1), (1, 2)), (0, 1))
     expect run_command("stacks a --salvage").stdout == "f0 {segment_samples}\n"
   })
