@@ -1,4 +1,4 @@
-import ./building { block_of }
+import ./building { block_of, forge_header }
 import ./payloads { text_in }
 import ./version1/batches { printed }
 import ./summary { Summary }
@@ -48,7 +48,7 @@ test "every byte is covered by a check" {
 test "an impossible header is refused, even with the right checksum" {
   var bytes = example(each(Version.all))
   bytes[each(11, 13, 19, 27, 35, 43, 51, 67)] = 255
-  bytes.store_le32(72, crc32c(0, bytes[..72]))
+  forge_header(edit bytes)
   expect read_header(bytes) fails :bad_header
 }
 

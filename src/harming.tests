@@ -1,8 +1,7 @@
 // Damages a joined archive for tests, and says which of its blocks are still there. It finds them
 // by comparing bytes with the originals, so it shares no checksum or search with the program.
-import crc { crc32c }
 import ./archive { Version, header_size, read_header }
-import ./building { block_of }
+import ./building { block_of, forge_block }
 import ./plain { PlainSample, text_of }
 
 // An archive's last block has no samples.
@@ -50,8 +49,7 @@ pub fn forged_week() -> List<u8> {
   forged = each(1, 4)
   var block = copy blocks[forged].bytes
   block[each(header_size, header_size + 16, block.size - 1)] ^= 1
-  block.store_le32(68, crc32c(0, block[header_size..]))
-  block.store_le32(72, crc32c(0, block[..72]))
+  forge_block(edit block)
   concat([joined(blocks[..forged]), block, joined(blocks[forged + 1..])])
 }
 

@@ -1,5 +1,6 @@
 import io
 import system { FakeDisk }
+import ./building { forge_header, payload_size_at }
 import ./harming { joined, known_week }
 
 with Fs, Disk, FileInfo, FileControl = FakeDisk.new()
@@ -68,7 +69,7 @@ test "a header is found wherever it lies across two reads" {
 test "a header whose size is far too large allocates nothing, and hides nothing" {
   (whole, b, c, _) = hour()
   var bytes = whole
-  bytes.store_le64(60, 1 << 55)
-  bytes.store_le32(72, crc32c(0, bytes[..72]))
+  bytes.store_le64(payload_size_at, 1 << 55)
+  forge_header(edit bytes)
   expect findings(bytes) == ["0 cut_short from 0 on", "{b}", "{c}"]
 }

@@ -1,7 +1,7 @@
 // How `unpack` stops at damage, without `--salvage`.
-import crc { crc32c }
 import server/scenarios { CommandResult, read_file, run_command, write_file }
 import ../archive { header_size }
+import ../building { forge_block }
 import ../harming { offsets }
 import ../main { first_lines, packed, recording, refusal, with_tool }
 
@@ -41,8 +41,7 @@ test "forged names or samples are found after the blocks before them are printed
     [_, second, third, _] = offsets(bytes) else panic("three blocks and an end")
     edit block = bytes[second..third]
     block[each(header_size + 16, block.size - 1)] ^= 1
-    block.store_le32(68, crc32c(0, block[header_size..]))
-    block.store_le32(72, crc32c(0, block[..72]))
+    forge_block(edit block)
     expect run_command("unpack", input: bytes)
       == refusal(1, "at byte {second}: a block's samples are damaged", first_lines(2))
   })
