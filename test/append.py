@@ -4,11 +4,11 @@ import itertools
 import os
 import random
 import subprocess
-import tempfile
 import time
 from pathlib import Path
 
-PROGRAM = os.path.abspath(os.environ["PROGRAM"])
+from harness import Outcome, measure, output_of, run, run_tests, start
+
 WEEK_BYTES = 2 * 10**9
 rng = random.Random(1)
 HOUR = b"".join(
@@ -16,24 +16,19 @@ HOUR = b"".join(
     for i in range(300_000)
 )
 WAITING = b"9\tweb\tB\n" * 20_000  # This is more than a pipe holds.
-
-
-def run(arguments, data=b""):
-    return subprocess.run([PROGRAM, *arguments.split()], input=data, capture_output=True)
+PACKED = output_of("pack -o -", HOUR)
 
 
 def start_append(name, stderr=None):
-    command = [PROGRAM, "pack", "-o", name, "--append"]
-    return subprocess.Popen(command, stdin=subprocess.PIPE, stderr=stderr)
+    return start(f"pack -o {name} --append", stdin=subprocess.PIPE, stderr=stderr)
 
 
 def append(name, data):
-    done = run(f"pack -o {name} --append", data)
-    assert (done.returncode, done.stderr) == (0, b""), done
+    assert run(f"pack -o {name} --append", data) == Outcome()
 
 
-def test_links_and_permissions(packed):
-    assert run("pack -o plain").returncode == 0
+def test_links_and_permissions():
+    assert run("pack -o plain") == Outcome()
     os.mkdir("links")
     os.symlink("../week", "links/current")
     append("links/current", HOUR)
@@ -41,35 +36,35 @@ def test_links_and_permissions(packed):
     os.chmod("week", 0o640)
     append("links/current", HOUR)
     assert os.stat("week").st_mode & 0o777 == 0o640 and os.path.islink("links/current")
-    assert Path("week").read_bytes() == 2 * packed
+    assert Path("week").read_bytes() == 2 * PACKED
 
 
-def test_streams_are_not_archives(_):
+def test_streams_are_not_archives():
     os.mkfifo("fifo")
     for name in ("fifo", "/dev/null", "/dev/stdout"):
         done = run(f"pack -o {name} --append", b"1\ta\n")
-        assert (done.returncode, done.stdout) == (1, b"") and b"archive" in done.stderr, done
+        assert (done.exit_code, done.stdout) == (1, b"") and b"archive" in done.stderr, done
 
 
-def test_killed_append_changes_nothing(packed):
+def test_killed_append_changes_nothing():
     for hours in range(2):
         with start_append("week") as child:
             child.stdin.write(HOUR)
             child.stdin.flush()
             child.kill()
-        assert Path("week").read_bytes() == packed if hours else not os.path.exists("week")
+        assert Path("week").read_bytes() == PACKED if hours else not os.path.exists("week")
         append("week", HOUR)
-        assert os.listdir() == ["week"] and Path("week").read_bytes() == (hours + 1) * packed
+        assert os.listdir() == ["week"] and Path("week").read_bytes() == (hours + 1) * PACKED
 
 
-def test_appends_at_once_are_all_kept(_):
+def test_appends_at_once_are_all_kept():
     lines = [b"%d\tweb\tmain\n" % i for i in range(16)]
     children = [start_append("week") for _ in lines]
     for child, line in zip(children, lines):
         child.stdin.write(line)
         child.stdin.close()
     assert [child.wait() for child in children] == [0] * len(lines)
-    assert sorted(run("unpack week").stdout.splitlines(True)) == sorted(lines)
+    assert sorted(output_of("unpack week").splitlines(True)) == sorted(lines)
 
 
 def start_turn(name):
@@ -107,7 +102,7 @@ def all_files():
     return {str(path): path.read_bytes() for path in paths}
 
 
-def test_moving_on_to_the_next_week(_):
+def test_moving_on_to_the_next_week():
     for case, (name, move) in enumerate([
         ("current", "ln -sfn week2 current"),
         ("current", "cp weeks/week week2; ln -sfn week2 current"),
@@ -127,40 +122,38 @@ def test_moving_on_to_the_next_week(_):
         os.chdir("..")
 
 
-def test_recording_that_is_overwritten_during_the_wait(packed):
+def test_recording_that_is_overwritten_during_the_wait():
     append("week", HOUR)
     Path("hour").write_bytes(b"1\tweb\tmain;first\n" * 20_001)
     slow = start_turn("week")
-    command = [PROGRAM, "pack", "hour", "-o", "week", "--append"]
-    waiting = subprocess.Popen(command, stdin=subprocess.PIPE, stderr=subprocess.PIPE)
+    waiting = start("pack hour -o week --append", stdin=subprocess.PIPE, stderr=subprocess.PIPE)
     wait_until_read(waiting, 1 << 18)  # It reads that much before it asks for its turn.
     Path("hour").write_bytes(b"2\tweb\tmain;later\n" * 20_501)
     assert finish(slow) == (0, "")
     assert finish(waiting) == (2, 'squeeze: "hour": it has changed since it was read\n')
-    assert Path("week").read_bytes() == 2 * packed
+    assert Path("week").read_bytes() == 2 * PACKED
 
 
-def test_recording_on_standard_input(packed):
+def test_recording_on_standard_input():
     """It's a file even if it's partly read or open for writing, and may be renamed or deleted."""
     line = b"1\tweb\tmain;first\n"
     ways = [("rb", 0), ("rb", len(line)), ("r+b", 0)]
     changes = {"echo 2 >> hour": 2, "touch -d 2020-01-01 hour": 2, "mv hour old": 0, "rm hour": 0}
-    for (mode, start), (change, exit_code) in itertools.product(ways, changes.items()):
-        Path("week").write_bytes(packed)
+    for (mode, offset), (change, exit_code) in itertools.product(ways, changes.items()):
+        Path("week").write_bytes(PACKED)
         Path("hour").write_bytes(line * 50_000)
         slow = start_turn("week")
         with open("hour", mode, buffering=0) as hour:
-            hour.seek(start)
-            command = [PROGRAM, "pack", "-o", "week", "--append"]
-            waiting = subprocess.Popen(command, stdin=hour, stderr=subprocess.DEVNULL)
+            hour.seek(offset)
+            waiting = start("pack -o week --append", stdin=hour, stderr=subprocess.DEVNULL)
         wait_until_read(waiting, 1 << 18)
         subprocess.run(change, shell=True, check=True)
-        assert (finish(slow), waiting.wait()) == ((0, ""), exit_code), (mode, start, change)
-        added = b"" if exit_code else run("pack -o -", (line * 50_000)[start:]).stdout
-        assert Path("week").read_bytes() == 2 * packed + added, (mode, start, change)
+        assert (finish(slow), waiting.wait()) == ((0, ""), exit_code), (mode, offset, change)
+        added = b"" if exit_code else output_of("pack -o -", (line * 50_000)[offset:])
+        assert Path("week").read_bytes() == 2 * PACKED + added, (mode, offset, change)
 
 
-def test_chmod_during_an_append(packed):
+def test_chmod_during_an_append():
     append("week", HOUR)
     os.chmod("week", 0o644)
     slow, waiting = start_turn("week"), start_waiting("week")
@@ -168,46 +161,23 @@ def test_chmod_during_an_append(packed):
     assert finish(slow) == (2, 'squeeze: "week": it has changed since it was read\n')
     assert finish(waiting) == (0, "")
     assert os.stat("week").st_mode & 0o777 == 0o600
-    assert Path("week").read_bytes() == packed + run("pack -o -", WAITING).stdout
+    assert Path("week").read_bytes() == PACKED + output_of("pack -o -", WAITING)
 
 
-def test_full_week(packed):
+def test_full_week():
     """It takes seconds, and doesn't hold the week in memory."""
-    copies = WEEK_BYTES // len(packed)
+    copies = WEEK_BYTES // len(PACKED)
     with open("week", "wb") as week:
         for _ in range(copies):
-            week.write(packed)
+            week.write(PACKED)
     Path("hour").write_bytes(HOUR)
 
-    _, alone_kb = cost_of("pack hour -o alone")
-    seconds, kb = cost_of("pack hour -o week --append")
-    print(f"{seconds:.1f} s to add to a week")
-    assert seconds < 60 and kb < alone_kb + 20_000, (seconds, kb, alone_kb)
+    alone, added = measure("pack hour -o alone"), measure("pack hour -o week --append")
+    print(f"{added.seconds:.1f} s to add to a week")
+    assert added.seconds < 60 and added.peak_kb < alone.peak_kb + 20_000, (added, alone)
     with open("week", "rb") as week:
-        assert all(week.read(len(packed)) == packed for _ in range(copies))
-        assert week.read() == packed
+        assert all(week.read(len(PACKED)) == PACKED for _ in range(copies))
+        assert week.read() == PACKED
 
 
-def cost_of(arguments):
-    """Returns the seconds that a run took, and its peak memory in KB, or this script's if more."""
-    before = time.monotonic()
-    _, status, usage = os.wait4(os.posix_spawn(PROGRAM, [PROGRAM, *arguments.split()], {}), 0)
-    assert status == 0
-    return time.monotonic() - before, usage.ru_maxrss
-
-
-PACKED = run("pack -o -", HOUR).stdout
-for test in (
-    test_links_and_permissions,
-    test_streams_are_not_archives,
-    test_killed_append_changes_nothing,
-    test_appends_at_once_are_all_kept,
-    test_moving_on_to_the_next_week,
-    test_recording_that_is_overwritten_during_the_wait,
-    test_recording_on_standard_input,
-    test_chmod_during_an_append,
-    test_full_week,
-):
-    with tempfile.TemporaryDirectory() as folder:
-        os.chdir(folder)
-        test(PACKED)
+run_tests()

@@ -1,21 +1,16 @@
 #!/usr/bin/env python3
 """Packs recordings that have a great many names with $PROGRAM, and counts their blocks."""
-import os
 import random
-import subprocess
 
-
-def run(arguments, data):
-    command = [os.environ["PROGRAM"], *arguments]
-    return subprocess.run(command, input=data, stdout=subprocess.PIPE, check=True).stdout
+from harness import output_of, run_tests
 
 
 def packed(lines):
     """Returns the archive's blocks and bytes, if it unpacks to the lines."""
     text = b"".join(lines)
-    archive = run(["pack", "-o", "-"], text)
-    assert run(["unpack"], archive) == text
-    return int(run(["info"], archive).split()[3]), len(archive)
+    archive = output_of("pack -o -", text)
+    assert output_of("unpack", archive) == text
+    return int(output_of("info", archive).split()[3]), len(archive)
 
 
 def test_large_program():
@@ -66,6 +61,4 @@ def test_fewer_names_keep_their_size():
     assert packed(lines) == (3, 1_577_209)
 
 
-test_large_program()
-test_names_of_any_shape()
-test_fewer_names_keep_their_size()
+run_tests()

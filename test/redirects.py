@@ -3,22 +3,13 @@
 import itertools
 import os
 import socket
-import subprocess
 from pathlib import Path
 
+from harness import Outcome, output_of, refusal, run, run_tests, start
+
 RECORDING = b"1\ta\tmain;read\n2\tb\tidle\n"
-REFUSAL = (2, b"squeeze: the output would replace the input\n")
-
-
-def run(line):
-    """Returns the exit code and the messages of a shell line that follows the program's name."""
-    done = subprocess.run(["sh", "-c", f'"$PROGRAM" {line}'], stderr=subprocess.PIPE)
-    return done.returncode, done.stderr
-
-
-Path("recording").write_bytes(RECORDING)
-assert run("pack recording -o archive") == (0, b"")
-ARCHIVE = Path("archive").read_bytes()
+ARCHIVE = output_of("pack -o -", RECORDING)
+REFUSAL = refusal(2, "the output would replace the input")
 
 # The ways to lead a stream to a file, by its name or a link.
 INPUTS = ["{}", "{}.link", "{}.hard", "< {}", "- < {}.hard", "0<> {}", "/dev/stdin < {}"]
@@ -32,6 +23,11 @@ COMMANDS = [
     ("top", ARCHIVE, SAVES + PRINTS),
     ("info", ARCHIVE, PRINTS),
 ]
+
+
+def pack_recording():
+    Path("recording").write_bytes(RECORDING)
+    assert run("pack recording -o archive") == Outcome()
 
 
 def make_files(contents):
@@ -50,7 +46,7 @@ def test_input_is_never_changed():
         for source, sink, name in itertools.product(INPUTS, outputs, ["in", "other"]):
             make_files(contents)
             line = f"{command} {source.format('in')} {sink.format(name)}"
-            expected = REFUSAL if name == "in" else (0, b"")
+            expected = REFUSAL if name == "in" else Outcome()
             if run(line) != expected or Path("in").read_bytes() != contents:
                 wrong.append(line)
     assert not wrong, f"{len(wrong)} went wrong: {wrong}"
@@ -58,35 +54,34 @@ def test_input_is_never_changed():
 
 def test_two_way_streams_are_accepted():
     """A terminal or a socket is often both the input and the output."""
-    assert run("pack -o - < /dev/null > /dev/null") == (0, b"")
+    assert run("pack -o - < /dev/null > /dev/null") == Outcome()
     ours, theirs = socket.socketpair()
     ours.sendall(ARCHIVE)
     ours.shutdown(socket.SHUT_WR)
-    subprocess.run([os.environ["PROGRAM"], "unpack"], stdin=theirs, stdout=theirs, check=True)
+    assert start("unpack", stdin=theirs, stdout=theirs).wait() == 0
     theirs.close()
     assert ours.makefile("rb").read() == RECORDING
 
 
 def test_lost_output_is_reported():
+    pack_recording()
     lines = ["pack recording -o -", "unpack archive", "unpack archive --salvage", "info archive"]
     for line in lines + ["stacks archive", "top archive"]:
         outcome = run(f"{line} > /dev/full")
-        assert outcome == (2, b'squeeze: "standard output": the disk is full\n'), (line, outcome)
+        assert outcome == refusal(2, '"standard output": the disk is full'), (line, outcome)
 
 
 def test_lost_help_is_reported():
     """It ends just as `info` does."""
+    pack_recording()
     commands = ["pack", "unpack", "stacks", "top", "info"]
     asks = ["--help", "-h", "help"] + [f"{name} --help" for name in commands] + ["help pack"]
     for sink in ("> /dev/full", ">&-"):
         expected = run(f"info archive {sink}")
-        assert expected[0] == 2 and b"standard output" in expected[1], expected
+        assert expected.exit_code == 2 and b"standard output" in expected.stderr, expected
         for ask in asks:
             outcome = run(f"{ask} {sink}")
             assert outcome == expected, (ask, sink, outcome)
 
 
-test_lost_output_is_reported()
-test_lost_help_is_reported()
-test_two_way_streams_are_accepted()
-test_input_is_never_changed()
+run_tests()
