@@ -6,15 +6,14 @@ There are 3 million samples in an hour. The file is large enough to be packed in
 import os
 import random
 import re
-import subprocess
 import sys
-import tempfile
-import time
 import zlib
+from pathlib import Path
 
+from harness import measure, refusal, run, run_tests
 from plain_counts import stacks_in, stacks_text, top_text
 
-PROGRAM = os.path.abspath(os.environ["PROGRAM"])
+SAMPLES = int(sys.argv[1]) if len(sys.argv) > 1 else 250_000
 START = 1_800_000_000 * 10**9
 GAP = 1_200_000
 MINUTE = range(100_000, 150_000)
@@ -43,20 +42,14 @@ def make_lines(count):
         yield b"%d\tworker-%d\t%s\n" % (nanos, i % 64, b";".join([names[f] for f in stack]))
 
 
-def checksum_of(script):
-    """Runs a shell line in which $0 is the program, and returns the checksum of its output."""
-    checksum = 0
-    with subprocess.Popen(["sh", "-c", script, PROGRAM], stdout=subprocess.PIPE) as child:
-        while chunk := child.stdout.read(1 << 20):
-            checksum = zlib.crc32(chunk, checksum)
-    assert child.returncode == 0, script
-    return checksum
-
-
 def print_time(arguments):
-    before = time.monotonic()
-    subprocess.run([PROGRAM, *arguments.split()], stdout=subprocess.DEVNULL, check=True)
-    print(f"{time.monotonic() - before:.3f} s for {arguments}")
+    seconds = measure(f"{arguments} > /dev/null").seconds
+    print(f"{seconds:.3f} s for {arguments}")
+
+
+def expect_refusal(arguments, message):
+    outcome = run(f"{arguments} > /dev/null")
+    assert outcome == refusal(1, message), outcome
 
 
 def check_counts():
@@ -71,19 +64,20 @@ def check_counts():
             for line in text
             if line.split(b"\t")[1] in threads and function in re.split(b"[\t;\n]", line)
         ]
-    assert chosen and checksum_of(f'"$0" unpack busy.sqz {options}') == zlib.crc32(b"".join(chosen))
+    assert chosen
+    assert measure(f"unpack busy.sqz {options}").checksum == zlib.crc32(b"".join(chosen))
     for command, report in [("stacks", stacks_text), ("top", top_text)]:
         expected = zlib.crc32(report(everything))
-        assert checksum_of(f'STET_CORES=1 "$0" {command} busy.sqz') == expected
-        assert checksum_of(f'cat busy.sqz | STET_CORES=8 "$0" {command}') == expected
+        assert measure(f"{command} busy.sqz", cores=1).checksum == expected
+        assert measure(command, cores=8, piped_from="busy.sqz").checksum == expected
         expected = zlib.crc32(report(stacks_in(chosen)))
-        assert checksum_of(f'"$0" {command} busy.sqz {options}') == expected
+        assert measure(f"{command} busy.sqz {options}").checksum == expected
 
 
-def check(count):
+def test_busy_server():
     whole = minute = 0
     with open("busy.txt", "wb") as text:
-        for i, line in enumerate(make_lines(count)):
+        for i, line in enumerate(make_lines(SAMPLES)):
             text.write(line)
             whole = zlib.crc32(line, whole)
             if i in MINUTE:
@@ -96,37 +90,29 @@ def check(count):
     print_time("stacks busy.sqz")
     print_time("top busy.sqz")
     size = os.path.getsize("busy.sqz")
-    print(f"{size / count:.2f} bytes a sample")
-    assert size < 5.5 * count
+    print(f"{size / SAMPLES:.2f} bytes a sample")
+    assert size < 5.5 * SAMPLES
 
-    archive = checksum_of("cat busy.sqz")
-    assert checksum_of('cat busy.txt | "$0" pack -o -') == archive
+    archive = zlib.crc32(Path("busy.sqz").read_bytes())
+    assert measure("pack -o -", piped_from="busy.txt").checksum == archive
     for cores in (1, 2, 8):
-        assert checksum_of(f'STET_CORES={cores} "$0" pack -o - < busy.txt') == archive
-        assert checksum_of(f'STET_CORES={cores} "$0" unpack busy.sqz') == whole
-        assert checksum_of(f'cat busy.sqz | STET_CORES={cores} "$0" unpack {bounds}') == minute
+        assert measure("pack -o - < busy.txt", cores).checksum == archive
+        assert measure("unpack busy.sqz", cores).checksum == whole
+        assert measure(f"unpack {bounds}", cores, piped_from="busy.sqz").checksum == minute
 
     check_counts()
 
     with open("busy.txt", "ab") as text:
         text.write(b"oops")
     no_newline = "there's no newline at its end, so it may be cut short"
-    expect_refusal("pack busy.txt -o -", f"line {count + 1}: {no_newline}")
+    expect_refusal("pack busy.txt -o -", f"line {SAMPLES + 1}: {no_newline}")
     with open("busy.txt", "ab") as text:
         text.write(b"\n")
-    expect_refusal("pack busy.txt -o -", f"line {count + 1}: expected a time, a tab and a thread")
+    no_thread = "expected a time, a tab and a thread"
+    expect_refusal("pack busy.txt -o -", f"line {SAMPLES + 1}: {no_thread}")
     os.truncate("busy.sqz", size - 1000)
-    for arguments in ("unpack busy.sqz", "unpack busy.sqz --to 1", "stacks busy.sqz", "top busy.sqz"):
-        expect_refusal(arguments, f"at byte {size - 1000}: the archive is cut short")
+    for command in ("unpack", "unpack --to 1", "stacks", "top"):
+        expect_refusal(f"{command} busy.sqz", f"at byte {size - 1000}: the archive is cut short")
 
 
-def expect_refusal(arguments, message):
-    done = subprocess.run(
-        [PROGRAM, *arguments.split()], stdout=subprocess.DEVNULL, stderr=subprocess.PIPE, text=True
-    )
-    assert (done.returncode, done.stderr) == (1, f"squeeze: {message}\n"), done
-
-
-with tempfile.TemporaryDirectory() as folder:
-    os.chdir(folder)
-    check(int(sys.argv[1]) if len(sys.argv) > 1 else 250_000)
+run_tests()

@@ -8,10 +8,11 @@ import os
 import random
 import subprocess
 import sys
-import tempfile
 import zlib
 
-PROGRAM = os.environ["PROGRAM"]
+from harness import measure, output_of, run_tests, start
+
+HOURS = int(sys.argv[1]) if len(sys.argv) > 1 else 8
 START = 1_800_000_000 * 10**9
 MINUTE = 60 * 10**9
 SAMPLES_A_MINUTE = 6000
@@ -37,29 +38,19 @@ def minutes_of_text(count):
     rng = random.Random(1)
     samples = make_samples(rng, 30 * SAMPLES_A_MINUTE)
     for minute in range(count):
-        start = START + minute * MINUTE
+        begins = START + minute * MINUTE
         first = minute % 30 * SAMPLES_A_MINUTE
         yield b"".join(
-            b"%d\t%s" % (start + i * 10**7 + rng.getrandbits(6) * 1000, samples[first + i])
+            b"%d\t%s" % (begins + i * 10**7 + rng.getrandbits(6) * 1000, samples[first + i])
             for i in range(SAMPLES_A_MINUTE)
         )
 
 
-def run(*arguments):
-    """Returns the checksum of the text, and the processor time that the program took."""
-    before = os.times()
-    checksum = 0
-    with subprocess.Popen([PROGRAM, *arguments], stdout=subprocess.PIPE) as child:
-        while chunk := child.stdout.read(1 << 20):
-            checksum = zlib.crc32(chunk, checksum)
-    assert child.returncode == 0
-    return checksum, os.times().children_user - before.children_user
-
-
-def check(minutes, archive):
+def test_hours():
+    minutes = HOURS * 60
     wanted = minutes // 2
     checksum = 0
-    with subprocess.Popen([PROGRAM, "pack", "-o", archive], stdin=subprocess.PIPE) as child:
+    with start("pack -o hours.sqz", stdin=subprocess.PIPE) as child:
         for minute, text in enumerate(minutes_of_text(minutes)):
             child.stdin.write(text)
             checksum = zlib.crc32(text, checksum)
@@ -67,29 +58,27 @@ def check(minutes, archive):
                 wanted_checksum = zlib.crc32(text)
     assert child.returncode == 0
 
-    sample_bytes = os.path.getsize(archive) / (minutes * SAMPLES_A_MINUTE)
+    sample_bytes = os.path.getsize("hours.sqz") / (minutes * SAMPLES_A_MINUTE)
     assert sample_bytes < 2.5, sample_bytes
 
-    whole, whole_seconds = run("unpack", archive)
-    assert whole == checksum
+    whole = measure("unpack hours.sqz")
+    assert whole.checksum == checksum
 
-    start = START + wanted * MINUTE
-    part, part_seconds = run("unpack", archive, "--from", str(start), "--to", str(start + MINUTE))
-    assert part == wanted_checksum
+    begins = START + wanted * MINUTE
+    part = measure(f"unpack hours.sqz --from {begins} --to {begins + MINUTE}")
+    assert part.checksum == wanted_checksum
+    whole_seconds, part_seconds = whole.processor_seconds, part.processor_seconds
     assert part_seconds < whole_seconds / 3, (part_seconds, whole_seconds)
     print(f"{sample_bytes:.2f} bytes a sample")
     print(f"processor time: {whole_seconds:.2f} s for all, {part_seconds:.2f} s for a minute")
 
-    last = START + (minutes - 1) * MINUTE
-    windows = ["--from", str(last), "--base-to", str(START + MINUTE)]
-    _, all_seconds = run("top", archive)
-    _, ends_seconds = run("top", archive, *windows)
+    windows = f"--from {START + (minutes - 1) * MINUTE} --base-to {START + MINUTE}"
+    all_seconds = measure("top hours.sqz").processor_seconds
+    ends_seconds = measure(f"top hours.sqz {windows}").processor_seconds
     assert ends_seconds < all_seconds / 3, (ends_seconds, all_seconds)
-    compared = subprocess.check_output([PROGRAM, "top", archive, *windows])
+    compared = output_of(f"top hours.sqz {windows}")
     assert compared.startswith(b"samples\t%d\tbase\t%d\n" % (SAMPLES_A_MINUTE, SAMPLES_A_MINUTE))
     print(f"top: {all_seconds:.2f} s for all, {ends_seconds:.2f} s to compare two minutes")
 
 
-with tempfile.TemporaryDirectory() as folder:
-    hours = int(sys.argv[1]) if len(sys.argv) > 1 else 8
-    check(hours * 60, os.path.join(folder, "hours.sqz"))
+run_tests()
