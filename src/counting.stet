@@ -41,7 +41,7 @@ fn count<T: Tally>(take input: Input, query: Query, edit log: DamageLog) -> Coun
     :in_order,
     Whole { tally: T.new(seed), functions: Numbering.new(seed), log },
     (take found) => count_found<T>(found, query, seed),
-    (edit sum, take part) => sum.add(part),
+    (edit sum, take counted) => sum.add(counted),
   )
 
   log = whole.log
@@ -50,21 +50,21 @@ fn count<T: Tally>(take input: Input, query: Query, edit log: DamageLog) -> Coun
 }
 
 // What a block adds. A forged one may have both samples and damage, as it does for `unpack`.
-type Part<T> { tally: T, functions: Names = Names.new(), damage: Damage? = none }
+type BlockCounts<T> { tally: T, functions: Names = Names.new(), damage: Damage? = none }
 
-fn count_found<T: Tally>(take found: Found, query: Query, seed: u64) -> Part<T> {
-  var part = Part { tally: T.new(seed) }
+fn count_found<T: Tally>(take found: Found, query: Query, seed: u64) -> BlockCounts<T> {
+  var counted = BlockCounts { tally: T.new(seed) }
   match found {
-    :damage(damage) => part.damage = damage
-    :intact(block, payload) => part.count_block(block.header, payload, query) catch _ {
-      part.damage = query.damage_in(block)
+    :damage(damage) => counted.damage = damage
+    :intact(block, payload) => counted.count_block(block.header, payload, query) catch _ {
+      counted.damage = query.damage_in(block)
     }
   }
 
-  part
+  counted
 }
 
-fn Part.count_block<T: Tally>(edit self, header: Header, bytes: [u8], query: Query) {
+fn BlockCounts.count_block<T: Tally>(edit self, header: Header, bytes: [u8], query: Query) {
   if header.version is :first {
     batch = unpack_version1(header, bytes)
     chooser = @start(Names.of(batch.threads), Names.of(batch.functions), query)
@@ -94,7 +94,7 @@ fn Part.count_block<T: Tally>(edit self, header: Header, bytes: [u8], query: Que
 }
 
 // Takes a block's names, and adds one for the empty stack.
-fn Part.start(edit self, threads: Names, take functions: Names, query: Query) -> Chooser {
+fn BlockCounts.start(edit self, threads: Names, take functions: Names, query: Query) -> Chooser {
   sieve = query.filter.sieve(threads, functions)
   empty = u32(functions.count())
   @functions = functions
@@ -118,8 +118,8 @@ inline fn Chooser.offer<T: Tally>(
 
 type Whole<T> { tally: T, functions: Numbering, log: DamageLog }
 
-fn Whole.add<T: Tally>(edit self, take part: Part<T>) {
-  Part { tally, functions, damage } = take part
+fn Whole.add<T: Tally>(edit self, take counted: BlockCounts<T>) {
+  BlockCounts { tally, functions, damage } = take counted
   if damage is some(found) { @log.report(found) }
 
   var numbers = List<Function?>.filled(functions.count(), none)

@@ -13,7 +13,7 @@ import ./input { Input }
 import ./pack { Sizes }
 import ./parsing { BadLine }
 import ./query { DamageWasReported, Query }
-import ./reading { Recording }
+import ./recording { Recording }
 import ./scanning { Damage }
 import ./stack_counts { StackCounts }
 import ./tally { Tally }

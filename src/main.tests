@@ -2,15 +2,15 @@
 // has a file for each feature, which uses these helpers.
 import server/scenarios { CommandResult, read_file, read_file_bytes, run_command }
 
-pub const recording = "10\ta\tmain;read\n20\tb\tidle\n30\ta\tmain;write\n25\tb\n50\ta\tmain\n"
+pub const five_lines = "10\ta\tmain;read\n20\tb\tidle\n30\ta\tmain;write\n25\tb\n50\ta\tmain\n"
 
 pub fn first_lines(count: Int) -> Text {
-  recording.lines().first_items(count).map(line => "{line}\n").join("")
+  five_lines.lines().first_items(count).map(line => "{line}\n").join("")
 }
 
-// The disk starts with the recording as the file `in`, and an earlier output as `old`.
+// The disk starts with the five lines as the file `in`, and an earlier output as `old`.
 pub fn with_tool(scene: fn()) {
-  scenarios.run(main, autostart: false, files: [("in", recording), ("old", "keep me")], scene)
+  scenarios.run(main, autostart: false, files: [("in", five_lines), ("old", "keep me")], scene)
 }
 
 // The disk starts empty, and `other` runs for any program but main.
@@ -41,7 +41,7 @@ test "mistakes on the command line" with scenarios {
     expect run_command("unpack in --from 2 --to 1").exit_code == 2
     expect run_command("unpack in --from noon").exit_code == 2
     expect run_command("unpack in -o in") == refusal(2, "the output would replace the input")
-    expect read_file("in") == recording
+    expect read_file("in") == five_lines
   })
 }
 

@@ -11,7 +11,7 @@ import ./destination { Destination }
 import ./names { padding }
 import ./packer { PackedBlock, Packer, SampleLimit }
 import ./parsing { BadLine }
-import ./reading { Recording }
+import ./recording { Recording }
 
 pub const usual_block_samples = 131_072
 
@@ -194,17 +194,17 @@ const pieces_per_round = 512
 
 // One core reads while another packs.
 fn pack_stream(take input: Recording, plan: Plan, add: fn([u8]) fails io.Error) {
-  var source = Source { input, piece_bytes: plan.piece_bytes }, progress = Progress {}
+  var reader = PieceReader { input, piece_bytes: plan.piece_bytes }, progress = Progress {}
   var cutter = Cutter {
     packer: Packer.new(plan.block_samples, plan.seed),
     span_bytes: plan.span_bytes,
   }
 
-  while not source.has_ended {
-    source.pieces_left = pieces_per_round
-    (cutter, source) = cores.fold_stream(
-      source,
-      Source.next,
+  while not reader.has_ended {
+    reader.pieces_left = pieces_per_round
+    (cutter, reader) = cores.fold_stream(
+      reader,
+      PieceReader.next,
       :in_order,
       cutter,
       (take piece) => piece,
@@ -213,18 +213,23 @@ fn pack_stream(take input: Recording, plan: Plan, add: fn([u8]) fails io.Error) 
       fail progress.locate(bad)
     }
 
-    if source.has_ended { cutter.packer.end_block() }
+    if reader.has_ended { cutter.packer.end_block() }
     progress.write(cutter.packer.take_blocks(), add)
   }
 
   add(archive.end_block(progress.blocks))
 }
 
-type Source { input: Recording, piece_bytes: Size, pieces_left: Size = 0, has_ended: Bool = false }
+type PieceReader {
+  input: Recording,
+  piece_bytes: Size,
+  pieces_left: Size = 0,
+  has_ended: Bool = false,
+}
 
 // Returns some lines and then padding, or none at the end of the round or of the input. Only the
 // input's last line can lack its newline.
-fn Source.next(edit self) -> List<u8>? {
+fn PieceReader.next(edit self) -> List<u8>? {
   if @pieces_left == 0 { return none }
   @pieces_left -= 1
 
@@ -239,7 +244,7 @@ fn Source.next(edit self) -> List<u8>? {
   @take_bytes(@input.buffered().size)
 }
 
-fn Source.take_bytes(edit self, size: Size) -> List<u8> {
+fn PieceReader.take_bytes(edit self, size: Size) -> List<u8> {
   bytes = concat([@input.buffered()[..size], [u8(0); padding]])
   @input.skip(size)
   bytes

@@ -37,7 +37,7 @@ pub type LeadStep = write(Output) | write_ending(Ending) | add_block | work(Job)
 
 // `parts` haven't been started, and `unfinished` counts those that have too. `damage` is what to
 // report if one can't be decoded.
-data OpenBlock {
+data QueuedBlock {
   damage: Damage,
   parts: List<Part> = [],
   unfinished: Size = 0,
@@ -47,11 +47,11 @@ data OpenBlock {
 }
 
 // Whether its jobs have ended, and it has no page to print. If its names are damaged, none can be.
-fn OpenBlock.is_done(self) -> Bool { @unfinished == 0 and (@pages.is_empty() or @names is none) }
+fn QueuedBlock.is_done(self) -> Bool { @unfinished == 0 and (@pages.is_empty() or @names is none) }
 
 // However slow the output is, all that waits for it is in a few blocks or on a few sheets.
 pub locked type Schedule {
-  blocks: Deque<OpenBlock> = Deque(),
+  blocks: Deque<QueuedBlock> = Deque(),
   first_block: Size = 0,
   outputs: Deque<Output?> = Deque(),
   first_turn: Size = 0,
@@ -86,13 +86,13 @@ pub fn Schedule.new(cores: Size) -> Schedule {
 
 // The last part is started first. If one can't be decoded, the block ends with `damage`.
 pub fn Schedule.add_block(edit self, damage: Damage, take parts: List<Part>) {
-  @blocks.push_back(OpenBlock { damage, unfinished: parts.size, parts })
+  @blocks.push_back(QueuedBlock { damage, unfinished: parts.size, parts })
   changed.wake_all()
 }
 
 // Damage takes a block's place, so that it's reported in its turn.
 pub fn Schedule.add_damage(edit self, damage: Damage) {
-  @blocks.push_back(OpenBlock { damage, ending: :damage(damage) })
+  @blocks.push_back(QueuedBlock { damage, ending: :damage(damage) })
 }
 
 pub fn Schedule.end_blocks(edit self) { @has_all_blocks = true }
@@ -186,9 +186,9 @@ pub fn Schedule.put_back(edit self, block: Size, take part: Part) {
 }
 
 pub fn Schedule.finish(edit self, block: Size, take ending: Ending?) {
-  edit open = @blocks[block - @first_block]
-  open.unfinished -= 1
-  if ending is not none { open.ending = ending }
+  edit queued = @blocks[block - @first_block]
+  queued.unfinished -= 1
+  if ending is not none { queued.ending = ending }
   changed.wake_all()
 }
 

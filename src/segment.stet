@@ -34,9 +34,9 @@ pub fn summarize(run: Run, calls: Size) -> Summary {
   claim every time in run.times { result.earliest <= time <= result.latest }
   claim result.samples == run.times.size
 
-  var tally = Tally {}
-  tally.add(run, run.moves, calls)
-  tally.summary()
+  var summarizer = Summarizer {}
+  summarizer.add(run, run.moves, calls)
+  summarizer.summary()
 }
 
 pub fn Models.encode(
@@ -114,24 +114,29 @@ pub fn Models.decode(edit self, segment: Segment, page_bytes: Size?) -> List<Pag
     digits: Decoder.new(segment.samples.digits),
   }
 
-  var stack_coder = Decoder.new(segment.stacks), tally = Tally {}
+  var stack_coder = Decoder.new(segment.stacks), summarizer = Summarizer {}
   var pages = List<Page>(), run = Run {}, moves = List<u8>()
-  while tally.samples < expected.samples {
+  while summarizer.samples < expected.samples {
     invariant every page in pages { page.is_valid() }
-    invariant page_bytes is none or pages.sum(page => page.times.size) == tally.samples
+    invariant page_bytes is none or pages.sum(page => page.times.size) == summarizer.samples
     invariant every page in pages {
-      every time in page.times { tally.earliest <= time <= tally.latest }
+      every time in page.times { summarizer.earliest <= time <= summarizer.latest }
     }
 
     run.clear()
     moves.clear()
-    count = min(page_samples, expected.samples - tally.samples)
+    count = min(page_samples, expected.samples - summarizer.samples)
     decode_samples(edit @samples, edit sample_coders, segment.cadence, count, edit run)
     @stacks.set_thread_count(@samples.thread_count())
     page = if page_bytes is none { none } else { @stacks.open_page(run) }
-    calls =
-      decode_stacks(edit @stacks, edit stack_coder, run, expected.calls - tally.calls, edit moves)
-    tally.add(run, moves, calls)
+    calls = decode_stacks(
+      edit @stacks,
+      edit stack_coder,
+      run,
+      expected.calls - summarizer.calls,
+      edit moves,
+    )
+    summarizer.add(run, moves, calls)
     if take page is some(opened) { pages.push(Page { ..opened, moves }) }
   }
 
@@ -140,7 +145,7 @@ pub fn Models.decode(edit self, segment: Segment, page_bytes: Size?) -> List<Pag
   }
 
   // The summary has a digest, so this also catches models that have drifted from the packer's.
-  if tally.summary() != expected { fail Corrupt {} }
+  if summarizer.summary() != expected { fail Corrupt {} }
   pages
 }
 
@@ -173,7 +178,7 @@ simd fn decode_stacks(
 }
 
 // Adds up runs into a summary, which doesn't depend on where they were cut.
-type Tally {
+type Summarizer {
   earliest: Time = Int.max_value(),
   latest: Time = 0,
   samples: Size = 0,
@@ -183,7 +188,7 @@ type Tally {
   moves_digest: Xxh64 = Xxh64.new(),
 }
 
-fn Tally.add(edit self, run: Run, moves: [u8], calls: Size) {
+fn Summarizer.add(edit self, run: Run, moves: [u8], calls: Size) {
   claim every time in run.times { @earliest <= time <= @latest }
   claim @earliest <= old @earliest and @latest >= old @latest
   claim @samples == old @samples + run.times.size
@@ -201,7 +206,7 @@ fn Tally.add(edit self, run: Run, moves: [u8], calls: Size) {
   @moves_digest.add(moves)
 }
 
-fn Tally.summary(self) -> Summary {
+fn Summarizer.summary(self) -> Summary {
   claim result.earliest == @earliest and result.latest == @latest and result.samples == @samples
 
   Summary {

@@ -7,7 +7,7 @@ import server/scenarios {
   CommandResult, HostProcess, main_host, read_file, remove_file, run_command, start_command, wait,
   write_file,
 }
-import ../main { packed, recording, refusal, with_tool }
+import ../main { packed, five_lines, refusal, with_tool }
 import ./fixtures { max_operations, new_lines, old_line }
 
 // Like `ln -sfn`, this replaces any link that has the name.
@@ -195,7 +195,7 @@ test "whenever its name is moved, an append lengthens one archive or changes not
   (move, operation) = (each(Move.all), each(1..=max_operations))
   with_tool(() => {
     set_up_weeks()
-    added = packed(recording)
+    added = packed(five_lines)
     remove_file("a")
     (appended, snapshot) = sim.pause_at_file_operation(
       operation,

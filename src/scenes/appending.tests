@@ -6,7 +6,7 @@ import server/scenarios {
   run_command, write_file,
 }
 import ../harming { Harms, harmed, known_week }
-import ../main { packed, recording, refusal, with_tool }
+import ../main { packed, five_lines, refusal, with_tool }
 import ../plain { Drawn, samples_of, text_of }
 import ./fixtures { Hours, max_operations, old_line, save_hours }
 
@@ -80,7 +80,7 @@ test "whatever is changed, lost or inserted, an append is refused just where unp
     }
 
     if appended.exit_code == 0 {
-      expect run_command("unpack week") == CommandResult { stdout: before.stdout + recording }
+      expect run_command("unpack week") == CommandResult { stdout: before.stdout + five_lines }
     } else {
       expect read_file_bytes("week") == bytes
     }
@@ -90,7 +90,7 @@ test "whatever is changed, lost or inserted, an append is refused just where unp
 test "a bad line adds nothing to an archive, and starts none" with scenarios {
   with_tool(() => {
     bytes = packed(first_hour)
-    expect run_command("pack -o {each("a", "new")} --append", input: "{recording}oops\n")
+    expect run_command("pack -o {each("a", "new")} --append", input: "{five_lines}oops\n")
       == refusal(1, "line 6: expected a time, a tab and a thread")
     expect read_file_bytes("a") == bytes and read_file("new") is none
   })
@@ -166,7 +166,7 @@ test "whenever an archive's mode, owner or group is set, it lasts, but for the l
       exit_codes.push(appended.exit_code)
       if current_access() != access { losses += 1 }
       if appended.exit_code == 0 {
-        expect run_command("unpack a").stdout == "{old_line}{recording}"
+        expect run_command("unpack a").stdout == "{old_line}{five_lines}"
       } else {
         expect read_file_bytes("a") == before and current_access() == access
       }

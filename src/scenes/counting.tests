@@ -4,7 +4,7 @@ import ../archive { header_size, read_header }
 import ../block { Payload }
 import ../building { block_holding }
 import ../harming { Harms, forged_week, harmed, known_week }
-import ../main { packed, recording, refusal, with_tool }
+import ../main { packed, five_lines, refusal, with_tool }
 import ../plain { Asked, PlainSample }
 import ../reports { plain_stacks, plain_top }
 import ../segment { segment_samples }
@@ -222,7 +222,7 @@ test "the segments before a forged one are counted just where unpack prints them
 test "counts replace a file only if they're whole" with scenarios {
   command = each("stacks", "top")
   with_tool(() => {
-    bytes = packed(recording)
+    bytes = packed(five_lines)
     expect run_command("{command} -o old", input: bytes[..bytes.size - 1]).exit_code == 1
     expect run_command("{command} a -o old --salvage").exit_code == 2
     expect read_file("old") == "keep me"
@@ -235,7 +235,7 @@ test "counts replace a file only if they're whole" with scenarios {
 
 test "a base has its ends in order, and is only for counting" with scenarios {
   with_tool(() => {
-    _ = packed(recording)
+    _ = packed(five_lines)
     expect run_command("stacks a --base-from 2 --base-to 1")
       == refusal(2, "--base-from is later than --base-to (see --help)")
     expect run_command("top a --from 2 --to 1").exit_code == 2

@@ -3,11 +3,11 @@ import server/scenarios { CommandResult, read_file, run_command, write_file }
 import ../archive { header_size }
 import ../building { forge_block }
 import ../harming { offsets }
-import ../main { first_lines, packed, recording, refusal, with_tool }
+import ../main { first_lines, packed, five_lines, refusal, with_tool }
 
 test "an archive that's cut short gives its whole blocks, and then fails" with scenarios {
   with_tool(() => {
-    bytes = packed(recording)
+    bytes = packed(five_lines)
     for blocks, start in offsets(bytes) {
       for size in [start, start + 1, start + 75, start + 76, start + 80] {
         if size >= bytes.size { continue }
@@ -23,7 +23,7 @@ test "an archive that's cut short gives its whole blocks, and then fails" with s
 
 test "damaged samples are never printed, and don't stop a range that's elsewhere" with scenarios {
   with_tool(() => {
-    var bytes = packed(recording)
+    var bytes = packed(five_lines)
     second = offsets(bytes)[1]
     bytes[second + header_size + 3] ^= 1
     write_file("a", bytes)
@@ -37,7 +37,7 @@ test "damaged samples are never printed, and don't stop a range that's elsewhere
 
 test "forged names or samples are found after the blocks before them are printed" with scenarios {
   with_tool(() => {
-    var bytes = packed(recording)
+    var bytes = packed(five_lines)
     [_, second, third, _] = offsets(bytes) else panic("three blocks and an end")
     edit block = bytes[second..third]
     block[each(header_size + 16, block.size - 1)] ^= 1
@@ -49,7 +49,7 @@ test "forged names or samples are found after the blocks before them are printed
 
 test "a missing block, a repeated block and other bytes are reported" with scenarios {
   with_tool(() => {
-    bytes = packed(recording)
+    bytes = packed(five_lines)
     starts = offsets(bytes)
     out_of_order =
       refusal(1, "at byte {starts[1]}: a block is missing or out of order", first_lines(2))
@@ -60,6 +60,6 @@ test "a missing block, a repeated block and other bytes are reported" with scena
     unknown = "this isn't an archive that this version can read"
     expect run_command("unpack in") == refusal(1, "at byte 0: {unknown}")
     expect run_command("unpack", input: bytes + [0])
-      == refusal(1, "at byte {bytes.size}: {unknown}", recording)
+      == refusal(1, "at byte {bytes.size}: {unknown}", five_lines)
   })
 }

@@ -1,10 +1,10 @@
 // What `info` says of an archive.
 import server/scenarios { run_command }
-import ../main { packed, recording, refusal, with_tool }
+import ../main { packed, five_lines, refusal, with_tool }
 
 test "info adds up the blocks" with scenarios {
   with_tool(() => {
-    size = packed(recording).size
+    size = packed(five_lines).size
     expect run_command("info a").stdout.lines() == [
       "samples   5",
       "blocks    3",

@@ -2,18 +2,18 @@
 import server/scenarios {
   CommandResult, check_all_or_nothing, read_file, read_file_bytes, run_command, write_file,
 }
-import ../main { packed, recording, refusal, with_tool }
+import ../main { packed, five_lines, refusal, with_tool }
 
 test "a file and standard input give the same archive" with scenarios {
   with_tool(() => {
     expect run_command("pack in -o b --block-samples 2") == CommandResult {}
-    expect read_file_bytes("b") == packed(recording)
+    expect read_file_bytes("b") == packed(five_lines)
   })
 }
 
 test "a bad line is reported by its number, and the old output stays" with scenarios {
   with_tool(() => {
-    expect run_command("pack -o old", input: "{recording}oops\n")
+    expect run_command("pack -o old", input: "{five_lines}oops\n")
       == refusal(1, "line 6: expected a time, a tab and a thread")
     expect read_file("old") == "keep me"
   })
@@ -36,7 +36,7 @@ test "whatever fails, pack leaves the old file or the whole archive" with scenar
 
 test "whatever fails, unpack leaves the old file or the whole recording" with scenarios {
   with_tool(() => {
-    _ = packed(recording)
+    _ = packed(five_lines)
     check_all_or_nothing("unpack a -o old")
   })
 }
@@ -53,9 +53,9 @@ test "an empty recording, and bytes that aren't UTF-8" with scenarios {
 
 test "archives that are joined read as one" with scenarios {
   with_tool(() => {
-    joined = packed(recording) + packed("") + packed("5\tc\tmain\n")
+    joined = packed(five_lines) + packed("") + packed("5\tc\tmain\n")
     expect run_command("unpack", input: joined)
-      == CommandResult { stdout: "{recording}5\tc\tmain\n" }
+      == CommandResult { stdout: "{five_lines}5\tc\tmain\n" }
   })
 }
 
@@ -63,8 +63,8 @@ const version1: [u8] = embed "../../test/golden/version1.sqz"
 
 test "archives of both versions can be joined" with scenarios {
   with_tool(() => {
-    joined = concat([packed(recording), version1, packed("5\tc\n")])
+    joined = concat([packed(five_lines), version1, packed("5\tc\n")])
     expect run_command("unpack --to 1000", input: joined)
-      == CommandResult { stdout: "{recording}0\tt0\tmain;route;page0\n5\tc\n" }
+      == CommandResult { stdout: "{five_lines}0\tt0\tmain;route;page0\n5\tc\n" }
   })
 }

@@ -6,7 +6,7 @@ import server/scenarios {
 }
 import ../main { packed, refusal, with_tool_and }
 import ../pack { Sizes }
-import ../reading { Recording }
+import ../recording { Recording }
 import ./fixtures { new_lines, old_line }
 
 // This is more than `pack` reads at first, so it comes back for the rest.

@@ -4,7 +4,7 @@ import ../archive { header_size }
 import ../harming {
   Harms, KnownBlock, forged_week, harmed, known_block, known_week, offsets, remains_of,
 }
-import ../main { first_lines, packed, recording, refusal, with_tool }
+import ../main { first_lines, packed, five_lines, refusal, with_tool }
 import ../plain { PlainSample, server_samples, text_of }
 
 fn shown(time: Int) -> Text { "{time} (1970-01-01T00:00:00.{time.zero_pad(9)}Z)" }
@@ -16,7 +16,7 @@ fn loss(offset: Int, problem: Str, earliest: Int, latest: Int) -> Text {
 
 test "salvage gives the hours after one that's cut short" with scenarios {
   with_tool(() => {
-    (first, second, third) = (packed("1\ta\n"), packed(recording), packed("60\tc\tmain\n"))
+    (first, second, third) = (packed("1\ta\n"), packed(five_lines), packed("60\tc\tmain\n"))
     cut_block = offsets(second)[1]
     week = concat([first, second[..cut_block + header_size + 5], third])
     write_file("week", week)
