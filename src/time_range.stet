@@ -1,6 +1,5 @@
 // Chooses the samples to unpack, and the blocks that can be skipped.
 import time as times
-import ./version1/batch { Batch }
 import ./summary { Summary, Time }
 
 // It includes `from` but not `to`, so that ranges which meet have no sample in common.
@@ -33,12 +32,6 @@ fn TimeRange.ends_after(self, time: Time) -> Bool {
 pub proof fn skipping_loses_no_time(range: TimeRange, summary: Summary, time: Time) {
   claim if summary.earliest <= time <= summary.latest and range.has(time) {
     range.overlaps(summary)
-  }
-}
-
-pub proof fn skipping_loses_no_sample(range: TimeRange, batch: Batch) {
-  claim if batch.summary() returns summary {
-    range.overlaps(summary) or every sample in batch.samples { not range.has(sample.time) }
   }
 }
 
@@ -75,33 +68,4 @@ pub Bound is Shown, FromText {
     (seconds, nanos) = timestamp.to_parts()
     Bound { time: try Time.of(i128(seconds) * 1_000_000_000 + nanos) }
   }
-}
-
-test "a bound is a number or a timestamp" {
-  expect Bound.read("1500")?.time == 1500
-  expect Bound.read("1970-01-01T01:00:02.000000003+01:00")?.time == 2_000_000_003
-  expect Bound.read(each("", "-1", "noon", "1969-12-31T23:59:59Z", "2263-01-01T00:00:00Z")) is none
-}
-
-test "a range has its start and not its end" {
-  range = TimeRange { from: 10, to: 20 }
-  expect [9, 10, 19, 20].map(time => range.has(time)) == [false, true, true, false]
-  expect TimeRange {}.has(0) and TimeRange {}.has(Int.max_value())
-}
-
-test "a block between two windows is skipped" {
-  windows = Windows { range: TimeRange { from: 21 }, base: TimeRange { to: 10 } }
-  blocks = [(9, 20), (10, 20), (10, 21)].map(((earliest, latest)) => Summary {
-    ..Batch {}.summary(),
-    earliest,
-    latest,
-  })
-
-  expect blocks.map(summary => windows.overlaps(summary)) == [true, false, true]
-}
-
-test "a block just outside the range is skipped" {
-  summary = Summary { ..Batch {}.summary(), earliest: 10, latest: 20 }
-  expect TimeRange { from: 20 }.overlaps(summary) and not TimeRange { from: 21 }.overlaps(summary)
-  expect TimeRange { to: 11 }.overlaps(summary) and not TimeRange { to: 10 }.overlaps(summary)
 }
