@@ -1,4 +1,4 @@
-import system { FakeDisk }
+import system { FakeDisk, FsError }
 import ./destination { CannotAppend }
 import ./plain { Drawn, samples_of, server_samples, text_of }
 import ./query { Query }
@@ -159,15 +159,25 @@ test "a refused append stops the cores that are packing ahead" {
   expect io.read_text("out") == "keep me" and io.list_names(".") == ["in", "out"]
 }
 
+// Packs the file by spans as if it had this size, and checks that it fails and leaves the old
+// output.
+fn check_refused(file: Recording, size: Size, reason: FsError) {
+  io.save("out", "keep me")
+  plan = Plan { block_samples: 20, piece_bytes: 100, span_bytes: 150, seed: 0 }
+  expect pack_file(file, size, plan, :replace("out")) fails io.Error { reason, .. }
+  expect io.read_text("out") == "keep me"
+}
+
 test "a file that has become shorter isn't packed" {
   text = text_of(server_samples(12))
   io.save("in", text)
-  io.save("out", "keep me")
-  plan = Plan { block_samples: 20, piece_bytes: 100, span_bytes: 150, seed: 0 }
-  expect pack_file(Recording.open("in"), text.size + 1, plan, :replace("out")) fails io.Error {
-    reason: :busy,
-    ..,
-  }
+  file = Recording.open("in")
+  io.open_to_write("in").resize(text.size - 1)
+  check_refused(file, text.size, :changed)
+}
 
-  expect io.read_text("out") == "keep me"
+test "a file that looks unchanged but ends too soon isn't packed" {
+  text = text_of(server_samples(12))
+  io.save("in", text)
+  check_refused(Recording.open("in"), text.size + 1, :busy)
 }

@@ -44,6 +44,9 @@ pub fn Recording.read_exactly(self, at: Size, edit bytes: [u8]) {
   file = @input.file else panic("only a file has a size")
   size = file.read_at(at, edit bytes)
   @check_unchanged()
+
+  // A file can end early and still look unchanged, if it was cut and then put back with its old
+  // time. The rest of `bytes` is left from an earlier read, and mustn't be packed.
   if size < bytes.size { fail @error(:busy) }
 }
 
