@@ -10,7 +10,7 @@ import ./function_counts { FunctionCounts }
 import ./packer { SampleLimit }
 import ./info
 import ./input { Input }
-import ./pack { Sizes }
+import ./pack { Sizes, usual_block_samples }
 import ./parsing { BadLine }
 import ./query { DamageWasReported, Query }
 import ./recording { Recording }
@@ -38,9 +38,10 @@ type Command =
 
 data PackOptions {
   recording: cli.FileOrDash?,
-  out: cli.FileOrDash,                   // write the archive here
-  block_samples: SampleLimit = 131_072,  // more packs smaller, and fewer unpacks a range sooner
-  append: Bool,                          // add to the archive that's there, or else start one
+  out: cli.FileOrDash,  // write the archive here
+  // more packs smaller, and fewer unpacks a range sooner
+  block_samples: SampleLimit = usual_block_samples,
+  append: Bool,  // add to the archive that's there, or else start one
 } where not append or out.file() is not none, "--append needs a file to add to"
 
 data SampleOptions {

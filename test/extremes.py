@@ -35,7 +35,7 @@ def test_deep_recursion_is_folded():
 
 
 def test_no_usual_callees():
-    # Nearly every frame has a new context, so all of the tables are discarded several times a block.
+    """Each function has more callees than its table holds, and new calls end a block early."""
     lines = (b"%d\tt\t%s" % (i, random_stack(30, 5000)) for i in range(20_000))
     round_trip("no usual callees", lines)
 

@@ -53,8 +53,8 @@ def test_names_of_any_shape():
     assert not wrong, f"{len(wrong)} went wrong: {wrong}"
 
 
-def test_fewer_names_keep_their_size():
-    """Under 2 MB of names, new calls end a block just where they did in the last release."""
+def test_new_calls_end_a_block():
+    """Under 2 MB of names, a block ends once it has learned 262,144 different calls."""
     rng = random.Random(1)
     names = [b"%039x" % i for i in range(50_000)]
     lines = (b"%d\tt\t%s\n" % (i, b";".join(rng.choices(names, k=8))) for i in range(80_000))
