@@ -1,145 +1,141 @@
 # Stack Sample Squeezer
-`squeeze` compresses profiler recordings to a few bytes a sample, and unpacks any range of time without reading the rest. It also counts their stacks and functions, to show where the time went and what changed.
+`squeeze` keeps a week of profiler samples in a few bytes each, so that you can look into an outage afterward. You add each hour to the week's archive. Later you can get any range of time back exactly, count where the time went, and compare it with a quiet hour.
 
-It codes each call stack as returns and calls from the same thread's previous stack, and learns each function's usual callees as it goes. Recursion, even among several functions, is folded into counts, and an adaptive range coder writes the result.
+It codes each call stack as returns and calls from the same thread's previous stack. It learns each function's usual callees as it goes, and folds recursion into counts.
 
-## Try it
+## Keep a week, and look into an outage
+Build the program from the top of a checkout:
+
     stet build -o tmp/squeeze
 
-    printf '1000\tweb\tmain;serve;read\n2000\tweb\tmain;serve;write\n2500\tgc\tsweep\n' > tmp/demo.txt
-    tmp/squeeze pack tmp/demo.txt -o tmp/demo.sqz
-    tmp/squeeze info tmp/demo.sqz
-    tmp/squeeze unpack tmp/demo.sqz --from 2000 --to 2500    # prints the second line
+**Add each hour to the week.** A script stands in for the profiler here, and makes two hours of a server that gets into trouble. The first `--append` starts the archive.
 
-To pack a real profile from Linux's perf:
+    $ awk -v hour=4 -f scripts/demo-hour.awk > tmp/hour-04.txt
+    $ tmp/squeeze pack tmp/hour-04.txt -o tmp/week.sqz --append
+    $ awk -v hour=5 -f scripts/demo-hour.awk > tmp/hour-05.txt
+    $ tmp/squeeze pack tmp/hour-05.txt -o tmp/week.sqz --append
+    $ tmp/squeeze info tmp/week.sqz
+    samples   9000
+    blocks    2
+    bytes     4974 (0.55 a sample)
+    earliest  1799380800000000000 (2027-01-08T04:00:00.000000000Z)
+    latest    1799387999000000000 (2027-01-08T05:59:59.000000000Z)
+
+**Where did the time go?** `top` ranks the functions. Self counts the samples where one is the innermost frame, and total counts those that have it anywhere, once each. An empty stack counts as the frame `[empty]`. The fields have tabs between them.
+
+    $ tmp/squeeze top tmp/week.sqz --from 2027-01-08T05:00:00Z
+    samples 4500
+    self    self%   total   total%  function
+    1800    40.0    1800    40.0    lock
+    1200    26.7    1200    26.7    render
+    900     20.0    900     20.0    [empty]
+    600     13.3    600     13.3    read
+    0       0.0     3600    80.0    main
+    0       0.0     3600    80.0    serve
+    0       0.0     2400    53.3    query
+
+**What changed?** `--base-from` and `--base-to` give a quiet window to compare with, and `--thread` leaves out the idle collector. `self+` and `total+` are each share minus the base's, in percentage points, and what grew most comes first.
+
+    $ tmp/squeeze top tmp/week.sqz --from 2027-01-08T05:00:00Z --base-to 2027-01-08T05:00:00Z --thread web
+    samples 3600    base    3600
+    self    self%   total   total%  self+   total+  function
+    1800    50.0    1800    50.0    +50.0   +50.0   lock
+    0       0.0     2400    66.7    +0.0    +16.7   query
+    0       0.0     3600    100.0   +0.0    +0.0    main
+    0       0.0     3600    100.0   +0.0    +0.0    serve
+    1200    33.3    1200    33.3    -16.7   -16.7   render
+    600     16.7    600     16.7    -33.3   -33.3   read
+
+**By which calls?** `stacks` counts each different stack, in the form that flame graph tools read. With a base, that window's count comes first. `--function` keeps the samples that have that frame.
+
+    $ tmp/squeeze stacks tmp/week.sqz --from 2027-01-08T05:00:00Z --base-to 2027-01-08T05:00:00Z --function query
+    main;serve;query;lock 0 1800
+    main;serve;query;read 1800 600
+
+**When did it start?** `unpack` gives the recorded lines back byte for byte, in their order. This one is from 05:20.
+
+    $ tmp/squeeze unpack tmp/week.sqz --function lock | head -n 1
+    1799385600000000000     web     main;serve;query;lock
+
+## Options and exit codes
+`--from` is included in a range and `--to` isn't. Each takes a number, or a date if the times are nanoseconds since 1970. A range and its base may overlap, and a sample in both counts in both.
+
+`--thread` and `--function` may be repeated, and a sample then needs one of the threads and one of the functions. Names match whole, byte for byte.
+
+Each command reads standard input if it's given no file, and `-o FILE` saves the output. The exit code is 1 for a bad line or a damaged archive, and 2 for a wrong command line or a file that can't be read or written.
+
+## Recordings
+Each line is a sample, with tabs between its three parts:
+
+1. The time is a whole number below 2^63, with no sign or leading zero. Any unit and any order will do.
+2. The thread is a name or a number.
+3. The frames come outermost first, with semicolons between them. An empty stack has no second tab.
+
+A profiler's own format has to be converted first. This packs a real profile from Linux's perf:
 
     perf record -g -o tmp/perf.data -- sh -c 'seq 3000000 | sort > /dev/null'
     perf script -i tmp/perf.data --ns -F tid,time,ip,sym | awk -f scripts/from-perf.awk |
       tmp/squeeze pack -o tmp/perf.sqz
 
-perf's times count from when the machine started, so give `--from` and `--to` as numbers for those, and not as dates. Output from perf that's cut just after a sample looks whole, so check that `perf script` succeeded.
+perf's times count from when the machine started, so give its ranges as numbers. Its output looks whole if it's cut just after a sample, so check that `perf script` succeeded.
 
-## Recordings
-Each line is a sample, with tabs between its three parts:
+A last line without a newline is refused, since a profiler that died may have written only half of it. This packs just the whole lines:
 
-1. **The time,** a whole number below 2^63, with no sign or leading zero. Any unit and any order will do.
-2. **The thread,** a name or a number.
-3. **The frames,** outermost first, with semicolons between them. An empty stack has no second tab.
+    $ head -c 1000 tmp/hour-04.txt > tmp/cut.txt
+    $ head -n "$(wc -l < tmp/cut.txt)" tmp/cut.txt | tmp/squeeze pack -o tmp/cut.sqz
 
-Every line ends with a newline. A last line without one is refused, since a profiler that died may have written only half of it. To pack just the whole lines of a recording that was cut:
+If a recording's file changes in size or modification time before `pack` has read all of it, even by growing, `pack` exits with 2 and leaves its `-o` file as it was. A change that keeps both goes unnoticed. Renaming or deleting the file does no harm.
 
-    printf '1000\tweb\tmain;serve;read\n2000\tweb\tmain;ser' > tmp/cut.txt
-    head -n "$(wc -l < tmp/cut.txt)" tmp/cut.txt | tmp/squeeze pack -o tmp/cut.sqz
+## Before you run `--append` every hour
+The new samples go after the old ones, whatever their times, just as if you'd packed them alone and joined the archives with `cat`. `--block-samples` applies to the new ones alone, and `-o -` isn't allowed.
 
-If the recording is a file, and its size or modification time changes between `pack` opening it and reading the last of it, `pack` says so, exits with 2 and leaves its `-o` file as it was. That includes a file that only grows. Renaming or deleting it does no harm. A change that keeps both the size and the time goes unnoticed.
-
-`unpack` gives the lines back byte for byte, in their order. `--from` is included and `--to` isn't. If the times are nanoseconds since 1970, either can be written as `2027-01-08T05:00:00Z`.
-
-Each command reads standard input if it's given no file. Archives can be joined with `cat`. The exit code is 1 for a bad line or a damaged archive, and 2 for a wrong command line or a file that can't be read or written.
-
-## An hour at a time
-To keep one archive a week, run this every hour:
-
-    squeeze pack hour-05.txt -o week.sqz --append
-
-Give each hour its own file. An append may have to wait before it reads its recording, and if the next job has overwritten that by then, the hour is gone.
-
-The recording's samples go after the old ones, whatever their times, and the file gets the same bytes as if you'd packed the hour by itself and joined it on with `cat`. If there's no such file, it starts one. The archive may be of either version, and `--block-samples` applies to the new samples alone. `--append` doesn't take `-o -`.
-
-- **It adds the whole hour or nothing,** even if it's killed or the power fails, since it saves a longer copy of the archive. So the disk needs room for that copy. The old samples aren't decoded, and adding an hour to a 2 GB week takes 4 to 5 s and 30 MB of memory.
-- **It exits with 1 if the file isn't an archive,** or is empty, cut short or damaged, since `unpack` would never reach the new samples. To carry on after damage, move that archive aside, and read it with `--salvage`. It doesn't notice a forged block, which has the right checksums but doesn't decode. Only `--salvage` can reach the hours after one.
+- **Give each hour its own file.** An append may wait before it reads its recording, and if the next job has overwritten that by then, the hour is gone.
+- **The disk needs room for a copy of the archive.** That's how an append adds the whole hour or nothing, even if it's killed or the power fails. It follows a symbolic link, but other hard links keep the old archive and don't get the new hour.
 - **Appends to one archive wait for each other,** so jobs that overlap lose nothing. They wait silently and without limit, so one whose input stalls holds up all the later ones.
-- **It exits with 2 and changes no archive if its `-o` name comes to lead elsewhere,** as when you move a link on to the next week, or rename the archive's folder. Run it again to add the hour to the new week. But if another archive takes the same name in the same folder, a waiting append may add its hour to that one.
-- **It exits with 2 if the archive's contents, mode, owner or group change during its turn,** and leaves the archive as you set it. Only a change in the instant before it ends is lost.
-- **Other hard links keep the old archive,** and don't get the new hour. A symbolic link is followed.
-
-## An outage review
-Here's a small recording of a server that's fine until time 100:
-
-    awk 'BEGIN { for (t = 0; t < 200; t++) {
-      leaf = t >= 100 && t % 4 ? "query;lock" : t % 2 ? "query;read" : "render"
-      printf "%d\tweb\tmain;serve;%s\n", t, leaf
-      if (t % 4 == 0) printf "%d\tgc\n", t } }' | tmp/squeeze pack -o tmp/day.sqz
-
-**Where did the time go?** `top` ranks the functions. Self counts the samples where one is the innermost frame, and total counts those that have it anywhere, once each. An empty stack counts as the frame `[empty]`. The fields have tabs between them.
-
-    $ tmp/squeeze top tmp/day.sqz --from 100 --to 200
-    samples 125
-    self    self%   total   total%  function
-    75      60.0    75      60.0    lock
-    25      20.0    25      20.0    [empty]
-    25      20.0    25      20.0    render
-    0       0.0     100     80.0    main
-    0       0.0     100     80.0    serve
-    0       0.0     75      60.0    query
-
-**What changed?** `--base-from` and `--base-to` give a quiet window to compare with, and `--thread` leaves out the idle collector. `self+` and `total+` are each share minus the base's, in percentage points, and what grew most comes first.
-
-    $ tmp/squeeze top tmp/day.sqz --from 100 --to 200 --base-from 0 --base-to 100 --thread web
-    samples 100     base    100
-    self    self%   total   total%  self+   total+  function
-    75      75.0    75      75.0    +75.0   +75.0   lock
-    0       0.0     75      75.0    +0.0    +25.0   query
-    0       0.0     100     100.0   +0.0    +0.0    main
-    0       0.0     100     100.0   +0.0    +0.0    serve
-    25      25.0    25      25.0    -25.0   -25.0   render
-    0       0.0     0       0.0     -50.0   -50.0   read
-
-**By which calls?** `stacks` counts each different stack, in the form that flame graph tools read. With a base, that window's count comes first, as for a differential flame graph. `--function` keeps the samples that have that frame.
-
-    $ tmp/squeeze stacks tmp/day.sqz --from 100 --base-to 100 --function query
-    main;serve;query;lock 0 75
-    main;serve;query;read 50 0
-
-**When did it start?** `unpack` chooses samples in the same way.
-
-    $ tmp/squeeze unpack tmp/day.sqz --function lock | head -n 1
-    101     web     main;serve;query;lock
-
-`--thread` and `--function` may be repeated. A sample then needs one of the threads and one of the functions. Names match whole, byte for byte. The two windows may overlap, and a sample in both counts in both. `-o FILE` saves the output.
+- **Take care when you move on to the next week.** If an append's `-o` name comes to lead elsewhere, as when you move a link or rename the archive's folder, it exits with 2 and changes no archive. Run it again to add the hour to the new week. But if another archive takes the same name in the same folder, a waiting append may add its hour to that one.
+- **Leave the archive alone during an append's turn.** If its contents, mode, owner or group change, the append exits with 2 and leaves it as you set it. Only a change in the instant before the append ends is lost.
+- **Damage stops every later append.** It exits with 1 if the file isn't an archive, or is empty, cut short or damaged, since `unpack` would never reach the new samples. Move that archive aside, and read it with `--salvage`. An append doesn't notice a forged block, which has the right checksums but doesn't decode, and only `--salvage` can reach the hours after one.
 
 ## Damaged archives
-`unpack` stops at the first damage. With `--salvage`, it goes on, and prints the samples of every block whose header and payload are intact, in the archive's order:
+`unpack` stops at the first damage. With `--salvage`, it goes on, and prints the samples of every intact block in the archive's order:
 
-    head -c 100 tmp/demo.sqz | cat - tmp/demo.sqz > tmp/damaged.sqz
-    tmp/squeeze unpack tmp/damaged.sqz --salvage > tmp/saved.txt
+    $ head -c 100 tmp/week.sqz | cat - tmp/week.sqz > tmp/damaged.sqz
+    $ tmp/squeeze unpack tmp/damaged.sqz --salvage 2> tmp/reports.txt | wc -l
+    9000
 
-It reports each damaged stretch on standard error, with the byte where it starts, and then exits with 1. If a lost block's header can be read, the report has its earliest and latest times. If it also says "and perhaps more after it", blocks whose headers are gone may have had other times.
+It reports the byte where each damaged stretch starts on standard error, and then exits with 1. If a lost block's header can be read, the report has its earliest and latest times. If it also says "and perhaps more after it", blocks with other times may be gone too.
 
-It takes `--from` and `--to`, but reads the whole archive even so, since a block that's cut short could hide others anywhere. It doesn't take `-o FILE`, because a run that fails never replaces a file.
+`--salvage` reads the whole archive even for a range, since a block that's cut short could hide others anywhere. It doesn't take `-o FILE`, because a run that fails never replaces a file.
 
-Don't repack a damaged archive onto itself. `unpack week.sqz | pack -o week.sqz` keeps only the samples before the damage, and loses the rest, which could have been salvaged. `unpack` reports the damage, but `pack` exits with 0.
+Where `unpack` would fail for either window, `stacks` and `top` print nothing and exit with 1, since partial counts would look like whole ones. With `--salvage`, they count the intact blocks, and report and exit as `unpack` does.
 
-Partial counts would look like whole ones. So where `unpack` would fail for either window, `stacks` and `top` print nothing and exit with 1. With `--salvage`, they count the intact blocks, and report and exit as `unpack` does.
+**Don't repack a damaged archive onto itself.** `unpack week.sqz | pack -o week.sqz` keeps only the samples before the damage, and loses those that could have been salvaged. `unpack` reports the damage, but `pack` exits with 0.
 
 ## Limits
-- Only the lines above are read, so a profiler's own format has to be converted first.
-- Recursion is folded if its cycle has up to eight functions, and goes on for eight more frames. Anything else is coded as plain calls.
-- `pack` writes version 2, which a program that only knew version 1 can't read.
-- A joined week that lacks a whole hour looks complete.
 - Only unpack archives from machines that you trust. A stack's depth has no limit, so a stranger's small archive can use up the memory.
-- A recording whose first lines are unusually short may pack larger, since its blocks are sized by those.
+- A week that lacks a whole hour looks complete, and so does one that's cut just between two hours.
 - `info` doesn't notice damaged samples, and a range needn't notice those outside it. To check an archive, unpack all of it.
+- `pack` writes version 2 of the format, which a program that only knew version 1 can't read. Archives of version 1 can still be unpacked, joined and added to.
+- Recursion is folded if its cycle has up to eight functions, and goes on for eight more frames. Anything else is coded as plain calls.
+- A recording whose first lines are unusually short may pack larger, since its blocks are sized by those.
 
 ## Size and speed
-These are for an hour of a made-up busy server, on four cores. It has 3 million samples with nanosecond times, from 64 threads and 8,000 functions, and is 3.3 GB as text. Version 1 is the earlier format and the program that wrote it. Its archives still unpack, and can be joined with new ones.
+An archive is made of blocks of up to 131,072 samples (`--block-samples`), and only those that overlap a range or its base are decoded. These figures are for an hour of a made-up busy server, on four cores. It has 3 million samples from 64 threads and 8,000 functions, and is 3.3 GB as text. `PROGRAM=tmp/squeeze test/busy.py 3000000` times a similar hour.
 
-| | Time | Memory | Version 1's time | Its memory |
-|-|-:|-:|-:|-:|
-| Pack a file | 0.70 s | 22 MB | 2.6 s | 175 MB |
-| Pack from a pipe | 2.3 s | 21 MB | 3.5 s | 173 MB |
-| Unpack | 0.32 s | 31 MB | 1.9 s | 109 MB |
-| Unpack into a pipe | 1.7 s | 40 MB | 3.1 s | 107 MB |
-| Unpack an hour of a week | 0.35 s | 32 MB | 2.0 s | 110 MB |
-| Unpack a minute of a week | 0.034 s | 13 MB | 0.22 s | 47 MB |
+| | Time | Memory |
+|-|-:|-:|
+| Pack a file | 0.70 s | 22 MB |
+| Pack from a pipe | 2.3 s | 21 MB |
+| Add an hour to a 2 GB week | 4 to 5 s | 30 MB |
+| Unpack an hour of a week | 0.35 s | 32 MB |
+| Unpack an hour into a pipe | 1.7 s | 40 MB |
+| Unpack a minute of a week | 0.034 s | 13 MB |
+| `top` | 0.55 s | 30 MB |
+| `stacks`, with 1.9 million different stacks | 1.8 s | 600 MB |
 
-Apart from the pipe, the text went to /dev/null. A pipe alone takes 1.7 s to carry it. `PROGRAM=tmp/squeeze test/busy.py 3000000` times a similar hour.
+That hour takes 4.3 bytes a sample, and a real recording of the Go compiler takes 4.9. Each block spells out its names, so a made-up program with 34,000 C++ functions takes 7.4. Only one core packs a pipe, or a file of under 100 MB.
 
-That hour takes 4.3 bytes a sample, and a real recording of the Go compiler takes 4.9. Version 1 took 3.9 and 4.3. Much of what's left is the clock's jitter. Each block also spells out the names that it uses, so a larger program takes more: a made-up one with 34,000 C++ functions and 3.5 MB of names takes 7.4. A block holds up to 16 MB of names. With 150,000 functions that nearly fill that, four cores take about 160 MB of memory, and with millions of short names that never repeat, 850 MB.
-
-Counting that script's hour takes `top` 0.55 s and 30 MB, where `unpack` takes 0.6 s. `stacks` takes 1.8 s and about 600 MB, since the hour has 1.9 million different stacks, which are 2.2 GB as text. A day of such hours, all alike, takes hardly any more memory. Ten million functions that never repeat take either command 15 to 20 s and up to 2.1 GB.
-
-An archive is made of independent blocks of up to 131,072 samples (`--block-samples`), and only those that overlap a range, or its base, are decoded. Each core packs its own span of a file, which is about a block's worth of text and at least 100 MB. So a smaller file, or a pipe, is packed by one core while another reads. src/archive.stet has the layout, and src/block.stet leads to the models.
+More names take more memory. A block holds up to 16 MB of them, and four cores take about 160 MB if 150,000 functions nearly fill that, or 850 MB for millions of short names that never repeat. Ten million such functions take `top` or `stacks` 15 to 20 s and up to 2.1 GB.
 
 ## What's proved
 Each stage is proved by itself, and that the stages fit together is only tested. The proofs are about version 2, and don't rule out a crash, unless they say otherwise. `stet doc FILE --code` prints a file without its proofs.
