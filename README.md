@@ -62,7 +62,7 @@ Build the program from the top of a checkout:
 
 `--thread` and `--function` may be repeated, and a sample then needs one of the threads and one of the functions. Names match whole, byte for byte.
 
-Each command reads standard input if it's given no file, and `-o FILE` saves the output. The exit code is 1 for a bad line or a damaged archive, and 2 for a wrong command line or a file that can't be read or written.
+Each command reads standard input if it's given no file, and all but `info` can save their output with `-o FILE`. Archives can be joined with `cat`. The exit code is 1 for a bad line or a damaged archive, and 2 for a wrong command line or a file that can't be read or written.
 
 ## Recordings
 Each line is a sample, with tabs between its three parts:
@@ -120,7 +120,7 @@ Where `unpack` would fail for either window, `stacks` and `top` print nothing an
 - A recording whose first lines are unusually short may pack larger, since its blocks are sized by those.
 
 ## Size and speed
-An archive is made of blocks of up to 131,072 samples (`--block-samples`), and only those that overlap a range or its base are decoded. These figures are for an hour of a made-up busy server, on four cores. It has 3 million samples from 64 threads and 8,000 functions, and is 3.3 GB as text. `PROGRAM=tmp/squeeze test/busy.py 3000000` times a similar hour.
+An archive is made of blocks of up to 131,072 samples (`--block-samples`), and only those that overlap a range or its base are decoded. These figures are for an hour of a made-up busy server, on four cores. It has 3 million samples from 64 threads and 8,000 functions, and is 3.3 GB as text. Apart from the pipe, the output went to /dev/null. `PROGRAM=tmp/squeeze test/busy.py 3000000` times a similar hour.
 
 | | Time | Memory |
 |-|-:|-:|
@@ -138,53 +138,27 @@ That hour takes 4.3 bytes a sample, and a real recording of the Go compiler take
 More names take more memory. A block holds up to 16 MB of them, and four cores take about 160 MB if 150,000 functions nearly fill that, or 850 MB for millions of short names that never repeat. Ten million such functions take `top` or `stacks` 15 to 20 s and up to 2.1 GB.
 
 ## What's proved
-Each stage is proved by itself, and that the stages fit together is only tested. The proofs are about version 2, and don't rule out a crash, unless they say otherwise. `stet doc FILE --code` prints a file without its proofs.
+A proof covers every input, and a test covers the inputs that it tries. The main stages are proved one at a time, and that they fit together is only tested. Unless they say otherwise, the proofs are about version 2, and don't rule out a crash.
 
-An archive is made of blocks. Each has a header, and a payload with its names and samples. The samples are coded in segments of up to 4,096, and each segment is decoded and printed in parts called pages.
+- **Samples come back.** A run of samples decodes to the threads, times, returns and calls that were encoded, and those print as the right lines. This supposes that the text was parsed properly, that the packer and the unpacker start alike, and that the run is decoded in one piece, though `unpack` decodes it in several.
+- **The packer and the unpacker discard the same callees,** on the same suppositions.
+- **Recursion keeps its depth.** Folding a stack and unfolding it gives just the same frames.
+- **A range skips nothing that it needs.** The earliest and latest times that are worked out for a block cover all of its samples, and it's only skipped if no time in that stretch is asked for. Of the decoded samples, `unpack` prints just those with the times, threads and functions that are asked for.
+- **Counting a sample adds just one.** `top` adds it once to the total of each function in it, however often that recurs, and to the self of just the innermost. `stacks` adds one to the sum of its counts.
+- **A block's header** is only accepted with the right checksum, and no bytes can crash the reading of one. A search by `--salvage` finds the very next header, if the input doesn't change meanwhile. Choosing where to search is only tested.
+- **An append checks before it replaces.** It checks the checksum of each block that it finds, syncs its copy to disk, and looks again at the archive and its name. Likewise, `pack` looks at a recording's file after it reads from it. What the copy holds, and what those looks notice, are only tested.
 
-**Samples come back.**
-- A segment decodes to the threads, times, returns and calls that were encoded, in order (src/proofs/segment.stet). The proof supposes that the packer and the unpacker start alike, that the parser's output is well formed, and that the segment is decoded in one piece. The first two are only tested, and so is decoding a page at a time, as `unpack` does.
-- A page prints as its samples' lines, each with its time, its thread and its frames.
-- Names are stored as numbers, and the number that a name is given stands for that name. Splitting lines into names, and compressing the names, are only tested.
+`stet prove --list-claims` gives the exact claims, and some smaller ones.
 
-**Recursion keeps its depth.** Folding a stack into calls and counts, and unfolding it again, gives just the same frames. For version 1, unfolding one count is proved, but rebuilding and printing whole stacks are only tested.
+## What's only tested
+- **The whole trip from text to text** is tested on generated, cut and extreme recordings, and on 60 million samples. That includes reading the options, parsing lines, compressing names, finding blocks and keeping the output in order. `pack` also checks its own coding as it runs, and panics if a check fails.
+- **Old archives still unpack.** The tests keep four of each version. The proofs about version 1's coding cover only single steps.
+- **Damage is reported, and never printed as samples.** A block's checksums are checked on every run, before any of its samples is printed. Tests change, lose, insert and forge bytes, and compare what `--salvage` gives with the blocks that are left.
+- **The counts and shares** of `stacks` and `top` are compared with plain counts of the samples, so no single number in their output is proved.
+- **No file is lost or half written.** Tests kill runs, cut the power, fail the disk, run appends at once, move an archive's name, rewrite a recording, and try to write over the input.
+- **Size, speed and memory** are tested on the built program.
 
-**The packer and the unpacker discard the same entries.**
-- If their callee tables are the same before a segment, they're the same after it, with the suppositions above. For version 1, that's proved for one coding step, and only tested for a whole block.
-- In both versions, a table discards an entry only when it's full, and then only one with the least weight. That an entry's weight counts its calls is only tested. Version 1 also drops all of its tables when it has too many.
+## Changing the program
+NOTES.md has the rules to keep. src/main.stet leads to each command, src/archive.stet has the format, and src/block.stet leads to the models. `stet doc FILE --code` prints a file without its proofs.
 
-**A range gives its samples and no others.**
-- The earliest and latest times that are stored for a segment or a block cover all of its samples. Headers and payloads are read back as they were written, with those times.
-- A segment, or a block of either version, is only skipped if the range has no time from its earliest to its latest. For `stacks` and `top`, that has to be so of both windows.
-- Of a page's lines, just those in the range that pass the filter are printed.
-- Every time is in exactly one of the ranges `--to T` and `--from T`.
-- Reading `--from` and `--to`, giving each block its own header, finding each header in a file, putting the pages in order, and choosing version 1's lines are only tested.
-
-**Choosing and counting.**
-- A sample passes the filter just if it has one of any threads that are given, and one of any functions, by whole names. The stack that's rebuilt to filter or count a sample is the one that `unpack` prints.
-- Within a block, `top` adds a sample once to the total of each function in it, however often that recurs, and to the self of just the innermost. Its self counts always add up to its number of samples, in each window.
-- When `stacks` counts a sample, or adds in a block's counts, the sum of its counts grows by just that much, in each window.
-- A share is rounded to the nearest tenth of a percent, with halves away from zero.
-- The rest is only tested, so no single count in the output is proved. That includes reading `--thread` and `--function`, deciding which windows a sample counts in, finding a stack's own count, adding up a function's counts across blocks, working out the shares, and ordering and printing the lines.
-
-**A block's header** is only accepted with the right checksum, and no bytes can crash the reading of one.
-
-**`--salvage`** finds the very next header of either version, wherever its search starts, if the input doesn't change meanwhile. It only skips an intact block that it has found if the block is outside the range. Choosing where each search starts, telling whether a payload is intact, and the reports are only tested.
-
-**An append** checks the checksum of each block that it finds before it copies anything, and only replaces the file once the copy has been written and synced to disk. Between writing the copy and replacing the file, it always looks again at where its name leads, and at the old file. Finding the blocks, what the copy holds, what those looks notice, and that the file which it replaces is the one that it copied, are only tested.
-
-**`pack`** looks at a recording's file again after each read of it, before it uses the bytes. That it has no other way to read, and that the look notices a change, are only tested.
-
-## What's only tested, or checked as it runs
-- **The whole round trip,** from text to text, is tested: on generated recordings, on ones that are cut anywhere, on extreme ones, and by slow/week.sh on 60 million samples. The parser is also compared with version 1's plain one.
-- **Old archives still unpack.** src/kept.tests has four of each version from earlier releases. They have odd names, times in any order, every cycle of recursion, tables that fill up, and 66,000 functions.
-- **Every sample is checked before it's printed,** by checksums of its whole block's bytes, and by digests of the names and the segment that the encoder was given. Tests try changed bytes, forged names and segments, missing blocks and archives that are cut short.
-- **`--salvage` gives just the intact blocks' samples.** It's compared with a plain model, on archives of both versions in which bytes are changed, lost and inserted, from a file and a pipe.
-- **The counts are those of `unpack`'s lines.** `stacks` and `top` are compared with plain models, on generated recordings of both versions with any windows and names, and on large and extreme ones. On damaged and forged archives, their counts, reports and exit codes are compared with `unpack`'s.
-- **`pack` checks as it codes** that a callee's share fits in the coder's range, and that threads and functions are numbered in order. It would panic rather than write what couldn't be read.
-- **After `--append`, `unpack` gives the old samples and then the new ones.** The file is compared with `cat`'s, for generated archives of both versions and a 2 GB week. A damaged one has to be refused just where `unpack` fails, though a forged block isn't noticed. Tests also run several appends at once, and change the file during one.
-- **An append removes no sample, and replaces nothing but its archive.** That's tested with generated spellings of `-o` and chains of links, and by moving the name, or setting the archive's mode, owner or group, before each file operation.
-- **`pack` stores the recording that it opened, or fails.** Tests overwrite, lengthen, shorten, rename and delete it before each file operation.
-- **`-o` replaces a file completely or not at all,** with or without `--append`. That's tested with simulated kills, power cuts and disk failures, and the compiler checks that nothing else writes a file.
-- **An output that's also the input is refused.** That's tested through links and redirections.
-- **Size, speed and memory** are tested, including that a range skips other blocks, that a block holds 16 MB of names, that a slow reader doesn't make blocks pile up, that a comparison skips the blocks between its windows, and that counting takes no more memory for more samples.
+Each module's tests are beside it, and src/scenes/ has tests of whole commands, with a file for each feature. The scripts in test/ run the built program. `stet prove --thorough` checks the proofs, and `stet test --thorough --scripts` runs all of the tests but the slowest, which is `PROGRAM=tmp/squeeze slow/week.sh`.
